@@ -1,0 +1,39 @@
+// What the technician supplies: the hosts, the machines, where they are and where they should go.
+
+// A position in Lab.hosts.
+pub type HostId = Size
+
+// A position in Lab.machines.
+pub type MachineId = Size
+
+pub type Megabytes = Int where 1 <= it <= u32.max_value()
+pub type TransferLimit = Int where it >= 1
+
+pub data Machine { id: MachineId, size: Megabytes, is_in_use: Bool = false }
+
+pub data HostEntry {
+  name: Text,
+  memory: Megabytes,
+  transfers: TransferLimit,  // How many moves may enter or leave it at once.
+}
+
+pub data MachineEntry { name: Text, machine: Machine, current: HostId, desired: HostId }
+
+pub data Lab {
+  hosts: List<HostEntry>,
+  machines: List<MachineEntry>,
+  class_in: Duration,
+  speed: Megabytes,           // How much each move copies in a second.
+  transfers: TransferLimit?,  // How many moves may run at once in the whole lab.
+}
+
+pub fn copy_time(machine: Machine, speed: Megabytes) -> Duration {
+  Duration.from_seconds(machine.size.ceil_div(speed))
+}
+
+pub fn size_text(megabytes: Int) -> Text {
+  if megabytes > 0 and megabytes % 1024 == 0 { "{megabytes / 1024}G" } else { "{megabytes}M" }
+}
+
+expect copy_time(Machine { id: 0, size: 101 }, 100) == 2s
+expect size_text(2048) == "2G" and size_text(1536) == "1536M"
