@@ -1,0 +1,183 @@
+// The rules that a host follows. It doesn't trust the controller to keep it from overfilling, or
+// to leave a machine that's in use alone.
+import ./lab { HostId, Machine, Megabytes, copy_time }
+import ./protocol { Message, Order, Outcome, Packet, Report, Signal }
+
+pub type Phase =
+  | settled
+  | receiving(Order)
+  | sending(Order, copied_at: Duration)
+  | handed_over(Order)  // It's paused until the destination says how the move ended.
+
+// One host's copy of a machine.
+pub data Replica { phase: Phase = :settled, is_suspended: Bool = false }
+
+pub fn Replica.open_order(self) -> Order? {
+  match @phase {
+    :settled => none
+    :receiving(order) | :sending(order, _) | :handed_over(order) => order
+  }
+}
+
+pub fn Replica.is_running(self) -> Bool {
+  not @is_suspended and @phase is :settled | :sending(_, _)
+}
+
+pub type Host {
+  pub readonly id: HostId,
+  pub readonly memory: Megabytes,
+  speed: Megabytes,
+  pub readonly replicas: Map<Machine, Replica> = Map(),
+
+  // These are kept for good, so that a late message can't start an order again.
+  pub readonly outcomes: Map<Order, Outcome> = Map(),
+}
+  // No host is ever overfilled.
+  claim memory_used(@replicas) <= @memory
+
+  // A machine that's in use is never suspended.
+  claim every machine, replica in @replicas { not (machine.is_in_use and replica.is_suspended) }
+
+// A copy takes up memory in every phase of a move, unless it's suspended.
+spec fn memory_used(replicas: Map<Machine, Replica>) -> Int {
+  replicas.entry_list().sum(entry => if entry.value.is_suspended { 0 } else { entry.key.size })
+}
+
+pub fn Host.new(id: HostId, memory: Megabytes, speed: Megabytes) -> Host {
+  Host { id, memory, speed }
+}
+
+pub fn Host.phase(self, machine: Machine) -> Phase? { @replicas.get(machine)?.phase }
+
+fn Host.has_room_for(self, machine: Machine) -> Bool {
+  claim result == (memory_used(@replicas) + machine.size <= @memory)
+
+  sizes = @replicas.map((held, replica) => if replica.is_suspended { 0 } else { held.size })
+  sizes.sum() + machine.size <= @memory
+}
+
+// Gives the host a machine that it has from the start. Returns false if it can't take it.
+pub fn Host.install(edit self, machine: Machine) -> Bool { @add_replica(machine, :settled) }
+
+fn Host.add_replica(edit self, machine: Machine, phase: Phase) -> Bool {
+  if @replicas.has(machine) or not @has_room_for(machine) { return false }
+  @replicas[machine] = Replica { phase }
+  true
+}
+
+pub fn Host.receive(edit self, order: Order, signal: Signal, now: Duration) {
+  // A moving machine's copy is kept, and stays in memory, until the host knows the outcome.
+  claim every machine, was in old @replicas {
+    if was.open_order() is some(move) and not @outcomes.has(move) {
+      @replicas.get(machine) is some(replica)
+        and replica.open_order() == move
+        and replica.is_suspended == was.is_suspended
+    }
+  }
+
+  // An outcome never changes.
+  claim every ended, outcome in old @outcomes { @outcomes.get(ended) == outcome }
+
+  if @outcomes.has(order) { return }
+  phase = @phase(order.machine)
+  match signal {
+    :start => if @id == order.destination and phase != :receiving(order) { @start(order) }
+    :cancel => if phase != :handed_over(order) { @abort(order) }
+    :ready => @send(order, now)
+    :handover => if phase == :receiving(order) { @accept(order) }
+    :ended(:done) => if phase == :handed_over(order) { @release(order) }
+    :ended(:aborted) => @abort(order)
+  }
+}
+
+fn Host.start(edit self, order: Order) {
+  match order.action {
+    :move => if not @add_replica(order.machine, :receiving(order)) { @abort(order) }
+    :suspend => @outcomes[order] = @suspend(order.machine)
+    :resume => @outcomes[order] = @resume(order.machine)
+  }
+}
+
+fn Host.suspend(edit self, machine: Machine) -> Outcome {
+  if machine.is_in_use or @replicas.get(machine) != Replica {} { return :aborted }
+  @replicas[machine] = Replica { is_suspended: true }
+  :done
+}
+
+fn Host.resume(edit self, machine: Machine) -> Outcome {
+  is_on_disk = @replicas.get(machine) == Replica { is_suspended: true }
+  if not is_on_disk or not @has_room_for(machine) { return :aborted }
+  @replicas[machine] = Replica {}
+  :done
+}
+
+// The machine is only paused in answer to a `ready`, so that it keeps running if its destination
+// crashes during the copying.
+fn Host.send(edit self, order: Order, now: Duration) {
+  machine = order.machine
+  match @phase(machine) {
+    some(:settled) => @replicas[machine].phase = :sending(order, now + copy_time(machine, @speed))
+    some(:sending(open, copied_at)) if open == order => if now >= copied_at {
+      @replicas[machine].phase = :handed_over(order)
+    }
+    some(:handed_over(open)) if open == order => {}
+    else => @abort(order)
+  }
+}
+
+fn Host.accept(edit self, order: Order) {
+  proved require @phase(order.machine) == :receiving(order)
+
+  @replicas[order.machine].phase = :settled
+  @outcomes[order] = :done
+}
+
+fn Host.release(edit self, order: Order) {
+  _ = @replicas.swap_remove(order.machine)
+  @outcomes[order] = :done
+}
+
+fn Host.abort(edit self, order: Order) {
+  match @phase(order.machine) {
+    some(:receiving(open)) if open == order => _ = @replicas.swap_remove(order.machine)
+    some(:sending(open, _) | :handed_over(open)) if open == order =>
+      @replicas[order.machine].phase = :settled
+    else => {}
+  }
+
+  @outcomes[order] = :aborted
+}
+
+// What the host sends after it has received this signal.
+pub fn Host.answer(self, order: Order, signal: Signal) -> List<Packet> {
+  outcome = @outcomes.get(order) else {
+    return if @request(order) is some(packet) { [packet] } else { [] }
+  }
+
+  report = Packet.to_controller(Report { host: @id, confirmation: (order, outcome) })
+  if order.action is not :move or signal is :ended(_) { return [report] }
+  [report, @to_peer(order, :ended(outcome))]
+}
+
+// What the host sends at every tick.
+pub fn Host.reminders(self) -> List<Packet> {
+  var packets = @open_orders().filter_map(order => @request(order))
+  packets.push(:to_controller(Report { host: @id }))
+  packets
+}
+
+pub fn Host.open_orders(self) -> List<Order> {
+  @replicas.filter_map((_, replica) => replica.open_order())
+}
+
+// Asks the other host for the next step of a move.
+fn Host.request(self, order: Order) -> Packet? {
+  phase = @phase(order.machine)
+  if phase == :receiving(order) { return @to_peer(order, :ready) }
+  if phase == :handed_over(order) { return @to_peer(order, :handover) }
+  none
+}
+
+fn Host.to_peer(self, order: Order, signal: Signal) -> Packet {
+  :to_host(Message { to: order.peer_of(@id), order, signal })
+}
