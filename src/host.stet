@@ -57,7 +57,20 @@ fn Host.has_room_for(self, machine: Machine) -> Bool {
 }
 
 // Gives the host a machine that it has from the start. Returns false if it can't take it.
-pub fn Host.install(edit self, machine: Machine) -> Bool { @add_replica(machine, :settled) }
+pub fn Host.install(edit self, machine: Machine) -> Bool {
+  claim if result { is_installed(old self, self, machine) }
+
+  @add_replica(machine, :settled)
+}
+
+pub spec fn is_installed(before: Host, after: Host, machine: Machine) -> Bool {
+  after.id == before.id
+    and identical(after.outcomes, before.outcomes)
+    and after.phase(machine) == :settled
+    and every other: Machine {
+      other == machine or after.phase(other) == before.phase(other)
+    }
+}
 
 fn Host.add_replica(edit self, machine: Machine, phase: Phase) -> Bool {
   if @replicas.has(machine) or not @has_room_for(machine) { return false }
@@ -65,7 +78,49 @@ fn Host.add_replica(edit self, machine: Machine, phase: Phase) -> Bool {
   true
 }
 
+// Every way in which a signal may change a host. The proofs about a cluster build on this.
+pub spec fn is_legal_step(before: Host, after: Host, order: Order, signal: Signal) -> Bool {
+  was = before.phase(order.machine)
+  now = after.phase(order.machine)
+  outcome = after.outcomes.get(order)
+  is_legal = if before.outcomes.has(order) {
+    now == was and outcome == before.outcomes.get(order)
+  } else if now == was {
+    outcome is none
+      or (not before.is_open(order) and (outcome == :aborted or order.action != :move))
+  } else {
+    match (was, now, outcome) {
+      (none, some(:receiving(open)), none) =>
+        open == order and order.action is :move and before.id == order.destination
+      (some(:receiving(open)), some(:settled), some(:done)) => open == order and signal is :handover
+      (some(:receiving(open)), none, some(:aborted)) => open == order
+      (some(:settled), some(:sending(open, _)), none) => open == order and signal is :ready
+      (some(:sending(open, _)), some(:handed_over(next)), none) => open == order and next == order
+      (some(:sending(open, _)), some(:settled), some(:aborted)) => open == order
+      (some(:handed_over(open)), none, some(:done)) => open == order and signal == :ended(:done)
+      (some(:handed_over(open)), some(:settled), some(:aborted)) =>
+        open == order and signal == :ended(:aborted)
+      else => false
+    }
+  }
+
+  is_legal
+    and after.id == before.id
+    and every other: Machine {
+      other == order.machine or after.phase(other) == before.phase(other)
+    }
+    and every other: Order {
+      other == order or after.outcomes.get(other) == before.outcomes.get(other)
+    }
+}
+
+fn Host.is_open(self, order: Order) -> Bool {
+  @replicas.get(order.machine) is some(replica) and replica.open_order() == order
+}
+
 pub fn Host.receive(edit self, order: Order, signal: Signal, now: Duration) {
+  claim is_legal_step(old self, self, order, signal)
+
   // A moving machine's copy is kept, and stays in memory, until the host knows the outcome.
   claim every machine, was in old @replicas {
     if was.open_order() is some(move) and not @outcomes.has(move) {
@@ -81,7 +136,7 @@ pub fn Host.receive(edit self, order: Order, signal: Signal, now: Duration) {
   if @outcomes.has(order) { return }
   phase = @phase(order.machine)
   match signal {
-    :start => if @id == order.destination and phase != :receiving(order) { @start(order) }
+    :start => if @id == order.destination and not @is_open(order) { @start(order) }
     :cancel => if phase != :handed_over(order) { @abort(order) }
     :ready => @send(order, now)
     :handover => if phase == :receiving(order) { @accept(order) }
@@ -148,8 +203,30 @@ fn Host.abort(edit self, order: Order) {
   @outcomes[order] = :aborted
 }
 
+// Whether a packet tells the truth about this host.
+pub spec fn Host.vouches_for(self, packet: Packet) -> Bool {
+  match packet {
+    :to_controller(report) => report.host == @id
+      and if report.confirmation is some((order, outcome)) {
+        @outcomes.get(order) == outcome
+      } else {
+        true
+      }
+    :to_host(Message { to, order, signal }) => to == order.peer_of(@id) and match signal {
+      :ready => @phase(order.machine) == :receiving(order)
+      :handover => @phase(order.machine) == :handed_over(order)
+      :ended(outcome) =>
+        order.action is :move and order.involves(@id) and @outcomes.get(order) == outcome
+      :start | :cancel => false
+    }
+  }
+}
+
 // What the host sends after it has received this signal.
 pub fn Host.answer(self, order: Order, signal: Signal) -> List<Packet> {
+  require order.involves(@id)
+  claim every packet in result { @vouches_for(packet) }
+
   outcome = @outcomes.get(order) else {
     return if @request(order) is some(packet) { [packet] } else { [] }
   }
@@ -161,6 +238,8 @@ pub fn Host.answer(self, order: Order, signal: Signal) -> List<Packet> {
 
 // What the host sends at every tick.
 pub fn Host.reminders(self) -> List<Packet> {
+  claim every packet in result { @vouches_for(packet) }
+
   var packets = @open_orders().filter_map(order => @request(order))
   packets.push(:to_controller(Report { host: @id }))
   packets

@@ -37,6 +37,8 @@ pub fn Order.hosts(self) -> List<HostId> {
   if @action is :move { [@source, @destination] } else { [@source] }
 }
 
+pub fn Order.involves(self, host: HostId) -> Bool { host == @source or host == @destination }
+
 pub fn Order.peer_of(self, host: HostId) -> HostId {
   if host == @source { @destination } else { @source }
 }

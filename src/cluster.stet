@@ -1,0 +1,165 @@
+// All the hosts together. The rules that span hosts are proved here, for any orders from the
+// controller, and for a network that loses, repeats and reorders messages but doesn't invent them.
+part cluster_proof
+
+import ./host { Host, is_legal_step }
+import ./lab { HostId, Lab, Machine }
+import ./protocol { Message, Order, Packet }
+
+pub type Cluster {
+  pub readonly hosts: List<Host>,
+
+  // Every message that one host has sent to another. Any of them may still arrive.
+  sent: Set<Message> = Set(),
+}
+  // No machine has two authoritative copies.
+  claim every machine: Machine { has_no_rivals(@hosts, machine) }
+
+  // A host only sends a machine to one that has reserved memory for it, or has ended the move.
+  claim every id: HostId {
+    every machine: Machine { is_accounted_for(@hosts, id, machine) }
+  }
+
+  claim is_consistent(@hosts)
+  claim every message in @sent { is_truthful(@hosts, message) }
+
+// A copy that was handed over stays authoritative until the destination records the move, even
+// though its own host can't tell when that is.
+pub spec fn is_authoritative(hosts: [Host], id: HostId, machine: Machine) -> Bool {
+  id < hosts.size and match hosts[id].phase(machine) {
+    none | some(:receiving(_)) => false
+    some(:settled | :sending(_, _)) => true
+    some(:handed_over(move)) => not has_arrived(hosts, move)
+  }
+}
+
+spec fn has_arrived(hosts: [Host], move: Order) -> Bool {
+  move.destination < hosts.size and hosts[move.destination].outcomes.get(move) == :done
+}
+
+pub spec fn has_authority(hosts: [Host], machine: Machine) -> Bool {
+  any id: HostId { is_authoritative(hosts, id, machine) }
+}
+
+spec fn has_no_rivals(hosts: [Host], machine: Machine) -> Bool {
+  every a: HostId {
+    every b: HostId {
+      if is_authoritative(hosts, a, machine) and is_authoritative(hosts, b, machine) { a == b }
+    }
+  }
+}
+
+pub fn Cluster.new(lab: Lab) -> Cluster {
+  // Every machine starts with an authoritative copy, where the technician said that it is.
+  claim every entry in lab.machines { is_authoritative(result.hosts, entry.current, entry.machine) }
+
+  hosts = List.filled_by(lab.hosts.size, id => Host.new(id, lab.hosts[id].memory, lab.speed))
+  var cluster = Cluster { hosts }
+  for index, entry in lab.machines {
+    invariant every done in lab.machines[..index] {
+      is_authoritative(cluster.hosts, done.current, done.machine)
+    }
+
+    // allow(slow-guard): it looks the machine up once on each host.
+    cluster.install(entry.current, entry.machine)
+  }
+
+  cluster
+}
+
+fn Cluster.install(edit self, id: HostId, machine: Machine) {
+  require every holder in @hosts { holder.phase(machine) is none }
+  claim is_authoritative(@hosts, id, machine)
+  claim every at: HostId {
+    every other: Machine {
+      if is_authoritative(old @hosts, at, other) { is_authoritative(@hosts, at, other) }
+    }
+  }
+
+  spec before = @hosts
+  if not @hosts[id].install(machine) { panic("the current placement fits in memory") }
+  proof install_keeps_rules(before, @hosts, id, machine)
+}
+
+// Has a host act on a message, and returns what it sends in reply.
+pub fn Cluster.deliver(edit self, message: Message, now: Duration) -> List<Packet> {
+  require message.order.source < @hosts.size, message.order.destination < @hosts.size
+  require message.order.involves(message.to)
+  require message.signal is :start | :cancel or @sent.has(message)
+  claim loses_no_machine(old @hosts, @hosts)
+
+  spec before = @hosts
+  @hosts[message.to].receive(message.order, message.signal, now)
+  proof step_keeps_rules(before, @hosts, message)
+
+  replies = @hosts[message.to].answer(message.order, message.signal)
+  @record_sent(message.to, replies)
+  replies
+}
+
+pub spec fn loses_no_machine(before: [Host], after: [Host]) -> Bool {
+  every machine: Machine {
+    if has_authority(before, machine) { has_authority(after, machine) }
+  }
+}
+
+// Returns what a host sends when its timer fires.
+pub fn Cluster.tick(edit self, id: HostId) -> List<Packet> {
+  claim identical(@hosts, old @hosts)
+
+  reminders = @hosts[id].reminders()
+  @record_sent(id, reminders)
+  reminders
+}
+
+// A crash loses the copying that's under way, which to the host is the same as a cancel.
+pub fn Cluster.crash(edit self, id: HostId, now: Duration) {
+  claim loses_no_machine(old @hosts, @hosts)
+
+  for order in @hosts[id].open_orders() {
+    invariant loses_no_machine(old @hosts, @hosts)
+
+    _ = @deliver(Message { to: id, order, signal: :cancel }, now)
+  }
+}
+
+fn Cluster.record_sent(edit self, sender: HostId, packets: [Packet]) {
+  proved require sender < @hosts.size
+  proved require every packet in packets { @hosts[sender].vouches_for(packet) }
+  claim identical(@hosts, old @hosts)
+
+  for packet in packets {
+    invariant every message in @sent { is_truthful(@hosts, message) }
+
+    :to_host(message) = packet else continue
+    proof vouched_is_truthful(@hosts, sender, message)
+    @sent.add(message)
+  }
+}
+
+// The host that has the machine's authoritative copy.
+pub fn Cluster.owner(self, machine: Machine) -> HostId? {
+  claim every id: HostId { is_authoritative(@hosts, id, machine) == (result == id) }
+
+  // No other copy runs.
+  claim every id, holder in @hosts {
+    if holder.replicas.get(machine) is some(replica) and replica.is_running() { result == id }
+  }
+
+  for id, holder in @hosts {
+    invariant every earlier: HostId {
+      earlier >= id or not is_authoritative(@hosts, earlier, machine)
+    }
+
+    is_owner = match holder.phase(machine) {
+      none | some(:receiving(_)) => false
+      some(:settled | :sending(_, _)) => true
+      some(:handed_over(move)) => @hosts[move.destination].outcomes.get(move) != :done
+    }
+
+    prove is_owner == is_authoritative(@hosts, id, machine)
+    if is_owner { return id }
+  }
+
+  none
+}
