@@ -1,0 +1,128 @@
+// Packs steps into waves. The orders of a wave run at the same time, so none of them may count on
+// memory that another one frees.
+import ./lab { HostId, Lab, Machine }
+import ./protocol { Action, Order }
+import ./snapshot { Place, Snapshot }
+
+pub type Wave = List<Order>
+
+// Changes a machine's place, by moving, suspending or resuming it.
+pub data Step { machine: Machine, to: Place }
+
+pub fn run_on(machine: Machine, host: HostId) -> Step { Step { machine, to: Place { host } } }
+
+// The public fields describe the lab after every step that has been added.
+pub type Schedule {
+  pub readonly start: Snapshot,
+  pub readonly places: List<Place>,
+  pub readonly free: List<Int>,
+  pub readonly running: List<List<Machine>>,  // By host.
+  pub readonly waves: List<Wave> = [],
+
+  // The wave that's being filled. Steps are never added to earlier ones.
+  current: Size = 0,
+
+  // By host, the part of `free` that isn't free yet in the current wave, and the first wave in
+  // which all of it is.
+  releasing: List<Int>,
+  released_by: List<Size>,
+
+  // By wave, the memory that it frees.
+  releases: Map<Size, List<(HostId, Int)>> = Map(),
+
+  // By machine, the first wave after its last step.
+  idle_from: List<Size>,
+}
+
+pub fn Schedule.new(lab: Lab, start: Snapshot) -> Schedule {
+  var running = List.filled(lab.hosts.size, List<Machine>())
+  for id, place in start.places {
+    if not place.is_suspended { running[place.host].push(lab.machines[id].machine) }
+  }
+
+  Schedule {
+    start,
+    places: start.places,
+    free: start.free,
+    running,
+    releasing: List.filled(lab.hosts.size, 0),
+    released_by: List.filled(lab.hosts.size, Size(0)),
+    idle_from: List.filled(lab.machines.size, Size(0)),
+  }
+}
+
+pub fn Schedule.is_idle(self) -> Bool { @current >= @waves.size }
+
+// Whether the machine could be told to run on this host in the current wave.
+pub fn Schedule.can_run_now(self, machine: Machine, host: HostId) -> Bool {
+  @has_room_now(machine, host)
+    and @idle_from[machine.id] <= @current
+    and @has_slots(@current, @places[machine.id].host, host)
+}
+
+fn Schedule.has_room_now(self, machine: Machine, host: HostId) -> Bool {
+  machine.size <= @free[host] - @releasing[host]
+}
+
+fn Schedule.has_slots(self, wave: Size, source: HostId, destination: HostId) -> Bool {
+  source == destination or (@has_slot(wave, source) and @has_slot(wave, destination))
+}
+
+fn Schedule.has_slot(self, wave: Size, host: HostId) -> Bool {
+  orders = @waves.get(wave) else return @start.can_transfer(host)
+  orders.count(order => order.action is :move and order.involves(host)) < @start.slots[host]
+    and orders.count(order => order.action is :move) != @start.lab_slots
+}
+
+// Puts the step in the earliest wave that's sure to have memory and transfer slots for it.
+pub fn Schedule.add(edit self, step: Step) {
+  require @start.can_reach(step.machine, step.to.host)
+  require step.to.is_suspended or step.machine.size <= @free[step.to.host]
+
+  Step { machine, to } = step
+  from = @places[machine.id]
+  wave = @earliest_wave(step)
+  @waves.grow_to(wave + 1, [])
+  @waves[wave].push(Order {
+    wave: @start.next_wave + wave,
+    action: action_between(from, to),
+    machine,
+    source: from.host,
+    destination: to.host,
+  })
+
+  @places[machine.id] = to
+  @idle_from[machine.id] = wave + 1
+  if not from.is_suspended {
+    @running[from.host].retain(other => other != machine)
+    @free[from.host] += machine.size
+    @releasing[from.host] += machine.size
+    @released_by[from.host] = max(@released_by[from.host], wave + 1)
+    @releases.get_or_insert(wave, []).push((from.host, machine.size))
+  }
+
+  if not to.is_suspended {
+    @running[to.host].push(machine)
+    @free[to.host] -= machine.size
+  }
+}
+
+fn Schedule.earliest_wave(self, step: Step) -> Size {
+  Step { machine, to } = step
+  var wave = max(@current, @idle_from[machine.id])
+  if not to.is_suspended and not @has_room_now(machine, to.host) {
+    wave = max(wave, @released_by[to.host])
+  }
+
+  while not @has_slots(wave, @places[machine.id].host, to.host) { wave += 1 }
+  wave
+}
+
+fn action_between(from: Place, to: Place) -> Action {
+  if from.host != to.host { :move } else if to.is_suspended { :suspend } else { :resume }
+}
+
+pub fn Schedule.close_wave(edit self) {
+  for (host, size) in @releases.swap_remove(@current) else [] { @releasing[host] -= size }
+  @current += 1
+}

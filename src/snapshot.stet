@@ -1,0 +1,48 @@
+// What the controller knows about the lab when it makes a plan.
+import ./lab { HostId, Lab, Machine }
+
+pub data Place { host: HostId, is_suspended: Bool = false }
+
+// What a plan may do with a machine.
+pub type Freedom = movable | resume_only | frozen
+
+pub data Snapshot {
+  places: List<Place>,     // By machine.
+  freedom: List<Freedom>,  // By machine.
+  free: List<Int>,         // By host, the megabytes that are certainly free.
+  slots: List<Int>,        // By host, how many moves it can join at once. That's 0 if it's silent.
+  lab_slots: Int?,
+  next_wave: Size = 1,
+}
+
+// The lab when every host is answering and no order is open.
+pub fn Snapshot.at_rest(lab: Lab, places: [Place]) -> Snapshot {
+  var free = lab.hosts.map(host => Int(host.memory))
+  for id, place in places {
+    if not place.is_suspended { free[place.host] -= lab.machines[id].machine.size }
+  }
+
+  Snapshot {
+    places,
+    freedom: List.filled(places.size, Freedom.movable),
+    free,
+    slots: lab.hosts.map(host => Int(host.transfers)),
+    lab_slots: lab.transfers,
+  }
+}
+
+pub fn starting_places(lab: Lab) -> List<Place> {
+  lab.machines.map(entry => Place { host: entry.current })
+}
+
+pub fn Snapshot.can_transfer(self, host: HostId) -> Bool { @slots[host] > 0 and @lab_slots != 0 }
+
+// Whether a plan may have the machine run on this host, given enough memory.
+pub fn Snapshot.can_reach(self, machine: Machine, host: HostId) -> Bool {
+  source = @places[machine.id].host
+  match @freedom[machine.id] {
+    :movable => host == source or (@can_transfer(source) and @can_transfer(host))
+    :resume_only => host == source
+    :frozen => false
+  }
+}
