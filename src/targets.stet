@@ -1,0 +1,96 @@
+// Chooses where a plan should leave each machine. That's its desired host if possible, but a host
+// may be silent, or be asked to hold too much, and a machine that has to stay behind takes room
+// that was meant for others.
+import ./lab { HostId, Lab, Machine, MachineEntry }
+import ./snapshot { Snapshot }
+
+// By machine, the host to run it on, or none to leave it as it is.
+pub type Targets = List<HostId?>
+
+type Draft {
+  targets: Targets,
+  room: List<Int>,  // By host, the memory that would be left. It's negative if that's overfull.
+}
+
+// The targets fit in the hosts' memory all at once.
+pub fn choose(lab: Lab, start: Snapshot) -> Targets {
+  var draft = Draft { targets: List<HostId?>.filled(lab.machines.size, none), room: start.free }
+  for MachineEntry { machine, desired, .. } in lab.machines {
+    if start.freedom[machine.id] is :frozen { continue }
+    place = start.places[machine.id]
+    if not place.is_suspended { draft.room[place.host] += machine.size }
+    draft.assign(machine, if start.can_reach(machine, desired) { desired } else { place.host })
+  }
+
+  draft.relieve_overfull_hosts(lab, start)
+  draft.use_leftover_room(lab, start)
+  draft.targets
+}
+
+fn Draft.assign(edit self, machine: Machine, target: HostId?) {
+  if @targets[machine.id] is some(host) { @room[host] += machine.size }
+  if target is some(host) { @room[host] -= machine.size }
+  @targets[machine.id] = target
+}
+
+fn Draft.relieve_overfull_hosts(edit self, lab: Lab, start: Snapshot) {
+  var diverted = Set<Machine>()  // Each machine is diverted at most once, so that this ends.
+  while @room.find_where(room => room < 0) is some(host) {
+    guests = lab.machines.filter(entry => @targets[entry.machine.id] == host)
+    strays = guests.filter(entry => entry.desired != host and not diverted.has(entry.machine))
+    if @find_diversion(start, strays) is some((machine, spare)) {
+      diverted.add(machine)
+      @assign(machine, spare)
+    } else {
+      @turn_one_away(start, host, guests.map(entry => entry.machine))
+    }
+  }
+}
+
+// A machine that won't reach its desired host anyway may as well wait on one that has room.
+fn Draft.find_diversion(self, start: Snapshot, strays: [MachineEntry]) -> (Machine, HostId)? {
+  for MachineEntry { machine, .. } in strays {
+    for host, room in @room {
+      if machine.size <= room and start.can_reach(machine, host) { return (machine, host) }
+    }
+  }
+
+  none
+}
+
+// Suspended machines are turned away last, since they might then have nowhere to run.
+fn Draft.turn_one_away(edit self, start: Snapshot, host: HostId, guests: [Machine]) {
+  excess = -@room[host]
+  arrivals = guests.filter(machine => start.places[machine.id] != snapshot.Place { host })
+  chosen = arrivals.min_by(machine => {
+    place = start.places[machine.id]
+    overfills_own_host = machine.size > @room[place.host]
+    (place.is_suspended, overfills_own_host, machine.is_in_use, misfit(machine, excess))
+  }) else panic("the machines that are running on a host fit there")
+
+  source = start.places[chosen.id].host
+  @assign(chosen, if source == host { none } else { source })
+}
+
+// A sort key that prefers the smallest machine that frees enough memory, or else the largest.
+pub fn misfit(machine: Machine, needed: Int) -> (Bool, Int) {
+  (machine.size < needed, (machine.size - needed).abs())
+}
+
+// Turning a large machine away can leave room for a smaller one that was turned away before it.
+fn Draft.use_leftover_room(edit self, lab: Lab, start: Snapshot) {
+  loop {
+    before = @targets
+    for MachineEntry { machine, desired, .. } in lab.machines {
+      for host in [desired, start.places[machine.id].host] {
+        if @targets[machine.id] == host { break }
+        if start.can_reach(machine, host) and machine.size <= @room[host] {
+          @assign(machine, host)
+          break
+        }
+      }
+    }
+
+    if @targets == before { return }
+  }
+}
