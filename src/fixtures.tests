@@ -1,4 +1,5 @@
 // Helpers that the tests of several modules share.
+import random
 import ./lab { Lab }
 import ./lab_file
 import ./protocol { Order }
@@ -23,4 +24,33 @@ fn order_outline(lab: Lab, order: Order) -> Text {
   } else {
     "{order.action} {name}"
   }
+}
+
+// A small lab whose hosts have little or no spare memory. Both placements fit, unless
+// `may_overbook`, and then only the current one has to.
+pub fn random_lab(
+  edit rng: random.Rng,
+  in_use_share: F64,
+  may_overbook: Bool,
+  class_in: Duration = 1h,
+) -> Lab {
+  host_count = rng.between(2, 5)
+  var before = List.filled(host_count, 0), after = List.filled(host_count, 0), machines = ""
+  for id in 0..rng.between(1, 12) {
+    (size, current, desired) = (rng.between(1, 4), rng.below(host_count), rng.below(host_count))
+    before[current] += size
+    if not may_overbook { after[desired] += size }
+    mark = if rng.chance(in_use_share) { "in-use" } else { "" }
+    machines.add("machine m{id} {size}G h{current} -> h{desired} {mark};")
+  }
+
+  var hosts = ""
+  for id in 0..host_count {
+    spare = if rng.chance(0.3) { rng.between(1, 3) } else { 0 }
+    memory = max(max(before[id], after[id]) + spare, 1)
+    hosts.add("host h{id} {memory}G transfers {rng.between(1, 3)};")
+  }
+
+  limit = if rng.chance(0.5) { "transfers {rng.between(1, 3)}" } else { "" }
+  lab_of("{hosts}{machines}{limit}", class_in)
 }

@@ -55,14 +55,13 @@ pub fn Schedule.is_idle(self) -> Bool { @current >= @waves.size }
 
 // Whether the machine could be told to run on this host in the current wave.
 pub fn Schedule.can_run_now(self, machine: Machine, host: HostId) -> Bool {
-  @has_room_now(machine, host)
+  machine.size <= @free_now(host)
     and @idle_from[machine.id] <= @current
     and @has_slots(@current, @places[machine.id].host, host)
 }
 
-fn Schedule.has_room_now(self, machine: Machine, host: HostId) -> Bool {
-  machine.size <= @free[host] - @releasing[host]
-}
+// The memory that a step can take without waiting for another one to free it.
+pub fn Schedule.free_now(self, host: HostId) -> Int { @free[host] - @releasing[host] }
 
 fn Schedule.has_slots(self, wave: Size, source: HostId, destination: HostId) -> Bool {
   source == destination or (@has_slot(wave, source) and @has_slot(wave, destination))
@@ -110,7 +109,7 @@ pub fn Schedule.add(edit self, step: Step) {
 fn Schedule.earliest_wave(self, step: Step) -> Size {
   Step { machine, to } = step
   var wave = max(@current, @idle_from[machine.id])
-  if not to.is_suspended and not @has_room_now(machine, to.host) {
+  if not to.is_suspended and machine.size > @free_now(to.host) {
     wave = max(wave, @released_by[to.host])
   }
 

@@ -1,0 +1,97 @@
+import random
+import ./fixtures { first_snapshot, lab_of, outline, random_lab }
+
+// Carries out a plan, checks each wave against the spec, and returns where the machines end up.
+fn replay(room: Lab, waves: [Wave]) -> List<Place> {
+  var places = room.machines.map(entry => Place { host: entry.current })
+  for wave in waves {
+    expect not wave.is_empty() and Set.of(wave.map(order => order.machine)).size == wave.size
+    moves = wave.filter(order => order.action is :move)
+    if room.transfers is some(limit) { expect moves.size <= limit }
+    for id, host in room.hosts {
+      expect moves.count(order => order.source == id or order.destination == id) <= host.transfers
+      resident = room.machines.filter(entry => places[entry.machine.id] == Place { host: id })
+      arriving = wave.filter(order => order.destination == id and order.action is not :suspend)
+      expect resident.sum(entry => entry.machine.size) + arriving.sum(order => order.machine.size)
+        <= host.memory
+    }
+
+    for order in wave {
+      was = places[order.machine.id]
+      expect was.host == order.source
+      if order.action is :suspend { expect not order.machine.is_in_use and not was.is_suspended }
+      if order.action is :resume { expect was.is_suspended }
+      places[order.machine.id] = Place {
+        host: order.destination,
+        is_suspended: order.action is :suspend,
+      }
+    }
+  }
+
+  places
+}
+
+fn planned(lines: Str, class_in: Duration = 1h) -> Text {
+  room = lab_of(lines, class_in)
+  waves = plan(room, first_snapshot(room))
+  _ = replay(room, waves)
+  outline(room, waves)
+}
+
+const swap = "host a 2G; host b 2G; machine x 2G a -> b in-use; machine y 2G b -> a"
+
+test "a chain needs no temporary stop" {
+  expect planned("host a 1G; host b 1G; host c 1G; machine x 1G a -> b; machine y 1G b -> c")
+    == "y>c | x>b"
+}
+
+test "a circular wait is broken by parking if there's room, and otherwise by suspending" {
+  expect planned("host c 2G; {swap}") == "y>c | x>b | y>a"
+  expect planned("host c 1G; {swap}") == "suspend y | x>b | y>a"
+}
+
+test "one suspension serves a whole exchange" {
+  machines = "machine w 1G a -> b; machine x 1G a -> b; machine y 1G b -> a; machine z 1G b -> a"
+  expect planned("host a 2G; host b 2G; {machines}") == "suspend y | w>b | z>a | x>b | y>a"
+}
+
+test "separate circles are broken in the same wave" {
+  other = "host c 1G; host d 1G; machine v 1G c -> d; machine w 1G d -> c"
+  expect planned("{swap}; {other}") == "suspend y, suspend w | x>b, v>d | y>a, w>c"
+}
+
+test "several small machines make way for a large one" {
+  machines = "machine x 2G a -> b in-use; machine y 1G b -> a in-use; machine z 1G b -> a"
+  expect planned("host a 2G; host b 2G; host c 1G; {machines}")
+    == "y>c, suspend z | x>b | y>a | z>a"
+}
+
+test "an idle bystander makes way when the whole circle is in use" {
+  expect planned("host c 2G; machine z 2G c; {swap} in-use")
+    == "suspend z | y>c | x>b | y>a | resume z"
+}
+
+test "a circle that can't be broken is left alone, and doesn't hold up the rest" {
+  expect planned("{swap} in-use") == ""
+  expect planned("{swap} in-use; host c 1G; host d 1G; machine z 1G c -> d") == "z>d"
+}
+
+test "idle machines always reach a placement that fits" (seed: u64) {
+  var rng = random.new(seed)
+  room = random_lab(edit rng, in_use_share: 0.0, may_overbook: false)
+  places = replay(room, plan(room, first_snapshot(room)))
+  expect places == room.machines.map(entry => Place { host: entry.desired })
+}
+
+test "no plan leaves a machine suspended, or takes one off its desired host for good" (
+  seed: u64,
+  may_overbook: Bool,
+) {
+  var rng = random.new(seed)
+  room = random_lab(edit rng, rng.float(), may_overbook)
+  places = replay(room, plan(room, first_snapshot(room)))
+  for id, entry in room.machines {
+    expect not places[id].is_suspended
+    if entry.current == entry.desired { expect places[id].host == entry.desired }
+  }
+}
