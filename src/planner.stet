@@ -1,9 +1,14 @@
 // Orders the moves that take a lab from a snapshot toward its desired placement.
 import ./detours { Detour }
 import ./lab { HostId, Lab, Machine }
-import ./schedule { Schedule, Step, Wave, run_on }
+import ./schedule { Schedule, Step, Wave, move_time, run_on, waves_within }
 import ./snapshot { Place, Snapshot }
 import ./targets { Targets }
+
+// A patient plan only takes a detour when nothing else can move. A hurried one also takes one
+// whenever a circle of hosts has transfer slots to spare, which disturbs more machines but
+// finishes sooner.
+type Pace = patient | hurried
 
 // A plan that's being worked out.
 type Attempt {
@@ -12,11 +17,17 @@ type Attempt {
   goals: List<Step>,  // The step that puts each machine on its target, most urgent first.
 }
 
-// A plan never leaves a machine at a temporary stop. It has no waves unless it improves on the
-// snapshot, so planning again and again comes to an end.
-pub fn plan(lab: Lab, start: Snapshot) -> List<Wave> {
-  schedule = complete_schedule(lab, start)
-  if score(lab, schedule.places) > score(lab, start.places) { schedule.waves } else { [] }
+// A plan fits in the time that's left, if there's a limit, and never ends partway through a detour.
+// It has no waves unless it improves on the snapshot, so planning again and again comes to an end.
+pub fn plan(lab: Lab, start: Snapshot, time_left: Duration?) -> List<Wave> {
+  var best = Schedule.new(lab, start)
+  for pace in Pace.all {
+    (candidate, was_short_of_time) = complete_schedule(lab, start, pace, time_left)
+    if score(lab, candidate.places) > score(lab, best.places) { best = candidate }
+    if not was_short_of_time { break }
+  }
+
+  best.waves
 }
 
 // How many machines are running, and how many of them are on their desired hosts.
@@ -27,15 +38,43 @@ fn score(lab: Lab, places: [Place]) -> (Int, Int) {
   )
 }
 
-// An attempt that gets stuck may have machines at temporary stops. So it's thrown away, and the
-// next one leaves out some of the machines that held it up.
-fn complete_schedule(lab: Lab, take start: Snapshot) -> Schedule {
+// An attempt that gets stuck or runs late may have machines at temporary stops. So it's thrown
+// away, and the next one leaves out some of the machines that held it up. Also returns whether any
+// attempt ran late.
+fn complete_schedule(
+  lab: Lab,
+  take start: Snapshot,
+  pace: Pace,
+  time_left: Duration?,
+) -> (Schedule, Bool) {
+  for entry in lab.machines {
+    if time_left is some(time) and move_time(lab, entry.machine) > time {
+      start.hold_back(entry.machine)
+    }
+  }
+
+  var was_short_of_time = false
   loop {
     var attempt = Attempt.new(lab, start)
-    obstacles = attempt.fill_waves()
-    if obstacles.is_empty() { return attempt.schedule }
-    for machine in obstacles { start.freedom[machine.id] = :frozen }
+    attempt.fill_waves(pace)
+    var left_out = worst_obstacles(attempt.waiting())
+    if left_out.is_empty() and time_left is some(time) {
+      left_out = latecomers(lab, attempt.schedule, time)
+      if not left_out.is_empty() { was_short_of_time = true }
+    }
+
+    if left_out.is_empty() { return (attempt.schedule, was_short_of_time) }
+    for machine in left_out { start.hold_back(machine) }
   }
+}
+
+// The machines that have orders after the time is up. One that was already suspended needs its
+// order in order to run at all, so it's only given up when no other is late.
+fn latecomers(lab: Lab, schedule: Schedule, time: Duration) -> List<Machine> {
+  late_waves = schedule.waves[waves_within(lab, schedule.waves, time)..]
+  late = Set.of(late_waves.flat_map(wave => wave.map(order => order.machine))).keys()
+  running = late.filter(machine => not schedule.start.places[machine.id].is_suspended)
+  if running.is_empty() { late } else { running }
 }
 
 fn Attempt.new(lab: Lab, start: Snapshot) -> Attempt {
@@ -51,17 +90,16 @@ fn urgency(machine: Machine, place: Place) -> (Bool, Bool, Int) {
   (not place.is_suspended, not machine.is_in_use, -machine.size)
 }
 
-// Returns the machines to leave out of the next attempt, which are none if this one is complete.
-fn Attempt.fill_waves(edit self) -> List<Machine> {
+// Adds waves until every machine is on its target, or none of the rest can get there.
+fn Attempt.fill_waves(edit self, pace: Pace) {
   loop {
-    waiting = @waiting()
-    for goal in waiting {
+    for goal in @waiting() {
       if @schedule.can_run_now(goal.machine, goal.to.host) { @schedule.add(goal) }
     }
 
-    if @schedule.is_idle() { @break_circles(waiting) }
-    if @schedule.is_idle() { @take_any_detour(waiting) }
-    if @schedule.is_idle() { return worst_obstacles(waiting) }
+    if @schedule.is_idle() or pace is :hurried { @break_circles() }
+    if @schedule.is_idle() { @take_any_detour() }
+    if @schedule.is_idle() { return }
     @schedule.close_wave()
   }
 }
@@ -94,15 +132,17 @@ fn worst_obstacles(waiting: [Step]) -> List<Machine> {
 }
 
 // Takes the cheapest detour in each circle of hosts that are waiting on each other.
-fn Attempt.break_circles(edit self, waiting: [Step]) {
+fn Attempt.break_circles(edit self) {
   var departures = Map<HostId, Step>()
-  for goal in waiting {
+  for goal in @waiting() {
     place = @schedule.places[goal.machine.id]
     if not place.is_suspended and not departures.has(place.host) { departures[place.host] = goal }
   }
 
+  departures.retain((host, _) => @schedule.has_slot_now(host))
   for circle in circles(departures) {
-    options = circle.filter_map(goal => @find_detour(goal))
+    blocked = circle.filter(goal => goal.machine.size > @schedule.free[goal.to.host])
+    options = blocked.filter_map(goal => @find_detour(goal))
     if options.min_by(detour => detour.cost()) is some(detour) { @take_detour(detour) }
   }
 }
@@ -124,8 +164,8 @@ fn circles(take departures: Map<HostId, Step>) -> List<List<Step>> {
   found
 }
 
-fn Attempt.take_any_detour(edit self, waiting: [Step]) {
-  for goal in waiting {
+fn Attempt.take_any_detour(edit self) {
+  for goal in @waiting() {
     detour = @find_detour(goal) else continue
     @take_detour(detour)
     return

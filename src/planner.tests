@@ -3,10 +3,12 @@ import ./fixtures { first_snapshot, lab_of, outline, random_lab }
 
 // Carries out a plan, checks each wave against the spec, and returns where the machines end up.
 fn replay(room: Lab, waves: [Wave]) -> List<Place> {
-  var places = room.machines.map(entry => Place { host: entry.current })
+  var places = room.machines.map(entry => Place { host: entry.current }), seconds = 0
   for wave in waves {
     expect not wave.is_empty() and Set.of(wave.map(order => order.machine)).size == wave.size
     moves = wave.filter(order => order.action is :move)
+    seconds += moves.map(order => order.machine.size / 128 + 2).max() else 1
+    expect seconds <= room.class_in.seconds()
     if room.transfers is some(limit) { expect moves.size <= limit }
     for id, host in room.hosts {
       expect moves.count(order => order.source == id or order.destination == id) <= host.transfers
@@ -33,7 +35,7 @@ fn replay(room: Lab, waves: [Wave]) -> List<Place> {
 
 fn planned(lines: Str, class_in: Duration = 1h) -> Text {
   room = lab_of(lines, class_in)
-  waves = plan(room, first_snapshot(room))
+  waves = plan(room, first_snapshot(room), room.class_in)
   _ = replay(room, waves)
   outline(room, waves)
 }
@@ -76,10 +78,29 @@ test "a circle that can't be broken is left alone, and doesn't hold up the rest"
   expect planned("{swap} in-use; host c 1G; host d 1G; machine z 1G c -> d") == "z>d"
 }
 
+test "a swap isn't begun unless it can be finished before class" {
+  expect planned(swap, class_in: 37s) == "suspend y | x>b | y>a"
+  expect planned(swap, class_in: each(36s, 0s)) == ""
+}
+
+test "a machine that's too large to move in time doesn't hold up a small one" {
+  expect planned("host a 9G; host b 9G; machine x 8G a -> b; machine y 1G a -> b", 30s) == "y>b"
+}
+
+test "more machines are suspended when that's the only way to finish in time" {
+  hosts = "host a 3G transfers 4; host b 3G transfers 4"
+  machines = List.filled_by(3, id => "machine x{id} 1G a -> b; machine y{id} 1G b -> a").join(";")
+  (class_in, suspensions) = each((61s, 1), (55s, 2))
+  room = lab_of("{hosts}; {machines}", class_in)
+  waves = plan(room, first_snapshot(room), class_in)
+  expect replay(room, waves) == room.machines.map(entry => Place { host: entry.desired })
+  expect outline(room, waves).count("suspend") == suspensions
+}
+
 test "idle machines always reach a placement that fits" (seed: u64) {
   var rng = random.new(seed)
   room = random_lab(edit rng, in_use_share: 0.0, may_overbook: false)
-  places = replay(room, plan(room, first_snapshot(room)))
+  places = replay(room, plan(room, first_snapshot(room), room.class_in))
   expect places == room.machines.map(entry => Place { host: entry.desired })
 }
 
@@ -88,8 +109,8 @@ test "no plan leaves a machine suspended, or takes one off its desired host for 
   may_overbook: Bool,
 ) {
   var rng = random.new(seed)
-  room = random_lab(edit rng, rng.float(), may_overbook)
-  places = replay(room, plan(room, first_snapshot(room)))
+  room = random_lab(edit rng, rng.float(), may_overbook, each(1h, 2m, 40s))
+  places = replay(room, plan(room, first_snapshot(room), room.class_in))
   for id, entry in room.machines {
     expect not places[id].is_suspended
     if entry.current == entry.desired { expect places[id].host == entry.desired }

@@ -1,10 +1,31 @@
 // Packs steps into waves. The orders of a wave run at the same time, so none of them may count on
 // memory that another one frees.
-import ./lab { HostId, Lab, Machine }
-import ./protocol { Action, Order }
+import ./lab { HostId, Lab, Machine, copy_time }
+import ./protocol { Action, Order, tick_interval }
 import ./snapshot { Place, Snapshot }
 
 pub type Wave = List<Order>
+
+// How long a move takes if no message is lost. The handover and its confirmation take a tick each.
+pub fn move_time(lab: Lab, machine: Machine) -> Duration {
+  copy_time(machine, lab.speed) + tick_interval * 2
+}
+
+pub fn wave_time(lab: Lab, wave: Wave) -> Duration {
+  moves = wave.filter(order => order.action is :move)
+  moves.map(order => move_time(lab, order.machine)).max() else tick_interval
+}
+
+// How many of the first waves can be finished in this time.
+pub fn waves_within(lab: Lab, waves: [Wave], time: Duration) -> Size {
+  var elapsed = 0s
+  for index, wave in waves {
+    elapsed += wave_time(lab, wave)
+    if elapsed > time { return index }
+  }
+
+  waves.size
+}
 
 // Changes a machine's place, by moving, suspending or resuming it.
 pub data Step { machine: Machine, to: Place }
@@ -62,6 +83,8 @@ pub fn Schedule.can_run_now(self, machine: Machine, host: HostId) -> Bool {
 
 // The memory that a step can take without waiting for another one to free it.
 pub fn Schedule.free_now(self, host: HostId) -> Int { @free[host] - @releasing[host] }
+
+pub fn Schedule.has_slot_now(self, host: HostId) -> Bool { @has_slot(@current, host) }
 
 fn Schedule.has_slots(self, wave: Size, source: HostId, destination: HostId) -> Bool {
   source == destination or (@has_slot(wave, source) and @has_slot(wave, destination))

@@ -46,3 +46,9 @@ pub fn Snapshot.can_reach(self, machine: Machine, host: HostId) -> Bool {
     :frozen => false
   }
 }
+
+// Takes away some of a plan's freedom with the machine, and all of it if it's called twice.
+pub fn Snapshot.hold_back(edit self, machine: Machine) {
+  may_resume = @freedom[machine.id] is :movable and @places[machine.id].is_suspended
+  @freedom[machine.id] = if may_resume { :resume_only } else { :frozen }
+}
