@@ -1,0 +1,215 @@
+// The rules that the controller follows. It knows where the machines start, and after that only
+// what the hosts' reports tell it.
+import ./lab { HostId, Lab }
+import ./planner
+import ./protocol { Message, Order, Outcome, Report }
+import ./schedule { Wave, waves_within }
+import ./snapshot { Place, Snapshot, starting_places }
+
+// A host that hasn't been heard from for this long is left out of plans.
+pub const silence_limit = 10s
+
+// How long a canceled order holds up the next wave.
+const cancel_wait = 5s
+
+// After a stop there's no deadline, so this is what ends the retries on a hopeless network.
+const rescue_plan_limit = 3
+
+pub type Event =
+  | wave_started(Wave)
+  | confirmed(Order, Outcome)
+  | went_silent(HostId)
+  | came_back(HostId)
+  | replanned
+
+type Stage =
+  | working
+  | rescuing(plans_left: Size)  // It has been stopped, and only gets suspended machines running.
+  | finished
+
+// An order that at least one of its hosts hasn't confirmed.
+data OpenOrder { awaiting: List<HostId>, was_suspended: Bool, canceled_at: Duration? = none }
+
+pub type Controller {
+  lab: Lab,
+  pub readonly places: List<Place>,  // By machine, where it was last confirmed to be.
+  last_heard: List<Duration>,        // By host.
+  silent: Set<HostId> = Set(),
+  open: Map<Order, OpenOrder> = Map(),
+  stage: Stage = :working,
+  plan: List<Wave> = [],  // The waves that haven't started.
+  needs_plan: Bool = true,
+  next_wave: Size = 1,
+  events: List<Event> = [],
+}
+
+pub fn Controller.new(lab: Lab) -> Controller {
+  Controller { lab, places: starting_places(lab), last_heard: List.filled(lab.hosts.size, 0s) }
+}
+
+pub fn Controller.is_finished(self) -> Bool { @stage is :finished }
+
+pub fn Controller.unconfirmed_orders(self) -> List<Order> { @open.keys() }
+
+// Returns what has happened since the last call.
+pub fn Controller.take_events(edit self) -> List<Event> { replace(edit @events, []) }
+
+pub fn Controller.receive(edit self, report: Report, now: Duration) {
+  @last_heard[report.host] = now
+  if @silent.has(report.host) {
+    _ = @silent.swap_remove(report.host)
+    @events.push(:came_back(report.host))
+    @reconsider(report.host, now)
+  }
+
+  if report.confirmation is some((order, outcome)) { @confirm(report.host, order, outcome) }
+}
+
+// Cancels the orders of a host that has fallen silent or come back, and has the next plan wait a
+// little for the answers.
+fn Controller.reconsider(edit self, host: HostId, now: Duration) {
+  for order, edit open in @open {
+    if order.involves(host) { open.canceled_at = now }
+  }
+
+  @needs_plan = true
+}
+
+fn Controller.confirm(edit self, host: HostId, order: Order, outcome: Outcome) {
+  edit open = @open.get(order) else return
+  if open.is_in_doubt(order) {
+    @events.push(:confirmed(order, outcome))
+    if outcome is :done {
+      @places[order.machine.id] = Place {
+        host: order.destination,
+        is_suspended: order.action is :suspend,
+      }
+    }
+  }
+
+  if outcome is :aborted or open.canceled_at is not none { @needs_plan = true }
+  open.awaiting.retain(other => other != host)
+  if open.awaiting.is_empty() { _ = @open.swap_remove(order) }
+}
+
+fn OpenOrder.is_in_doubt(self, order: Order) -> Bool { @awaiting == order.hosts() }
+
+// Gives up on the desired placement. Orders that will get a suspended machine running carry on.
+pub fn Controller.stop(edit self, now: Duration) {
+  if @stage is not :working { return }
+  @stage = :rescuing(rescue_plan_limit)
+  @needs_plan = true
+  for _, edit open in @open {
+    if not open.was_suspended { open.canceled_at = now }
+  }
+}
+
+// Returns what the controller sends when its timer fires.
+pub fn Controller.tick(edit self, now: Duration) -> List<Message> {
+  @notice_silence(now)
+  if not @is_finished() and @is_wave_over(now) { @advance(now) }
+
+  var messages = List<Message>()
+  for order, open in @open {
+    if open.is_in_doubt(order) and open.canceled_at is none {
+      messages.push(Message { to: order.destination, order, signal: :start })
+    } else {
+      // A cancel can't undo an order, so it also serves to ask for a lost confirmation.
+      for to in open.awaiting { messages.push(Message { to, order, signal: :cancel }) }
+    }
+  }
+
+  messages
+}
+
+fn Controller.notice_silence(edit self, now: Duration) {
+  for host in 0..@lab.hosts.size {
+    if now - @last_heard[host] < silence_limit or @silent.has(host) { continue }
+    @silent.add(host)
+    @events.push(:went_silent(host))
+    @reconsider(host, now)
+  }
+}
+
+fn Controller.is_wave_over(self, now: Duration) -> Bool {
+  @open.all((_, open) => {
+    open.canceled_at is some(time)
+      and (now - time >= cancel_wait or open.awaiting.all(host => @silent.has(host)))
+  })
+}
+
+fn Controller.advance(edit self, now: Duration) {
+  time_left = @lab.class_in - now
+  is_behind = @stage is :working and waves_within(@lab, @plan, time_left) < @plan.size
+  if @needs_plan or is_behind { @replan(time_left) }
+  if not @plan.is_empty() {
+    @start_wave(@plan.remove(0))
+  } else if @stage is not :working or not @is_worth_waiting() {
+    @stage = :finished
+  }
+}
+
+fn Controller.is_worth_waiting(self) -> Bool {
+  is_all_placed = @lab.machines.all(entry => {
+    @places[entry.machine.id] == Place { host: entry.desired } and not @silent.has(entry.desired)
+  })
+
+  expects_answer = @open.any((_, open) => open.awaiting.any(host => not @silent.has(host)))
+  expects_answer or (not @silent.is_empty() and not is_all_placed)
+}
+
+fn Controller.replan(edit self, time_left: Duration) {
+  @needs_plan = false
+  match @stage {
+    :working => @plan = planner.plan(@lab, @snapshot(), time_left)
+    :rescuing(0) | :finished => @plan = []
+    :rescuing(plans_left) => {
+      @stage = :rescuing(plans_left - 1)
+      @plan = planner.plan(@lab, @snapshot(), none)
+    }
+  }
+
+  if @next_wave > 1 and not @plan.is_empty() { @events.push(:replanned) }
+}
+
+fn Controller.start_wave(edit self, wave: Wave) {
+  for order in wave {
+    was_suspended = @places[order.machine.id].is_suspended
+    @open[order] = OpenOrder { awaiting: order.hosts(), was_suspended }
+  }
+
+  @next_wave += 1
+  @events.push(:wave_started(wave))
+
+  // A plan may have left machines out, so its last wave is followed by another look.
+  if @plan.is_empty() { @needs_plan = true }
+}
+
+fn Controller.snapshot(self) -> Snapshot {
+  var known = Snapshot { ..Snapshot.at_rest(@lab, @places), next_wave: @next_wave }
+  for order, open in @open { open.set_aside(order, edit known, @silent) }
+  for host in @silent { known.slots[host] = 0 }
+  for id, place in @places {
+    is_given_up = @stage is not :working and not place.is_suspended
+    if @silent.has(place.host) or is_given_up { known.freedom[id] = :frozen }
+  }
+
+  known
+}
+
+// Keeps a plan away from whatever this order may still be using.
+fn OpenOrder.set_aside(self, order: Order, edit known: Snapshot, silent: Set<HostId>) {
+  machine = order.machine
+  place = known.places[machine.id]
+  for host in @awaiting {
+    may_be_in_memory = host == order.destination or not @was_suspended
+    is_counted = place == Place { host }
+    if may_be_in_memory and not is_counted { known.free[host] -= machine.size }
+    if host == place.host or not silent.has(host) { known.freedom[machine.id] = :frozen }
+  }
+
+  if order.action is :move and @is_in_doubt(order) {
+    for host in @awaiting { known.slots[host] -= 1 }
+    known.lab_slots = known.lab_slots.map(slots => slots - 1)
+  }
+}

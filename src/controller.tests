@@ -1,0 +1,82 @@
+import ./fixtures { lab_of, outline }
+
+const chain = "host a 1G; host b 1G; host c 1G; machine x 1G a -> b; machine y 1G b -> c"
+const swap = "host a 1G; host b 1G; machine x 1G a -> b; machine y 1G b -> a"
+
+// Ticks after a heartbeat from each host but the quiet one, and returns the orders that it starts.
+fn Controller.starts(edit self, now: Duration, quiet: HostId? = none) -> List<Order> {
+  for host in 0..@lab.hosts.size {
+    if host != quiet { @receive(Report { host }, now) }
+  }
+
+  @tick(now).filter(message => message.signal is :start).map(message => message.order)
+}
+
+fn Controller.hear(edit self, hosts: [HostId], order: Order, outcome: Outcome) {
+  for host in hosts {
+    @receive(Report { host, confirmation: (order, outcome) }, @last_heard[host])
+  }
+}
+
+test "memory isn't reused until the host that frees it has confirmed" {
+  var controller = Controller.new(lab_of(chain))
+  first = controller.starts(0s)[0]
+  expect controller.starts(1m) == [first]
+  expect controller.snapshot().free == [0, 0, 0]
+
+  controller.hear([2], first, :done)
+  expect controller.starts(2m).is_empty() and controller.snapshot().free == [0, 0, 0]
+
+  controller.hear([1], first, :done)
+  second = controller.starts(3m)
+  expect outline(controller.lab, [second]) == "x>b"
+
+  controller.hear([0, 1], second[0], :done)
+  expect controller.starts(4m).is_empty() and controller.is_finished()
+}
+
+test "a repeated confirmation doesn't undo a later move" {
+  var controller = Controller.new(lab_of(swap))
+  var orders = List<Order>()
+  for wave in 0..3 {
+    order = controller.starts(1m * wave)[0]
+    controller.hear(order.hosts(), order, :done)
+    orders.push(order)
+  }
+
+  controller.hear(orders[0].hosts(), orders[0], :done)
+  expect controller.places == [Place { host: 1 }, Place { host: 0 }]
+}
+
+test "when a parking host falls silent, the machine is suspended instead" {
+  var controller = Controller.new(lab_of("{swap}; host c 1G"))
+  parking = controller.starts(0s)[0]
+  expect controller.starts(10s, quiet: 2).is_empty()
+
+  controller.hear([1], parking, :aborted)
+  next = controller.starts(11s, quiet: 2)
+  expect outline(controller.lab, [[parking], next]) == "y>c | suspend y"
+  expect controller.snapshot().free[2] == 0
+}
+
+test "a move that's in doubt keeps its memory and its transfer slots" {
+  var controller = Controller.new(lab_of("transfers 2; {chain}"))
+  _ = controller.starts(0s)
+  for now in [10s, 20s] { expect controller.starts(now, quiet: 2).is_empty() }
+  known = controller.snapshot()
+  expect known.free == [0, 0, 0] and known.slots == [1, 0, 0] and known.lab_slots == 1
+  expect not controller.is_finished()
+}
+
+test "a stop cancels the moves, and resumes what was suspended" {
+  var controller = Controller.new(lab_of(swap))
+  controller.hear([1], controller.starts(0s)[0], :done)
+  move = controller.starts(1s)[0]
+  controller.stop(2s)
+  expect controller.tick(2s).map(message => (message.to, message.signal))
+    == [(0, :cancel), (1, :cancel)]
+
+  controller.hear([0, 1], move, :aborted)
+  rescue = controller.starts(3s)
+  expect outline(controller.lab, [rescue]) == "resume y"
+}
