@@ -154,18 +154,20 @@ fn Controller.is_worth_waiting(self) -> Bool {
     @places[entry.machine.id] == Place { host: entry.desired } and not @silent.has(entry.desired)
   })
 
-  expects_answer = @open.any((_, open) => open.awaiting.any(host => not @silent.has(host)))
-  expects_answer or (not @silent.is_empty() and not is_all_placed)
+  not @open.is_empty() or (not @silent.is_empty() and not is_all_placed)
 }
 
 fn Controller.replan(edit self, time_left: Duration) {
   @needs_plan = false
   match @stage {
-    :working => @plan = planner.plan(@lab, @snapshot(), time_left)
+    :working => {
+      @plan = planner.plan(@lab, @snapshot(), time_left)
+      if @plan.is_empty() { @plan = planner.rescue(@lab, @snapshot(), time_left) }
+    }
     :rescuing(0) | :finished => @plan = []
     :rescuing(plans_left) => {
       @stage = :rescuing(plans_left - 1)
-      @plan = planner.plan(@lab, @snapshot(), none)
+      @plan = planner.rescue(@lab, @snapshot(), none)
     }
   }
 
@@ -190,8 +192,7 @@ fn Controller.snapshot(self) -> Snapshot {
   for order, open in @open { open.set_aside(order, edit known, @silent) }
   for host in @silent { known.slots[host] = 0 }
   for id, place in @places {
-    is_given_up = @stage is not :working and not place.is_suspended
-    if @silent.has(place.host) or is_given_up { known.freedom[id] = :frozen }
+    if @silent.has(place.host) { known.freedom[id] = :frozen }
   }
 
   known

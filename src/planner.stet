@@ -22,12 +22,21 @@ type Attempt {
 pub fn plan(lab: Lab, start: Snapshot, time_left: Duration?) -> List<Wave> {
   var best = Schedule.new(lab, start)
   for pace in Pace.all {
-    (candidate, was_short_of_time) = complete_schedule(lab, start, pace, time_left)
+    (candidate, was_short_of_time) = complete_schedule(lab, copy start, pace, time_left)
     if score(lab, candidate.places) > score(lab, best.places) { best = candidate }
     if not was_short_of_time { break }
   }
 
   best.waves
+}
+
+// A plan whose only aim is to get the suspended machines running.
+pub fn rescue(take lab: Lab, take start: Snapshot, time_left: Duration?) -> List<Wave> {
+  for id, target in targets.choose_for_rescue(lab, start) {
+    if target is some(host) { lab.machines[id].desired = host } else { start.freedom[id] = :frozen }
+  }
+
+  plan(lab, start, time_left)
 }
 
 // How many machines are running, and how many of them are on their desired hosts.

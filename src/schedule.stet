@@ -6,7 +6,7 @@ import ./snapshot { Place, Snapshot }
 
 pub type Wave = List<Order>
 
-// How long a move takes if no message is lost. The handover and its confirmation take a tick each.
+// The longest a move takes on a good network. The handover and its confirmation take a tick each.
 pub fn move_time(lab: Lab, machine: Machine) -> Duration {
   copy_time(machine, lab.speed) + tick_interval * 2
 }

@@ -34,28 +34,36 @@ fn Draft.assign(edit self, machine: Machine, target: HostId?) {
 }
 
 fn Draft.relieve_overfull_hosts(edit self, lab: Lab, start: Snapshot) {
-  var diverted = Set<Machine>()  // Each machine is diverted at most once, so that this ends.
+  var diverted = Set<Machine>()
   while @room.find_where(room => room < 0) is some(host) {
     guests = lab.machines.filter(entry => @targets[entry.machine.id] == host)
-    strays = guests.filter(entry => entry.desired != host and not diverted.has(entry.machine))
-    if @find_diversion(start, strays) is some((machine, spare)) {
-      diverted.add(machine)
-      @assign(machine, spare)
-    } else {
-      @turn_one_away(start, host, guests.map(entry => entry.machine))
-    }
+
+    // A machine that won't reach its desired host anyway may as well wait on one that has room.
+    strays = guests.filter(entry => entry.desired != host)
+    if @divert_one(start, strays, edit diverted) { continue }
+    @turn_one_away(start, host, guests.map(entry => entry.machine))
   }
 }
 
-// A machine that won't reach its desired host anyway may as well wait on one that has room.
-fn Draft.find_diversion(self, start: Snapshot, strays: [MachineEntry]) -> (Machine, HostId)? {
-  for MachineEntry { machine, .. } in strays {
-    for host, room in @room {
-      if machine.size <= room and start.can_reach(machine, host) { return (machine, host) }
+// Sends the first candidate that fits to a host with room. No machine is diverted twice, so that
+// the callers' loops end.
+fn Draft.divert_one(
+  edit self,
+  start: Snapshot,
+  candidates: [MachineEntry],
+  edit diverted: Set<Machine>,
+) -> Bool {
+  for MachineEntry { machine, .. } in candidates {
+    if diverted.has(machine) { continue }
+    for host in 0..@room.size {
+      if machine.size > @room[host] or not start.can_reach(machine, host) { continue }
+      diverted.add(machine)
+      @assign(machine, host)
+      return true
     }
   }
 
-  none
+  false
 }
 
 // Suspended machines are turned away last, since they might then have nowhere to run.
@@ -80,7 +88,7 @@ pub fn misfit(machine: Machine, needed: Int) -> (Bool, Int) {
 // Turning a large machine away can leave room for a smaller one that was turned away before it.
 fn Draft.use_leftover_room(edit self, lab: Lab, start: Snapshot) {
   loop {
-    before = @targets
+    before = copy @targets
     for MachineEntry { machine, desired, .. } in lab.machines {
       for host in [desired, start.places[machine.id].host] {
         if @targets[machine.id] == host { break }
@@ -93,4 +101,48 @@ fn Draft.use_leftover_room(edit self, lab: Lab, start: Snapshot) {
 
     if @targets == before { return }
   }
+}
+
+// Targets that get the suspended machines running, and move no others unless that takes it.
+pub fn choose_for_rescue(lab: Lab, start: Snapshot) -> Targets {
+  var draft = Draft { targets: List<HostId?>.filled(lab.machines.size, none), room: start.free }
+  for id, place in start.places {
+    if not place.is_suspended { draft.targets[id] = place.host }
+  }
+
+  for entry in lab.machines.sorted_by(entry => -entry.machine.size) {
+    MachineEntry { machine, desired, .. } = entry
+    place = start.places[machine.id]
+    if not place.is_suspended or not start.can_reach(machine, place.host) { continue }
+    can_finish = start.can_reach(machine, desired) and machine.size <= draft.room[desired]
+    var trial = copy draft
+    trial.assign(machine, if can_finish { desired } else { place.host })
+    if trial.retreat(lab, start) { draft = trial }
+  }
+
+  draft.targets
+}
+
+// Free memory may be scattered, with no host that has enough. The placement that the lab began with
+// did fit, so this sends machines back toward it until no host is overfull. That can only fail if
+// some of them can't be moved.
+fn Draft.retreat(edit self, lab: Lab, start: Snapshot) -> Bool {
+  var diverted = Set<Machine>()
+  while @room.find_where(room => room < 0) is some(host) {
+    guests = lab.machines
+      .filter(entry => @targets[entry.machine.id] == host)
+      .sorted_by(
+        entry => (
+          not start.places[entry.machine.id].is_suspended,
+          misfit(entry.machine, -@room[host]),
+        )
+      )
+    if @divert_one(start, guests, edit diverted) { continue }
+    newcomer = guests.first_where(
+      entry => entry.current != host and start.can_reach(entry.machine, entry.current)
+    ) else return false
+    @assign(newcomer.machine, newcomer.current)
+  }
+
+  true
 }

@@ -1,0 +1,142 @@
+// Runs the controller and the hosts in simulated time, joined only by the network.
+import ./cluster { Cluster }
+import ./controller { Controller }
+import ./host { Replica }
+import ./lab { HostId, Lab, Machine, MachineEntry }
+import ./network { Conditions, Network }
+import ./protocol { Packet, tick_interval }
+
+// A host crashes, and is back after `length`, or never if that's none.
+pub data Outage { host: HostId, at: Duration, length: Duration? = none }
+
+pub data Scenario {
+  seed: Int = 1,
+  conditions: Conditions = Conditions {},
+  outages: List<Outage> = [],
+  stop_at: Duration? = none,
+}
+
+// Something that happens to the lab from outside.
+pub type Incident = crash(HostId) | restart(HostId) | stop | class_begins
+
+pub type Entry = incident(Incident) | controller(controller.Event)
+
+type Event = tick | arrival(Packet) | incident(Incident)
+
+data Pending { time: Duration, sequence: Int, event: Event }
+
+// An incident comes last in its instant, so a plan that ends just as class begins is on time.
+fn is_earlier(a: Pending, b: Pending) -> Bool {
+  (a.time, a.event is :incident(_), a.sequence) < (b.time, b.event is :incident(_), b.sequence)
+}
+
+pub type Simulation {
+  pub readonly lab: Lab,
+  pub readonly cluster: Cluster,
+  pub readonly controller: Controller,
+  pub readonly network: Network,
+  pub readonly now: Duration = 0s,
+  pub readonly log: List<(Duration, Entry)> = [],
+  pub readonly missed_class: Set<Machine> = Set(),
+  outages: List<Int>,  // By host, how many are under way. They may overlap.
+  queue: Heap<Pending> = Heap(),
+  next_sequence: Int = 0,
+}
+  // At every moment, each machine has an authoritative copy. Cluster's claims say it has only one.
+  claim every entry in @lab.machines { cluster.has_authority(@cluster.hosts, entry.machine) }
+
+pub fn run(lab: Lab, scenario: Scenario) -> Simulation {
+  var simulation = Simulation.new(lab, scenario)
+  while not simulation.controller.is_finished() { simulation.step() }
+  simulation
+}
+
+fn Simulation.new(lab: Lab, scenario: Scenario) -> Simulation {
+  var simulation = Simulation {
+    lab,
+    cluster: Cluster.new(lab),
+    controller: Controller.new(lab),
+    network: Network.new(scenario.conditions, scenario.seed),
+    outages: List.filled(lab.hosts.size, 0),
+  }
+
+  simulation.after(0s, :tick)
+  simulation.after(lab.class_in, :incident(:class_begins))
+  if scenario.stop_at is some(time) { simulation.after(time, :incident(:stop)) }
+  for outage in scenario.outages {
+    simulation.after(outage.at, :incident(:crash(outage.host)))
+    if outage.length is some(length) {
+      simulation.after(outage.at + length, :incident(:restart(outage.host)))
+    }
+  }
+
+  simulation
+}
+
+fn Simulation.after(edit self, delay: Duration, event: Event) {
+  @queue.push(Pending { time: @now + delay, sequence: @next_sequence, event }, is_earlier)
+  @next_sequence += 1
+}
+
+fn Simulation.step(edit self) {
+  next = @queue.pop(is_earlier) else panic("each tick schedules the next")
+  @now = next.time
+  match next.event {
+    :tick => @tick()
+    :arrival(:to_controller(report)) => @controller.receive(report, @now)
+    :arrival(:to_host(message)) => if @is_up(message.to) { @send(@cluster.deliver(message, @now)) }
+    :incident(incident) => @undergo(incident)
+  }
+
+  for event in @controller.take_events() { @log.push((@now, :controller(event))) }
+}
+
+fn Simulation.tick(edit self) {
+  @send(@controller.tick(@now).map(message => Packet.to_host(message)))
+  for id in 0..@lab.hosts.size {
+    if @is_up(id) { @send(@cluster.tick(id)) }
+  }
+
+  @after(tick_interval, :tick)
+}
+
+fn Simulation.send(edit self, packets: [Packet]) {
+  for packet in packets {
+    for delay in @network.send(packet) { @after(delay, :arrival(packet)) }
+  }
+}
+
+fn Simulation.undergo(edit self, incident: Incident) {
+  match incident {
+    :crash(id) => {
+      @outages[id] += 1
+      if @outages[id] > 1 { return }
+      @cluster.crash(id, @now)
+    }
+    :restart(id) => {
+      @outages[id] -= 1
+      if @outages[id] > 0 { return }
+    }
+    :stop => @controller.stop(@now)
+    :class_begins => {
+      unplaced = @lab.machines.filter(entry => not @is_placed(entry))
+      @missed_class = Set.of(unplaced.map(entry => entry.machine))
+      @controller.stop(@now)
+    }
+  }
+
+  @log.push((@now, :incident(incident)))
+}
+
+pub fn Simulation.is_up(self, id: HostId) -> Bool { @outages[id] == 0 }
+
+// Where the machine really is, whatever the controller believes.
+pub fn Simulation.locate(self, machine: Machine) -> (HostId, Replica) {
+  owner = @cluster.owner(machine) else panic("every machine has an authoritative copy")
+  (owner, @cluster.hosts[owner].replicas[machine])
+}
+
+pub fn Simulation.is_placed(self, entry: MachineEntry) -> Bool {
+  (owner, replica) = @locate(entry.machine)
+  owner == entry.desired and @is_up(owner) and replica.is_running()
+}

@@ -1,0 +1,180 @@
+import random
+import ./fixtures { lab_of, random_lab }
+import ./protocol { Order }
+
+// Checks the spec's rules against what the hosts hold.
+fn Simulation.audit(self) {
+  hosts = @cluster.hosts
+  var transfers = List<Order>()
+  for holder in hosts {
+    in_memory = holder.replicas.filter_map((machine, replica) => if replica.is_suspended {
+      none
+    } else {
+      machine
+    })
+
+    expect in_memory.sum(machine => machine.size) <= @lab.hosts[holder.id].memory
+    expect holder.replicas.all(
+      (machine, replica) => not (machine.is_in_use and replica.is_suspended)
+    )
+    for move in holder.open_orders() {
+      if move.source == holder.id and hosts[move.destination].open_orders().has(move) {
+        transfers.push(move)
+      }
+    }
+  }
+
+  if @lab.transfers is some(limit) { expect transfers.size <= limit }
+  for id, entry in @lab.hosts {
+    expect transfers.count(move => move.involves(id)) <= entry.transfers
+  }
+
+  for entry in @lab.machines {
+    copies = hosts.filter_map(holder => holder.replicas.get(entry.machine)?.is_running())
+    expect not copies.is_empty() and copies.count(is_running => is_running) <= 1
+  }
+}
+
+// Runs a simulation, and audits it after every event.
+fn audited(room: Lab, scenario: Scenario) -> Simulation {
+  var simulation = Simulation.new(room, scenario)
+  while not simulation.controller.is_finished() {
+    simulation.step()
+    simulation.audit()
+  }
+
+  simulation
+}
+
+fn Simulation.is_all_placed(self) -> Bool { @lab.machines.all(entry => @is_placed(entry)) }
+
+// Each machine is running, and has no other copy.
+fn Simulation.is_tidy(self) -> Bool {
+  copies = @cluster.hosts.flat_map(holder => holder.replicas.values())
+  copies == List.filled(@lab.machines.size, Replica {})
+}
+
+const swap = "host a 1G; host b 1G; machine x 1G a -> b in-use; machine y 1G b -> a"
+
+// Every packet takes 1 ms, so a move is handed over just as its 8 seconds of copying end. The
+// planner allows one more tick, for uneven delays.
+const steady = Conditions { max_delay: 1ms }
+
+test "a swap finishes within the least time that the planner accepts" {
+  ended = audited(lab_of(swap, class_in: 21s), Scenario { conditions: steady })
+  expect ended.now == 19s and ended.is_all_placed() and ended.missed_class.is_empty()
+}
+
+test "without faults, no host refuses an order and the plan ends before class" (
+  seed: u64,
+  may_overbook: Bool,
+) {
+  var rng = random.new(seed)
+  room = random_lab(edit rng, rng.float(), may_overbook, 1s * rng.between(0, 300))
+  ended = audited(room, Scenario {})
+  expect ended.now <= room.class_in and ended.is_tidy()
+  expect ended.cluster.hosts.all(holder => not holder.outcomes.values().has(:aborted))
+}
+
+fn stopped_at_random(seed: u64) -> Simulation {
+  var rng = random.new(seed)
+  room = random_lab(edit rng, in_use_share: 0.3, may_overbook: false)
+  stop_at = 1s * rng.between(0, 120) + 1ms * rng.between(0, 60)
+  audited(room, Scenario { stop_at })
+}
+
+test "a stop at any moment leaves every machine running, with one copy" (seed: u64) {
+  expect stopped_at_random(seed).is_tidy()
+}
+
+test "a stop that leaves the free memory scattered still gets every machine running" {
+  expect stopped_at_random(866148410024545284).is_tidy()
+}
+
+test "a swap is finished after a crash at any point in a handover" {
+  outage = Outage { host: each(0, 1), at: 9s + 1ms * each(-1..6), length: each(1ms, 3s, 1m) }
+  ended = audited(lab_of(swap), Scenario { conditions: steady, outages: [outage] })
+  expect ended.is_all_placed() and ended.is_tidy()
+}
+
+test "a source that crashes after the last handover is waited for, and drops its copy" {
+  room = lab_of("host a 1G; host b 1G; machine x 1G a -> b")
+  outage = Outage { host: 0, at: 8003ms, length: 1m }
+  ended = audited(room, Scenario { conditions: steady, outages: [outage] })
+  expect ended.is_tidy() and ended.cluster.hosts[0].outcomes.values() == [:done]
+}
+
+test "a machine keeps running if its destination dies while it's being copied" {
+  room = lab_of("host a 1G; host b 1G; machine x 1G a -> b in-use", class_in: 1m)
+  var simulation = Simulation.new(room, Scenario { outages: [Outage { host: 1, at: 5s }] })
+  while not simulation.controller.is_finished() {
+    simulation.step()
+    expect simulation.locate(room.machines[0].machine).1.is_running()
+  }
+}
+
+test "a suspended machine is resumed if the host it made way for dies" {
+  room = lab_of(swap, class_in: 1m)
+  ended = audited(room, Scenario { outages: [Outage { host: 0, at: 5s }] })
+  expect ended.locate(room.machines[1].machine) == (1, Replica {})
+}
+
+fn random_faults(
+  edit rng: random.Rng,
+  room: Lab,
+  worst_loss: Int,
+  max_delay: Duration,
+) -> Scenario {
+  conditions = Conditions {
+    loss: rng.between(0, worst_loss),
+    confirmation_loss: rng.between(0, worst_loss),
+    duplicates: rng.between(0, 50),
+    max_delay,
+  }
+
+  outages = List.filled_by(rng.below(4), _ => Outage {
+    host: rng.below(room.hosts.size),
+    at: 1ms * rng.below(90_000),
+    length: 1ms * rng.below(60_000),
+  })
+
+  Scenario { seed: rng.below(1_000_000), conditions, outages }
+}
+
+test "idle machines all arrive if the hosts come back and some messages get through" (seed: u64) {
+  set_time_limit(120s)
+  var rng = random.new(seed)
+  room = random_lab(edit rng, in_use_share: 0.0, may_overbook: false)
+  ended = audited(room, random_faults(edit rng, room, worst_loss: 40, max_delay: 2s))
+  expect ended.is_tidy()
+  expect room.machines.all(entry => ended.locate(entry.machine).0 == entry.desired)
+}
+
+test "the rules hold, and the run ends, however bad things get" (seed: u64, may_overbook: Bool) {
+  set_time_limit(120s)
+  var rng = random.new(seed)
+  room = random_lab(edit rng, rng.float(), may_overbook, 1s * rng.between(0, 240))
+  max_delay = if rng.chance(0.3) { 30s } else { 1s }
+  var scenario = random_faults(edit rng, room, worst_loss: 100, max_delay)
+  for edit outage in scenario.outages {
+    if rng.chance(0.3) { outage.length = none }
+  }
+
+  if rng.chance(0.3) { scenario.stop_at = 1ms * rng.below(120_000) }
+  ended = audited(room, scenario)
+
+  // The controller is right about every machine whose orders were all confirmed.
+  doubtful = ended.controller.unconfirmed_orders().map(order => order.machine)
+  for id, entry in room.machines {
+    if doubtful.has(entry.machine) { continue }
+    believed = ended.controller.places[id]
+    expect ended.locate(entry.machine)
+      == (believed.host, Replica { is_suspended: believed.is_suspended })
+  }
+}
+
+test "the same seed gives the same run" {
+  conditions = Conditions { loss: 30, duplicates: 30, max_delay: 3s }
+  logs = [1, 1, 2].map(seed => run(lab_of(swap), Scenario { seed, conditions }).log)
+  expect logs[0] == logs[1] and logs[0] != logs[2]
+}
