@@ -4,7 +4,7 @@ import ./lab { HostId, Lab }
 import ./planner
 import ./protocol { Message, Order, Outcome, Report }
 import ./schedule { Wave, waves_within }
-import ./snapshot { Place, Snapshot, starting_places }
+import ./snapshot { Place, Snapshot, place_after, starting_places }
 
 // A host that hasn't been heard from for this long is left out of plans.
 pub const silence_limit = 10s
@@ -79,12 +79,7 @@ fn Controller.confirm(edit self, host: HostId, order: Order, outcome: Outcome) {
   edit open = @open.get(order) else return
   if open.is_in_doubt(order) {
     @events.push(:confirmed(order, outcome))
-    if outcome is :done {
-      @places[order.machine.id] = Place {
-        host: order.destination,
-        is_suspended: order.action is :suspend,
-      }
-    }
+    if outcome is :done { @places[order.machine.id] = place_after(order) }
   }
 
   if outcome is :aborted or open.canceled_at is not none { @needs_plan = true }
@@ -144,8 +139,11 @@ fn Controller.advance(edit self, now: Duration) {
   if @needs_plan or is_behind { @replan(time_left) }
   if not @plan.is_empty() {
     @start_wave(@plan.remove(0))
-  } else if @stage is not :working or not @is_worth_waiting() {
+  } else if @stage is not :working {
     @stage = :finished
+  } else if not @is_worth_waiting() {
+    @stop(now)  // A machine that can't be running in time for class had better be late.
+    @advance(now)
   }
 }
 
@@ -190,11 +188,7 @@ fn Controller.start_wave(edit self, wave: Wave) {
 fn Controller.snapshot(self) -> Snapshot {
   var known = Snapshot { ..Snapshot.at_rest(@lab, @places), next_wave: @next_wave }
   for order, open in @open { open.set_aside(order, edit known, @silent) }
-  for host in @silent { known.slots[host] = 0 }
-  for id, place in @places {
-    if @silent.has(place.host) { known.freedom[id] = :frozen }
-  }
-
+  for host in @silent { known.leave_out(host) }
   known
 }
 

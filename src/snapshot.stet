@@ -1,7 +1,12 @@
 // What the controller knows about the lab when it makes a plan.
 import ./lab { HostId, Lab, Machine }
+import ./protocol { Order }
 
 pub data Place { host: HostId, is_suspended: Bool = false }
+
+pub fn place_after(order: Order) -> Place {
+  Place { host: order.destination, is_suspended: order.action is :suspend }
+}
 
 // What a plan may do with a machine.
 pub type Freedom = movable | resume_only | frozen
@@ -51,4 +56,12 @@ pub fn Snapshot.can_reach(self, machine: Machine, host: HostId) -> Bool {
 pub fn Snapshot.hold_back(edit self, machine: Machine) {
   may_resume = @freedom[machine.id] is :movable and @places[machine.id].is_suspended
   @freedom[machine.id] = if may_resume { :resume_only } else { :frozen }
+}
+
+// Keeps a plan away from a host and its machines.
+pub fn Snapshot.leave_out(edit self, host: HostId) {
+  @slots[host] = 0
+  for id, place in @places {
+    if place.host == host { @freedom[id] = :frozen }
+  }
 }

@@ -1,0 +1,157 @@
+// What the technician reads: the waves as they happened, and whatever wasn't placed before class.
+import ./controller
+import ./lab { Lab, MachineEntry, size_text }
+import ./planner
+import ./protocol { Order }
+import ./simulation { Incident, Simulation }
+import ./snapshot { Place, Snapshot }
+
+pub data Report { text: Text, is_success: Bool }
+
+pub fn of(ended: Simulation) -> Report {
+  var lines = List<Text>()
+  for (time, entry) in ended.log {
+    description = match entry {
+      :incident(incident) => incident_text(ended.lab, incident)
+      :controller(event) => event_text(ended.lab, event) else continue
+    }
+
+    lines.push("{clock_text(time).pad_start(5)}  {description}")
+  }
+
+  if not lines.is_empty() { lines.push("") }
+  missing = unplaced(ended)
+  lines.push(summary(ended, missing.size))
+  lines.append(unplaced_lines(ended, missing))
+  lines.append(unconfirmed_lines(ended))
+  Report { text: lines.join("\n") + "\n", is_success: missing.is_empty() }
+}
+
+fn unplaced(ended: Simulation) -> List<MachineEntry> {
+  ended.lab.machines.filter(
+    entry => not ended.is_placed(entry) or ended.missed_class.has(entry.machine)
+  )
+}
+
+fn clock_text(time: Duration) -> Text {
+  "{time.seconds() / 60}:{(time.seconds() % 60).zero_pad(2)}"
+}
+
+fn incident_text(lab: Lab, incident: Incident) -> Text {
+  match incident {
+    :crash(host) => "{lab.hosts[host].name} crashes"
+    :restart(host) => "{lab.hosts[host].name} restarts"
+    :stop => "the technician stops the plan"
+    :class_begins => "class begins"
+  }
+}
+
+fn event_text(lab: Lab, event: controller.Event) -> Text? {
+  match event {
+    :wave_started(wave) =>
+      "wave {wave[0].wave}" + wave.map(order => "\n         {order_text(lab, order)}").join("")
+    :confirmed(_, :done) => none
+    :confirmed(order, :aborted) => "aborted: {order_text(lab, order)}"
+    :went_silent(host) => "{lab.hosts[host].name} isn't answering"
+    :came_back(host) => "{lab.hosts[host].name} is answering again"
+    :replanned => "new plan"
+  }
+}
+
+fn order_text(lab: Lab, order: Order) -> Text {
+  entry = lab.machines[order.machine.id]
+  source = lab.hosts[order.source].name
+  if order.action is not :move { return "{order.action} {machine_text(entry)} on {source}" }
+  verb = if order.destination == entry.desired { "move" } else { "park" }
+  "{verb} {machine_text(entry)} {source} -> {lab.hosts[order.destination].name}"
+}
+
+fn machine_text(entry: MachineEntry) -> Text {
+  mark = if entry.machine.is_in_use { ", in use" } else { "" }
+  "{entry.name} ({size_text(entry.machine.size)}{mark})"
+}
+
+fn summary(ended: Simulation, missing: Size) -> Text {
+  total = ended.lab.machines.size
+  placed = "Placed {(total - missing).with_commas()} of {total.with_noun("machine", "machines")} before class."
+  losses = "{ended.network.lost.with_commas()} of {ended.network.sent.with_commas()} messages lost"
+  "{placed} Ended at {clock_text(ended.now)}, with {losses}."
+}
+
+fn unplaced_lines(ended: Simulation, missing: [MachineEntry]) -> List<Text> {
+  if missing.is_empty() { return [] }
+  placeable = placeable_given_time(ended)
+  lines = missing.map(entry => {
+    why = reason(ended, entry, is_placeable: placeable.has(entry.machine.id))
+    "  {machine_text(entry)} is {whereabouts(ended, entry)}: {why}"
+  })
+
+  ["Not placed:"] + lines
+}
+
+// The machines that the planner would still place, with the hosts that are up and no deadline.
+fn placeable_given_time(ended: Simulation) -> Set<lab.MachineId> {
+  var places = ended.lab.machines.map(entry => {
+    (host, replica) = ended.locate(entry.machine)
+    Place { host, is_suspended: replica.is_suspended }
+  })
+
+  var start = Snapshot.at_rest(ended.lab, places)
+  for host in 0..ended.lab.hosts.size {
+    if not ended.is_up(host) { start.leave_out(host) }
+  }
+
+  for wave in planner.plan(ended.lab, start, none) {
+    for order in wave { places[order.machine.id] = snapshot.place_after(order) }
+  }
+
+  placed =
+    ended.lab.machines.filter(entry => places[entry.machine.id] == Place { host: entry.desired })
+  Set.of(placed.map(entry => entry.machine.id))
+}
+
+fn whereabouts(ended: Simulation, entry: MachineEntry) -> Text {
+  (host, replica) = ended.locate(entry.machine)
+  name = ended.lab.hosts[host].name
+  if not ended.is_up(host) { return "unavailable on {name}" }
+  if replica.is_suspended { return "suspended on {name}" }
+  if replica.is_running() { "running on {name}" } else { "paused on {name}" }
+}
+
+fn reason(ended: Simulation, entry: MachineEntry, is_placeable: Bool) -> Text {
+  hosts = ended.lab.hosts
+  (host, replica) = ended.locate(entry.machine)
+  desired = hosts[entry.desired]
+  if ended.is_placed(entry) { return "it wasn't ready until after class began" }
+  if not ended.is_up(host) { return "{hosts[host].name} is down" }
+  if replica.phase is :handed_over(move) {
+    return "{hosts[move.destination].name} hasn't answered its handover"
+  }
+
+  if not ended.is_up(entry.desired) { return "{desired.name} is down" }
+  if is_placeable {
+    return "{interruption(ended)} before it was placed on {desired.name}"
+  }
+
+  guests = ended.lab.machines.filter(other => other.desired == entry.desired)
+  excess = guests.sum(guest => Int(guest.machine.size)) - desired.memory
+  if excess > 0 { return "{desired.name} is overbooked by {size_text(excess)}" }
+  "no way was found to make room on {desired.name}"
+}
+
+// What ended the plan early.
+fn interruption(ended: Simulation) -> Str {
+  for (_, entry) in ended.log {
+    if entry is :incident(:stop) { return "the plan was stopped" }
+    if entry is :incident(:class_begins) { break }
+  }
+
+  "time ran short"
+}
+
+fn unconfirmed_lines(ended: Simulation) -> List<Text> {
+  orders = ended.controller.unconfirmed_orders().sorted_by(order => (order.wave, order.machine.id))
+  if orders.is_empty() { return [] }
+  lines = orders.map(order => "  wave {order.wave}: {order_text(ended.lab, order)}")
+  ["Not confirmed by every host, so memory may still be held:"] + lines
+}
