@@ -5,10 +5,12 @@ import ./schedule { Schedule, Step, Wave, move_time, run_on, waves_within }
 import ./snapshot { Place, Snapshot }
 import ./targets { Targets }
 
-// A patient plan only takes a detour when nothing else can move. A hurried one also takes one
-// whenever a circle of hosts has transfer slots to spare, which disturbs more machines but
-// finishes sooner.
-type Pace = patient | hurried
+// How readily a plan takes detours. Each pace disturbs more machines than the one before it, so
+// it's only tried if that one ran short of time.
+type Pace =
+  | patient  // Only when nothing else can move.
+  | brisk    // In every wave, once for each of some separate circles.
+  | hurried  // In every wave, for as long as a circle has transfer slots to spare.
 
 // A plan that's being worked out.
 type Attempt {
@@ -106,7 +108,12 @@ fn Attempt.fill_waves(edit self, pace: Pace) {
       if @schedule.can_run_now(goal.machine, goal.to.host) { @schedule.add(goal) }
     }
 
-    if @schedule.is_idle() or pace is :hurried { @break_circles() }
+    match pace {
+      :patient => if @schedule.is_idle() { _ = @break_circles() }
+      :brisk => _ = @break_circles()
+      :hurried => while @break_circles() {}
+    }
+
     if @schedule.is_idle() { @take_any_detour() }
     if @schedule.is_idle() { return }
     @schedule.close_wave()
@@ -140,20 +147,27 @@ fn worst_obstacles(waiting: [Step]) -> List<Machine> {
   in_use.sorted_by(machine => -machine.size).first_items(in_use.size.ceil_div(2))
 }
 
-// Takes the cheapest detour in each circle of hosts that are waiting on each other.
-fn Attempt.break_circles(edit self) {
+// Takes the cheapest detour in each circle of hosts that are waiting on each other, and returns
+// whether it took any.
+fn Attempt.break_circles(edit self) -> Bool {
+  has_slot = List.filled_by(@schedule.free.size, host => @schedule.has_slot_next(host))
   var departures = Map<HostId, Step>()
   for goal in @waiting() {
     place = @schedule.places[goal.machine.id]
-    if not place.is_suspended and not departures.has(place.host) { departures[place.host] = goal }
+    if place.is_suspended or departures.has(place.host) { continue }
+    if has_slot[place.host] and has_slot[goal.to.host] { departures[place.host] = goal }
   }
 
-  departures.retain((host, _) => @schedule.has_slot_now(host))
+  var took_any = false
   for circle in circles(departures) {
     blocked = circle.filter(goal => goal.machine.size > @schedule.free[goal.to.host])
     options = blocked.filter_map(goal => @find_detour(goal))
-    if options.min_by(detour => detour.cost()) is some(detour) { @take_detour(detour) }
+    cheapest = options.min_by(detour => detour.cost()) else continue
+    @take_detour(cheapest)
+    took_any = true
   }
+
+  took_any
 }
 
 // Follows one departure from each host, and returns those that lead back to where they began.

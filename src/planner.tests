@@ -90,7 +90,7 @@ test "a machine that's too large to move in time doesn't hold up a small one" {
 test "more machines are suspended when that's the only way to finish in time" {
   hosts = "host a 3G transfers 4; host b 3G transfers 4"
   machines = List.filled_by(3, id => "machine x{id} 1G a -> b; machine y{id} 1G b -> a").join(";")
-  (class_in, suspensions) = each((61s, 1), (55s, 2))
+  (class_in, suspensions) = each((61s, 1), (55s, 2), (21s, 3))
   room = lab_of("{hosts}; {machines}", class_in)
   waves = plan(room, first_snapshot(room), class_in)
   expect replay(room, waves) == room.machines.map(entry => Place { host: entry.desired })

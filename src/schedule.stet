@@ -84,7 +84,8 @@ pub fn Schedule.can_run_now(self, machine: Machine, host: HostId) -> Bool {
 // The memory that a step can take without waiting for another one to free it.
 pub fn Schedule.free_now(self, host: HostId) -> Int { @free[host] - @releasing[host] }
 
-pub fn Schedule.has_slot_now(self, host: HostId) -> Bool { @has_slot(@current, host) }
+// Whether the host could join another move in the wave after the current one.
+pub fn Schedule.has_slot_next(self, host: HostId) -> Bool { @has_slot(@current + 1, host) }
 
 fn Schedule.has_slots(self, wave: Size, source: HostId, destination: HostId) -> Bool {
   source == destination or (@has_slot(wave, source) and @has_slot(wave, destination))

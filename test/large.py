@@ -1,0 +1,38 @@
+#!/usr/bin/env python3
+"""Reshuffles 2,000 machines on 40 hosts with no spare memory, using the built program, $PROGRAM."""
+import os
+import random
+import re
+import subprocess
+
+HOSTS = 40
+SIZES = [1, 2, 2, 4, 3] * 10
+
+
+def run(class_in, *options):
+    """Returns how many machines were placed, after checking that the rest are reported."""
+    rng = random.Random(1)
+    lines = [f"class-in {class_in}", "speed 100M"]
+    lines += [f"host h{host} {sum(SIZES)}G transfers 4" for host in range(HOSTS)]
+    for row, size in enumerate(SIZES):
+        targets = sorted(range(HOSTS), key=lambda _: rng.random())
+        for host, target in enumerate(targets):
+            mark = "in-use" if rng.random() < 0.2 else ""
+            lines.append(f"machine m{row}_{host} {size}G h{host} -> h{target} {mark}")
+
+    command = [os.environ["PROGRAM"], "-", *options]
+    ran = subprocess.run(command, input="\n".join(lines), capture_output=True, text=True)
+    placed = int(re.search(r"Placed ([\d,]+) of 2,000", ran.stdout)[1].replace(",", ""))
+    assert ran.returncode == (0 if placed == 2000 else 1), ran.stderr
+    assert len(re.findall(r"^  m\S+ \(.*\) is ", ran.stdout, re.M)) == 2000 - placed
+    assert not re.search(r"suspend .*in use|is suspended", ran.stdout)
+    return placed
+
+
+assert run("45m") == 2000
+assert run("2h", "--crash", "h3@5m+3m", "--lose", "10", "--lose-confirmations", "30") == 2000
+
+# Neither a dead host nor too little time should cost most of the lab.
+assert run("1h", "--crash", "h3@5m") > 1700
+assert run("20m") > 1000
+assert 0 < run("1h", "--stop-at", "20m") < 2000
