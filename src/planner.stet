@@ -1,6 +1,6 @@
 // Orders the moves that take a lab from a snapshot toward its desired placement.
 import ./detours { Detour }
-import ./lab { HostId, Lab, Machine }
+import ./lab { HostId, Lab, Machine, MachineEntry }
 import ./schedule { Schedule, Step, Wave, move_time, run_on, waves_within }
 import ./snapshot { Place, Snapshot }
 import ./targets { Targets }
@@ -22,7 +22,7 @@ type Attempt {
 // A plan fits in the time that's left, if there's a limit, and never ends partway through a detour.
 // It has no waves unless it improves on the snapshot, so planning again and again comes to an end.
 pub fn plan(lab: Lab, start: Snapshot, time_left: Duration?) -> List<Wave> {
-  var best = Schedule.new(lab, start)
+  var best = direct_moves(lab, start, time_left)
   for pace in Pace.all {
     (candidate, was_short_of_time) = complete_schedule(lab, copy start, pace, time_left)
     if score(lab, candidate.places) > score(lab, best.places) { best = candidate }
@@ -39,6 +39,25 @@ pub fn rescue(take lab: Lab, take start: Snapshot, time_left: Duration?) -> List
   }
 
   plan(lab, start, time_left)
+}
+
+// One wave of the moves that need nothing to happen first. A full attempt can miss one of these,
+// if it gave up on that machine while others still competed for the room.
+fn direct_moves(lab: Lab, start: Snapshot, time_left: Duration?) -> Schedule {
+  var schedule = Schedule.new(lab, start)
+  for MachineEntry { machine, desired, .. } in lab.machines {
+    is_possible = start.places[machine.id] != Place { host: desired }
+      and start.can_reach(machine, desired)
+      and has_time_to_move(lab, machine, time_left)
+      and schedule.can_run_now(machine, desired)
+    if is_possible { schedule.add(run_on(machine, desired)) }
+  }
+
+  schedule
+}
+
+fn has_time_to_move(lab: Lab, machine: Machine, time_left: Duration?) -> Bool {
+  if time_left is some(time) { move_time(lab, machine) <= time } else { true }
 }
 
 // How many machines are running, and how many of them are on their desired hosts.
@@ -59,9 +78,7 @@ fn complete_schedule(
   time_left: Duration?,
 ) -> (Schedule, Bool) {
   for entry in lab.machines {
-    if time_left is some(time) and move_time(lab, entry.machine) > time {
-      start.hold_back(entry.machine)
-    }
+    if not has_time_to_move(lab, entry.machine, time_left) { start.hold_back(entry.machine) }
   }
 
   var was_short_of_time = false

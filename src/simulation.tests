@@ -76,6 +76,24 @@ test "without faults, no host refuses an order and the plan ends before class" (
   expect ended.cluster.hosts.all(holder => not holder.outcomes.values().has(:aborted))
 }
 
+fn check_no_easy_move_is_left(seed: u64, may_overbook: Bool) {
+  var rng = random.new(seed)
+  room = random_lab(edit rng, rng.float(), may_overbook)
+  ended = run(room, Scenario {})
+  for entry in room.machines {
+    used = ended.cluster.hosts[entry.desired].replicas.keys().sum(machine => machine.size)
+    expect ended.is_placed(entry) or used + entry.machine.size > room.hosts[entry.desired].memory
+  }
+}
+
+test "no machine is left out that could simply be moved" (seed: u64, may_overbook: Bool) {
+  check_no_easy_move_is_left(seed, may_overbook)
+}
+
+test "a machine that an attempt gave up on is moved if there's room after all" {
+  check_no_easy_move_is_left(2233816631994703457, may_overbook: false)
+}
+
 fn stopped_at_random(seed: u64) -> Simulation {
   var rng = random.new(seed)
   room = random_lab(edit rng, in_use_share: 0.3, may_overbook: false)
