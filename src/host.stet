@@ -38,6 +38,11 @@ pub type Host {
   // A machine that's in use is never suspended.
   claim every machine, replica in @replicas { not (machine.is_in_use and replica.is_suspended) }
 
+  // A machine that's arriving always takes up memory.
+  claim every _, replica in @replicas {
+    not (replica.phase is :receiving(_) and replica.is_suspended)
+  }
+
 // A copy takes up memory in every phase of a move, unless it's suspended.
 spec fn memory_used(replicas: Map<Machine, Replica>) -> Int {
   replicas.entry_list().sum(entry => if entry.value.is_suspended { 0 } else { entry.key.size })
@@ -106,6 +111,7 @@ pub spec fn is_legal_step(before: Host, after: Host, order: Order, signal: Signa
 
   is_legal
     and after.id == before.id
+    and after.memory == before.memory
     and every other: Machine {
       other == order.machine or after.phase(other) == before.phase(other)
     }
@@ -127,6 +133,14 @@ pub fn Host.receive(edit self, order: Order, signal: Signal, now: Duration) {
       @replicas.get(machine) is some(replica)
         and replica.open_order() == move
         and replica.is_suspended == was.is_suspended
+    }
+  }
+
+  // Only an order to suspend it takes a copy out of memory while it's on this host.
+  claim every machine, replica in @replicas {
+    if replica.is_suspended {
+      (old @replicas).get(machine)?.is_suspended == true
+        or (order.action is :suspend and order.machine == machine)
     }
   }
 
