@@ -55,11 +55,7 @@ pub fn Cluster.new(lab: Lab) -> Cluster {
 
   hosts = List.filled_by(lab.hosts.size, id => Host.new(id, lab.hosts[id].memory, lab.speed))
   var cluster = Cluster { hosts }
-  for index, entry in lab.machines {
-    invariant every done in lab.machines[..index] {
-      is_authoritative(cluster.hosts, done.current, done.machine)
-    }
-
+  for entry in lab.machines {
     // allow(slow-guard): it looks the machine up once on each host.
     cluster.install(entry.current, entry.machine)
   }
@@ -117,8 +113,6 @@ pub fn Cluster.crash(edit self, id: HostId, now: Duration) {
   claim loses_no_machine(old @hosts, @hosts)
 
   for order in @hosts[id].open_orders() {
-    invariant loses_no_machine(old @hosts, @hosts)
-
     _ = @deliver(Message { to: id, order, signal: :cancel }, now)
   }
 }
@@ -129,8 +123,6 @@ fn Cluster.record_sent(edit self, sender: HostId, packets: [Packet]) {
   claim identical(@hosts, old @hosts)
 
   for packet in packets {
-    invariant every message in @sent { is_truthful(@hosts, message) }
-
     :to_host(message) = packet else continue
     proof vouched_is_truthful(@hosts, sender, message)
     @sent.add(message)

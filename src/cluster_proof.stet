@@ -92,9 +92,7 @@ proof fn step_keeps_rules(before: [Host], after: [Host], message: Message) {
     every machine: Machine { is_accounted_for(after, id, machine) }
   }
 
-  prove every move: Order { follows_handover(after, move) } by {
-    prove follows_handover(before, move)
-  }
+  prove every move: Order { follows_handover(after, move) }
 
   prove every machine: Machine {
     has_no_rivals(after, machine)
@@ -124,15 +122,13 @@ proof fn step_keeps_one_authority(
 
   move = message.order
   if is_arrival(before, after, move, machine) {
-    prove is_authoritative(before, move.source, machine)
     prove every id: HostId {
       is_authoritative(after, id, machine) == (id == move.destination)
     } by {
       authority_after_step(before, after, message, id, machine)
     }
-
-    prove is_authoritative(after, move.destination, machine)
   } else {
+    // Every other step leaves authority where it was.
     prove every id: HostId {
       is_authoritative(after, id, machine) == is_authoritative(before, id, machine)
     } by {
@@ -164,8 +160,6 @@ proof fn authority_after_step(
 proof fn vouched_is_truthful(hosts: [Host], sender: HostId, message: Message) {
   require is_consistent(hosts), sender < hosts.size, hosts[sender].vouches_for(:to_host(message))
   claim is_truthful(hosts, message)
-
-  prove is_accounted_for(hosts, sender, message.order.machine)
 }
 
 proof fn install_keeps_rules(before: [Host], after: [Host], id: HostId, machine: Machine) {
