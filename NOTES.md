@@ -20,3 +20,26 @@
 4. A moving machine takes up memory on both hosts until its outcome is known.
 5. No more moves run at once than the transfer limits allow.
 6. Every machine that isn't running on its desired host at the end is reported.
+
+## Other rules
+- A wave starts when every host has confirmed the last one, apart from orders that were canceled.
+  A lost confirmation is asked for again every second.
+- A host that's silent for 10 seconds is left out of plans, and its orders are canceled. They keep
+  their memory until each host confirms, and their transfer slots until one does.
+- The controller replans when an order is aborted, a host falls silent or comes back, or the rest of
+  the plan no longer fits before class.
+- It waits until class for a silent host, unless every machine is placed and every order confirmed.
+- Parking is preferred to suspending. Neither is used while anything else can move, unless the plan
+  would otherwise run out of time. The report calls any move to an undesired host `park`.
+- A machine that's already on its desired host may be parked or suspended to make way for one that's
+  in use, and is then put back.
+- A detour isn't begun unless the plan can finish it before class.
+- A desired placement that overfills a host isn't refused: what doesn't fit is reported. A machine
+  that can't reach its desired host may be left on a third one, if that lets another be placed.
+- At a stop, or when class begins, the moves of running machines are canceled, and parked machines
+  stay where they are. The controller then makes up to three plans to get the suspended machines
+  running, even after class has begun, and even if others have to be moved back. A machine can stay
+  suspended if hosts are down or its confirmations never arrive.
+- The closing list says where each machine really is, even if the controller couldn't find out.
+- The run ends when the controller does. Crashes and restarts after that aren't simulated.
+- A move is allowed its copying time and 2 seconds. Suspending or resuming is allowed 1 second.
