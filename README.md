@@ -55,8 +55,8 @@ lost, repeated or reordered:
 - Every machine has exactly one authoritative copy, and no other copy of it runs. So it's safe to
   stop at any moment.
 - A machine that's in use is never suspended.
-- A host only sends a machine to one that has reserved memory for it, and each keeps its copy, and
-  the memory that it takes, until it knows the move's outcome.
+- While a host is sending a machine, the destination holds memory for it, unless it has already
+  ended the move. Each keeps its copy, and the memory that it takes, until it knows the outcome.
 
 They assume that a crash keeps a host's disk. That the network doesn't invent a message from a host
 is checked at each delivery.

@@ -73,9 +73,9 @@ fn machine_text(entry: MachineEntry) -> Text {
 
 fn summary(ended: Simulation, missing: Size) -> Text {
   total = ended.lab.machines.size
-  placed = "Placed {(total - missing).with_commas()} of {total.with_noun("machine", "machines")} before class."
+  placed = "{(total - missing).with_commas()} of {total.with_noun("machine", "machines")}"
   losses = "{ended.network.lost.with_commas()} of {ended.network.sent.with_commas()} messages lost"
-  "{placed} Ended at {clock_text(ended.now)}, with {losses}."
+  "Placed {placed} before class. Ended at {clock_text(ended.now)}, with {losses}."
 }
 
 fn unplaced_lines(ended: Simulation, missing: [MachineEntry]) -> List<Text> {
