@@ -66,10 +66,12 @@ pub fn Controller.receive(edit self, report: Report, now: Duration) {
 }
 
 // Cancels the orders of a host that has fallen silent or come back, and has the next plan wait a
-// little for the answers.
+// little for the answers. After a stop that wait isn't renewed, or hosts that keep coming and going
+// could hold up the end for good.
 fn Controller.reconsider(edit self, host: HostId, now: Duration) {
   for order, edit open in @open {
-    if order.involves(host) { open.canceled_at = now }
+    if not order.involves(host) { continue }
+    if @stage is :working or open.canceled_at is none { open.canceled_at = now }
   }
 
   @needs_plan = true

@@ -191,6 +191,19 @@ test "the rules hold, and the run ends, however bad things get" (seed: u64, may_
   }
 }
 
+test "hosts that keep falling silent and coming back don't keep the run going" {
+  pairs = List.filled_by(20, id => {
+    "host a{id} 1G; host b{id} 1G; machine x{id} 1G a{id} -> b{id}"
+  })
+
+  conditions = Conditions { loss: 80, confirmation_loss: 100 }
+  var simulation = Simulation.new(lab_of(pairs.join(";"), class_in: 30s), Scenario { conditions })
+  while not simulation.controller.is_finished() {
+    simulation.step()
+    expect simulation.now <= 90s
+  }
+}
+
 test "the same seed gives the same run" {
   conditions = Conditions { loss: 30, duplicates: 30, max_delay: 3s }
   logs = [1, 1, 2].map(seed => run(lab_of(swap), Scenario { seed, conditions }).log)
