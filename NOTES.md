@@ -22,8 +22,8 @@
 6. Every machine that isn't running on its desired host at the end is reported.
 
 ## Other rules
-- A wave starts when every host has confirmed the last one, apart from orders that were canceled.
-  A lost confirmation is asked for again every second.
+- A wave starts when every host has confirmed the last one. A canceled order holds it up for at most
+  5 seconds, or a minute after a stop. A lost confirmation is asked for again every second.
 - A host that's silent for 10 seconds is left out of plans, and its orders are canceled. They keep
   their memory until each host confirms, and their transfer slots until one does.
 - The controller replans when an order is aborted, a host falls silent or comes back, or the rest of
@@ -39,7 +39,8 @@
 - At a stop, or when class begins, the moves of running machines are canceled, and parked machines
   stay where they are. The controller then makes up to three plans to get the suspended machines
   running, even after class has begun, and even if others have to be moved back. A machine can stay
-  suspended if hosts are down or its confirmations never arrive.
+  suspended if those plans are cut short, if hosts are down or silent, or if a canceled order is
+  still unconfirmed after a minute.
 - The closing list says where each machine really is, even if the controller couldn't find out.
 - The run ends when the controller does. Crashes and restarts after that aren't simulated.
 - A move is allowed its copying time and 2 seconds. Suspending or resuming is allowed 1 second.

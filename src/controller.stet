@@ -12,6 +12,9 @@ pub const silence_limit = 10s
 // How long a canceled order holds up the next wave.
 const cancel_wait = 5s
 
+// The same after a stop, when there's no deadline, and giving up may leave a machine suspended.
+const rescue_cancel_wait = 1m
+
 // After a stop there's no deadline, so this is what ends the retries on a hopeless network.
 const rescue_plan_limit = 3
 
@@ -129,9 +132,10 @@ fn Controller.notice_silence(edit self, now: Duration) {
 }
 
 fn Controller.is_wave_over(self, now: Duration) -> Bool {
+  wait = if @stage is :working { cancel_wait } else { rescue_cancel_wait }
   @open.all((_, open) => {
     open.canceled_at is some(time)
-      and (now - time >= cancel_wait or open.awaiting.all(host => @silent.has(host)))
+      and (now - time >= wait or open.awaiting.all(host => @silent.has(host)))
   })
 }
 

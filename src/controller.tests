@@ -80,3 +80,11 @@ test "a stop cancels the moves, and resumes what was suspended" {
   rescue = controller.starts(3s)
   expect outline(controller.lab, [rescue]) == "resume y"
 }
+
+test "a stop gives up on a confirmation after a minute" {
+  var controller = Controller.new(lab_of(swap))
+  _ = controller.starts(0s)
+  controller.stop(1s)
+  expect controller.starts(60s).is_empty() and not controller.is_finished()
+  expect controller.starts(61s).is_empty() and controller.is_finished()
+}

@@ -94,11 +94,11 @@ test "a machine that an attempt gave up on is moved if there's room after all" {
   check_no_easy_move_is_left(2233816631994703457, may_overbook: false)
 }
 
-fn stopped_at_random(seed: u64) -> Simulation {
+fn stopped_at_random(seed: u64, conditions: Conditions = Conditions {}) -> Simulation {
   var rng = random.new(seed)
   room = random_lab(edit rng, in_use_share: 0.3, may_overbook: false)
   stop_at = 1s * rng.between(0, 120) + 1ms * rng.between(0, 60)
-  audited(room, Scenario { stop_at })
+  audited(room, Scenario { conditions, stop_at })
 }
 
 test "a stop at any moment leaves every machine running, with one copy" (seed: u64) {
@@ -107,6 +107,16 @@ test "a stop at any moment leaves every machine running, with one copy" (seed: u
 
 test "a stop that leaves the free memory scattered still gets every machine running" {
   expect stopped_at_random(866148410024545284).is_tidy()
+}
+
+test "a stop on a slow network leaves every machine running, with one copy" (seed: u64) {
+  conditions = Conditions { confirmation_loss: 30, duplicates: 20, max_delay: 5s }
+  expect stopped_at_random(seed, conditions).is_tidy()
+}
+
+test "a stop waits for a slow confirmation, and then resumes the machine that made way" {
+  scenario = Scenario { seed: each(1..=10), conditions: Conditions { max_delay: 5s }, stop_at: 8s }
+  expect audited(lab_of(swap), scenario).is_tidy()
 }
 
 test "a swap is finished after a crash at any point in a handover" {
