@@ -69,6 +69,13 @@ fn simulate_lab(options: Options) -> report.Report {
 }
 
 fn main() -> u8 {
+  // An exit code of 0 or 1 is the verdict of a report that was printed in full.
+  claim if result <= 1 {
+    any report.of returned outcome {
+      io.printed() == outcome.text().bytes and (result == 0) == outcome.is_success
+    }
+  }
+
   options = cli.read<Options>("reshuffle") catch e { return cli.report(e) }
   outcome = simulate_lab(options) catch e {
     return match e {
@@ -77,6 +84,6 @@ fn main() -> u8 {
     }
   }
 
-  io.write_stdout(outcome.text) catch e { return io.report(3, "reshuffle: output was lost: {e}") }
+  io.write_stdout(outcome.text()) catch e { return io.report(3, "reshuffle: output was lost: {e}") }
   if outcome.is_success { 0 } else { 1 }
 }

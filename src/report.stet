@@ -6,9 +6,26 @@ import ./protocol { Order }
 import ./simulation { Incident, Simulation }
 import ./snapshot { Place, Snapshot }
 
-pub data Report { text: Text, is_success: Bool }
+pub data Report { lines: List<Text>, is_success: Bool }
+
+pub fn Report.text(self) -> Text { @lines.join("\n") + "\n" }
+
+spec fn was_placed(ended: Simulation, entry: MachineEntry) -> Bool {
+  ended.is_ready(entry) and not ended.missed_class.has(entry.machine)
+}
+
+spec fn is_listed(entry: MachineEntry, lines: [Text]) -> Bool {
+  any line in lines { line.starts_with("  {entry.name} (") }
+}
 
 pub fn of(ended: Simulation) -> Report {
+  claim result.is_success == every entry in ended.lab.machines { was_placed(ended, entry) }
+
+  // Every other machine has a line of its own.
+  claim every entry in ended.lab.machines {
+    was_placed(ended, entry) or is_listed(entry, result.lines)
+  }
+
   var lines = List<Text>()
   for (time, entry) in ended.log {
     description = match entry {
@@ -24,10 +41,12 @@ pub fn of(ended: Simulation) -> Report {
   lines.push(summary(ended, missing.size))
   lines.append(unplaced_lines(ended, missing))
   lines.append(unconfirmed_lines(ended))
-  Report { text: lines.join("\n") + "\n", is_success: missing.is_empty() }
+  Report { lines, is_success: missing.is_empty() }
 }
 
 fn unplaced(ended: Simulation) -> List<MachineEntry> {
+  claim result == ended.lab.machines.filter(entry => not was_placed(ended, entry))
+
   ended.lab.machines.filter(
     entry => not ended.is_placed(entry) or ended.missed_class.has(entry.machine)
   )
@@ -79,6 +98,8 @@ fn summary(ended: Simulation, missing: Size) -> Text {
 }
 
 fn unplaced_lines(ended: Simulation, missing: [MachineEntry]) -> List<Text> {
+  claim every entry in missing { is_listed(entry, result) }
+
   if missing.is_empty() { return [] }
   placeable = placeable_given_time(ended)
   lines = missing.map(entry => {

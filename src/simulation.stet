@@ -45,7 +45,14 @@ pub type Simulation {
   // At every moment, each machine has an authoritative copy. Cluster's claims say it has only one.
   claim every entry in @lab.machines { cluster.has_authority(@cluster.hosts, entry.machine) }
 
+  // A machine that missed the start of class isn't forgotten.
+  claim every method {
+    every machine in old @missed_class { @missed_class.has(machine) }
+  }
+
 pub fn run(lab: Lab, scenario: Scenario) -> Simulation {
+  claim result.lab == lab
+
   var simulation = Simulation.new(lab, scenario)
   while not simulation.controller.is_finished() { simulation.step() }
   simulation
@@ -107,6 +114,13 @@ fn Simulation.send(edit self, packets: [Packet]) {
 }
 
 fn Simulation.undergo(edit self, incident: Incident) {
+  // Every machine that isn't ready when class begins is noted.
+  claim if incident is :class_begins {
+    every entry in @lab.machines {
+      (old self).is_ready(entry) or @missed_class.has(entry.machine)
+    }
+  }
+
   match incident {
     :crash(id) => {
       @outages[id] += 1
@@ -120,7 +134,7 @@ fn Simulation.undergo(edit self, incident: Incident) {
     :stop => @controller.stop(@now)
     :class_begins => {
       unplaced = @lab.machines.filter(entry => not @is_placed(entry))
-      @missed_class = Set.of(unplaced.map(entry => entry.machine))
+      @missed_class.extend(unplaced.map(entry => entry.machine))
       @controller.stop(@now)
     }
   }
@@ -136,7 +150,19 @@ pub fn Simulation.locate(self, machine: Machine) -> (HostId, Replica) {
   (owner, @cluster.hosts[owner].replicas[machine])
 }
 
+// A student could use the machine on its desired host. That host is up, and has a copy that's
+// complete, and is neither suspended nor paused.
+pub spec fn Simulation.is_ready(self, entry: MachineEntry) -> Bool {
+  @outages.get(entry.desired) == 0
+    and entry.desired < @cluster.hosts.size
+    and @cluster.hosts[entry.desired].replicas.get(entry.machine) is some(replica)
+    and not replica.is_suspended
+    and replica.phase is not :receiving(_) | :handed_over(_)
+}
+
 pub fn Simulation.is_placed(self, entry: MachineEntry) -> Bool {
+  claim result == @is_ready(entry)
+
   (owner, replica) = @locate(entry.machine)
   owner == entry.desired and @is_up(owner) and replica.is_running()
 }

@@ -1,6 +1,7 @@
 import random
 import ./fixtures { lab_of, random_lab }
 import ./protocol { Order }
+import ./report
 
 // Checks the spec's rules against what the hosts hold.
 fn Simulation.audit(self) {
@@ -35,14 +36,44 @@ fn Simulation.audit(self) {
   }
 }
 
-// Runs a simulation, and audits it after every event.
+// The machines that a student couldn't use on their desired hosts. This goes by the scenario and
+// the hosts' copies, and not by the simulation's own view of them.
+fn Simulation.unready_names(self, scenario: Scenario, time: Duration) -> Set<Text> {
+  unready = @lab.machines.filter(entry => {
+    is_down = scenario.outages.any(outage => {
+      is_over = outage.length is some(length) and outage.at + length < time
+      outage.host == entry.desired and outage.at < time and not is_over
+    })
+
+    replica = @cluster.hosts[entry.desired].replicas.get(entry.machine) else return true
+    is_down or replica.is_suspended or replica.phase is :receiving(_) | :handed_over(_)
+  })
+
+  Set.of(unready.map(entry => entry.name))
+}
+
+fn Simulation.check_report_lists(self, names: Set<Text>) {
+  printed = report.of(self)
+  listing = (printed.text().cut_text("Not placed:\n").1 else "").cut_text("Not confirmed").0
+  expect listing.lines().map(line => "{line.trim().cut(' ').0}").sorted() == names.keys().sorted()
+  expect printed.text()
+    .contains("Placed {@lab.machines.size - names.size} of {@lab.machines.size} ")
+  expect printed.is_success == names.is_empty()
+}
+
+// Runs a simulation, audits it after every event, and checks its report.
 fn audited(room: Lab, scenario: Scenario) -> Simulation {
-  var simulation = Simulation.new(room, scenario)
+  var simulation = Simulation.new(room, scenario), late: Set<Text>? = none
   while not simulation.controller.is_finished() {
+    next = simulation.queue.peek() else panic("each tick schedules the next")
+    is_in_class = (next.time, next.event is :incident(_)) > (room.class_in, false)
+    if is_in_class and late is none { late = simulation.unready_names(scenario, room.class_in) }
     simulation.step()
     simulation.audit()
   }
 
+  unready = simulation.unready_names(scenario, simulation.now)
+  simulation.check_report_lists(unready.union(late else Set<Text>()))
   simulation
 }
 

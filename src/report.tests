@@ -1,0 +1,39 @@
+import ./fixtures { lab_of }
+import ./network { Conditions }
+import ./simulation { Outage, Scenario }
+
+// The lines that list the machines that weren't placed.
+fn not_placed(room: Lab, scenario: Scenario) -> List<Text> {
+  printed = of(simulation.run(room, scenario))
+  (_, rest) = printed.text().cut_text("Not placed:\n")
+  lines = (rest else "").cut_text("Not confirmed").0.lines().map(line => "{line.trim()}")
+  total = room.machines.size
+  expect printed.text().contains("Placed {total - lines.size} of {total} machine")
+  expect printed.is_success == lines.is_empty()
+  lines
+}
+
+// z should stay where it is, but is suspended so that y can be parked in its place.
+const bystander = "host a 1G; host b 1G; host c 1G; machine z 1G c;"
+  + "machine x 1G a -> b in-use; machine y 1G b -> a in-use"
+
+test "a machine that's left suspended on its desired host is reported" {
+  scenario = Scenario { conditions: Conditions { confirmation_loss: 100 }, stop_at: 5s }
+  expect not_placed(lab_of(bystander), scenario)[0]
+    == "z (1G) is suspended on c: the plan was stopped before it was placed on c"
+}
+
+test "a machine that never had to move is reported if its host is down" {
+  room = lab_of("host a 1G; host b 1G; host c 1G; machine x 1G a -> b; machine z 1G c")
+  expect not_placed(room, Scenario { outages: [Outage { host: 2, at: 5s }] })
+    == ["z (1G) is unavailable on c: c is down"]
+  expect not_placed(room, Scenario { outages: [Outage { host: 2, at: 5s, length: 1s }] }) == []
+}
+
+test "a machine that should have stayed is reported if a stop leaves it elsewhere" {
+  hosts = "host a 4G; host b 5G"
+  room = lab_of("{hosts}; machine z 1G b; machine x 2G a -> b in-use; machine y 3G b -> a in-use")
+  expect not_placed(room, Scenario {}) == []
+  expect not_placed(room, Scenario { stop_at: 12s })[0]
+    == "z (1G) is running on a: the plan was stopped before it was placed on b"
+}
