@@ -23,6 +23,16 @@ pub type Cluster {
   claim is_consistent(@hosts)
   claim every message in @sent { is_truthful(@hosts, message) }
 
+  // Each host keeps the memory that it was given.
+  claim every method {
+    @hosts.size == old @hosts.size
+      and every id, holder in @hosts { holder.memory == (old @hosts)[id].memory }
+  }
+
+pub spec fn has_memory_of(hosts: [Host], lab: Lab) -> Bool {
+  hosts.size == lab.hosts.size and every id, entry in lab.hosts { hosts[id].memory == entry.memory }
+}
+
 // A copy that was handed over stays authoritative until the destination records the move, even
 // though its own host can't tell when that is.
 pub spec fn is_authoritative(hosts: [Host], id: HostId, machine: Machine) -> Bool {
@@ -52,6 +62,7 @@ spec fn has_no_rivals(hosts: [Host], machine: Machine) -> Bool {
 pub fn Cluster.new(lab: Lab) -> Cluster {
   // Every machine starts with an authoritative copy, where the technician said that it is.
   claim every entry in lab.machines { is_authoritative(result.hosts, entry.current, entry.machine) }
+  claim has_memory_of(result.hosts, lab)
 
   hosts = List.filled_by(lab.hosts.size, id => Host.new(id, lab.hosts[id].memory, lab.speed))
   var cluster = Cluster { hosts }

@@ -76,3 +76,13 @@ test "after conflicting orders, crashes and stale messages, one copy is left" (s
     expect cluster.hosts.count(holder => holder.replicas.has(entry.machine)) == 1
   }
 }
+
+test "each host has just the memory that the lab gives it" {
+  (memory, has_room) = each(("2048M", true), ("2047M", false))
+  room = lab_file.parse(three_hosts.replace("host c 2G", "host c {memory}"))
+  machine = room.machines[1].machine
+  order = Order { wave: 1, action: :move, machine, source: 1, destination: 2 }
+  var cluster = Cluster.new(room)
+  _ = cluster.deliver(Message { to: 2, order, signal: :start }, 0s)
+  expect cluster.hosts[2].replicas.has(machine) == has_room
+}

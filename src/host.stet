@@ -44,7 +44,7 @@ pub type Host {
   }
 
 // A copy takes up memory in every phase of a move, unless it's suspended.
-spec fn memory_used(replicas: Map<Machine, Replica>) -> Int {
+pub spec fn memory_used(replicas: Map<Machine, Replica>) -> Int {
   replicas.entry_list().sum(entry => if entry.value.is_suspended { 0 } else { entry.key.size })
 }
 
@@ -70,6 +70,7 @@ pub fn Host.install(edit self, machine: Machine) -> Bool {
 
 pub spec fn is_installed(before: Host, after: Host, machine: Machine) -> Bool {
   after.id == before.id
+    and after.memory == before.memory
     and identical(after.outcomes, before.outcomes)
     and after.phase(machine) == :settled
     and every other: Machine {

@@ -45,6 +45,12 @@ pub type Simulation {
   // At every moment, each machine has an authoritative copy. Cluster's claims say it has only one.
   claim every entry in @lab.machines { cluster.has_authority(@cluster.hosts, entry.machine) }
 
+  // No host holds more than the memory that the technician gave for it.
+  claim cluster.has_memory_of(@cluster.hosts, @lab)
+  claim every id, entry in @lab.hosts {
+    host.memory_used(@cluster.hosts[id].replicas) <= entry.memory
+  }
+
   // A machine that missed the start of class isn't forgotten.
   claim every method {
     every machine in old @missed_class { @missed_class.has(machine) }
