@@ -4,6 +4,7 @@ import ./lab { HostId, Lab, Machine, MachineEntry }
 import ./schedule { Schedule, Step, Wave, move_time, run_on, waves_within }
 import ./snapshot { Place, Snapshot }
 import ./targets { Targets }
+import ./transfers { wave_fits }
 
 // How readily a plan takes detours. Each pace disturbs more machines than the one before it, so
 // it's only tried if that one ran short of time.
@@ -22,6 +23,8 @@ type Attempt {
 // A plan fits in the time that's left, if there's a limit, and never ends partway through a detour.
 // It has no waves unless it improves on the snapshot, so planning again and again comes to an end.
 pub fn plan(lab: Lab, start: Snapshot, time_left: Duration?) -> List<Wave> {
+  claim every wave in result { wave_fits(wave, start) }
+
   var best = direct_moves(lab, start, time_left)
   for pace in Pace.all {
     (candidate, was_short_of_time) = complete_schedule(lab, copy start, pace, time_left)
@@ -34,6 +37,8 @@ pub fn plan(lab: Lab, start: Snapshot, time_left: Duration?) -> List<Wave> {
 
 // A plan whose only aim is to get the suspended machines running.
 pub fn rescue(take lab: Lab, take start: Snapshot, time_left: Duration?) -> List<Wave> {
+  claim every wave in result { wave_fits(wave, old start) }
+
   for id, target in targets.choose_for_rescue(lab, start) {
     if target is some(host) { lab.machines[id].desired = host } else { start.freedom[id] = :frozen }
   }
@@ -77,6 +82,8 @@ fn complete_schedule(
   pace: Pace,
   time_left: Duration?,
 ) -> (Schedule, Bool) {
+  claim every wave in result.0.waves { wave_fits(wave, old start) }
+
   for entry in lab.machines {
     if not has_time_to_move(lab, entry.machine, time_left) { start.hold_back(entry.machine) }
   }

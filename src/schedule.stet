@@ -3,6 +3,7 @@
 import ./lab { HostId, Lab, Machine, copy_time }
 import ./protocol { Action, Order, tick_interval }
 import ./snapshot { Place, Snapshot }
+import ./transfers { wave_fits }
 
 pub type Wave = List<Order>
 
@@ -54,6 +55,9 @@ pub type Schedule {
   // By machine, the first wave after its last step.
   idle_from: List<Size>,
 }
+  // No wave has more moves than there are transfer slots, on any host or in the whole lab.
+  claim every wave in @waves { wave_fits(wave, @start) }
+  claim every method { @start == old @start }
 
 pub fn Schedule.new(lab: Lab, start: Snapshot) -> Schedule {
   var running = List.filled(lab.hosts.size, List<Machine>())
@@ -94,7 +98,7 @@ fn Schedule.has_slots(self, wave: Size, source: HostId, destination: HostId) -> 
 fn Schedule.has_slot(self, wave: Size, host: HostId) -> Bool {
   orders = @waves.get(wave) else return @start.can_transfer(host)
   orders.count(order => order.action is :move and order.involves(host)) < @start.slots[host]
-    and orders.count(order => order.action is :move) != @start.lab_slots
+    and @start.has_lab_slot(taken: orders.count(order => order.action is :move))
 }
 
 // Puts the step in the earliest wave that's sure to have memory and transfer slots for it.

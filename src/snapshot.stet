@@ -40,7 +40,13 @@ pub fn starting_places(lab: Lab) -> List<Place> {
   lab.machines.map(entry => Place { host: entry.current })
 }
 
-pub fn Snapshot.can_transfer(self, host: HostId) -> Bool { @slots[host] > 0 and @lab_slots != 0 }
+pub fn Snapshot.can_transfer(self, host: HostId) -> Bool {
+  @slots[host] > 0 and @has_lab_slot(taken: 0)
+}
+
+pub fn Snapshot.has_lab_slot(self, taken: Int) -> Bool {
+  if @lab_slots is some(slots) { taken < slots } else { true }
+}
 
 // Whether a plan may have the machine run on this host, given enough memory.
 pub fn Snapshot.can_reach(self, machine: Machine, host: HostId) -> Bool {
