@@ -5,6 +5,7 @@ import ./planner
 import ./protocol { Message, Order, Outcome, Report }
 import ./schedule { Wave, waves_within }
 import ./snapshot { Place, Snapshot, place_after, starting_places }
+import ./transfers { Scope, is_allowed, moves_in, sets_aside, takes_slot }
 
 // A host that hasn't been heard from for this long is left out of plans.
 pub const silence_limit = 10s
@@ -31,7 +32,12 @@ type Stage =
   | finished
 
 // An order that at least one of its hosts hasn't confirmed.
-data OpenOrder { awaiting: List<HostId>, was_suspended: Bool, canceled_at: Duration? = none }
+data OpenOrder {
+  awaiting: List<HostId>,
+  is_in_doubt: Bool = true,  // None of them has, so its outcome isn't known.
+  was_suspended: Bool,
+  canceled_at: Duration? = none,
+}
 
 pub type Controller {
   lab: Lab,
@@ -44,6 +50,27 @@ pub type Controller {
   needs_plan: Bool = true,
   next_wave: Size = 1,
   events: List<Event> = [],
+}
+  // The moves that may still be running, canceled or not, are within the transfer limits.
+  claim every scope: Scope { is_allowed(@lab, scope, moves_in_doubt(@open, scope)) }
+
+  // The rest of the plan leaves slots for the canceled ones, which a wave doesn't wait for.
+  claim @needs_plan or every wave in @plan { fits_beside_canceled(wave, @lab, @open) }
+
+spec fn moves_in_doubt(open: Map<Order, OpenOrder>, scope: Scope) -> Int {
+  open.entry_list().count(entry => entry.value.is_in_doubt and takes_slot(entry.key, scope))
+}
+
+spec fn canceled_in_doubt(open: Map<Order, OpenOrder>, scope: Scope) -> Int {
+  open.entry_list().count(entry => {
+    entry.value.canceled_at is not none and entry.value.is_in_doubt and takes_slot(entry.key, scope)
+  })
+}
+
+spec fn fits_beside_canceled(wave: [Order], lab: Lab, open: Map<Order, OpenOrder>) -> Bool {
+  every scope: Scope {
+    is_allowed(lab, scope, canceled_in_doubt(open, scope) + moves_in(wave, scope))
+  }
 }
 
 pub fn Controller.new(lab: Lab) -> Controller {
@@ -82,7 +109,8 @@ fn Controller.reconsider(edit self, host: HostId, now: Duration) {
 
 fn Controller.confirm(edit self, host: HostId, order: Order, outcome: Outcome) {
   edit open = @open.get(order) else return
-  if open.is_in_doubt(order) {
+  if open.is_in_doubt {
+    open.is_in_doubt = false
     @events.push(:confirmed(order, outcome))
     if outcome is :done { @places[order.machine.id] = place_after(order) }
   }
@@ -91,8 +119,6 @@ fn Controller.confirm(edit self, host: HostId, order: Order, outcome: Outcome) {
   open.awaiting.retain(other => other != host)
   if open.awaiting.is_empty() { _ = @open.swap_remove(order) }
 }
-
-fn OpenOrder.is_in_doubt(self, order: Order) -> Bool { @awaiting == order.hosts() }
 
 // Gives up on the desired placement. Orders that will get a suspended machine running carry on.
 pub fn Controller.stop(edit self, now: Duration) {
@@ -111,7 +137,7 @@ pub fn Controller.tick(edit self, now: Duration) -> List<Message> {
 
   var messages = List<Message>()
   for order, open in @open {
-    if open.is_in_doubt(order) and open.canceled_at is none {
+    if open.is_in_doubt and open.canceled_at is none {
       messages.push(Message { to: order.destination, order, signal: :start })
     } else {
       // A cancel can't undo an order, so it also serves to ask for a lost confirmation.
@@ -140,6 +166,8 @@ fn Controller.is_wave_over(self, now: Duration) -> Bool {
 }
 
 fn Controller.advance(edit self, now: Duration) {
+  proved require every _, open in @open { open.canceled_at is not none }
+
   time_left = @lab.class_in - now
   is_behind = @stage is :working and waves_within(@lab, @plan, time_left) < @plan.size
   if @needs_plan or is_behind { @replan(time_left) }
@@ -162,7 +190,6 @@ fn Controller.is_worth_waiting(self) -> Bool {
 }
 
 fn Controller.replan(edit self, time_left: Duration) {
-  @needs_plan = false
   match @stage {
     :working => {
       @plan = planner.plan(@lab, @snapshot(), time_left)
@@ -175,11 +202,21 @@ fn Controller.replan(edit self, time_left: Duration) {
     }
   }
 
+  @needs_plan = false
   if @next_wave > 1 and not @plan.is_empty() { @events.push(:replanned) }
 }
 
 fn Controller.start_wave(edit self, wave: Wave) {
-  for order in wave {
+  proved require every scope: Scope {
+    is_allowed(@lab, scope, moves_in_doubt(@open, scope) + moves_in(wave, scope))
+  }
+
+  for at, order in wave {
+    invariant every scope: Scope {
+      moves_in_doubt(@open, scope) <= moves_in_doubt(old @open, scope) + moves_in(wave[..at], scope)
+        and canceled_in_doubt(@open, scope) <= canceled_in_doubt(old @open, scope)
+    }
+
     was_suspended = @places[order.machine.id].is_suspended
     @open[order] = OpenOrder { awaiting: order.hosts(), was_suspended }
   }
@@ -192,6 +229,10 @@ fn Controller.start_wave(edit self, wave: Wave) {
 }
 
 fn Controller.snapshot(self) -> Snapshot {
+  claim every scope: Scope {
+    sets_aside(result, @lab, scope, moves_in_doubt(@open, scope))
+  }
+
   var known = Snapshot { ..Snapshot.at_rest(@lab, @places), next_wave: @next_wave }
   for order, open in @open { open.set_aside(order, edit known, @silent) }
   for host in @silent { known.leave_out(host) }
@@ -209,8 +250,9 @@ fn OpenOrder.set_aside(self, order: Order, edit known: Snapshot, silent: Set<Hos
     if host == place.host or not silent.has(host) { known.freedom[machine.id] = :frozen }
   }
 
-  if order.action is :move and @is_in_doubt(order) {
-    for host in @awaiting { known.slots[host] -= 1 }
+  if order.action is :move and @is_in_doubt {
+    known.slots[order.source] -= 1
+    known.slots[order.destination] -= 1
     known.lab_slots = known.lab_slots.map(slots => slots - 1)
   }
 }

@@ -88,3 +88,16 @@ test "a stop gives up on a confirmation after a minute" {
   expect controller.starts(60s).is_empty() and not controller.is_finished()
   expect controller.starts(61s).is_empty() and controller.is_finished()
 }
+
+test "a canceled move keeps the last transfer slot until a host confirms it" {
+  (limit, other_move) = each(("transfers 1", "c -> d"), ("", "a -> d"), ("", "c -> b"))
+  hosts = "host a 3G; host b 3G; host c 1G; host d 1G"
+  var controller =
+    Controller.new(lab_of("{limit}; {hosts}; machine x 2G a -> b; machine y 1G {other_move}"))
+  first = controller.starts(0s)[0]
+  expect controller.starts(10s, quiet: 1).is_empty()
+  for now in [11s, 20s] { expect controller.starts(now).is_empty() }
+
+  controller.hear([0], first, :aborted)
+  expect controller.starts(21s).map(order => order.machine.id) == [1]
+}

@@ -13,6 +13,10 @@ pub spec fn takes_slot(order: Order, scope: Scope) -> Bool {
   }
 }
 
+pub spec fn moves_in(orders: [Order], scope: Scope) -> Int {
+  orders.count(order => takes_slot(order, scope))
+}
+
 // Whether the technician's limit allows this many moves at once.
 pub spec fn is_allowed(lab: Lab, scope: Scope, moves: Int) -> Bool {
   match scope {
@@ -30,7 +34,18 @@ pub spec fn has_slots_for(known: Snapshot, scope: Scope, moves: Int) -> Bool {
 }
 
 pub spec fn wave_fits(wave: [Order], known: Snapshot) -> Bool {
-  every scope: Scope {
-    has_slots_for(known, scope, wave.count(order => takes_slot(order, scope)))
+  every scope: Scope { has_slots_for(known, scope, moves_in(wave, scope)) }
+}
+
+// Whether a snapshot offers only the slots that this many running moves leave free.
+pub spec fn sets_aside(known: Snapshot, lab: Lab, scope: Scope, moves: Int) -> Bool {
+  match scope {
+    :whole_lab => if lab.transfers is some(limit) {
+      known.lab_slots is some(slots) and slots + moves <= limit
+    } else {
+      true
+    }
+    :host(id) => id >= lab.hosts.size
+      or (id < known.slots.size and known.slots[id] + moves <= lab.hosts[id].transfers)
   }
 }
