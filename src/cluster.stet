@@ -29,6 +29,20 @@ pub type Cluster {
       and every id, holder in @hosts { holder.memory == (old @hosts)[id].memory }
   }
 
+  // An order that has ended stays that way.
+  claim every method {
+    every order: Order {
+      if has_ended(old @hosts, order) { has_ended(@hosts, order) }
+    }
+  }
+
+  // Only a message begins a move.
+  claim every method except [deliver] {
+    every move: Order {
+      if is_under_way(@hosts, move) { is_under_way(old @hosts, move) }
+    }
+  }
+
 pub spec fn has_memory_of(hosts: [Host], lab: Lab) -> Bool {
   hosts.size == lab.hosts.size and every id, entry in lab.hosts { hosts[id].memory == entry.memory }
 }
@@ -59,10 +73,35 @@ spec fn has_no_rivals(hosts: [Host], machine: Machine) -> Bool {
   }
 }
 
+// A move is under way from when its destination reserves memory until either host ends it.
+pub spec fn is_under_way(hosts: [Host], move: Order) -> Bool {
+  move.destination < hosts.size
+    and hosts[move.destination].phase(move.machine) == :receiving(move)
+    and not has_ended(hosts, move)
+}
+
+pub spec fn has_ended(hosts: [Host], order: Order) -> Bool {
+  (order.source < hosts.size and hosts[order.source].outcomes.has(order))
+    or (order.destination < hosts.size and hosts[order.destination].outcomes.has(order))
+}
+
+// Hosts give no orders, and only confirm those that have ended.
+pub spec fn is_from_hosts(hosts: [Host], packet: Packet) -> Bool {
+  match packet {
+    :to_host(message) => message.signal is not :start
+    :to_controller(report) => if report.confirmation is some((order, _)) {
+      has_ended(hosts, order)
+    } else {
+      true
+    }
+  }
+}
+
 pub fn Cluster.new(lab: Lab) -> Cluster {
   // Every machine starts with an authoritative copy, where the technician said that it is.
   claim every entry in lab.machines { is_authoritative(result.hosts, entry.current, entry.machine) }
   claim has_memory_of(result.hosts, lab)
+  claim every move: Order { not is_under_way(result.hosts, move) }
 
   hosts = List.filled_by(lab.hosts.size, id => Host.new(id, lab.hosts[id].memory, lab.speed))
   var cluster = Cluster { hosts }
@@ -94,6 +133,14 @@ pub fn Cluster.deliver(edit self, message: Message, now: Duration) -> List<Packe
   require message.order.involves(message.to)
   require message.signal is :start | :cancel or @sent.has(message)
   claim loses_no_machine(old @hosts, @hosts)
+  claim every packet in result { is_from_hosts(@hosts, packet) }
+
+  // A move only begins on an order from the controller.
+  claim every move: Order {
+    if is_under_way(@hosts, move) {
+      is_under_way(old @hosts, move) or (message.signal is :start and message.order == move)
+    }
+  }
 
   spec before = @hosts
   @hosts[message.to].receive(message.order, message.signal, now)
@@ -113,6 +160,7 @@ pub spec fn loses_no_machine(before: [Host], after: [Host]) -> Bool {
 // Returns what a host sends when its timer fires.
 pub fn Cluster.tick(edit self, id: HostId) -> List<Packet> {
   claim identical(@hosts, old @hosts)
+  claim every packet in result { is_from_hosts(@hosts, packet) }
 
   reminders = @hosts[id].reminders()
   @record_sent(id, reminders)

@@ -40,7 +40,7 @@ data OpenOrder {
 }
 
 pub type Controller {
-  lab: Lab,
+  pub readonly lab: Lab,
   pub readonly places: List<Place>,  // By machine, where it was last confirmed to be.
   last_heard: List<Duration>,        // By host.
   silent: Set<HostId> = Set(),
@@ -56,6 +56,30 @@ pub type Controller {
 
   // The rest of the plan leaves slots for the canceled ones, which a wave doesn't wait for.
   claim @needs_plan or every wave in @plan { fits_beside_canceled(wave, @lab, @open) }
+
+  claim every method { @lab == old @lab }
+
+  // Only a confirmation ends the doubt about an order. No time limit does.
+  claim every method except [receive, confirm] {
+    every order: Order {
+      if (old self).is_in_doubt(order) { @is_in_doubt(order) }
+    }
+  }
+
+pub spec fn Controller.is_in_doubt(self, order: Order) -> Bool {
+  @open.get(order) is some(open) and open.is_in_doubt
+}
+
+pub proof fn doubts_are_within_limits(controller: Controller, moves: [Order], scope: Scope) {
+  require moves.all_distinct(move => move)
+  require every move in moves { controller.is_in_doubt(move) and takes_slot(move, scope) }
+  claim is_allowed(controller.lab, scope, moves.size)
+
+  doubted = controller.open.entry_list()
+    .filter(entry => entry.value.is_in_doubt and takes_slot(entry.key, scope))
+  pigeonhole(moves, move => move, doubted.map(entry => entry.key))
+  prove doubted.size == moves_in_doubt(controller.open, scope)
+}
 
 spec fn moves_in_doubt(open: Map<Order, OpenOrder>, scope: Scope) -> Int {
   open.entry_list().count(entry => entry.value.is_in_doubt and takes_slot(entry.key, scope))
@@ -85,6 +109,12 @@ pub fn Controller.unconfirmed_orders(self) -> List<Order> { @open.keys() }
 pub fn Controller.take_events(edit self) -> List<Event> { replace(edit @events, []) }
 
 pub fn Controller.receive(edit self, report: Report, now: Duration) {
+  claim every order: Order {
+    if (old self).is_in_doubt(order) {
+      @is_in_doubt(order) or (report.confirmation is some((ended, _)) and ended == order)
+    }
+  }
+
   @last_heard[report.host] = now
   if @silent.has(report.host) {
     _ = @silent.swap_remove(report.host)
@@ -132,6 +162,10 @@ pub fn Controller.stop(edit self, now: Duration) {
 
 // Returns what the controller sends when its timer fires.
 pub fn Controller.tick(edit self, now: Duration) -> List<Message> {
+  claim every message in result {
+    if message.signal is :start { @is_in_doubt(message.order) }
+  }
+
   @notice_silence(now)
   if not @is_finished() and @is_wave_over(now) { @advance(now) }
 

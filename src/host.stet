@@ -96,8 +96,10 @@ pub spec fn is_legal_step(before: Host, after: Host, order: Order, signal: Signa
       or (not before.is_open(order) and (outcome == :aborted or order.action != :move))
   } else {
     match (was, now, outcome) {
-      (none, some(:receiving(open)), none) =>
-        open == order and order.action is :move and before.id == order.destination
+      (none, some(:receiving(open)), none) => open == order
+        and signal is :start
+        and order.action is :move
+        and before.id == order.destination
       (some(:receiving(open)), some(:settled), some(:done)) => open == order and signal is :handover
       (some(:receiving(open)), none, some(:aborted)) => open == order
       (some(:settled), some(:sending(open, _)), none) => open == order and signal is :ready
@@ -223,7 +225,7 @@ pub spec fn Host.vouches_for(self, packet: Packet) -> Bool {
   match packet {
     :to_controller(report) => report.host == @id
       and if report.confirmation is some((order, outcome)) {
-        @outcomes.get(order) == outcome
+        order.involves(@id) and @outcomes.get(order) == outcome
       } else {
         true
       }

@@ -1,10 +1,13 @@
 // Runs the controller and the hosts in simulated time, joined only by the network.
-import ./cluster { Cluster }
+part simulation_proof
+
+import ./cluster { Cluster, has_ended, is_under_way }
 import ./controller { Controller }
-import ./host { Replica }
+import ./host { Host, Replica }
 import ./lab { HostId, Lab, Machine, MachineEntry }
 import ./network { Conditions, Network }
-import ./protocol { Packet, tick_interval }
+import ./protocol { Order, Packet, tick_interval }
+import ./transfers { Scope, is_allowed, takes_slot }
 
 // A host crashes, and is back after `length`, or never if that's none.
 pub data Outage { host: HostId, at: Duration, length: Duration? = none }
@@ -56,6 +59,24 @@ pub type Simulation {
     every machine in old @missed_class { @missed_class.has(machine) }
   }
 
+  // The controller is in doubt about every move that's under way, or that a late order could begin.
+  claim tracks_every_move(@controller, @cluster.hosts, @queue.items())
+  claim @controller.lab == @lab
+  claim every method { @lab == old @lab }
+
+// At every moment, no more moves are under way than the limits allow, on a host or in the whole
+// lab.
+pub proof fn moves_are_within_limits(simulation: Simulation, moves: [Order], scope: Scope) {
+  require moves.all_distinct(move => move)
+  require every move in moves {
+    is_under_way(simulation.cluster.hosts, move) and takes_slot(move, scope)
+  }
+
+  claim is_allowed(simulation.lab, scope, moves.size)
+
+  controller.doubts_are_within_limits(simulation.controller, moves, scope)
+}
+
 pub fn run(lab: Lab, scenario: Scenario) -> Simulation {
   claim result.lab == lab
 
@@ -65,6 +86,8 @@ pub fn run(lab: Lab, scenario: Scenario) -> Simulation {
 }
 
 fn Simulation.new(lab: Lab, scenario: Scenario) -> Simulation {
+  claim result.lab == lab
+
   var simulation = Simulation {
     lab,
     cluster: Cluster.new(lab),
@@ -87,6 +110,8 @@ fn Simulation.new(lab: Lab, scenario: Scenario) -> Simulation {
 }
 
 fn Simulation.after(edit self, delay: Duration, event: Event) {
+  proved require if event is :arrival(packet) { is_justified(@controller, @cluster.hosts, packet) }
+
   @queue.push(Pending { time: @now + delay, sequence: @next_sequence, event }, is_earlier)
   @next_sequence += 1
 }
@@ -114,6 +139,8 @@ fn Simulation.tick(edit self) {
 }
 
 fn Simulation.send(edit self, packets: [Packet]) {
+  proved require every packet in packets { is_justified(@controller, @cluster.hosts, packet) }
+
   for packet in packets {
     for delay in @network.send(packet) { @after(delay, :arrival(packet)) }
   }
