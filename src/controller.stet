@@ -152,6 +152,16 @@ fn Controller.confirm(edit self, host: HostId, order: Order, outcome: Outcome) {
 
 // Gives up on the desired placement. Orders that will get a suspended machine running carry on.
 pub fn Controller.stop(edit self, now: Duration) {
+  claim @stage is not :working
+  claim every order, was in old @open {
+    @open.get(order) is some(open)
+      and if was.was_suspended or old @stage is not :working {
+        open == was
+      } else {
+        open.canceled_at == now
+      }
+  }
+
   if @stage is not :working { return }
   @stage = :rescuing(rescue_plan_limit)
   @needs_plan = true
@@ -265,6 +275,13 @@ fn Controller.start_wave(edit self, wave: Wave) {
 fn Controller.snapshot(self) -> Snapshot {
   claim every scope: Scope {
     sets_aside(result, @lab, scope, moves_in_doubt(@open, scope))
+  }
+
+  // A plan leaves a machine alone while a host that's answering has yet to confirm its last order.
+  claim every order, open in @open {
+    every host in open.awaiting {
+      @silent.has(host) or result.freedom.get(order.machine.id) == :frozen
+    }
   }
 
   var known = Snapshot { ..Snapshot.at_rest(@lab, @places), next_wave: @next_wave }

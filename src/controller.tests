@@ -101,3 +101,55 @@ test "a canceled move keeps the last transfer slot until a host confirms it" {
   controller.hear([0], first, :aborted)
   expect controller.starts(21s).map(order => order.machine.id) == [1]
 }
+
+test "a machine gets no new order until each host that's answering has confirmed its last" {
+  var controller = Controller.new(lab_of("host a 2G; host b 2G; machine x 1G a -> b"))
+  first = controller.starts(0s)[0]
+  _ = controller.starts(10s, quiet: 1)
+  (prompt, slow) = each((0, 1), (1, 0))
+  _ = controller.starts(11s)
+  controller.hear([prompt], first, :aborted)
+  expect controller.starts(20s).is_empty()
+
+  controller.hear([slow], first, :aborted)
+  retry = controller.starts(21s)
+  expect outline(controller.lab, [retry]) == "x>b"
+}
+
+test "a plan that has fallen behind is only followed if the rest still fits before class" {
+  (now, expected) = each((40s, "x>b"), (41s, "resume y"))
+  room = lab_of(swap, class_in: 1m)
+  var controller = Controller.new(room)
+  controller.hear([1], controller.starts(0s)[0], :done)
+  expect outline(room, [controller.starts(now)]) == expected
+}
+
+test "a stop lets the move of a suspended machine carry on" {
+  var controller = Controller.new(lab_of(swap))
+  controller.hear([1], controller.starts(0s)[0], :done)
+  controller.hear([0, 1], controller.starts(1s)[0], :done)
+  last = controller.starts(11s)
+  controller.stop(12s)
+  expect outline(controller.lab, [last]) == "y>a" and controller.starts(13s) == last
+}
+
+test "a stop lets a resume carry on" {
+  var controller = Controller.new(lab_of(swap, class_in: 1m))
+  controller.hear([1], controller.starts(0s)[0], :done)
+  last = controller.starts(50s)
+  controller.stop(51s)
+  expect outline(controller.lab, [last]) == "resume y" and controller.starts(52s) == last
+}
+
+test "after a stop, a suspended machine gets three tries and no more" {
+  var controller = Controller.new(lab_of(swap))
+  controller.hear([1], controller.starts(0s)[0], :done)
+  for now in [1s, 2s, 3s] {
+    controller.stop(now)  // Only the first stop counts.
+    rescue = controller.starts(now)
+    expect outline(controller.lab, [rescue]) == "resume y"
+    controller.hear([1], rescue[0], :aborted)
+  }
+
+  expect controller.starts(4s).is_empty() and controller.is_finished()
+}
