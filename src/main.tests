@@ -105,6 +105,26 @@ test "lists the orders whose confirmations vanished" with scenarios {
   })
 }
 
+test "each fault option reaches the simulation" with scenarios {
+  conditions = Conditions { loss: 10, confirmation_loss: 20, duplicates: 30, max_delay: 2s }
+  outages: List<Outage> = [Outage { host: 1, at: 5s, length: 3s }, Outage { host: 0, at: 20s }]
+  seed = each(1, 7, -7)
+  scenario = Scenario { seed, conditions, outages, stop_at: 25s }
+  expected = report.of(simulation.run(lab_file.parse(swap), scenario)).text()
+  faults = "--lose 10 --lose-confirmations 20 --duplicate 30 --max-delay 2s --seed={seed}"
+  with_tool(() => {
+    expect run_command("swap {faults} --crash b@5s+3s --crash a@20s --stop-at 25s").stdout
+      == expected
+  })
+}
+
+test "another seed gives another run" with scenarios {
+  with_tool(() => {
+    runs = [1, 1, 2].map(seed => run_command("swap --lose 30 --seed {seed}").stdout)
+    expect runs[0] == runs[1] and runs[0] != runs[2]
+  })
+}
+
 test "an empty lab has nothing to do" with scenarios {
   stdout = "Placed 0 of 0 machines before class. Ended at 0:00, with 0 of 0 messages lost.\n"
   with_tool(() => {

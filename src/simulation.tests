@@ -178,6 +178,46 @@ test "a suspended machine is resumed if the host it made way for dies" {
   expect ended.locate(room.machines[1].machine) == (1, Replica {})
 }
 
+test "a host whose crashes overlap is down until the last of them ends" {
+  (length, back_at) = each((10s, 20s), (2s, 15s), (5s, 15s), (0s, 15s))
+  var outages: List<Outage> = [
+    Outage { host: 1, at: 5s, length: 10s },
+    Outage { host: 1, at: 10s, length },
+  ]
+  if each(false, true) { outages.reverse() }
+  ended = audited(lab_of(swap), Scenario { outages })
+  expect ended.log.filter(((_, entry)) => entry is :incident(_))
+    == [(5s, :incident(:crash(1))), (back_at, :incident(:restart(1)))]
+}
+
+test "the end of one crash doesn't bring back a host that has crashed for good" {
+  for_good = Outage { host: 1, at: each(2s, 10s) }
+  scenario = Scenario { outages: [Outage { host: 1, at: 5s, length: 10s }, for_good] }
+  expect not audited(lab_of(swap, class_in: 1m), scenario).is_up(1)
+}
+
+const one_move = "host a 1G; host b 1G; machine x 1G a -> b"
+
+test "even the shortest crash loses the copying that's under way" {
+  outage = Outage { host: each(0, 1), at: 5500ms, length: 0s }
+  ended = audited(lab_of(one_move), Scenario { outages: [outage] })
+  expect ended.cluster.hosts.all(holder => holder.outcomes.values() == [:aborted, :done])
+}
+
+test "a host that's down neither hears nor sends anything" {
+  scenario = Scenario { outages: [Outage { host: 1, at: 0s }] }
+  ended = audited(lab_of(one_move, class_in: 1m), scenario)
+  expect ended.cluster.hosts[1].replicas.is_empty() and ended.cluster.hosts[1].outcomes.is_empty()
+  expect ended.log.has((11s, :controller(:went_silent(1))))
+}
+
+test "both copies of a repeated packet are on their way" {
+  conditions = Conditions { duplicates: 100 }
+  var simulation = Simulation.new(lab_of(one_move), Scenario { conditions })
+  simulation.step()  // That sends the order, and a heartbeat from each host.
+  expect simulation.queue.unordered().count(pending => pending.event is :arrival(_)) == 6
+}
+
 fn random_faults(
   edit rng: random.Rng,
   room: Lab,
