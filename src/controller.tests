@@ -153,3 +153,72 @@ test "after a stop, a suspended machine gets three tries and no more" {
 
   expect controller.starts(4s).is_empty() and controller.is_finished()
 }
+
+const two_pairs =
+  "host a 1G; host b 1G; host c 1G; host d 1G;" + "machine x 1G a -> b; machine y 1G c -> d"
+
+test "a host that falls silent has its own orders canceled, and no others" {
+  var controller = Controller.new(lab_of(two_pairs))
+  wave = controller.starts(0s)
+  expect controller.starts(9s, quiet: 1) == wave
+  expect controller.starts(10s, quiet: 1) == [wave[1]]
+}
+
+test "a canceled order holds up the next wave for 5 seconds, and again if its host comes back" {
+  room = lab_of("{two_pairs}; host e 1G; machine z 1G e -> c")
+  var controller = Controller.new(room)
+  controller.hear([2, 3], controller.starts(0s)[1], :done)
+  _ = controller.starts(10s, quiet: 1)
+  quiet: HostId? = each(1, none)
+  due = if quiet is none { 17s } else { 15s }
+  for now in [12s, due - 1s] { expect controller.starts(now, quiet).is_empty() }
+  expect outline(room, [controller.starts(due, quiet)]) == "z>c"
+}
+
+test "an order that was aborted is tried again before the waves that depend on it" {
+  room = lab_of(chain)
+  var controller = Controller.new(room)
+  controller.hear([1, 2], controller.starts(0s)[0], :aborted)
+  expect outline(room, [controller.starts(1s)]) == "y>c"
+}
+
+test "a canceled move that turns out to be done frees its room for the next" {
+  room = lab_of(chain)
+  var controller = Controller.new(room)
+  first = controller.starts(0s)[0]
+  expect controller.starts(10s, quiet: 2).is_empty()
+  for now in [11s, 20s] { expect controller.starts(now).is_empty() }
+  controller.hear([1, 2], first, :done)
+  expect outline(room, [controller.starts(21s)]) == "x>b"
+}
+
+test "a suspended machine's move takes memory at its destination alone" {
+  var controller = Controller.new(lab_of(swap))
+  controller.hear([1], controller.starts(0s)[0], :done)
+  controller.hear([0, 1], controller.starts(1s)[0], :done)
+  expect controller.snapshot().free == [1024, 0]
+  _ = controller.starts(11s)
+  expect controller.snapshot().free == [0, 0]
+}
+
+test "a silent host gets no orders, even to resume a machine" {
+  var controller = Controller.new(lab_of(swap))
+  controller.hear([1], controller.starts(0s)[0], :done)
+  expect controller.starts(10s, quiet: 1).is_empty()
+}
+
+test "a silent host is waited for if a machine belongs on it" {
+  (resident, is_finished) = each(("", true), ("machine z 1G c", false))
+  var controller =
+    Controller.new(lab_of("host a 1G; host b 1G; host c 1G; machine x 1G a -> b; {resident}"))
+  controller.hear([0, 1], controller.starts(0s)[0], :done)
+  expect controller.starts(10s, quiet: 2).is_empty() and controller.is_finished() == is_finished
+}
+
+test "after a stop, a rescue is given up when its host falls silent" {
+  var controller = Controller.new(lab_of(swap))
+  controller.hear([1], controller.starts(0s)[0], :done)
+  controller.stop(1s)
+  expect controller.starts(1s).size == 1
+  expect controller.starts(11s, quiet: 1).is_empty() and controller.is_finished()
+}

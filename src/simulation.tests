@@ -145,6 +145,13 @@ test "a stop on a slow network leaves every machine running, with one copy" (see
   expect stopped_at_random(seed, conditions).is_tidy()
 }
 
+test "every machine gets running, however many waves that takes after class has begun" {
+  machines = List.filled_by(6, id => "machine y{id} 1G b -> a").join(";")
+  room = lab_of("host a 6G; host b 6G; machine x 6G a -> b in-use; {machines}", class_in: 2m)
+  ended = audited(room, Scenario { outages: [Outage { host: 0, at: 55s, length: 1m }] })
+  expect ended.missed_class.size == 6 and ended.is_tidy()
+}
+
 test "a stop waits for a slow confirmation, and then resumes the machine that made way" {
   scenario = Scenario { seed: each(1..=10), conditions: Conditions { max_delay: 5s }, stop_at: 8s }
   expect audited(lab_of(swap), scenario).is_tidy()
