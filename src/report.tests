@@ -37,3 +37,17 @@ test "a machine that should have stayed is reported if a stop leaves it elsewher
   expect not_placed(room, Scenario { stop_at: 12s })[0]
     == "z (1G) is running on a: the plan was stopped before it was placed on b"
 }
+
+test "a move to a host that isn't the desired one is called parking" {
+  room = lab_of("host a 1G; host b 1G; host c 1G; machine x 1G a -> b; machine y 1G b -> a")
+  lines = of(simulation.run(room, Scenario {})).text().lines().map(line => "{line.trim()}")
+  expect lines.filter(line => line.contains("->"))
+    == ["park y (1G) b -> c", "move x (1G) a -> b", "move y (1G) c -> a"]
+}
+
+test "a stop isn't blamed if class had already begun" {
+  room = lab_of(bystander, class_in: 1m)
+  scenario = Scenario { conditions: Conditions { confirmation_loss: 100 }, stop_at: 70s }
+  expect not_placed(room, scenario)[0]
+    == "z (1G) is suspended on c: time ran short before it was placed on c"
+}

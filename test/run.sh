@@ -29,3 +29,14 @@ check 0 'Placed 2 of 2' swap.lab --crash b@10s+30s --lose-confirmations 50 --dup
 check 1 'the plan was stopped' swap.lab --stop-at 10s
 check 2 'no such file or folder' missing
 check 0 usage --help
+
+printf '\377' > binary.lab
+check 2 "the file isn't UTF-8 text" binary.lab
+
+# A report that nobody could read isn't a success.
+code=0
+"$PROGRAM" swap.lab > /dev/full 2> out || code=$?
+if [ "$code" != 3 ] || ! grep -qF 'output was lost' out; then
+  echo "expected 3 for lost output, but got $code: $(cat out)"
+  exit 1
+fi
