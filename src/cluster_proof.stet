@@ -132,6 +132,7 @@ proof fn step_keeps_one_authority(
     prove every id: HostId {
       is_authoritative(after, id, machine) == is_authoritative(before, id, machine)
     } by {
+      // This is the other case of the same lemma.
       authority_after_step(before, after, message, id, machine)
     }
   }

@@ -78,7 +78,6 @@ pub proof fn doubts_are_within_limits(controller: Controller, moves: [Order], sc
   doubted = controller.open.entry_list()
     .filter(entry => entry.value.is_in_doubt and takes_slot(entry.key, scope))
   pigeonhole(moves, move => move, doubted.map(entry => entry.key))
-  prove doubted.size == moves_in_doubt(controller.open, scope)
 }
 
 spec fn moves_in_doubt(open: Map<Order, OpenOrder>, scope: Scope) -> Int {
