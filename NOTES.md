@@ -19,7 +19,8 @@
 3. A machine that's marked as in use is never suspended.
 4. A moving machine takes up memory on both hosts until its outcome is known.
 5. No more moves run at once than the transfer limits allow.
-6. Every machine that isn't running on its desired host at the end is reported.
+6. Every machine that isn't running on its desired host at the end, or when class begins, is
+   reported.
 
 ## Other rules
 - A wave starts when every host has confirmed the last one. A canceled order holds it up for at most

@@ -47,24 +47,44 @@ A `#` begins a comment. Sizes are whole numbers of `M` or `G`, and a host comes 
 - **Planning:** planner.stet, with targets.stet (where to end up), detours.stet (temporary stops)
   and schedule.stet (waves), from a snapshot.stet.
 - **The simulation:** simulation.stet, network.stet and cluster.stet.
+- **The claims** are beside the code. transfers.stet has the terms for the limits, and
+  cluster_proof.stet and simulation_proof.stet say why the rules that span nodes hold.
 
 ## What's proved
 These hold after every message and crash, whatever the controller orders, and however messages are
 lost, repeated or reordered:
-- No host holds more than its memory.
+- No host holds more than the memory that the lab gives it.
 - Every machine has exactly one authoritative copy, and no other copy of it runs. So it's safe to
   stop at any moment.
 - A machine that's in use is never suspended.
 - While a host is sending a machine, the destination holds memory for it, unless it has already
   ended the move. Each keeps its copy, and the memory that it takes, until it knows the outcome.
 
-They assume that a crash keeps a host's disk. That the network doesn't invent a message from a host
-is checked at each delivery.
+The hosts don't know the transfer limits, so this one is proved of the planner, the controller and
+the hosts together, under the same faults:
+- No more moves are under way than the limits allow, on any host or in the whole lab. A move counts
+  from when its destination reserves memory until either host ends it, even if it was canceled.
+
+And of the report:
+- It has a line for each machine that, at the end, isn't running on its desired host, or whose
+  desired host is down. It also has one for each that was in that state when class began.
+- A run that prints its report exits with 0 only if there's no such machine. One that exits with 0
+  or 1 has printed the whole report.
+
+Where the proofs stop:
+- They begin with the lab as it was read. Reading the file and the options is only tested.
+- They assume that a crash keeps a host's disk. That the network doesn't invent a message from one
+  host to another is checked at each delivery.
+- They go by the simulation's record of which hosts are down, and of when class begins. That those
+  happen at the times that were asked for is only tested.
+- They cover the name on a machine's line. The rest of the report's text, and that it lists no
+  machine that was ready, are only tested.
+- None of them says that anything happens. A controller that gave no orders would pass them.
 
 ## What's only tested
-Everything else is tested, much of it on generated labs and faults: reading the file and giving each
-host its memory, the transfer limits, finishing before class, replanning, getting suspended machines
-running after a stop, and the report. So is the fact that machines move at all: given time and
+Everything else is tested, much of it on generated labs and faults: finishing before class,
+replanning, getting suspended machines running after a stop, that the run ends, and that the faults
+which the options ask for really happen. So is the fact that machines move at all: given time and
 working hosts, idle machines reach any placement that fits.
 
 The planner doesn't search every order. It can miss a way to place machines that are in use, and in
