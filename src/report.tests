@@ -51,3 +51,15 @@ test "a stop isn't blamed if class had already begun" {
   expect not_placed(room, scenario)[0]
     == "z (1G) is suspended on c: time ran short before it was placed on c"
 }
+
+const quick_move = "host a 1G; host b 1G; machine x 1G a -> b"  // It's over in 10 seconds.
+
+test "a machine is reported if its host dies between the last wave and class" {
+  expect not_placed(lab_of(quick_move), Scenario { outages: [Outage { host: 1, at: 5m }] })
+    == ["x (1G) is unavailable on b: b is down"]
+}
+
+test "a machine isn't reported if its host is back between the last wave and class" {
+  room = lab_of("{quick_move}; host c 1G; machine z 1G c")
+  expect not_placed(room, Scenario { outages: [Outage { host: 2, at: 5s, length: 15s }] }) == []
+}
