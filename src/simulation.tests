@@ -72,7 +72,8 @@ fn audited(room: Lab, scenario: Scenario) -> Simulation {
     simulation.audit()
   }
 
-  unready = simulation.unready_names(scenario, simulation.now)
+  // A run that ends early still has to be right about the hosts when class begins.
+  unready = simulation.unready_names(scenario, max(simulation.now, room.class_in))
   simulation.check_report_lists(unready.union(late else Set<Text>()))
   simulation
 }
