@@ -43,5 +43,6 @@
   suspended if those plans are cut short, if hosts are down or silent, or if a canceled order is
   still unconfirmed after a minute.
 - The closing list says where each machine really is, even if the controller couldn't find out.
-- The run ends when the controller does. Crashes and restarts after that aren't simulated.
+- The run ends when the controller has finished, and every crash and restart that's due before class
+  has happened. A controller that has finished doesn't start again.
 - A move is allowed its copying time and 2 seconds. Suspending or resuming is allowed 1 second.

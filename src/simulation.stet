@@ -41,7 +41,8 @@ pub type Simulation {
   pub readonly now: Duration = 0s,
   pub readonly log: List<(Duration, Entry)> = [],
   pub readonly missed_class: Set<Machine> = Set(),
-  outages: List<Int>,  // By host, how many are under way. They may overlap.
+  outages: List<Int>,     // By host, how many are under way. They may overlap.
+  last_upset: Duration?,  // The time of the last crash or restart before class.
   queue: Heap<Pending> = Heap(),
   next_sequence: Int = 0,
 }
@@ -81,19 +82,30 @@ pub fn run(lab: Lab, scenario: Scenario) -> Simulation {
   claim result.lab == lab
 
   var simulation = Simulation.new(lab, scenario)
-  while not simulation.controller.is_finished() { simulation.step() }
+  while not simulation.is_over() { simulation.step() }
   simulation
+}
+
+// Hosts may crash or restart after the controller has finished, and that decides who can use their
+// machines in class.
+fn Simulation.is_over(self) -> Bool {
+  if not @controller.is_finished() { return false }
+  last = @last_upset else return true
+  next = @queue.peek() else panic("each tick schedules the next")
+  next.time > last
 }
 
 fn Simulation.new(lab: Lab, scenario: Scenario) -> Simulation {
   claim result.lab == lab
 
+  upsets = scenario.outages.flat_map(outage => [outage.at, outage.at + (outage.length else 0s)])
   var simulation = Simulation {
     lab,
     cluster: Cluster.new(lab),
     controller: Controller.new(lab),
     network: Network.new(scenario.conditions, scenario.seed),
     outages: List.filled(lab.hosts.size, 0),
+    last_upset: upsets.filter(time => time < lab.class_in).max(),
   }
 
   simulation.after(0s, :tick)
@@ -164,7 +176,10 @@ fn Simulation.undergo(edit self, incident: Incident) {
       @outages[id] -= 1
       if @outages[id] > 0 { return }
     }
-    :stop => @controller.stop(@now)
+    :stop => {
+      if @controller.is_finished() { return }
+      @controller.stop(@now)
+    }
     :class_begins => {
       unplaced = @lab.machines.filter(entry => not @is_placed(entry))
       @missed_class.extend(unplaced.map(entry => entry.machine))

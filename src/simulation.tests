@@ -64,7 +64,7 @@ fn Simulation.check_report_lists(self, names: Set<Text>) {
 // Runs a simulation, audits it after every event, and checks its report.
 fn audited(room: Lab, scenario: Scenario) -> Simulation {
   var simulation = Simulation.new(room, scenario), late: Set<Text>? = none
-  while not simulation.controller.is_finished() {
+  while not simulation.is_over() {
     next = simulation.queue.peek() else panic("each tick schedules the next")
     is_in_class = (next.time, next.event is :incident(_)) > (room.class_in, false)
     if is_in_class and late is none { late = simulation.unready_names(scenario, room.class_in) }
@@ -174,7 +174,7 @@ test "a source that crashes after the last handover is waited for, and drops its
 test "a machine keeps running if its destination dies while it's being copied" {
   room = lab_of("host a 1G; host b 1G; machine x 1G a -> b in-use", class_in: 1m)
   var simulation = Simulation.new(room, Scenario { outages: [Outage { host: 1, at: 5s }] })
-  while not simulation.controller.is_finished() {
+  while not simulation.is_over() {
     simulation.step()
     expect simulation.locate(room.machines[0].machine).1.is_running()
   }
@@ -287,7 +287,7 @@ test "hosts that keep falling silent and coming back don't keep the run going" {
 
   conditions = Conditions { loss: 80, confirmation_loss: 100 }
   var simulation = Simulation.new(lab_of(pairs.join(";"), class_in: 30s), Scenario { conditions })
-  while not simulation.controller.is_finished() {
+  while not simulation.is_over() {
     simulation.step()
     expect simulation.now <= 90s
   }
@@ -297,4 +297,16 @@ test "the same seed gives the same run" {
   conditions = Conditions { loss: 30, duplicates: 30, max_delay: 3s }
   logs = [1, 1, 2].map(seed => run(lab_of(swap), Scenario { seed, conditions }).log)
   expect logs[0] == logs[1] and logs[0] != logs[2]
+}
+
+test "a run lasts until the last crash or restart before class, and a stop in that time is idle" {
+  (outage, incidents, end) = each(
+    (Outage { host: 0, at: 1m, length: 1m }, 2, 2m),
+    (Outage { host: 0, at: 1m, length: 4m }, 1, 1m),
+    (Outage { host: 0, at: 5m }, 0, 9s),
+  )
+
+  scenario = Scenario { conditions: steady, outages: [outage], stop_at: 30s }
+  ended = audited(lab_of(one_move, class_in: 5m), scenario)
+  expect ended.now == end and ended.log.count(((_, entry)) => entry is :incident(_)) == incidents
 }
