@@ -83,6 +83,11 @@ test "a swap isn't begun unless it can be finished before class" {
   expect planned(swap, class_in: each(36s, 0s)) == ""
 }
 
+test "one swap is done when there's only time for one" {
+  other = "host c 2G; host d 2G; machine v 2G c -> d; machine w 2G d -> c"
+  expect planned("transfers 1; {swap}; {other}", class_in: 37s) == "suspend y | x>b | y>a"
+}
+
 test "a machine that's too large to move in time doesn't hold up a small one" {
   expect planned("host a 9G; host b 9G; machine x 8G a -> b; machine y 1G a -> b", 30s) == "y>b"
 }
