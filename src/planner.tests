@@ -88,6 +88,30 @@ test "one swap is done when there's only time for one" {
   expect planned("transfers 1; {swap}; {other}", class_in: 37s) == "suspend y | x>b | y>a"
 }
 
+test "at least as many swaps are done as would fit one after another" (seed: u64) {
+  var rng = random.new(seed), hosts = "", machines = List<Text>()
+  sizes = List.filled_by(rng.between(1, 6), _ => rng.between(1, 3))
+  for id, size in sizes {
+    mark = if rng.chance(0.3) { "in-use" } else { "" }
+    hosts.add("host a{id} {size}G; host b{id} {size}G;")
+    machines.push("machine x{id} {size}G a{id} -> b{id} {mark}")
+    machines.push("machine y{id} {size}G b{id} -> a{id}")
+  }
+
+  rng.shuffle(edit machines)
+  class_in = 1s * rng.between(0, 200)
+  var elapsed = 0s, fitting = 0
+  for size in sizes.sorted() {
+    elapsed += 1s + 2s * (size * 8 + 2)  // That's a suspension and two moves.
+    if elapsed <= class_in { fitting += 1 }
+  }
+
+  room = lab_of("transfers {rng.between(1, 3)}; {hosts}{machines.join(";")}", class_in)
+  places = replay(room, plan(room, first_snapshot(room), class_in))
+  expect room.machines.count(entry => places[entry.machine.id] == Place { host: entry.desired })
+    >= fitting * 2
+}
+
 test "a machine that's too large to move in time doesn't hold up a small one" {
   expect planned("host a 9G; host b 9G; machine x 8G a -> b; machine y 1G a -> b", 30s) == "y>b"
 }
