@@ -29,10 +29,35 @@ pub fn plan(lab: Lab, start: Snapshot, time_left: Duration?) -> List<Wave> {
   for pace in Pace.all {
     (candidate, was_short_of_time) = complete_schedule(lab, copy start, pace, time_left)
     if score(lab, candidate.places) > score(lab, best.places) { best = candidate }
-    if not was_short_of_time { break }
+    if not was_short_of_time { return best.waves }
+  }
+
+  // There isn't time for everything. Leaving out the latecomers may have taken a machine from every
+  // circle, so this searches for how many of the smallest machines there is time for.
+  movers = movers_by_size(lab, start)
+  var fitting = 0, too_many = movers.size
+  while too_many - fitting > 1 {
+    count = (fitting + too_many) / 2
+    var limited = copy start
+    for machine in movers[count..] { limited.hold_back(machine) }
+    (candidate, was_short_of_time) = complete_schedule(lab, limited, :hurried, time_left)
+    if score(lab, candidate.places) > score(lab, best.places) { best = candidate }
+    if was_short_of_time { too_many = count } else { fitting = count }
   }
 
   best.waves
+}
+
+// The running machines that a plan could take to their desired hosts, smallest first.
+fn movers_by_size(lab: Lab, start: Snapshot) -> List<Machine> {
+  movers = lab.machines.filter(entry => {
+    place = start.places[entry.machine.id]
+    not place.is_suspended
+      and place.host != entry.desired
+      and start.can_reach(entry.machine, entry.desired)
+  })
+
+  movers.map(entry => entry.machine).sorted_by(machine => machine.size)
 }
 
 // A plan whose only aim is to get the suspended machines running.

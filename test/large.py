@@ -34,5 +34,6 @@ assert run("2h", "--crash", "h3@5m+3m", "--lose", "10", "--lose-confirmations", 
 
 # Neither a dead host nor too little time should cost most of the lab.
 assert run("1h", "--crash", "h3@5m") > 1700
-assert run("20m") > 1000
+assert run("20m") > 1600
+assert run("5m") > 500
 assert 0 < run("1h", "--stop-at", "20m") < 2000
