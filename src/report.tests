@@ -63,3 +63,12 @@ test "a machine isn't reported if its host is back between the last wave and cla
   room = lab_of("{quick_move}; host c 1G; machine z 1G c")
   expect not_placed(room, Scenario { outages: [Outage { host: 2, at: 5s, length: 15s }] }) == []
 }
+
+test "time isn't blamed when a dead host's move holds the last transfer slot" {
+  room = lab_of("transfers 1; {quick_move}; host c 1G; host d 1G; machine v 1G c -> d")
+  outages: List<Outage> =
+    each([Outage { host: 1, at: 8002ms }], [Outage { host: 0, at: 5s }, Outage { host: 1, at: 5s }])
+
+  expect not_placed(room, Scenario { conditions: Conditions { max_delay: 1ms }, outages })[1]
+    == "v (1G) is running on c: it's held up by a move to a host that's down"
+}
