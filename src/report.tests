@@ -1,4 +1,5 @@
-import ./fixtures { lab_of }
+import random
+import ./fixtures { lab_of, random_lab }
 import ./network { Conditions }
 import ./simulation { Outage, Scenario }
 
@@ -71,4 +72,21 @@ test "time isn't blamed when a dead host's move holds the last transfer slot" {
 
   expect not_placed(room, Scenario { conditions: Conditions { max_delay: 1ms }, outages })[1]
     == "v (1G) is running on c: it's held up by a move to a host that's down"
+}
+
+test "time is never blamed when there's plenty, whichever hosts die" (seed: u64) {
+  set_time_limit(120s)
+  var rng = random.new(seed)
+  room = random_lab(edit rng, rng.float(), may_overbook: false)
+  conditions = Conditions { max_delay: 1ms }
+  endings = simulation.run(room, Scenario { conditions }).log.filter_map(((time, entry)) => {
+    if entry is :controller(:confirmed(order, _)) { (time, order) } else { none }
+  })
+
+  // Some order's hosts die for good, in its last few messages.
+  (time, order) = rng.choice(endings) else return
+  at = max(time - 1ms * rng.between(1, 3), 0s)
+  outages = order.hosts().filter(_ => rng.chance(0.7)).map(host => Outage { host, at })
+  lines = not_placed(room, Scenario { conditions, outages })
+  expect lines.filter(line => line.contains("time ran short")) == []
 }
