@@ -66,7 +66,7 @@ pub type Controller {
     }
   }
 
-pub spec fn Controller.is_in_doubt(self, order: Order) -> Bool {
+pub fn Controller.is_in_doubt(self, order: Order) -> Bool {
   @open.get(order) is some(open) and open.is_in_doubt
 }
 
@@ -300,9 +300,5 @@ fn OpenOrder.set_aside(self, order: Order, edit known: Snapshot, silent: Set<Hos
     if host == place.host or not silent.has(host) { known.freedom[machine.id] = :frozen }
   }
 
-  if order.action is :move and @is_in_doubt {
-    known.slots[order.source] -= 1
-    known.slots[order.destination] -= 1
-    known.lab_slots = known.lab_slots.map(slots => slots - 1)
-  }
+  if order.action is :move and @is_in_doubt { known.take_slots(order) }
 }

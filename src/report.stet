@@ -1,6 +1,6 @@
 // What the technician reads: the waves as they happened, and whatever wasn't placed before class.
 import ./controller
-import ./lab { Lab, MachineEntry, size_text }
+import ./lab { Lab, MachineEntry, MachineId, size_text }
 import ./planner
 import ./protocol { Order }
 import ./simulation { Incident, Simulation }
@@ -101,23 +101,52 @@ fn unplaced_lines(ended: Simulation, missing: [MachineEntry]) -> List<Text> {
   claim every entry in missing { is_listed(entry, result) }
 
   if missing.is_empty() { return [] }
-  placeable = placeable_given_time(ended)
+  stuck = stuck_moves(ended)
+  placeable = placeable_given_time(ended, stuck)
+  held_up = if stuck.is_empty() {
+    Set<MachineId>()
+  } else {
+    placeable_given_time(ended, []).difference(placeable)
+  }
+
   lines = missing.map(entry => {
-    why = reason(ended, entry, is_placeable: placeable.has(entry.machine.id))
+    why = reason(ended, entry, placeable, held_up)
     "  {machine_text(entry)} is {whereabouts(ended, entry)}: {why}"
   })
 
   ["Not placed:"] + lines
 }
 
-// The machines that the planner would still place, with the hosts that are up and no deadline.
-fn placeable_given_time(ended: Simulation) -> Set<lab.MachineId> {
+// The moves that can't end until their destinations are back.
+fn stuck_moves(ended: Simulation) -> List<Order> {
+  ended.controller.unconfirmed_orders().filter(order => {
+    if order.action is not :move or ended.is_up(order.destination) { return false }
+    if not ended.is_up(order.source) { return ended.controller.is_in_doubt(order) }
+    ended.cluster.hosts[order.source].phase(order.machine) == :handed_over(order)
+  })
+}
+
+// The machines that the planner would still place, with the hosts that are up and no deadline, if
+// these moves never ended.
+fn placeable_given_time(ended: Simulation, stuck: [Order]) -> Set<MachineId> {
   var places = ended.lab.machines.map(entry => {
     (host, replica) = ended.locate(entry.machine)
     Place { host, is_suspended: replica.is_suspended }
   })
 
   var start = Snapshot.at_rest(ended.lab, places)
+  for move in stuck {
+    machine = move.machine
+    start.freedom[machine.id] = :frozen
+    if ended.controller.is_in_doubt(move) { start.take_slots(move) }
+
+    // The source keeps its copy even if the machine has arrived.
+    is_in_memory = ended.cluster.hosts[move.source].replicas.get(machine)?.is_suspended == false
+    if is_in_memory and places[machine.id].host != move.source {
+      start.free[move.source] -= machine.size
+    }
+  }
+
   for host in 0..ended.lab.hosts.size {
     if not ended.is_up(host) { start.leave_out(host) }
   }
@@ -139,7 +168,12 @@ fn whereabouts(ended: Simulation, entry: MachineEntry) -> Text {
   if replica.is_running() { "running on {name}" } else { "paused on {name}" }
 }
 
-fn reason(ended: Simulation, entry: MachineEntry, is_placeable: Bool) -> Text {
+fn reason(
+  ended: Simulation,
+  entry: MachineEntry,
+  placeable: Set<MachineId>,
+  held_up: Set<MachineId>,
+) -> Text {
   hosts = ended.lab.hosts
   (host, replica) = ended.locate(entry.machine)
   desired = hosts[entry.desired]
@@ -150,9 +184,11 @@ fn reason(ended: Simulation, entry: MachineEntry, is_placeable: Bool) -> Text {
   }
 
   if not ended.is_up(entry.desired) { return "{desired.name} is down" }
-  if is_placeable {
+  if placeable.has(entry.machine.id) {
     return "{interruption(ended)} before it was placed on {desired.name}"
   }
+
+  if held_up.has(entry.machine.id) { return "it's held up by a move to a host that's down" }
 
   guests = ended.lab.machines.filter(other => other.desired == entry.desired)
   excess = guests.sum(guest => Int(guest.machine.size)) - desired.memory

@@ -74,6 +74,15 @@ test "time isn't blamed when a dead host's move holds the last transfer slot" {
     == "v (1G) is running on c: it's held up by a move to a host that's down"
 }
 
+test "nor is it when a source can't find out that it may free its memory" {
+  room =
+    lab_of("host a 1G transfers 2; host b 1G; host c 1G; machine x 1G a -> b; machine v 1G c -> a")
+
+  conditions = Conditions { confirmation_loss: 100 }
+  expect not_placed(room, Scenario { conditions, outages: [Outage { host: 1, at: 20s }] })[1]
+    == "v (1G) is running on c: it's held up by a move to a host that's down"
+}
+
 test "time is never blamed when there's plenty, whichever hosts die" (seed: u64) {
   set_time_limit(120s)
   var rng = random.new(seed)

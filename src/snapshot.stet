@@ -64,6 +64,13 @@ pub fn Snapshot.hold_back(edit self, machine: Machine) {
   @freedom[machine.id] = if may_resume { :resume_only } else { :frozen }
 }
 
+// Keeps a plan from using the transfer slots of a move that may still be running.
+pub fn Snapshot.take_slots(edit self, move: Order) {
+  @slots[move.source] -= 1
+  @slots[move.destination] -= 1
+  @lab_slots = @lab_slots.map(slots => slots - 1)
+}
+
 // Keeps a plan away from a host and its machines.
 pub fn Snapshot.leave_out(edit self, host: HostId) {
   @slots[host] = 0
