@@ -222,3 +222,12 @@ test "after a stop, a rescue is given up when its host falls silent" {
   expect controller.starts(1s).size == 1
   expect controller.starts(11s, quiet: 1).is_empty() and controller.is_finished()
 }
+
+test "a confirmation that vanishes doesn't hold up the moves that don't depend on it" {
+  room = lab_of("{two_pairs}; host e 1G; machine z 1G e -> c")
+  var controller = Controller.new(room)
+  wave = controller.starts(0s)
+  controller.hear([2, 3], wave[1], :done)
+  expect outline(room, [controller.starts(69s)]) == "x>b"
+  expect outline(room, [controller.starts(70s)]) == "x>b, z>c"
+}
