@@ -1,4 +1,5 @@
-import ./fixtures { lab_of, outline }
+import random
+import ./fixtures { lab_of, outline, random_lab }
 
 const chain = "host a 1G; host b 1G; host c 1G; machine x 1G a -> b; machine y 1G b -> c"
 const swap = "host a 1G; host b 1G; machine x 1G a -> b; machine y 1G b -> a"
@@ -230,4 +231,29 @@ test "a confirmation that vanishes doesn't hold up the moves that don't depend o
   controller.hear([2, 3], wave[1], :done)
   expect outline(room, [controller.starts(69s)]) == "x>b"
   expect outline(room, [controller.starts(70s)]) == "x>b, z>c"
+}
+
+test "whichever confirmation vanishes, no machine on other hosts waits if it has room" (seed: u64) {
+  var rng = random.new(seed), lost: Order? = none
+  room = random_lab(edit rng, rng.float(), may_overbook: false)
+  var controller = Controller.new(room)
+  for step in 0..100 {
+    for order in controller.starts(10s * step) {
+      if lost is none and rng.chance(0.4) {
+        lost = order
+        controller.hear(order.hosts()[rng.between(1, order.hosts().size)..], order, :done)
+      }
+
+      if order != lost { controller.hear(order.hosts(), order, :done) }
+    }
+  }
+
+  vanished = lost else return
+  if room.transfers == 1 and controller.is_in_doubt(vanished) { return }  // It has the only slot.
+  free = controller.snapshot().free
+  for entry in room.machines {
+    place = controller.places[entry.machine.id]
+    if vanished.involves(place.host) or vanished.involves(entry.desired) { continue }
+    expect place == Place { host: entry.desired } or free[entry.desired] < entry.machine.size
+  }
 }
