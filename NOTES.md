@@ -27,8 +27,11 @@
   5 seconds, or a minute after a stop. A lost confirmation is asked for again every second.
 - A host that's silent for 10 seconds is left out of plans, and its orders are canceled. They keep
   their memory until each host confirms, and their transfer slots until one does.
-- The controller replans when an order is aborted, a host falls silent or comes back, or the rest of
-  the plan no longer fits before class.
+- An order that's unconfirmed a minute after its wave should have ended is `overdue`. It carries on,
+  and keeps its memory and slots. Until it's confirmed or canceled, the rest of the lab only makes
+  the moves that need no detour.
+- The controller replans when an order is aborted or overdue, a host falls silent or comes back, or
+  the rest of the plan no longer fits before class.
 - It waits until class for a silent host, unless every machine is placed and every order confirmed.
 - Parking is preferred to suspending. Neither is used while anything else can move, unless the plan
   would otherwise run out of time. The report calls any move to an undesired host `park`.

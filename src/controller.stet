@@ -3,12 +3,16 @@
 import ./lab { HostId, Lab }
 import ./planner
 import ./protocol { Message, Order, Outcome, Report }
-import ./schedule { Wave, waves_within }
+import ./schedule { Wave, wave_time, waves_within }
 import ./snapshot { Place, Snapshot, place_after, starting_places }
 import ./transfers { Scope, is_allowed, moves_in, sets_aside, takes_slot }
 
 // A host that hasn't been heard from for this long is left out of plans.
 pub const silence_limit = 10s
+
+// How long a wave may overrun before the lab goes on without it. That means dropping the plan, so
+// it's best to sit out a slow or lossy network.
+const confirmation_wait = 1m
 
 // How long a canceled order holds up the next wave.
 const cancel_wait = 5s
@@ -22,6 +26,7 @@ const rescue_plan_limit = 3
 pub type Event =
   | wave_started(Wave)
   | confirmed(Order, Outcome)
+  | overdue(Order)
   | went_silent(HostId)
   | came_back(HostId)
   | replanned
@@ -37,7 +42,11 @@ data OpenOrder {
   is_in_doubt: Bool = true,  // None of them has, so its outcome isn't known.
   was_suspended: Bool,
   canceled_at: Duration? = none,
+  is_overdue: Bool = false,  // It carries on, but plans are made around it.
 }
+
+// Whether the plan is still counting on this order.
+fn OpenOrder.is_expected(self) -> Bool { @canceled_at is none and not @is_overdue }
 
 pub type Controller {
   pub readonly lab: Lab,
@@ -49,13 +58,14 @@ pub type Controller {
   plan: List<Wave> = [],  // The waves that haven't started.
   needs_plan: Bool = true,
   next_wave: Size = 1,
+  overdue_at: Duration = 0s,  // For the latest wave.
   events: List<Event> = [],
 }
   // The moves that may still be running, canceled or not, are within the transfer limits.
   claim every scope: Scope { is_allowed(@lab, scope, moves_in_doubt(@open, scope)) }
 
-  // The rest of the plan leaves slots for the canceled ones, which a wave doesn't wait for.
-  claim @needs_plan or every wave in @plan { fits_beside_canceled(wave, @lab, @open) }
+  // The rest of the plan leaves slots for the stragglers, which a wave doesn't wait for.
+  claim @needs_plan or every wave in @plan { fits_beside_stragglers(wave, @lab, @open) }
 
   claim every method { @lab == old @lab }
 
@@ -84,15 +94,16 @@ spec fn moves_in_doubt(open: Map<Order, OpenOrder>, scope: Scope) -> Int {
   open.entry_list().count(entry => entry.value.is_in_doubt and takes_slot(entry.key, scope))
 }
 
-spec fn canceled_in_doubt(open: Map<Order, OpenOrder>, scope: Scope) -> Int {
+// A straggler is an order that's canceled or overdue.
+spec fn stragglers_in_doubt(open: Map<Order, OpenOrder>, scope: Scope) -> Int {
   open.entry_list().count(entry => {
-    entry.value.canceled_at is not none and entry.value.is_in_doubt and takes_slot(entry.key, scope)
+    not entry.value.is_expected() and entry.value.is_in_doubt and takes_slot(entry.key, scope)
   })
 }
 
-spec fn fits_beside_canceled(wave: [Order], lab: Lab, open: Map<Order, OpenOrder>) -> Bool {
+spec fn fits_beside_stragglers(wave: [Order], lab: Lab, open: Map<Order, OpenOrder>) -> Bool {
   every scope: Scope {
-    is_allowed(lab, scope, canceled_in_doubt(open, scope) + moves_in(wave, scope))
+    is_allowed(lab, scope, stragglers_in_doubt(open, scope) + moves_in(wave, scope))
   }
 }
 
@@ -144,7 +155,7 @@ fn Controller.confirm(edit self, host: HostId, order: Order, outcome: Outcome) {
     if outcome is :done { @places[order.machine.id] = place_after(order) }
   }
 
-  if outcome is :aborted or open.canceled_at is not none { @needs_plan = true }
+  if outcome is :aborted or not open.is_expected() { @needs_plan = true }
   open.awaiting.retain(other => other != host)
   if open.awaiting.is_empty() { _ = @open.swap_remove(order) }
 }
@@ -176,6 +187,7 @@ pub fn Controller.tick(edit self, now: Duration) -> List<Message> {
   }
 
   @notice_silence(now)
+  if @stage is :working and now >= @overdue_at { @notice_overdue_orders() }
   if not @is_finished() and @is_wave_over(now) { @advance(now) }
 
   var messages = List<Message>()
@@ -200,22 +212,32 @@ fn Controller.notice_silence(edit self, now: Duration) {
   }
 }
 
+// They aren't canceled, or no move would ever finish on a slow network.
+fn Controller.notice_overdue_orders(edit self) {
+  for order, edit open in @open {
+    if not open.is_expected() { continue }
+    open.is_overdue = true
+    @events.push(:overdue(order))
+    @needs_plan = true
+  }
+}
+
 fn Controller.is_wave_over(self, now: Duration) -> Bool {
   wait = if @stage is :working { cancel_wait } else { rescue_cancel_wait }
   @open.all((_, open) => {
-    open.canceled_at is some(time)
-      and (now - time >= wait or open.awaiting.all(host => @silent.has(host)))
+    time = open.canceled_at else return open.is_overdue and @stage is :working
+    now - time >= wait or open.awaiting.all(host => @silent.has(host))
   })
 }
 
 fn Controller.advance(edit self, now: Duration) {
-  proved require every _, open in @open { open.canceled_at is not none }
+  proved require every _, open in @open { not open.is_expected() }
 
   time_left = @lab.class_in - now
   is_behind = @stage is :working and waves_within(@lab, @plan, time_left) < @plan.size
   if @needs_plan or is_behind { @replan(time_left) }
   if not @plan.is_empty() {
-    @start_wave(@plan.remove(0))
+    @start_wave(@plan.remove(0), now)
   } else if @stage is not :working {
     @stage = :finished
   } else if not @is_worth_waiting() {
@@ -234,6 +256,9 @@ fn Controller.is_worth_waiting(self) -> Bool {
 
 fn Controller.replan(edit self, time_left: Duration) {
   match @stage {
+    // A detour that's begun while confirmations are vanishing might never be finished.
+    :working if @open.any((_, open) => open.is_overdue and open.canceled_at is none) =>
+      @plan = planner.direct_moves(@lab, @snapshot(), time_left).waves
     :working => {
       @plan = planner.plan(@lab, @snapshot(), time_left)
       if @plan.is_empty() { @plan = planner.rescue(@lab, @snapshot(), time_left) }
@@ -249,7 +274,7 @@ fn Controller.replan(edit self, time_left: Duration) {
   if @next_wave > 1 and not @plan.is_empty() { @events.push(:replanned) }
 }
 
-fn Controller.start_wave(edit self, wave: Wave) {
+fn Controller.start_wave(edit self, wave: Wave, now: Duration) {
   proved require every scope: Scope {
     is_allowed(@lab, scope, moves_in_doubt(@open, scope) + moves_in(wave, scope))
   }
@@ -257,7 +282,7 @@ fn Controller.start_wave(edit self, wave: Wave) {
   for at, order in wave {
     invariant every scope: Scope {
       moves_in_doubt(@open, scope) <= moves_in_doubt(old @open, scope) + moves_in(wave[..at], scope)
-        and canceled_in_doubt(@open, scope) <= canceled_in_doubt(old @open, scope)
+        and stragglers_in_doubt(@open, scope) <= stragglers_in_doubt(old @open, scope)
     }
 
     was_suspended = @places[order.machine.id].is_suspended
@@ -265,6 +290,7 @@ fn Controller.start_wave(edit self, wave: Wave) {
   }
 
   @next_wave += 1
+  @overdue_at = now + wave_time(@lab, wave) + confirmation_wait
   @events.push(:wave_started(wave))
 
   // A plan may have left machines out, so its last wave is followed by another look.

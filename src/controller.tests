@@ -233,6 +233,28 @@ test "a confirmation that vanishes doesn't hold up the moves that don't depend o
   expect outline(room, [controller.starts(70s)]) == "x>b, z>c"
 }
 
+test "an overdue order isn't canceled, and no detour is begun until it's confirmed" {
+  room = lab_of("{swap}; host c 1G; host d 1G; machine z 1G c -> d")
+  var controller = Controller.new(room)
+  wave = controller.starts(0s)
+  expect outline(room, [wave]) == "z>d"
+  for now in [70s, 5m] { expect controller.starts(now) == wave }
+  expect controller.take_events() == [:wave_started(wave), :overdue(wave[0])]
+
+  controller.hear([2, 3], wave[0], :done)
+  expect outline(room, [controller.starts(6m)]) == "y>c"
+}
+
+test "a stop waits for the overdue move of a suspended machine" {
+  var controller = Controller.new(lab_of(swap))
+  controller.hear([1], controller.starts(0s)[0], :done)
+  controller.hear([0, 1], controller.starts(1s)[0], :done)
+  last = controller.starts(11s)
+  expect controller.starts(2m) == last
+  controller.stop(2m)
+  expect controller.starts(5m) == last and not controller.is_finished()
+}
+
 test "whichever confirmation vanishes, no machine on other hosts waits if it has room" (seed: u64) {
   var rng = random.new(seed), lost: Order? = none
   room = random_lab(edit rng, rng.float(), may_overbook: false)

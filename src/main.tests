@@ -105,6 +105,14 @@ test "lists the orders whose confirmations vanished" with scenarios {
   })
 }
 
+test "prints an order whose confirmation is overdue" with scenarios {
+  with_tool(() => {
+    expect run_command("swap --lose-confirmations 100").stdout
+      .lines()
+      .has(" 1:01  overdue: suspend y (1G) on b")
+  })
+}
+
 test "each fault option reaches the simulation" with scenarios {
   conditions = Conditions { loss: 10, confirmation_loss: 20, duplicates: 30, max_delay: 2s }
   outages: List<Outage> = [Outage { host: 1, at: 5s, length: 3s }, Outage { host: 0, at: 20s }]

@@ -73,7 +73,7 @@ pub fn rescue(take lab: Lab, take start: Snapshot, time_left: Duration?) -> List
 
 // One wave of the moves that need nothing to happen first. A full attempt can miss one of these,
 // if it gave up on that machine while others still competed for the room.
-fn direct_moves(lab: Lab, start: Snapshot, time_left: Duration?) -> Schedule {
+pub fn direct_moves(lab: Lab, start: Snapshot, time_left: Duration?) -> Schedule {
   var schedule = Schedule.new(lab, start)
   for MachineEntry { machine, desired, .. } in lab.machines {
     is_possible = start.places[machine.id] != Place { host: desired }

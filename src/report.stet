@@ -71,6 +71,7 @@ fn event_text(lab: Lab, event: controller.Event) -> Text? {
       "wave {wave[0].wave}" + wave.map(order => "\n         {order_text(lab, order)}").join("")
     :confirmed(_, :done) => none
     :confirmed(order, :aborted) => "aborted: {order_text(lab, order)}"
+    :overdue(order) => "overdue: {order_text(lab, order)}"
     :went_silent(host) => "{lab.hosts[host].name} isn't answering"
     :came_back(host) => "{lab.hosts[host].name} is answering again"
     :replanned => "new plan"
