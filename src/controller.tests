@@ -279,3 +279,14 @@ test "whichever confirmation vanishes, no machine on other hosts waits if it has
     expect place == Place { host: entry.desired } or free[entry.desired] < entry.machine.size
   }
 }
+
+test "while a silent host is waited for, no rescue is begun that would run into class" {
+  room = lab_of("{swap}; host c 1M; machine z 1M c", class_in: 1m)
+  var controller = Controller.new(room)
+  controller.hear([1], controller.starts(0s)[0], :done)
+  controller.hear([0, 1], controller.starts(1s)[0], :done)
+  expect controller.starts(55s, quiet: 2).is_empty()
+
+  controller.stop(1m)
+  expect outline(room, [controller.starts(61s, quiet: 2)]) == "y>a"
+}

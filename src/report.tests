@@ -99,3 +99,17 @@ test "time is never blamed when there's plenty, whichever hosts die" (seed: u64)
   lines = not_placed(room, Scenario { conditions, outages })
   expect lines.filter(line => line.contains("time ran short")) == []
 }
+
+test "unconfirmed orders are listed by wave, and then in the order of the file" {
+  machines =
+    "machine v 1G b -> e; machine x 2G a -> c; machine y 1G a -> c; machine z 1G b -> d in-use"
+  hosts = "host a 3G transfers 2; host b 2G; host c 3G transfers 2; host d 1G; host e 1G"
+  outages: List<Outage> = [Outage { host: 2, at: 5s }, Outage { host: 4, at: 20s }]
+  printed = of(simulation.run(lab_of("{hosts}; {machines}", class_in: 2m), Scenario { outages }))
+  expect printed.lines.last_items(4) == [
+    "Not confirmed by every host, so memory may still be held:",
+    "  wave 1: move x (2G) a -> c",
+    "  wave 1: move y (1G) a -> c",
+    "  wave 2: move v (1G) b -> e",
+  ]
+}
