@@ -11,6 +11,19 @@
 - **What does a crash destroy?** Here a host loses the copying that's under way, and keeps its
   disk. Its machines are unavailable while it's down, and come back with it. They're never started
   elsewhere, since nobody can tell a crashed host from one that's cut off.
+- **After a stop, should the controller wait for a silent host?** Here it doesn't. If that host has
+  a suspended machine, or the room for one, the machine stays suspended and is reported, even if the
+  host is back long before class. Waiting would get it running, but a stop could then take until
+  class.
+- **Does a move keep its transfer slot once the copying is done?** Here it does, until a host
+  confirms how it ended. So if a destination dies during a handover, a lab with `transfers 1` stands
+  still until it's back. The alternative is for the source to report the handover, and free the slot.
+- **Should detours go on while a confirmation is overdue?** Here they don't, so circles on other
+  hosts wait. Going on could place more, but if no confirmation ever comes, it leaves most of a
+  full lab suspended.
+- **Must the planner find every placement that's possible?** Here it needn't. In small random labs
+  it misses about 1 in 500, where several machines that are in use have to move in a certain order.
+  A full search would find those, but only in a small lab.
 
 ## Rules that always hold
 1. No host is ever overfilled.
@@ -23,13 +36,14 @@
    reported.
 
 ## Other rules
-- A wave starts when every host has confirmed the last one. A canceled order holds it up for at most
-  5 seconds, or a minute after a stop. A lost confirmation is asked for again every second.
+- A wave starts when the last one is confirmed by every host, or overdue. A canceled order holds it
+  up for at most 5 seconds, or a minute after a stop. A lost confirmation is asked for again every
+  second.
 - A host that's silent for 10 seconds is left out of plans, and its orders are canceled. They keep
   their memory until each host confirms, and their transfer slots until one does.
-- An order that's unconfirmed a minute after its wave should have ended is `overdue`. It carries on,
-  and keeps its memory and slots. Until it's confirmed or canceled, the rest of the lab only makes
-  the moves that need no detour.
+- Before a stop, an order that's unconfirmed a minute after its wave should have ended is `overdue`.
+  It carries on, and keeps its memory and slots. Until it's confirmed or canceled, the rest of the
+  lab only makes the moves that need no detour.
 - The controller replans when an order is aborted or overdue, a host falls silent or comes back, or
   the rest of the plan no longer fits before class.
 - It waits until class for a silent host, unless every machine is placed and every order confirmed.
@@ -38,6 +52,8 @@
 - A machine that's already on its desired host may be parked or suspended to make way for one that's
   in use, and is then put back.
 - A detour isn't begun unless the plan can finish it before class.
+- When there isn't time for every machine, the plan places as many as it can find a way to. That
+  favors small machines, whether or not they're in use.
 - A desired placement that overfills a host isn't refused: what doesn't fit is reported. A machine
   that can't reach its desired host may be left on a third one, if that lets another be placed.
 - At a stop, or when class begins, the moves of running machines are canceled, and parked machines

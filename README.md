@@ -2,7 +2,8 @@
 
 Rearranges students' virtual machines on a lab's nearly full servers, in simulation. A controller
 orders the moves, breaks circular waits by parking or suspending a machine, and replans when hosts
-crash or fall silent. It prints the waves of moves, and anything it couldn't place before class.
+crash or confirmations vanish. It prints the waves of moves, and anything it couldn't place before
+class.
 
     stet build
     tmp/main examples/networks.lab
@@ -56,9 +57,11 @@ lost, repeated or reordered:
 - No host holds more than the memory that the lab gives it.
 - Every machine has exactly one authoritative copy, and no other copy of it runs. So it's safe to
   stop at any moment.
-- A machine that's in use is never suspended.
+- A machine that's in use is never suspended. It is paused while it's handed over, and nothing is
+  proved about how long that lasts.
 - While a host is sending a machine, the destination holds memory for it, unless it has already
   ended the move. Each keeps its copy, and the memory that it takes, until it knows the outcome.
+  A suspended machine takes none on the host that it's leaving.
 
 The hosts don't know the transfer limits, so this one is proved of the planner, the controller and
 the hosts together, under the same faults:
@@ -68,15 +71,16 @@ the hosts together, under the same faults:
 And of the report:
 - It has a line for each machine that, at the end, isn't running on its desired host, or whose
   desired host is down. It also has one for each that was in that state when class began.
-- A run that prints its report exits with 0 only if there's no such machine. One that exits with 0
-  or 1 has printed the whole report.
+- Unless it's asked for `--help`, a run that exits with 0 or 1 has printed the whole report, and it
+  exits with 0 only if there's no such machine.
 
 Where the proofs stop:
 - They begin with the lab as it was read. Reading the file and the options is only tested.
 - They assume that a crash keeps a host's disk. That the network doesn't invent a message from one
   host to another is checked at each delivery.
 - They go by the simulation's record of which hosts are down, and of when class begins. That those
-  happen at the times that were asked for is only tested.
+  happen at the times that were asked for is only tested. So is the fact that a run which ends
+  before class has played out every crash and restart that was due by then.
 - They cover the name on a machine's line. The rest of the report's text, and that it lists no
   machine that was ready, are only tested.
 - None of them says that anything happens. A controller that gave no orders would pass them.
@@ -87,8 +91,9 @@ replanning, getting suspended machines running after a stop, that the run ends, 
 which the options ask for really happen. So is the fact that machines move at all: given time and
 working hosts, idle machines reach any placement that fits.
 
-The planner doesn't search every order. It can miss a way to place machines that are in use, and in
-a full lab with only a small part of the time that it needs, it places far fewer than it could.
+The planner doesn't search every order. It can miss a way to place machines that are in use, and
+when time is short it may place fewer than it could. In a large, full lab with time for only a few
+waves, it places almost none.
 
 2,000 machines on 40 hosts take under a second, and 20,000 on 200 about five. Every simulated second
 is played out, including those spent waiting for a dead host until class.
