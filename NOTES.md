@@ -17,7 +17,8 @@
   class.
 - **Does a move keep its transfer slot once the copying is done?** Here it does, until a host
   confirms how it ended. So if a destination dies during a handover, a lab with `transfers 1` stands
-  still until it's back. The alternative is for the source to report the handover, and free the slot.
+  still until it's back. The alternative is for the source to report the handover, and free the
+  slot.
 - **Should detours go on while a confirmation is overdue?** Here they don't, so circles on other
   hosts wait. Going on could place more, but if no confirmation ever comes, it leaves most of a
   full lab suspended.
