@@ -159,3 +159,114 @@ test "refuses an option that's out of range" with scenarios {
   option = each("--lose 101", "--max-delay 0s", "--stop-at=-1s")
   with_tool(() => { expect run_command("swap {option}").exit_code == 2 })
 }
+
+const slow_swap = """
+  class-in 10m
+  speed 100M
+  host a 4G
+  host b 4G
+  machine x 4G a -> b
+  machine y 4G b -> a
+  """
+
+// Checks all that's printed by a run that leaves some machine unplaced.
+fn check_shortfall(input: Str, options: Str, stdout: Str) {
+  with_tool(() => {
+    expect run_command("- {options}", input: input) == CommandResult { exit_code: 1, stdout }
+  })
+}
+
+test "a stop waits for a silent host, and resumes its machine when it's back" with scenarios {
+  stdout = """
+     0:00  wave 1
+             suspend y (4G) on b
+     0:01  wave 2
+             move x (4G) a -> b
+     0:04  b crashes
+     0:05  the technician stops the plan
+     0:06  aborted: move x (4G) a -> b
+     0:15  b isn't answering
+     0:24  b restarts
+     0:24  b is answering again
+     0:25  new plan
+     0:25  wave 3
+             resume y (4G) on b
+
+    Placed 0 of 2 machines before class. Ended at 0:26, with 0 of 74 messages lost.
+    Not placed:
+      x (4G) is running on a: the plan was stopped before it was placed on b
+      y (4G) is running on b: the plan was stopped before it was placed on a
+
+    """
+
+  check_shortfall(slow_swap, "--stop-at 5s --crash b@4s+20s", stdout)
+}
+
+test "a stop waits until class for a dead host that has a suspended machine" with scenarios {
+  stdout = """
+     0:00  wave 1
+             suspend y (4G) on b
+     0:01  wave 2
+             move x (4G) a -> b
+     0:04  b crashes
+     0:05  the technician stops the plan
+     0:06  aborted: move x (4G) a -> b
+     0:15  b isn't answering
+    10:00  class begins
+
+    Placed 0 of 2 machines before class. Ended at 10:01, with 0 of 1,219 messages lost.
+    Not placed:
+      x (4G) is running on a: b is down
+      y (4G) is unavailable on b: b is down
+    Not confirmed by every host, so memory may still be held:
+      wave 2: move x (4G) a -> b
+
+    """
+
+  check_shortfall(slow_swap, "--stop-at 5s --crash b@4s", stdout)
+}
+
+test "a stop doesn't wait for a dead host once nothing is suspended" with scenarios {
+  stdout = """
+     0:00  wave 1
+             suspend y (4G) on b
+     0:01  wave 2
+             move x (4G) a -> b
+     0:04  a crashes
+     0:05  the technician stops the plan
+     0:06  aborted: move x (4G) a -> b
+     0:15  a isn't answering
+     0:15  new plan
+     0:15  wave 3
+             resume y (4G) on b
+
+    Placed 0 of 2 machines before class. Ended at 0:16, with 0 of 55 messages lost.
+    Not placed:
+      x (4G) is unavailable on a: a is down
+      y (4G) is running on b: a is down
+    Not confirmed by every host, so memory may still be held:
+      wave 2: move x (4G) a -> b
+
+    """
+
+  check_shortfall(slow_swap, "--stop-at 5s --crash a@4s", stdout)
+}
+
+test "a stop waits until class to hear how a suspension ended" with scenarios {
+  stdout = """
+     0:00  wave 1
+             suspend y (4G) on b
+     0:05  the technician stops the plan
+    10:00  class begins
+
+    Placed 0 of 2 machines before class. Ended at 10:01, with 601 of 2,407 messages lost.
+    Not placed:
+      x (4G) is running on a: the plan was stopped before it was placed on b
+      y (4G) is suspended on b: the plan was stopped before it was placed on a
+    Not confirmed by every host, so memory may still be held:
+      wave 1: suspend y (4G) on b
+
+    """
+
+  check_shortfall(slow_swap, "--stop-at 5s --lose-confirmations 100", stdout)
+}
