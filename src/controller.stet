@@ -69,12 +69,21 @@ pub type Controller {
 
   claim every method { @lab == old @lab }
 
+  // It only finishes in a tick, whose claim says when it may.
+  claim every method except [tick, advance] { @is_finished() == (old self).is_finished() }
+
   // Only a confirmation ends the doubt about an order. No time limit does.
   claim every method except [receive, confirm] {
     every order: Order {
       if (old self).is_in_doubt(order) { @is_in_doubt(order) }
     }
   }
+
+spec fn Controller.knows_nothing_is_suspended(self) -> Bool {
+  every place in @places { not place.is_suspended } and every order, open in @open {
+    if order.action is :suspend { not open.is_in_doubt }
+  }
+}
 
 pub fn Controller.is_in_doubt(self, order: Order) -> Bool {
   @open.get(order) is some(open) and open.is_in_doubt
@@ -184,6 +193,11 @@ pub fn Controller.stop(edit self, now: Duration) {
 pub fn Controller.tick(edit self, now: Duration) -> List<Message> {
   claim every message in result {
     if message.signal is :start { @is_in_doubt(message.order) }
+  }
+
+  // It doesn't give up on a suspended machine before class while there's more to hear.
+  claim if now <= @lab.class_in and @is_finished() and not (old self).is_finished() {
+    (@silent.is_empty() and @open.is_empty()) or @knows_nothing_is_suspended()
   }
 
   @notice_silence(now)

@@ -280,6 +280,49 @@ test "the rules hold, and the run ends, however bad things get" (seed: u64, may_
   }
 }
 
+// Draws labs until one's plan suspends a machine, and returns it with the time of such an order.
+fn lab_with_suspension(edit rng: random.Rng) -> (Lab, Duration) {
+  loop {
+    room = random_lab(edit rng, in_use_share: 0.3, may_overbook: false, class_in: 30m)
+    times = run(room, Scenario {}).log.filter_map(((time, entry)) => {
+      :controller(:wave_started(wave)) = entry else return none
+      if wave.any(order => order.action is :suspend) { time } else { none }
+    })
+
+    if rng.choice(times) is some(time) { return (room, time) }
+  }
+}
+
+// A stop soon after this time, and some crashes around it. Each host is back within minutes.
+fn stop_among_crashes(edit rng: random.Rng, room: Lab, time: Duration) -> Scenario {
+  outages = List.filled_by(rng.below(4), _ => Outage {
+    host: rng.below(room.hosts.size),
+    at: time + 1ms * rng.below(40_000),
+    length: 1ms * rng.below(180_000),
+  })
+
+  Scenario { seed: rng.below(1_000_000), outages, stop_at: time + 1ms * rng.below(20_000) }
+}
+
+test "a stop leaves nothing suspended if the hosts come back and some messages get through" (
+  seed: u64,
+  is_lossy: Bool,
+) {
+  set_time_limit(120s)
+  var rng = random.new(seed)
+  (room, time) = lab_with_suspension(edit rng)
+  var scenario = stop_among_crashes(edit rng, room, time)
+  if is_lossy {
+    scenario.conditions = Conditions {
+      loss: rng.between(0, 60),
+      confirmation_loss: rng.between(0, 95),
+    }
+  }
+
+  ended = audited(room, scenario)
+  expect room.machines.filter(entry => ended.locate(entry.machine).1.is_suspended) == []
+}
+
 test "hosts that keep falling silent and coming back don't keep the run going" {
   pairs = List.filled_by(20, id => {
     "host a{id} 1G; host b{id} 1G; machine x{id} 1G a{id} -> b{id}"
