@@ -11,10 +11,6 @@
 - **What does a crash destroy?** Here a host loses the copying that's under way, and keeps its
   disk. Its machines are unavailable while it's down, and come back with it. They're never started
   elsewhere, since nobody can tell a crashed host from one that's cut off.
-- **After a stop, should the controller wait for a silent host?** Here it doesn't. If that host has
-  a suspended machine, or the room for one, the machine stays suspended and is reported, even if the
-  host is back long before class. Waiting would get it running, but a stop could then take until
-  class.
 - **Does a move keep its transfer slot once the copying is done?** Here it does, until a host
   confirms how it ended. So if a destination dies during a handover, a lab with `transfers 1` stands
   still until it's back. The alternative is for the source to report the handover, and free the
@@ -35,6 +31,9 @@
 5. No more moves run at once than the transfer limits allow.
 6. Every machine that isn't running on its desired host at the end, or when class begins, is
    reported.
+7. A stop never leaves a machine suspended just because a host was silent, or a confirmation was
+   late, for a while before class.
+8. Every run ends, however many hosts are dead and however many messages are lost.
 
 ## Other rules
 - A wave starts when the last one is confirmed by every host, or overdue. A canceled order holds it
@@ -47,7 +46,8 @@
   lab only makes the moves that need no detour.
 - The controller replans when an order is aborted or overdue, a host falls silent or comes back, or
   the rest of the plan no longer fits before class.
-- It waits until class for a silent host, unless every machine is placed and every order confirmed.
+- Before a stop, it waits until class for a silent host, unless every machine is placed and every
+  order confirmed.
 - Parking is preferred to suspending. Neither is used while anything else can move, unless the plan
   would otherwise run out of time. The report calls any move to an undesired host `park`.
 - A machine that's already on its desired host may be parked or suspended to make way for one that's
@@ -58,10 +58,13 @@
 - A desired placement that overfills a host isn't refused: what doesn't fit is reported. A machine
   that can't reach its desired host may be left on a third one, if that lets another be placed.
 - At a stop, or when class begins, the moves of running machines are canceled, and parked machines
-  stay where they are. The controller then makes up to three plans to get the suspended machines
-  running, even after class has begun, and even if others have to be moved back. A machine can stay
-  suspended if those plans are cut short, if hosts are down or silent, or if a canceled order is
-  still unconfirmed after a minute.
+  stay where they are. The controller then only plans to get the suspended machines running, even if
+  others have to be moved back. It stops by itself when it can do nothing more before class.
+- After a stop, it doesn't finish before class while both of these are so: a machine is suspended,
+  or an order to suspend one has no known outcome; and a host is silent, or an order is unconfirmed.
+  When it hears more, it plans again.
+- Once class has begun, it makes up to three more plans. A machine can stay suspended if those are
+  cut short, if hosts are down or silent, or if an order is unconfirmed a minute after its cancel.
 - The closing list says where each machine really is, even if the controller couldn't find out.
 - The run ends when the controller has finished, and every crash and restart that's due before class
   has happened. A controller that has finished doesn't start again.

@@ -29,6 +29,9 @@ Add faults, or stop the plan midway. The same options and `--seed` always give t
     tmp/main examples/networks.lab --lose 20 --duplicate 20 --max-delay 3s --seed 7
     tmp/main examples/networks.lab --stop-at 40s
 
+After a stop, the controller only works to get the suspended machines running. For that it waits for
+silent hosts and late confirmations, until class if need be.
+
 It exits with 0 if every machine was placed before class, 1 if some weren't, 2 for bad input, and 3
 if its output was lost.
 
@@ -67,6 +70,10 @@ The hosts don't know the transfer limits, so this one is proved of the planner, 
 the hosts together, under the same faults:
 - No more moves are under way than the limits allow, on any host or in the whole lab. A move counts
   from when its destination reserves memory until either host ends it, even if it was canceled.
+
+Of the controller alone:
+- It doesn't finish before class while a host is silent or an order is unconfirmed, unless its
+  confirmations show that no machine is suspended. That waiting gets them running is only tested.
 
 And of the report:
 - It has a line for each machine that, at the end, isn't running on its desired host, or whose

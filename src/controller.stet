@@ -20,7 +20,7 @@ const cancel_wait = 5s
 // The same after a stop, when there's no deadline, and giving up may leave a machine suspended.
 const rescue_cancel_wait = 1m
 
-// After a stop there's no deadline, so this is what ends the retries on a hopeless network.
+// Once class has begun there's no deadline, so this is what ends the retries on a hopeless network.
 const rescue_plan_limit = 3
 
 pub type Event =
@@ -246,6 +246,9 @@ fn Controller.is_wave_over(self, now: Duration) -> Bool {
 
 fn Controller.advance(edit self, now: Duration) {
   proved require every _, open in @open { not open.is_expected() }
+  claim if now <= @lab.class_in and @is_finished() and not (old self).is_finished() {
+    (@silent.is_empty() and @open.is_empty()) or @knows_nothing_is_suspended()
+  }
 
   time_left = @lab.class_in - now
   is_behind = @stage is :working and waves_within(@lab, @plan, time_left) < @plan.size
@@ -253,7 +256,7 @@ fn Controller.advance(edit self, now: Duration) {
   if not @plan.is_empty() {
     @start_wave(@plan.remove(0), now)
   } else if @stage is not :working {
-    @stage = :finished
+    if has_class_begun(time_left) or not @may_yet_rescue() { @stage = :finished }
   } else if not @is_worth_waiting() {
     @stop(now)  // A machine that can't be running in time for class had better be late.
     @advance(now)
@@ -268,6 +271,16 @@ fn Controller.is_worth_waiting(self) -> Bool {
   not @open.is_empty() or (not @silent.is_empty() and not is_all_placed)
 }
 
+// Whether a machine may be suspended, and the hosts have more to tell that could get it running.
+fn Controller.may_yet_rescue(self) -> Bool {
+  if @silent.is_empty() and @open.is_empty() { return false }
+  @places.any(place => place.is_suspended)
+    or @open.any((order, open) => order.action is :suspend and open.is_in_doubt)
+}
+
+// A tick that's due just as class begins comes first.
+fn has_class_begun(time_left: Duration) -> Bool { time_left < 0s }
+
 fn Controller.replan(edit self, time_left: Duration) {
   match @stage {
     // A detour that's begun while confirmations are vanishing might never be finished.
@@ -279,7 +292,7 @@ fn Controller.replan(edit self, time_left: Duration) {
     }
     :rescuing(0) | :finished => @plan = []
     :rescuing(plans_left) => {
-      @stage = :rescuing(plans_left - 1)
+      if has_class_begun(time_left) { @stage = :rescuing(plans_left - 1) }
       @plan = planner.rescue(@lab, @snapshot(), none)
     }
   }

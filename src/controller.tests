@@ -82,12 +82,47 @@ test "a stop cancels the moves, and resumes what was suspended" {
   expect outline(controller.lab, [rescue]) == "resume y"
 }
 
-test "a stop gives up on a confirmation after a minute" {
-  var controller = Controller.new(lab_of(swap))
+test "a stop gives up on a confirmation after a minute, if it's of a move or class has begun" {
+  var controller = Controller.new(each(lab_of(chain), lab_of(swap, class_in: 30s)))
   _ = controller.starts(0s)
   controller.stop(1s)
   expect controller.starts(60s).is_empty() and not controller.is_finished()
   expect controller.starts(61s).is_empty() and controller.is_finished()
+}
+
+test "a stop waits for the late confirmation of a suspension, and acts on it" {
+  (outcome, expected) = each((Outcome.done, "resume y"), (Outcome.aborted, ""))
+  var controller = Controller.new(lab_of(swap))
+  suspension = controller.starts(0s)[0]
+  controller.stop(1s)
+  expect controller.starts(5m).is_empty() and not controller.is_finished()
+
+  controller.hear([1], suspension, outcome)
+  rescue = controller.starts(6m)
+  expect outline(controller.lab, [rescue]) == expected
+  expect controller.is_finished() == rescue.is_empty()
+}
+
+test "a stop waits for the late confirmation that frees a suspended machine's room" {
+  var controller = Controller.new(lab_of(swap))
+  controller.hear([1], controller.starts(0s)[0], :done)
+  move = controller.starts(1s)[0]
+  controller.stop(2s)
+  controller.hear([0], move, :aborted)
+  expect controller.starts(5m).is_empty() and not controller.is_finished()
+
+  controller.hear([1], move, :aborted)
+  rescue = controller.starts(6m)
+  expect outline(controller.lab, [rescue]) == "resume y"
+}
+
+test "while a stop waits, nothing is moved merely to place it" {
+  room = lab_of("{swap}; host c 1M; host d 1M; machine z 1M c -> d")
+  var controller = Controller.new(room)
+  controller.hear([1], controller.starts(10s, quiet: 2)[0], :done)
+  controller.stop(11s)
+  expect controller.starts(20s, quiet: 1).is_empty()  // c is back, so z could go.
+  expect outline(room, [controller.starts(21s)]) == "resume y"
 }
 
 test "a canceled move keeps the last transfer slot until a host confirms it" {
@@ -142,17 +177,18 @@ test "a stop lets a resume carry on" {
   expect outline(controller.lab, [last]) == "resume y" and controller.starts(52s) == last
 }
 
-test "after a stop, a suspended machine gets three tries and no more" {
-  var controller = Controller.new(lab_of(swap))
+test "after a stop, a suspended machine gets any number of tries before class, and three in it" {
+  var controller = Controller.new(lab_of(swap, class_in: 1m))
   controller.hear([1], controller.starts(0s)[0], :done)
-  for now in [1s, 2s, 3s] {
+  for second in each(1, 60, 61)..=63 {
+    now = 1s * second
     controller.stop(now)  // Only the first stop counts.
     rescue = controller.starts(now)
     expect outline(controller.lab, [rescue]) == "resume y"
     controller.hear([1], rescue[0], :aborted)
   }
 
-  expect controller.starts(4s).is_empty() and controller.is_finished()
+  expect controller.starts(64s).is_empty() and controller.is_finished()
 }
 
 const two_pairs =
@@ -216,12 +252,27 @@ test "a silent host is waited for if a machine belongs on it" {
   expect controller.starts(10s, quiet: 2).is_empty() and controller.is_finished() == is_finished
 }
 
-test "after a stop, a rescue is given up when its host falls silent" {
-  var controller = Controller.new(lab_of(swap))
+test "after a stop, a rescue whose host falls silent is only given up once class has begun" {
+  var controller = Controller.new(lab_of(swap, class_in: 1m))
   controller.hear([1], controller.starts(0s)[0], :done)
-  controller.stop(1s)
-  expect controller.starts(1s).size == 1
-  expect controller.starts(11s, quiet: 1).is_empty() and controller.is_finished()
+  stop_at = each(1s, 50s, 51s, 1m)
+  controller.stop(stop_at)
+  expect controller.starts(stop_at).size == 1
+  expect controller.starts(stop_at + 10s, quiet: 1).is_empty()
+  expect controller.is_finished() == (stop_at > 50s)
+}
+
+test "a rescue that will run into class waits for a silent host, though nobody stopped the plan" {
+  room = lab_of(swap.replace("1G", "4G"), class_in: 70s)
+  var controller = Controller.new(room)
+  controller.hear([1], controller.starts(0s)[0], :done)
+  controller.hear([0, 1], controller.starts(1s)[0], :done)
+  rescue = controller.starts(40s)[0]
+  controller.hear([1], rescue, :aborted)
+  expect controller.starts(50s, quiet: 0).is_empty() and not controller.is_finished()
+
+  controller.hear([0], rescue, :aborted)
+  expect outline(room, [[rescue], controller.starts(55s)]) == "y>a | y>a"
 }
 
 test "a confirmation that vanishes doesn't hold up the moves that don't depend on it" {

@@ -1,5 +1,6 @@
 import random
 import ./fixtures { lab_of, random_lab }
+import ./network { Percent }
 import ./protocol { Order }
 import ./report
 
@@ -281,9 +282,9 @@ test "the rules hold, and the run ends, however bad things get" (seed: u64, may_
 }
 
 // Draws labs until one's plan suspends a machine, and returns it with the time of such an order.
-fn lab_with_suspension(edit rng: random.Rng) -> (Lab, Duration) {
+fn lab_with_suspension(edit rng: random.Rng, class_in: Duration) -> (Lab, Duration) {
   loop {
-    room = random_lab(edit rng, in_use_share: 0.3, may_overbook: false, class_in: 30m)
+    room = random_lab(edit rng, in_use_share: 0.3, may_overbook: false, class_in)
     times = run(room, Scenario {}).log.filter_map(((time, entry)) => {
       :controller(:wave_started(wave)) = entry else return none
       if wave.any(order => order.action is :suspend) { time } else { none }
@@ -310,7 +311,7 @@ test "a stop leaves nothing suspended if the hosts come back and some messages g
 ) {
   set_time_limit(120s)
   var rng = random.new(seed)
-  (room, time) = lab_with_suspension(edit rng)
+  (room, time) = lab_with_suspension(edit rng, class_in: 30m)
   var scenario = stop_among_crashes(edit rng, room, time)
   if is_lossy {
     scenario.conditions = Conditions {
@@ -321,6 +322,36 @@ test "a stop leaves nothing suspended if the hosts come back and some messages g
 
   ended = audited(room, scenario)
   expect room.machines.filter(entry => ended.locate(entry.machine).1.is_suspended) == []
+}
+
+test "a stop only plans for suspended machines, and ends, however long its wait" (seed: u64) {
+  set_time_limit(120s)
+  var rng = random.new(seed)
+  (room, time) = lab_with_suspension(edit rng, class_in: 4m)
+  var scenario = stop_among_crashes(edit rng, room, time)
+  losses = List.filled_by(2, _ => Percent(if rng.chance(0.5) { rng.between(0, 100) } else { 0 }))
+  scenario.conditions = Conditions { loss: losses[0], confirmation_loss: losses[1] }
+  for edit outage in scenario.outages {
+    if rng.chance(0.5) { outage.length = none }
+  }
+
+  var suspended = Set<Machine>(), is_stopped = false, plans_in_class = 0
+  for (now, entry) in audited(room, scenario).log {
+    match entry {
+      :incident(:stop) => is_stopped = true
+      :controller(:confirmed(order, :done)) => {
+        _ = suspended.swap_remove(order.machine)
+        if order.action is :suspend { suspended.add(order.machine) }
+      }
+      :controller(:replanned) if is_stopped => {
+        expect not suspended.is_empty()
+        if now > room.class_in { plans_in_class += 1 }
+      }
+      else => {}
+    }
+  }
+
+  expect plans_in_class <= 3
 }
 
 test "hosts that keep falling silent and coming back don't keep the run going" {
