@@ -270,3 +270,74 @@ test "a stop waits until class to hear how a suspension ended" with scenarios {
 
   check_shortfall(slow_swap, "--stop-at 5s --lose-confirmations 100", stdout)
 }
+
+test "an overdue order is reported as missing answers" with scenarios {
+  stdout = """
+     0:00  wave 1
+             suspend y (4G) on b
+     1:01  overdue: suspend y (4G) on b
+    10:00  class begins
+
+    Placed 0 of 2 machines before class. Ended at 11:00, with 660 of 2,643 messages lost.
+    Not placed:
+      x (4G) is running on a: answers went missing before it was placed on b
+      y (4G) is suspended on b: answers went missing before it was placed on a
+    Not confirmed by every host, so memory may still be held:
+      wave 1: suspend y (4G) on b
+
+    """
+
+  check_shortfall(slow_swap, "--lose-confirmations 100", stdout)
+}
+
+const two_moves = """
+  class-in 10m
+  speed 100M
+  transfers 1
+  host a 4G
+  host b 4G
+  host c 4G
+  host d 4G
+  machine x 4G a -> b
+  machine y 2G c -> d
+  """
+
+test "hosts that are up but aren't answering are reported as missing answers" with scenarios {
+  stdout = """
+     0:00  wave 1
+             move x (4G) a -> b
+     0:10  a isn't answering
+     0:10  b isn't answering
+     0:10  c isn't answering
+     0:10  d isn't answering
+    10:00  class begins
+
+    Placed 0 of 2 machines before class. Ended at 10:01, with 3,602 of 3,602 messages lost.
+    Not placed:
+      x (4G) is running on a: answers went missing before it was placed on b
+      y (2G) is running on c: answers went missing before it was placed on d
+    Not confirmed by every host, so memory may still be held:
+      wave 1: move x (4G) a -> b
+
+    """
+
+  check_shortfall(two_moves, "--lose 100", stdout)
+}
+
+test "a silent host that's really down isn't reported as missing answers" with scenarios {
+  input = two_moves.replace("10m", "50s") + "\nhost e 4G"
+  stdout = """
+     0:00  wave 1
+             move x (4G) a -> b
+     0:00  e crashes
+     0:11  e isn't answering
+     0:50  class begins
+
+    Placed 1 of 2 machines before class. Ended at 0:51, with 0 of 338 messages lost.
+    Not placed:
+      y (2G) is running on c: time ran short before it was placed on d
+
+    """
+
+  check_shortfall(input, "--crash e@0s", stdout)
+}
