@@ -100,6 +100,15 @@ test "time is never blamed when there's plenty, whichever hosts die" (seed: u64)
   expect lines.filter(line => line.contains("time ran short")) == []
 }
 
+test "time is never blamed when there's plenty, and no answer gets through" (seed: u64) {
+  set_time_limit(120s)
+  var rng = random.new(seed)
+  room = random_lab(edit rng, rng.float(), may_overbook: false, class_in: 20m)
+  conditions = each(Conditions { loss: 100 }, Conditions { confirmation_loss: 100 })
+  lines = not_placed(room, Scenario { conditions })
+  expect lines.filter(line => line.contains("time ran short")) == []
+}
+
 test "unconfirmed orders are listed by wave, and then in the order of the file" {
   machines =
     "machine v 1G b -> e; machine x 2G a -> c; machine y 1G a -> c; machine z 1G b -> d in-use"

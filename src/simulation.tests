@@ -354,6 +354,48 @@ test "a stop only plans for suspended machines, and ends, however long its wait"
   expect plans_in_class <= 3
 }
 
+fn Simulation.has_just_begun_class(self) -> Bool {
+  @log.last() is some((_, :incident(:class_begins)))
+}
+
+// The reason for a machine that more time would have placed, going by what has been printed when
+// class begins, or by the end if that's sooner.
+fn Simulation.expected_reason(self) -> Str {
+  var down = Set<HostId>(), silent = Set<HostId>(), overdue = Set<Order>()
+  for (_, entry) in @log {
+    match entry {
+      :incident(:stop) => return "the plan was stopped"
+      :incident(:crash(host)) => down.add(host)
+      :incident(:restart(host)) => _ = down.swap_remove(host)
+      :controller(:went_silent(host)) => silent.add(host)
+      :controller(:came_back(host)) => _ = silent.swap_remove(host)
+      :controller(:overdue(order)) => overdue.add(order)
+      else => {}
+    }
+  }
+
+  is_missing = not silent.difference(down).is_empty()
+    or @controller.unconfirmed_orders().any(order => overdue.has(order))
+  if is_missing and @has_just_begun_class() { "answers went missing" } else { "time ran short" }
+}
+
+test "missing answers are blamed just if they're missing when class begins" (seed: u64) {
+  set_time_limit(120s)
+  var rng = random.new(seed)
+  room = random_lab(edit rng, rng.float(), may_overbook: false, 1s * rng.between(20, 180))
+  var scenario = random_faults(edit rng, room, worst_loss: 0, max_delay: 1s)
+  scenario.conditions.loss = if rng.chance(0.5) { rng.between(70, 100) } else { 0 }
+  scenario.conditions.confirmation_loss = if rng.chance(0.5) { rng.between(95, 100) } else { 0 }
+  if rng.chance(0.2) { scenario.stop_at = 1ms * rng.below(180_000) }
+
+  var simulation = Simulation.new(room, scenario)
+  while not simulation.is_over() and not simulation.has_just_begun_class() { simulation.step() }
+  expected = simulation.expected_reason()
+  for line in report.of(run(room, scenario)).lines {
+    if line.contains(" before it was placed on ") { expect line.contains(": {expected} before") }
+  }
+}
+
 test "hosts that keep falling silent and coming back don't keep the run going" {
   pairs = List.filled_by(20, id => {
     "host a{id} 1G; host b{id} 1G; machine x{id} 1G a{id} -> b{id}"
