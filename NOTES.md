@@ -65,6 +65,7 @@
   When it hears more, it plans again.
 - Once class has begun, it makes up to three more plans. A machine can stay suspended if those are
   cut short, if hosts are down or silent, or if an order is unconfirmed a minute after its cancel.
+- A run that's over before class never reports that answers went missing.
 - The closing list says where each machine really is, even if the controller couldn't find out.
 - The run ends when the controller has finished, and every crash and restart that's due before class
   has happened. A controller that has finished doesn't start again.

@@ -35,6 +35,13 @@ silent hosts and late confirmations, until class if need be.
 It exits with 0 if every machine was placed before class, 1 if some weren't, 2 for bad input, and 3
 if its output was lost.
 
+A machine that could still have been placed gets one of three reasons:
+- `the plan was stopped`, if that came before class.
+- `answers went missing`, if when class begins a host that's up isn't answering, or an order that
+  was printed as `overdue` isn't confirmed by all its hosts.
+- `time ran short` otherwise. Only that one moment counts, so loss that only slows the plan is still
+  reported as time running short.
+
 ## The lab file
 A `#` begins a comment. Sizes are whole numbers of `M` or `G`, and a host comes before its machines.
 

@@ -124,6 +124,11 @@ pub fn Controller.is_finished(self) -> Bool { @stage is :finished }
 
 pub fn Controller.unconfirmed_orders(self) -> List<Order> { @open.keys() }
 
+pub fn Controller.silent_hosts(self) -> List<HostId> { @silent.keys() }
+
+// Whether an order that became overdue is still unconfirmed, even if it has since been canceled.
+pub fn Controller.has_overdue_order(self) -> Bool { @open.any((_, open) => open.is_overdue) }
+
 // Returns what has happened since the last call.
 pub fn Controller.take_events(edit self) -> List<Event> { replace(edit @events, []) }
 

@@ -204,7 +204,7 @@ fn interruption(ended: Simulation) -> Str {
     if entry is :incident(:class_begins) { break }
   }
 
-  "time ran short"
+  if ended.were_answers_missing { "answers went missing" } else { "time ran short" }
 }
 
 fn unconfirmed_lines(ended: Simulation) -> List<Text> {

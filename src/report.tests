@@ -53,6 +53,13 @@ test "a stop isn't blamed if class had already begun" {
     == "z (1G) is suspended on c: time ran short before it was placed on c"
 }
 
+test "a restarted host counts as missing answers if it hasn't been heard from by class" {
+  room = lab_of("host a 1G; host b 1G; machine x 1G a -> b", class_in: 1m)
+  (length, why) = each((58_500ms, "time ran short"), (59_500ms, "answers went missing"))
+  scenario = Scenario { outages: [Outage { host: 1, at: 0s, length }] }
+  expect not_placed(room, scenario) == ["x (1G) is running on a: {why} before it was placed on b"]
+}
+
 const quick_move = "host a 1G; host b 1G; machine x 1G a -> b"  // It's over in 10 seconds.
 
 test "a machine is reported if its host dies between the last wave and class" {

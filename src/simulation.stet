@@ -41,6 +41,10 @@ pub type Simulation {
   pub readonly now: Duration = 0s,
   pub readonly log: List<(Duration, Entry)> = [],
   pub readonly missed_class: Set<Machine> = Set(),
+
+  // When class began, a host that was up wasn't answering, or an overdue order was unconfirmed.
+  pub readonly were_answers_missing: Bool = false,
+
   outages: List<Int>,     // By host, how many are under way. They may overlap.
   last_upset: Duration?,  // The time of the last crash or restart before class.
   queue: Heap<Pending> = Heap(),
@@ -183,6 +187,8 @@ fn Simulation.undergo(edit self, incident: Incident) {
     :class_begins => {
       unplaced = @lab.machines.filter(entry => not @is_placed(entry))
       @missed_class.extend(unplaced.map(entry => entry.machine))
+      @were_answers_missing =
+        @controller.silent_hosts().any(id => @is_up(id)) or @controller.has_overdue_order()
       @controller.stop(@now)
     }
   }
