@@ -296,6 +296,17 @@ test "an overdue order isn't canceled, and no detour is begun until it's confirm
   expect outline(room, [controller.starts(6m)]) == "y>c"
 }
 
+test "detours go on once an overdue order is canceled, though it's never confirmed" {
+  room = lab_of("{swap}; host c 1G; host d 1G; machine z 1G c -> d")
+  var controller = Controller.new(room)
+  wave = controller.starts(0s)
+  expect controller.starts(70s) == wave
+
+  quiet = each(2, 3)
+  expect controller.starts(80s, quiet).is_empty()
+  expect outline(room, [controller.starts(85s, quiet)]) == "suspend y"
+}
+
 test "a stop waits for the overdue move of a suspended machine" {
   var controller = Controller.new(lab_of(swap))
   controller.hear([1], controller.starts(0s)[0], :done)

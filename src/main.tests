@@ -341,3 +341,42 @@ test "a silent host that's really down isn't reported as missing answers" with s
 
   check_shortfall(input, "--crash e@0s", stdout)
 }
+
+test "a dead host's overdue order doesn't hold up the circles on other hosts" with scenarios {
+  input = """
+    class-in 10m
+    speed 100M
+    host a 4G
+    host b 4G
+    host c 4G
+    host d 4G
+    machine x 1G a -> b
+    machine y 4G c -> d
+    machine z 4G d -> c
+    """
+
+  stdout = """
+     0:00  wave 1
+             move x (1G) a -> b
+     1:13  overdue: move x (1G) a -> b
+     1:30  b crashes
+     1:41  b isn't answering
+     1:46  new plan
+     1:46  wave 2
+             suspend z (4G) on d
+     2:47  overdue: suspend z (4G) on d
+    10:00  class begins
+
+    Placed 0 of 3 machines before class. Ended at 11:00, with 866 of 5,950 messages lost.
+    Not placed:
+      x (1G) is unavailable on b: b is down
+      y (4G) is running on c: answers went missing before it was placed on d
+      z (4G) is suspended on d: answers went missing before it was placed on c
+    Not confirmed by every host, so memory may still be held:
+      wave 1: move x (1G) a -> b
+      wave 2: suspend z (4G) on d
+
+    """
+
+  check_shortfall(input, "--lose-confirmations 100 --crash b@90s", stdout)
+}
