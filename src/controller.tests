@@ -116,6 +116,14 @@ test "a stop waits for the late confirmation that frees a suspended machine's ro
   expect outline(controller.lab, [rescue]) == "resume y"
 }
 
+test "a stop doesn't wait for a machine that has nowhere to run, if there's nothing more to hear" {
+  machines = "machine p 2G a in-use; machine q 3G b in-use; machine y 2G a"
+  var controller = Controller.new(lab_of("host a 4G; host b 3G; {machines}"))
+  controller.places = [Place { host: 1 }, Place { host: 0 }, Place { host: 0, is_suspended: true }]
+  controller.stop(0s)
+  expect controller.starts(1s).is_empty() and controller.is_finished()
+}
+
 test "while a stop waits, nothing is moved merely to place it" {
   room = lab_of("{swap}; host c 1M; host d 1M; machine z 1M c -> d")
   var controller = Controller.new(room)

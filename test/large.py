@@ -37,3 +37,6 @@ assert run("1h", "--crash", "h3@5m") > 1700
 assert run("20m") > 1600
 assert run("5m") > 500
 assert 0 < run("1h", "--stop-at", "20m") < 2000
+
+# A stop gets every machine running, though a host is down for the first five minutes of it.
+assert 0 < run("20m", "--stop-at", "1m", "--crash", "h3@55s+5m", "--lose", "30") < 2000
