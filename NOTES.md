@@ -1,26 +1,10 @@
 # Notes
 
 ## Open questions about the spec
-- **Does a suspended machine take up memory on the host that it's leaving?** Here it doesn't: it
-  travels from that host's disk, and takes memory only where it's going. Otherwise suspending one
-  machine of a swap between two full hosts would achieve nothing.
-- **Is the pause at the end of a move a suspension?** Here it isn't. Every machine, even one that's
-  in use, is paused from its handover until its new host takes it or its old host hears that it was
-  refused. That's normally one message's delay. If the new host crashes just then, the machine
-  stays paused until that host is back, since the alternative risks two running copies.
-- **What does a crash destroy?** Here a host loses the copying that's under way, and keeps its
-  disk. Its machines are unavailable while it's down, and come back with it. They're never started
-  elsewhere, since nobody can tell a crashed host from one that's cut off.
-- **Does a move keep its transfer slot once the copying is done?** Here it does, until a host
-  confirms how it ended. So if a destination dies during a handover, a lab with `transfers 1` stands
-  still until it's back. The alternative is for the source to report the handover, and free the
-  slot.
-- **Should detours go on while a confirmation is overdue?** Here they don't, so circles on other
-  hosts wait. Going on could place more, but if no confirmation ever comes, it leaves most of a
-  full lab suspended.
-- **Must the planner find every placement that's possible?** Here it needn't. In small random labs
-  it misses about 1 in 500, where several machines that are in use have to move in a certain order.
-  A full search would find those, but only in a small lab.
+- **After a stop, should a plan carry on when a host that it doesn't use comes or goes?** Here it's
+  dropped, since the controller plans again whenever it hears more. When 60% or more of the messages
+  are lost right up to class, hosts come and go every few waves. One plan can then undo the last
+  one's first moves, and now and then a machine is still suspended at the end. It's reported.
 
 ## Rules that always hold
 1. No host is ever overfilled.
@@ -36,14 +20,23 @@
 8. Every run ends, however many hosts are dead and however many messages are lost.
 
 ## Other rules
+- A suspended machine takes no memory on the host that it's leaving. It travels from that host's
+  disk.
+- The pause at a handover isn't a suspension. Even a machine that's in use is paused until its new
+  host takes it, or its old host hears that it was refused. If the new host crashes just then, that
+  lasts until it's back.
+- A crash loses the copying that's under way, and keeps the disk. A host's machines are unavailable
+  while it's down, come back with it, and are never started elsewhere.
+- A move keeps its transfer slot until a host confirms how it ended, even once the copying is done.
+- The planner needn't find every placement that's possible.
 - A wave starts when the last one is confirmed by every host, or overdue. A canceled order holds it
   up for at most 5 seconds, or a minute after a stop. A lost confirmation is asked for again every
   second.
 - A host that's silent for 10 seconds is left out of plans, and its orders are canceled. They keep
   their memory until each host confirms, and their transfer slots until one does.
 - Before a stop, an order that's unconfirmed a minute after its wave should have ended is `overdue`.
-  It carries on, and keeps its memory and slots. Until it's confirmed or canceled, the rest of the
-  lab only makes the moves that need no detour.
+  It carries on, and keeps its memory and slots. Detours wait until it's confirmed or canceled, and
+  the rest of the lab makes the moves that need none.
 - The controller replans when an order is aborted or overdue, a host falls silent or comes back, or
   the rest of the plan no longer fits before class.
 - Before a stop, it waits until class for a silent host, unless every machine is placed and every

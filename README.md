@@ -79,8 +79,9 @@ the hosts together, under the same faults:
   from when its destination reserves memory until either host ends it, even if it was canceled.
 
 Of the controller alone:
-- It doesn't finish before class while a host is silent or an order is unconfirmed, unless its
-  confirmations show that no machine is suspended. That waiting gets them running is only tested.
+- It doesn't finish before class while a host is silent or an order is unconfirmed, unless its own
+  record has no machine suspended and no suspension in doubt. That the record is right, and that
+  waiting gets the machines running, are only tested.
 
 And of the report:
 - It has a line for each machine that, at the end, isn't running on its desired host, or whose
