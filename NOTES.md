@@ -1,10 +1,10 @@
 # Notes
 
 ## Open questions about the spec
-- **After a stop, should a plan carry on when a host that it doesn't use comes or goes?** Here it's
-  dropped, since the controller plans again whenever it hears more. When 60% or more of the messages
-  are lost right up to class, hosts come and go every few waves. One plan can then undo the last
-  one's first moves, and now and then a machine is still suspended at the end. It's reported.
+- **After a stop, when is a spare machine's room needed?** Here, only if moving other machines won't
+  get the suspended one running, or would break up a team that's ready.
+- **May a machine that has already reached its desired host be moved off it for a team?** Here it
+  may, as a last resort. Only a machine that the file doesn't move counts as meant to stay.
 
 ## Rules that always hold
 1. No host is ever overfilled.
@@ -18,6 +18,9 @@
 7. A stop never leaves a machine suspended just because a host was silent, or a confirmation was
    late, for a while before class.
 8. Every run ends, however many hosts are dead and however many messages are lost.
+9. A team is called ready exactly when every one of its machines was placed before class.
+10. With no crash and a good network, only a spare machine is ever left suspended, even after a
+    stop.
 
 ## Other rules
 - A suspended machine takes no memory on the host that it's leaving. It travels from that host's
@@ -46,16 +49,33 @@
 - A machine that's already on its desired host may be parked or suspended to make way for one that's
   in use, and is then put back.
 - A detour isn't begun unless the plan can finish it before class.
-- When there isn't time for every machine, the plan places as many as it can find a way to. That
-  favors small machines, whether or not they're in use.
+- While there's time and room for every machine, teams and spare marks don't change the waves.
+  Otherwise each plan before a stop aims, in this order, to:
+  1. have every machine running that isn't spare
+  2. make each team ready, where one team outranks all later ones together
+  3. have the spare machines running, on any host
+  4. place as many machines as it can, which favors small ones, whether or not they're in use.
+- A team that can't be made ready gets no preference, and holds up no other. That includes a team
+  with a machine on a silent host, for as long as it's silent.
+- For aims 1 and 2 alone, a spare machine may be left parked or suspended through class, even if it
+  was meant to stay. No other machine that's meant to stay is displaced for good for a team.
+- With no faults or stop, the first team is made ready if suspending spare machines gives room for
+  all its moves at once, and there's then time to make them one by one.
 - A desired placement that overfills a host isn't refused: what doesn't fit is reported. A machine
-  that can't reach its desired host may be left on a third one, if that lets another be placed.
+  that can't reach its desired host, spare or not, may be left on a third one, if that lets another
+  be placed.
 - At a stop, or when class begins, the moves of running machines are canceled, and parked machines
   stay where they are. The controller then only plans to get the suspended machines running, even if
   others have to be moved back. It stops by itself when it can do nothing more before class.
+- After any stop, nothing is moved for a team. Suspended machines that aren't spare are got running
+  first, at a spare one's expense if need be. A spare one is then got running if a host has room,
+  even during class, but no other machine is moved for it.
 - After a stop, it doesn't finish before class while both of these are so: a machine is suspended,
   or an order to suspend one has no known outcome; and a host is silent, or an order is unconfirmed.
   When it hears more, it plans again.
+- After a stop, it plans again whenever any host comes or goes, even one that the plan doesn't use.
+  So when 60% or more of the messages are lost right up to class, one plan can undo the last one's
+  first moves, and a machine may still be suspended at the end. It's reported.
 - Once class has begun, it makes up to three more plans. A machine can stay suspended if those are
   cut short, if hosts are down or silent, or if an order is unconfirmed a minute after its cancel.
 - A run that's over before class never reports that answers went missing.
