@@ -17,7 +17,13 @@ pub data HostEntry {
   transfers: TransferLimit,  // How many moves may enter or leave it at once.
 }
 
-pub data MachineEntry { name: Text, machine: Machine, current: HostId, desired: HostId }
+pub data MachineEntry {
+  name: Text,
+  machine: Machine,
+  current: HostId,
+  desired: HostId,
+  is_spare: Bool = false,  // This class can do without it.
+}
 
 pub data Lab {
   hosts: List<HostEntry>,

@@ -52,14 +52,23 @@ fn Draft.add_host(edit self, name: Str, memory: Megabytes, transfers: TransferLi
 }
 
 fn Draft.add_machine(edit self, name: Str, size: Megabytes, placement: [Str]) {
-  (current, desired, is_in_use) = match placement {
-    [host] => (@host_id(host), @host_id(host), false)
-    [host, "in-use"] => (@host_id(host), @host_id(host), true)
-    [source, "->", target] => (@host_id(source), @host_id(target), false)
-    [source, "->", target, "in-use"] => (@host_id(source), @host_id(target), true)
+  (source, target, marks) = match placement {
+    [from, "->", to, ..] => (from, to, placement[3..])
+    [host, ..] => (host, host, placement[1..])
+    [] => fail malformed("machine")
+  }
+
+  (is_in_use, is_spare) = match marks {
+    [] => (false, false)
+    ["in-use"] => (true, false)
+    ["spare"] => (false, true)
+    ["in-use", "spare"] | ["spare", "in-use"] => fail Invalid {
+      message: "a machine can't be both in-use and spare",
+    }
     else => fail malformed("machine")
   }
 
+  (current, desired) = (@host_id(source), @host_id(target))
   check_name(name, is_taken: @machine_names.has(name))
   excess = @used[current] + size - @hosts[current].memory
   if excess > 0 {
@@ -69,7 +78,7 @@ fn Draft.add_machine(edit self, name: Str, size: Megabytes, placement: [Str]) {
   @used[current] += size
   @machine_names.add(name)
   machine = Machine { id: @machines.size, size, is_in_use }
-  @machines.push(MachineEntry { name, machine, current, desired })
+  @machines.push(MachineEntry { name, machine, current, desired, is_spare })
 }
 
 fn Draft.host_id(self, name: Str) -> HostId {
@@ -96,7 +105,7 @@ table form_of(keyword: Str) -> Str {
   "speed"     => "speed SIZE"
   "transfers" => "transfers COUNT"
   "host"      => "host NAME SIZE [transfers COUNT]"
-  "machine"   => "machine NAME SIZE HOST [-> HOST] [in-use]"
+  "machine"   => "machine NAME SIZE HOST [-> HOST] [in-use | spare]"
   else        => "class-in, speed, transfers, host or machine"
 }
 

@@ -27,6 +27,13 @@ test "reads every kind of line" {
   }
 }
 
+test "reads the spare mark, and tells it from a host of that name" {
+  (placement, is_spare) =
+    each(("a spare", true), ("a -> b spare", true), ("spare", false), ("a -> spare", false))
+  entry = parse("{sample}\nhost spare 1G\nmachine z 1G {placement}").machines[2]
+  expect entry.is_spare == is_spare and not entry.machine.is_in_use
+}
+
 test "reads a file that was saved on Windows" {
   expect parse("\u{feff}" + sample.replace("\n", "\r\n")) == parse(sample)
 }
@@ -48,7 +55,10 @@ test "says which line is wrong, and why" {
     ("host \u{1b}c 1G", "a name can't contain a control character"),
     ("machine x 1G a", "x is given twice"),
     ("machine z 1G a -> c", "no host above this line is called c"),
-    ("machine z 1G a -> b inuse", "expected machine NAME SIZE HOST [-> HOST] [in-use]"),
+    ("machine z 1G a -> b inuse", "expected machine NAME SIZE HOST [-> HOST] [in-use | spare]"),
+    ("machine z 1G a spare spare", "expected machine NAME SIZE HOST [-> HOST] [in-use | spare]"),
+    ("machine z 1G a -> b in-use spare", "a machine can't be both in-use and spare"),
+    ("machine z 1G a spare in-use", "a machine can't be both in-use and spare"),
     ("machine z 1025M b", "z overfills b by 1M"),
     ("speed 1G", "speed is given twice"),
     ("class-in -1s", "-1s isn't a time such as 90s or 15m"),

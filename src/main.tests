@@ -380,3 +380,15 @@ test "a dead host's overdue order doesn't hold up the circles on other hosts" wi
 
   check_shortfall(input, "--lose-confirmations 100 --crash b@90s", stdout)
 }
+
+test "a spare machine is counted and listed, but doesn't decide the exit code" with scenarios {
+  (other, exit_code) = each(("b", 0), ("a -> b", 1))
+  input = "class-in 0s\nspeed 1M\nhost a 2G\nhost b 2G\nmachine s 1G a -> b spare\n"
+  with_tool(() => {
+    ran = run_command("-", input: "{input}machine x 1G {other}")
+    expect ran.exit_code == exit_code and ran.stdout.contains("Placed {1 - exit_code} of 2 ")
+    expect ran.stdout.contains(
+      "  s (1G, spare) is running on a: time ran short before it was placed on b"
+    )
+  })
+}

@@ -19,9 +19,10 @@ spec fn is_listed(entry: MachineEntry, lines: [Text]) -> Bool {
 }
 
 pub fn of(ended: Simulation) -> Report {
-  claim result.is_success == every entry in ended.lab.machines { was_placed(ended, entry) }
+  claim result.is_success
+    == every entry in ended.lab.machines { entry.is_spare or was_placed(ended, entry) }
 
-  // Every other machine has a line of its own.
+  // Every machine that wasn't placed has a line of its own, spare or not.
   claim every entry in ended.lab.machines {
     was_placed(ended, entry) or is_listed(entry, result.lines)
   }
@@ -41,7 +42,7 @@ pub fn of(ended: Simulation) -> Report {
   lines.push(summary(ended, missing.size))
   lines.append(unplaced_lines(ended, missing))
   lines.append(unconfirmed_lines(ended))
-  Report { lines, is_success: missing.is_empty() }
+  Report { lines, is_success: missing.all(entry => entry.is_spare) }
 }
 
 fn unplaced(ended: Simulation) -> List<MachineEntry> {
@@ -87,7 +88,7 @@ fn order_text(lab: Lab, order: Order) -> Text {
 }
 
 fn machine_text(entry: MachineEntry) -> Text {
-  mark = if entry.machine.is_in_use { ", in use" } else { "" }
+  mark = if entry.machine.is_in_use { ", in use" } else if entry.is_spare { ", spare" } else { "" }
   "{entry.name} ({size_text(entry.machine.size)}{mark})"
 }
 
