@@ -25,9 +25,13 @@ pub data MachineEntry {
   is_spare: Bool = false,  // This class can do without it.
 }
 
+// Machines that are of no use until all of them are placed.
+pub data Team { name: Text, members: List<MachineId> }
+
 pub data Lab {
   hosts: List<HostEntry>,
   machines: List<MachineEntry>,
+  teams: List<Team> = [],  // The most important comes first.
   class_in: Duration,
   speed: Megabytes,           // How much each move copies in a second.
   transfers: TransferLimit?,  // How many moves may run at once in the whole lab.

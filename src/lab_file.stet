@@ -1,6 +1,9 @@
 // Reads the technician's description of a lab. README.md gives the format.
 import time
-import ./lab { HostEntry, HostId, Lab, Machine, MachineEntry, Megabytes, TransferLimit, size_text }
+import ./lab {
+  HostEntry, HostId, Lab, Machine, MachineEntry, MachineId, Megabytes, Team, TransferLimit,
+  size_text,
+}
 
 pub data Invalid { message: Text }
 
@@ -10,7 +13,10 @@ type Draft {
   host_ids: Map<Text, HostId> = Map(),
   used: List<Int> = [],
   machines: List<MachineEntry> = [],
-  machine_names: Set<Text> = Set(),
+  machine_ids: Map<Text, MachineId> = Map(),
+  teams: List<Team> = [],
+  team_names: Set<Text> = Set(),
+  in_teams: Set<MachineId> = Set(),
   class_in: Duration? = none,
   speed: Megabytes? = none,
   transfers: TransferLimit? = none,
@@ -27,7 +33,14 @@ pub fn parse(text: Str) -> Lab {
 
   class_in = draft.class_in else fail Invalid { message: "there's no `class-in TIME` line" }
   speed = draft.speed else fail Invalid { message: "there's no `speed SIZE` line" }
-  Lab { hosts: draft.hosts, machines: draft.machines, class_in, speed, transfers: draft.transfers }
+  Lab {
+    hosts: draft.hosts,
+    machines: draft.machines,
+    teams: draft.teams,
+    class_in,
+    speed,
+    transfers: draft.transfers,
+  }
 }
 
 fn Draft.add_line(edit self, words: [Str]) {
@@ -40,6 +53,7 @@ fn Draft.add_line(edit self, words: [Str]) {
     ["host", name, size, "transfers", count] =>
       @add_host(name, parse_size(size), parse_limit(count))
     ["machine", name, size, ..] => @add_machine(name, parse_size(size), words[3..])
+    ["team", name, _, ..] => @add_team(name, words[2..])
     [keyword, ..] => fail malformed(keyword)
   }
 }
@@ -69,16 +83,35 @@ fn Draft.add_machine(edit self, name: Str, size: Megabytes, placement: [Str]) {
   }
 
   (current, desired) = (@host_id(source), @host_id(target))
-  check_name(name, is_taken: @machine_names.has(name))
+  check_name(name, is_taken: @machine_ids.has(name))
   excess = @used[current] + size - @hosts[current].memory
   if excess > 0 {
     fail Invalid { message: "{name} overfills {@hosts[current].name} by {size_text(excess)}" }
   }
 
   @used[current] += size
-  @machine_names.add(name)
+  @machine_ids[name] = @machines.size
   machine = Machine { id: @machines.size, size, is_in_use }
   @machines.push(MachineEntry { name, machine, current, desired, is_spare })
+}
+
+fn Draft.add_team(edit self, name: Str, member_names: [Str]) {
+  check_name(name, is_taken: @team_names.has(name))
+  var members = List<MachineId>()
+  for member in member_names {
+    id = @machine_ids.get(member)
+      else fail Invalid { message: "no machine above this line is called {member}" }
+    if @machines[id].is_spare {
+      fail Invalid { message: "{member} is spare, so can't be in a team" }
+    }
+
+    if @in_teams.has(id) { fail Invalid { message: "{member} is already in a team" } }
+    @in_teams.add(id)
+    members.push(id)
+  }
+
+  @team_names.add(name)
+  @teams.push(Team { name, members })
 }
 
 fn Draft.host_id(self, name: Str) -> HostId {
@@ -106,7 +139,8 @@ table form_of(keyword: Str) -> Str {
   "transfers" => "transfers COUNT"
   "host"      => "host NAME SIZE [transfers COUNT]"
   "machine"   => "machine NAME SIZE HOST [-> HOST] [in-use | spare]"
-  else        => "class-in, speed, transfers, host or machine"
+  "team"      => "team NAME MACHINE..."
+  else        => "class-in, speed, transfers, host, machine or team"
 }
 
 fn parse_time(word: Str) -> Duration {

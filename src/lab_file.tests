@@ -45,7 +45,7 @@ fn complaint(text: Str) -> Text? {
 
 test "says which line is wrong, and why" {
   (line, message) = each(
-    ("hots c 1G", "expected class-in, speed, transfers, host or machine"),
+    ("hots c 1G", "expected class-in, speed, transfers, host, machine or team"),
     ("host c", "expected host NAME SIZE [transfers COUNT]"),
     ("host a 1G", "a is given twice"),
     ("host c 0G", "0G isn't a size such as 512M or 4G"),
@@ -65,6 +65,26 @@ test "says which line is wrong, and why" {
   )
 
   expect complaint("{sample}\n{line}") == "line 9: {message}"
+}
+
+test "reads teams in the order of the file" {
+  expect parse("{sample}\nmachine z 1G a\nteam red z x\nteam y y").teams
+    == [Team { name: "red", members: [2, 0] }, Team { name: "y", members: [1] }]
+}
+
+test "says which team is wrong, and why" {
+  (line, message) = each(
+    ("team", "expected team NAME MACHINE..."),
+    ("team blue  # y", "expected team NAME MACHINE..."),
+    ("team blue z\nmachine z 1G a", "no machine above this line is called z"),
+    ("team red y", "red is given twice"),
+    ("team blue y x", "x is already in a team"),
+    ("team blue y y", "y is already in a team"),
+    ("team blue y s", "s is spare, so can't be in a team"),
+    ("team \u{1b}blue y", "a name can't contain a control character"),
+  )
+
+  expect complaint("{sample}\nmachine s 1G a spare\nteam red x\n{line}") == "line 11: {message}"
 }
 
 expect complaint("{sample}\nmachine z 1G b") is none

@@ -392,3 +392,20 @@ test "a spare machine is counted and listed, but doesn't decide the exit code" w
     )
   })
 }
+
+test "refuses a spare machine in a team" with scenarios {
+  input = """
+    class-in 10m
+    speed 100M
+    host a 4G
+    host b 4G
+    machine x 4G a -> b in-use
+    machine y 4G b -> a spare
+    team red x y
+    """
+
+  stderr = "reshuffle: line 7: y is spare, so can't be in a team\n"
+  with_tool(() => {
+    expect run_command("-", input: input) == CommandResult { exit_code: 2, stderr }
+  })
+}

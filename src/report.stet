@@ -1,6 +1,6 @@
 // What the technician reads: the waves as they happened, and whatever wasn't placed before class.
 import ./controller
-import ./lab { Lab, MachineEntry, MachineId, size_text }
+import ./lab { Lab, MachineEntry, MachineId, Team, size_text }
 import ./planner
 import ./protocol { Order }
 import ./simulation { Incident, Simulation }
@@ -18,6 +18,14 @@ spec fn is_listed(entry: MachineEntry, lines: [Text]) -> Bool {
   any line in lines { line.starts_with("  {entry.name} (") }
 }
 
+spec fn is_verdict_on(ended: Simulation, team: Team, line: Str) -> Bool {
+  if every id in team.members { was_placed(ended, ended.lab.machines[id]) } {
+    line == "Team {team.name} is ready."
+  } else {
+    line.starts_with("Team {team.name} isn't ready: ")
+  }
+}
+
 pub fn of(ended: Simulation) -> Report {
   claim result.is_success
     == every entry in ended.lab.machines { entry.is_spare or was_placed(ended, entry) }
@@ -25,6 +33,11 @@ pub fn of(ended: Simulation) -> Report {
   // Every machine that wasn't placed has a line of its own, spare or not.
   claim every entry in ended.lab.machines {
     was_placed(ended, entry) or is_listed(entry, result.lines)
+  }
+
+  // Each team has a line, which calls it ready exactly when all its machines were placed.
+  claim every team in ended.lab.teams {
+    any line in result.lines { is_verdict_on(ended, team, line) }
   }
 
   var lines = List<Text>()
@@ -40,6 +53,7 @@ pub fn of(ended: Simulation) -> Report {
   if not lines.is_empty() { lines.push("") }
   missing = unplaced(ended)
   lines.push(summary(ended, missing.size))
+  lines.append(ended.lab.teams.map(team => team_line(ended, team)))
   lines.append(unplaced_lines(ended, missing))
   lines.append(unconfirmed_lines(ended))
   Report { lines, is_success: missing.all(entry => entry.is_spare) }
@@ -48,9 +62,11 @@ pub fn of(ended: Simulation) -> Report {
 fn unplaced(ended: Simulation) -> List<MachineEntry> {
   claim result == ended.lab.machines.filter(entry => not was_placed(ended, entry))
 
-  ended.lab.machines.filter(
-    entry => not ended.is_placed(entry) or ended.missed_class.has(entry.machine)
-  )
+  ended.lab.machines.filter(entry => is_missing(ended, entry))
+}
+
+fn is_missing(ended: Simulation, entry: MachineEntry) -> Bool {
+  not ended.is_placed(entry) or ended.missed_class.has(entry.machine)
 }
 
 fn clock_text(time: Duration) -> Text {
@@ -97,6 +113,16 @@ fn summary(ended: Simulation, missing: Size) -> Text {
   placed = "{(total - missing).with_commas()} of {total.with_noun("machine", "machines")}"
   losses = "{ended.network.lost.with_commas()} of {ended.network.sent.with_commas()} messages lost"
   "Placed {placed} before class. Ended at {clock_text(ended.now)}, with {losses}."
+}
+
+fn team_line(ended: Simulation, team: Team) -> Text {
+  claim is_verdict_on(ended, team, result)
+
+  total = team.members.size
+  missing = team.members.count(id => is_missing(ended, ended.lab.machines[id]))
+  if missing == 0 { return "Team {team.name} is ready." }
+  placed = "{(total - missing).with_commas()} of {total.with_commas()}"
+  "Team {team.name} isn't ready: {placed} placed."
 }
 
 fn unplaced_lines(ended: Simulation, missing: [MachineEntry]) -> List<Text> {

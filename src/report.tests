@@ -129,3 +129,23 @@ test "unconfirmed orders are listed by wave, and then in the order of the file" 
     "  wave 2: move v (1G) b -> e",
   ]
 }
+
+test "each team gets a line after the count, in the order of the file" {
+  room =
+    lab_of("{quick_move}; host c 2G; machine y 1G c; machine z 1G c; team red y x; team blue z")
+  lines = of(simulation.run(room, Scenario { outages: [Outage { host: 1, at: 5m }] })).lines
+  at = lines.find_where(line => line.starts_with("Placed 2 of 3")) else panic("it has a count")
+  expect lines[at + 1..at + 4]
+    == ["Team red isn't ready: 1 of 2 placed.", "Team blue is ready.", "Not placed:"]
+}
+
+test "a team isn't ready if its machine only arrives during class" {
+  room = lab_of("{quick_move} in-use; machine y 1G b -> a; team red x y", class_in: 25s)
+  lines =
+    of(simulation.run(room, Scenario { outages: [Outage { host: 0, at: 17s, length: 1s }] })).lines
+  expect lines.last_items(3) == [
+    "Team red isn't ready: 1 of 2 placed.",
+    "Not placed:",
+    "  y (1G) is running on a: it wasn't ready until after class began",
+  ]
+}
