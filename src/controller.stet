@@ -2,6 +2,7 @@
 // what the hosts' reports tell it.
 import ./lab { HostId, Lab }
 import ./planner
+import ./priorities
 import ./protocol { Message, Order, Outcome, Report }
 import ./schedule { Wave, wave_time, waves_within }
 import ./snapshot { Place, Snapshot, place_after, starting_places }
@@ -293,12 +294,12 @@ fn Controller.replan(edit self, time_left: Duration) {
       @plan = planner.direct_moves(@lab, @snapshot(), time_left).waves
     :working => {
       @plan = planner.plan(@lab, @snapshot(), time_left)
-      if @plan.is_empty() { @plan = planner.rescue(@lab, @snapshot(), time_left) }
+      if @plan.is_empty() { @plan = priorities.rescue(@lab, @snapshot(), time_left) }
     }
     :rescuing(0) | :finished => @plan = []
     :rescuing(plans_left) => {
       if has_class_begun(time_left) { @stage = :rescuing(plans_left - 1) }
-      @plan = planner.rescue(@lab, @snapshot(), none)
+      @plan = priorities.rescue(@lab, @snapshot(), none)
     }
   }
 

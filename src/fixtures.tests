@@ -54,3 +54,16 @@ pub fn random_lab(
   limit = if rng.chance(0.5) { "transfers {rng.between(1, 3)}" } else { "" }
   lab_of("{hosts}{machines}{limit}", class_in)
 }
+
+// The lab partway through a plan. "x@b y@b!" has x running on b, and y suspended there.
+pub fn snapshot_of(lab: Lab, changes: Str) -> Snapshot {
+  var places = starting_places(lab)
+  for change in changes.words() {
+    (name, host_name) = change.trim_suffix("!").cut('@')
+    id = lab.machines.find_where(entry => entry.name == name) else panic("no such machine")
+    host = lab.hosts.find_where(entry => host_name == entry.name) else panic("no such host")
+    places[id] = snapshot.Place { host, is_suspended: change.ends_with("!") }
+  }
+
+  Snapshot.at_rest(lab, places)
+}

@@ -37,6 +37,11 @@ pub data Lab {
   transfers: TransferLimit?,  // How many moves may run at once in the whole lab.
 }
 
+// Whether some machines matter more than others.
+pub fn Lab.has_priorities(self) -> Bool {
+  not @teams.is_empty() or @machines.any(entry => entry.is_spare)
+}
+
 pub fn copy_time(machine: Machine, speed: Megabytes) -> Duration {
   Duration.from_seconds(machine.size.ceil_div(speed))
 }

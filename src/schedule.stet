@@ -1,20 +1,29 @@
 // Packs steps into waves. The orders of a wave run at the same time, so none of them may count on
 // memory that another one frees.
-import ./lab { HostId, Lab, Machine, copy_time }
+import ./lab { HostId, Lab, Machine, Megabytes, copy_time }
 import ./protocol { Action, Order, tick_interval }
 import ./snapshot { Place, Snapshot }
 import ./transfers { wave_fits }
 
 pub type Wave = List<Order>
 
-// The longest a move takes on a good network. The handover and its confirmation take a tick each.
-pub fn move_time(lab: Lab, machine: Machine) -> Duration {
-  copy_time(machine, lab.speed) + tick_interval * 2
+// The longest a move takes on a good network.
+pub fn move_time(lab: Lab, machine: Machine) -> Duration { move_time_at(lab.speed, machine) }
+
+// The handover and its confirmation take a tick each.
+fn move_time_at(speed: Megabytes, machine: Machine) -> Duration {
+  copy_time(machine, speed) + tick_interval * 2
 }
 
 pub fn wave_time(lab: Lab, wave: Wave) -> Duration {
   moves = wave.filter(order => order.action is :move)
   moves.map(order => move_time(lab, order.machine)).max() else tick_interval
+}
+
+pub fn time_after(lab: Lab, waves: [Wave], time_left: Duration?) -> Duration? {
+  var time = try time_left
+  for wave in waves { time -= wave_time(lab, wave) }
+  time
 }
 
 // How many of the first waves can be finished in this time.
@@ -54,6 +63,11 @@ pub type Schedule {
 
   // By machine, the first wave after its last step.
   idle_from: List<Size>,
+
+  // The lengths of the first waves, which have to end in time, and how much they may grow in all.
+  reserved: List<Duration> = [],
+  slack: Duration? = none,
+  speed: Megabytes,
 }
   // No wave has more moves than there are transfer slots, on any host or in the whole lab.
   claim every wave in @waves { wave_fits(wave, @start) }
@@ -73,7 +87,39 @@ pub fn Schedule.new(lab: Lab, start: Snapshot) -> Schedule {
     releasing: List.filled(lab.hosts.size, 0),
     released_by: List.filled(lab.hosts.size, Size(0)),
     idle_from: List.filled(lab.machines.size, Size(0)),
+    speed: lab.speed,
   }
+}
+
+// Keeps later steps from stretching the waves so far beyond this time.
+pub fn Schedule.reserve(edit self, lab: Lab, time_left: Duration?) {
+  @reserved = @waves.map(wave => wave_time(lab, wave))
+  @slack = time_after(lab, @waves, time_left)
+}
+
+// Adds the step if it can be done in the time that was reserved, and returns whether it did.
+pub fn Schedule.add_in_time(edit self, step: Step) -> Bool {
+  wave = @earliest_wave(step)
+  if not @has_slack(wave, step) { return false }
+  @reserved.grow_to(wave + 1, 0s)
+  @add(step)
+  true
+}
+
+// How much the step would add to the reserved time.
+fn Schedule.stretch(self, wave: Size, step: Step) -> Duration {
+  is_move = @places[step.machine.id].host != step.to.host
+  length = if is_move { move_time_at(@speed, step.machine) } else { tick_interval }
+  if wave < @reserved.size { max(length - @reserved[wave], 0s) } else { length }
+}
+
+fn Schedule.has_slack(self, wave: Size, step: Step) -> Bool {
+  if @slack is some(slack) { @stretch(wave, step) <= slack } else { true }
+}
+
+fn Schedule.can_join(self, wave: Size, step: Step) -> Bool {
+  (wave >= @reserved.size or @has_slack(wave, step))
+    and @has_slots(wave, @places[step.machine.id].host, step.to.host)
 }
 
 pub fn Schedule.is_idle(self) -> Bool { @current >= @waves.size }
@@ -82,7 +128,7 @@ pub fn Schedule.is_idle(self) -> Bool { @current >= @waves.size }
 pub fn Schedule.can_run_now(self, machine: Machine, host: HostId) -> Bool {
   machine.size <= @free_now(host)
     and @idle_from[machine.id] <= @current
-    and @has_slots(@current, @places[machine.id].host, host)
+    and @can_join(@current, run_on(machine, host))
 }
 
 // The memory that a step can take without waiting for another one to free it.
@@ -109,6 +155,12 @@ pub fn Schedule.add(edit self, step: Step) {
   Step { machine, to } = step
   from = @places[machine.id]
   wave = @earliest_wave(step)
+  if wave < @reserved.size {
+    stretch = @stretch(wave, step)
+    @reserved[wave] += stretch
+    @slack = @slack.map(slack => slack - stretch)
+  }
+
   @waves.grow_to(wave + 1, [])
   @waves[wave].push(Order {
     wave: @start.next_wave + wave,
@@ -141,7 +193,7 @@ fn Schedule.earliest_wave(self, step: Step) -> Size {
     wave = max(wave, @released_by[to.host])
   }
 
-  while not @has_slots(wave, @places[machine.id].host, to.host) { wave += 1 }
+  while not @can_join(wave, step) { wave += 1 }
   wave
 }
 

@@ -39,3 +39,14 @@ test "a suspended machine frees its memory once, and not again when it leaves" {
   expect outline(room, schedule.waves) == "suspend x | y>a | x>b"
   expect schedule.free == [0, 0]
 }
+
+test "a longer move only joins a reserved wave if that still ends in time" {
+  (time, expected) = each((18s, "x>b, y>d"), (17s, "x>b | y>d"))
+  room =
+    lab_of("host a 1G; host b 1G; host c 2G; host d 2G; machine x 1G a -> b; machine y 2G c -> d")
+  var schedule = Schedule.new(room, first_snapshot(room))
+  schedule.add(run_on(room.machines[0].machine, 1))
+  schedule.reserve(room, time)
+  schedule.add(run_on(room.machines[1].machine, 3))
+  expect outline(room, schedule.waves) == expected
+}

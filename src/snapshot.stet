@@ -40,6 +40,21 @@ pub fn starting_places(lab: Lab) -> List<Place> {
   lab.machines.map(entry => Place { host: entry.current })
 }
 
+// What will be known once these waves are done.
+pub fn Snapshot.after(self, waves: [List<Order>]) -> Snapshot {
+  var places = copy @places, free = copy @free
+  for wave in waves {
+    for order in wave {
+      machine = order.machine
+      if not places[machine.id].is_suspended { free[order.source] += machine.size }
+      if order.action is not :suspend { free[order.destination] -= machine.size }
+      places[machine.id] = place_after(order)
+    }
+  }
+
+  Snapshot { ..self, places, free, next_wave: @next_wave + waves.size }
+}
+
 pub fn Snapshot.can_transfer(self, host: HostId) -> Bool {
   @slots[host] > 0 and @has_lab_slot(taken: 0)
 }
