@@ -67,3 +67,20 @@ pub fn snapshot_of(lab: Lab, changes: Str) -> Snapshot {
 
   Snapshot.at_rest(lab, places)
 }
+
+// Marks some of the idle machines as spare, and groups some of the others into teams.
+pub fn with_priorities(edit rng: random.Rng, take room: Lab) -> Lab {
+  spare_share = rng.float() * 0.6
+  for edit entry in room.machines {
+    entry.is_spare = not entry.machine.is_in_use and rng.chance(spare_share)
+  }
+
+  var needed = room.machines.filter(entry => not entry.is_spare).map(entry => entry.machine.id)
+  rng.shuffle(edit needed)
+  while not needed.is_empty() and (room.teams.is_empty() or rng.chance(0.7)) {
+    members = needed.split_off(max(needed.size - rng.between(1, 3), 0))
+    room.teams.push(lab.Team { name: "t{room.teams.size}", members })
+  }
+
+  room
+}

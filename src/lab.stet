@@ -25,6 +25,8 @@ pub data MachineEntry {
   is_spare: Bool = false,  // This class can do without it.
 }
 
+pub fn MachineEntry.should_stay(self) -> Bool { @current == @desired }
+
 // Machines that are of no use until all of them are placed.
 pub data Team { name: Text, members: List<MachineId> }
 

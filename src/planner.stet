@@ -1,7 +1,7 @@
 // Orders the moves that take a lab from a snapshot toward its desired placement.
 import ./detours { Detour }
 import ./lab { HostId, Lab, Machine, MachineEntry }
-import ./schedule { Schedule, Step, Wave, move_time, run_on, waves_within }
+import ./schedule { Schedule, Step, Wave, has_time_to_move, run_on, waves_within }
 import ./snapshot { Place, Snapshot }
 import ./targets { Targets }
 import ./transfers { wave_fits }
@@ -84,10 +84,6 @@ pub fn direct_moves(lab: Lab, start: Snapshot, time_left: Duration?) -> Schedule
   }
 
   schedule
-}
-
-fn has_time_to_move(lab: Lab, machine: Machine, time_left: Duration?) -> Bool {
-  if time_left is some(time) { move_time(lab, machine) <= time } else { true }
 }
 
 // How many machines are running, and how many of them are on their desired hosts.

@@ -15,6 +15,10 @@ fn move_time_at(speed: Megabytes, machine: Machine) -> Duration {
   copy_time(machine, speed) + tick_interval * 2
 }
 
+pub fn has_time_to_move(lab: Lab, machine: Machine, time_left: Duration?) -> Bool {
+  if time_left is some(time) { move_time(lab, machine) <= time } else { true }
+}
+
 pub fn wave_time(lab: Lab, wave: Wave) -> Duration {
   moves = wave.filter(order => order.action is :move)
   moves.map(order => move_time(lab, order.machine)).max() else tick_interval

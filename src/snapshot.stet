@@ -17,6 +17,7 @@ pub data Snapshot {
   free: List<Int>,         // By host, the megabytes that are certainly free.
   slots: List<Int>,        // By host, how many moves it can join at once. That's 0 if it's silent.
   lab_slots: Int?,
+  silent: Set<HostId> = Set(),
   next_wave: Size = 1,
 }
 
@@ -88,6 +89,7 @@ pub fn Snapshot.take_slots(edit self, move: Order) {
 
 // Keeps a plan away from a host and its machines.
 pub fn Snapshot.leave_out(edit self, host: HostId) {
+  @silent.add(host)
   @slots[host] = 0
   for id, place in @places {
     if place.host == host { @freedom[id] = :frozen }
