@@ -293,7 +293,7 @@ fn Controller.replan(edit self, time_left: Duration) {
     :working if @open.any((_, open) => open.is_overdue and open.canceled_at is none) =>
       @plan = planner.direct_moves(@lab, @snapshot(), time_left).waves
     :working => {
-      @plan = planner.plan(@lab, @snapshot(), time_left)
+      @plan = priorities.plan(@lab, @snapshot(), time_left)
       if @plan.is_empty() { @plan = priorities.rescue(@lab, @snapshot(), time_left) }
     }
     :rescuing(0) | :finished => @plan = []

@@ -409,3 +409,233 @@ test "refuses a spare machine in a team" with scenarios {
     expect run_command("-", input: input) == CommandResult { exit_code: 2, stderr }
   })
 }
+
+fn check_success(input: Str, stdout: Str) {
+  with_tool(() => {
+    expect run_command("-", input: input) == CommandResult { stdout }
+  })
+}
+
+test "a team gets the room before a greater number of other machines" with scenarios {
+  input = """
+    class-in 10m
+    speed 100M
+    host a 8G
+    host b 4G
+    machine p 2G a -> b
+    machine q 2G a -> b
+    machine x 4G a -> b
+    team red x
+    """
+
+  stdout = """
+     0:00  wave 1
+             move x (4G) a -> b
+
+    Placed 1 of 3 machines before class. Ended at 0:43, with 0 of 223 messages lost.
+    Team red is ready.
+    Not placed:
+      p (2G) is running on a: b is overbooked by 4G
+      q (2G) is running on a: b is overbooked by 4G
+
+    """
+
+  check_shortfall(input, "", stdout)
+}
+
+test "a team that can't be ready holds up no other, and the next outranks all the rest"
+    with scenarios {
+  input = """
+    class-in 50s
+    speed 100M
+    host a 16G
+    host b 16G
+    machine p 1G a -> b
+    machine q 1G a -> b
+    machine u 4G a -> b
+    machine v 4G a -> b
+    machine w 1G b
+    machine x 4G a -> b
+    team red u v w
+    team blue x
+    team green p
+    team gold q
+    """
+
+  stdout = """
+     0:00  wave 1
+             move x (4G) a -> b
+
+    Placed 2 of 6 machines before class. Ended at 0:43, with 0 of 223 messages lost.
+    Team red isn't ready: 1 of 3 placed.
+    Team blue is ready.
+    Team green isn't ready: 0 of 1 placed.
+    Team gold isn't ready: 0 of 1 placed.
+    Not placed:
+      p (1G) is running on a: time ran short before it was placed on b
+      q (1G) is running on a: time ran short before it was placed on b
+      u (4G) is running on a: time ran short before it was placed on b
+      v (4G) is running on a: time ran short before it was placed on b
+
+    """
+
+  check_shortfall(input, "", stdout)
+}
+
+test "a spare machine that made way for a team is got running during class" with scenarios {
+  input = """
+    class-in 50s
+    speed 100M
+    host a 4G
+    host b 4G
+    machine x 4G a -> b in-use
+    machine y 4G b -> a spare
+    team red x
+    """
+
+  stdout = """
+     0:00  wave 1
+             suspend y (4G, spare) on b
+     0:01  wave 2
+             move x (4G, in use) a -> b
+     0:44  new plan
+     0:44  wave 3
+             move y (4G, spare) b -> a
+     0:50  class begins
+
+    Placed 1 of 2 machines before class. Ended at 1:26, with 0 of 441 messages lost.
+    Team red is ready.
+    Not placed:
+      y (4G, spare) is running on a: it wasn't ready until after class began
+
+    """
+
+  check_success(input, stdout)
+}
+
+test "a spare machine that should stay is left parked for a team" with scenarios {
+  input = """
+    class-in 10m
+    speed 100M
+    host a 4G
+    host b 4G
+    machine x 4G a -> b in-use
+    machine s 4G b spare
+    team red x
+    """
+
+  stdout = """
+     0:00  wave 1
+             suspend s (4G, spare) on b
+     0:01  wave 2
+             move x (4G, in use) a -> b
+     0:44  wave 3
+             park s (4G, spare) b -> a
+
+    Placed 1 of 2 machines before class. Ended at 1:26, with 0 of 441 messages lost.
+    Team red is ready.
+    Not placed:
+      s (4G, spare) is running on a: b is overbooked by 4G
+
+    """
+
+  check_success(input, stdout)
+}
+
+const two_teams = """
+  class-in 10m
+  speed 100M
+  host a 2G
+  host b 4G
+  host c 2G
+  machine x 2G a -> b in-use
+  machine z 2G c -> b in-use
+  machine s 4G b spare
+  team red x
+  team blue z
+  """
+
+test "a spare machine is left suspended if the teams leave it no room" with scenarios {
+  stdout = """
+     0:00  wave 1
+             suspend s (4G, spare) on b
+     0:01  wave 2
+             move x (2G, in use) a -> b
+     0:23  wave 3
+             move z (2G, in use) c -> b
+
+    Placed 2 of 3 machines before class. Ended at 0:45, with 0 of 282 messages lost.
+    Team red is ready.
+    Team blue is ready.
+    Not placed:
+      s (4G, spare) is suspended on b: b is overbooked by 4G
+
+    """
+
+  check_success(two_teams, stdout)
+}
+
+test "after a stop, nothing is moved for a team or for a spare machine" with scenarios {
+  stdout = """
+     0:00  wave 1
+             suspend s (4G, spare) on b
+     0:01  wave 2
+             move x (2G, in use) a -> b
+     0:23  wave 3
+             move z (2G, in use) c -> b
+     0:30  the technician stops the plan
+     0:31  aborted: move z (2G, in use) c -> b
+
+    Placed 1 of 3 machines before class. Ended at 0:32, with 0 of 206 messages lost.
+    Team red is ready.
+    Team blue isn't ready: 0 of 1 placed.
+    Not placed:
+      z (2G, in use) is running on c: the plan was stopped before it was placed on b
+      s (4G, spare) is suspended on b: b is overbooked by 4G
+
+    """
+
+  check_shortfall(two_teams, "--stop-at 30s", stdout)
+}
+
+test "after a crash, a spare machine gives up its room to one that isn't spare" with scenarios {
+  input = """
+    class-in 10m
+    speed 100M
+    host a 4G
+    host b 8G
+    machine x 4G a -> b in-use
+    machine y 4G b -> a
+    machine s 4G b spare
+    team red x y
+    """
+
+  stdout = """
+     0:00  wave 1
+             suspend y (4G) on b
+     0:01  wave 2
+             move x (4G, in use) a -> b
+     0:44  wave 3
+             move y (4G) b -> a
+     1:00  a crashes
+     1:11  a isn't answering
+     1:11  aborted: move y (4G) b -> a
+     1:12  new plan
+     1:12  wave 4
+             suspend s (4G, spare) on b
+     1:13  wave 5
+             resume y (4G) on b
+    10:00  class begins
+
+    Placed 1 of 3 machines before class. Ended at 10:01, with 0 of 1,398 messages lost.
+    Team red isn't ready: 1 of 2 placed.
+    Not placed:
+      y (4G) is running on b: a is down
+      s (4G, spare) is suspended on b: no way was found to make room on b
+    Not confirmed by every host, so memory may still be held:
+      wave 3: move y (4G) b -> a
+
+    """
+
+  check_shortfall(input, "--crash a@60s", stdout)
+}

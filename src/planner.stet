@@ -1,14 +1,14 @@
 // Orders the moves that take a lab from a snapshot toward its desired placement.
 import ./detours { Detour }
 import ./lab { HostId, Lab, Machine, MachineEntry }
-import ./schedule { Schedule, Step, Wave, has_time_to_move, run_on, waves_within }
+import ./schedule { Schedule, Step, Wave, has_time_to_move, run_on, time_after, waves_within }
 import ./snapshot { Place, Snapshot }
 import ./targets { Targets }
 import ./transfers { wave_fits }
 
 // How readily a plan takes detours. Each pace disturbs more machines than the one before it, so
 // it's only tried if that one ran short of time.
-type Pace =
+pub type Pace =
   | patient  // Only when nothing else can move.
   | brisk    // In every wave, once for each of some separate circles.
   | hurried  // In every wave, for as long as a circle has transfer slots to spare.
@@ -69,6 +69,31 @@ pub fn rescue(take lab: Lab, take start: Snapshot, time_left: Duration?) -> List
   }
 
   plan(lab, start, time_left)
+}
+
+// Suspends `aside`, and then takes every machine to its target, favoring those that are early in
+// the queue. Returns none if that gets stuck or runs late. The targets have to fit in memory.
+pub fn reach(
+  lab: Lab,
+  start: Snapshot,
+  chosen: Targets,
+  aside: [Machine],
+  queue: [Machine],
+  pace: Pace,
+  time_left: Duration?,
+) -> Schedule? {
+  claim if result is some(found) { found.start == start }
+
+  goals = queue.filter_map(machine => chosen[machine.id].map(host => run_on(machine, host)))
+  var attempt = Attempt { schedule: Schedule.new(lab, start), targets: chosen, goals }
+  for machine in aside {
+    host = start.places[machine.id].host
+    attempt.schedule.add(Step { machine, to: Place { host, is_suspended: true } })
+  }
+
+  attempt.fill_waves(pace)
+  is_late = time_after(lab, attempt.schedule.waves, time_left) is some(time) and time < 0s
+  if is_late or not attempt.waiting().is_empty() { none } else { attempt.schedule }
 }
 
 // One wave of the moves that need nothing to happen first. A full attempt can miss one of these,

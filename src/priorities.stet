@@ -6,6 +6,61 @@ import ./schedule { Schedule, Wave, time_after }
 import ./snapshot { Snapshot }
 import ./spares
 import ./transfers { wave_fits }
+import ./triage
+import ./wants { Want }
+
+// The planner's own plan is kept unless another has a smaller shortfall. It never adds to the
+// shortfall itself, so planning again and again still comes to an end.
+pub fn plan(lab: Lab, start: Snapshot, time_left: Duration?) -> List<Wave> {
+  claim every wave in result { wave_fits(wave, start) }
+
+  usual = planner.plan(lab, start, time_left)
+  if not lab.has_priorities() { return usual }
+  to_beat = shortfall(lab, start.after(usual))
+  if to_beat.is_nothing() { return usual }
+
+  first = triage.schedule(lab, start, time_left).waves
+  favoring = first + planner.plan(lab, start.after(first), time_after(lab, first, time_left))
+  is_better = shortfall(lab, start.after(favoring)) < to_beat
+  if is_better and not leads_to_placing_all(lab, start, usual, time_left) {
+    favoring
+  } else {
+    usual
+  }
+}
+
+// How far a lab is from the aims that come before placing as many machines as possible.
+data Shortfall {
+  needed_suspended: Int,
+  teams_unready: List<Bool>,
+  spares_suspended: Int,
+  spares_displaced: Int,  // Of those that should stay.
+}
+
+Shortfall is Ordered
+
+fn shortfall(lab: Lab, known: Snapshot) -> Shortfall {
+  suspended = lab.machines.filter(entry => known.places[entry.machine.id].is_suspended)
+  Shortfall {
+    needed_suspended: suspended.count(entry => not entry.is_spare),
+    teams_unready: lab.teams.map(team => not Want.place(team.members).is_met(lab, known)),
+    spares_suspended: suspended.count(entry => entry.is_spare),
+    spares_displaced: lab.machines.count(entry => {
+      entry.is_spare and entry.should_stay() and not known.is_placed(entry)
+    }),
+  }
+}
+
+fn Shortfall.is_nothing(self) -> Bool {
+  @needed_suspended + @spares_suspended + @spares_displaced == 0 and not @teams_unready.has(true)
+}
+
+// The controller takes another look after each plan, which may place the machines that it left out.
+fn leads_to_placing_all(lab: Lab, start: Snapshot, waves: [Wave], time_left: Duration?) -> Bool {
+  if waves.is_empty() { return lab.machines.all(entry => start.is_placed(entry)) }
+  (next, time) = (start.after(waves), time_after(lab, waves, time_left))
+  leads_to_placing_all(lab, next, planner.plan(lab, next, time), time)
+}
 
 // A plan whose only aim is to get the suspended machines running, and the spare ones last.
 pub fn rescue(lab: Lab, start: Snapshot, time_left: Duration?) -> List<Wave> {

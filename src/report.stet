@@ -1,7 +1,7 @@
 // What the technician reads: the waves as they happened, and whatever wasn't placed before class.
 import ./controller
 import ./lab { Lab, MachineEntry, MachineId, Team, size_text }
-import ./planner
+import ./priorities
 import ./protocol { Order }
 import ./simulation { Incident, Simulation }
 import ./snapshot { Place, Snapshot }
@@ -179,7 +179,7 @@ fn placeable_given_time(ended: Simulation, stuck: [Order]) -> Set<MachineId> {
     if not ended.is_up(host) { start.leave_out(host) }
   }
 
-  for wave in planner.plan(ended.lab, start, none) {
+  for wave in priorities.plan(ended.lab, start, none) {
     for order in wave { places[order.machine.id] = snapshot.place_after(order) }
   }
 

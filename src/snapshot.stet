@@ -1,5 +1,5 @@
 // What the controller knows about the lab when it makes a plan.
-import ./lab { HostId, Lab, Machine }
+import ./lab { HostId, Lab, Machine, MachineEntry }
 import ./protocol { Order }
 
 pub data Place { host: HostId, is_suspended: Bool = false }
@@ -54,6 +54,11 @@ pub fn Snapshot.after(self, waves: [List<Order>]) -> Snapshot {
   }
 
   Snapshot { ..self, places, free, next_wave: @next_wave + waves.size }
+}
+
+// A machine on a silent host doesn't count, since the host may be down.
+pub fn Snapshot.is_placed(self, entry: MachineEntry) -> Bool {
+  @places[entry.machine.id] == Place { host: entry.desired } and not @silent.has(entry.desired)
 }
 
 pub fn Snapshot.can_transfer(self, host: HostId) -> Bool {

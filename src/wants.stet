@@ -1,6 +1,6 @@
 // The things that a plan is asked for, one by one, when it can't do everything.
 import ./lab { Lab, MachineId }
-import ./snapshot { Place, Snapshot }
+import ./snapshot { Snapshot }
 
 pub type Want =
   | run(MachineId)          // On any host.
@@ -13,13 +13,9 @@ pub fn Want.machines(self) -> List<MachineId> {
   }
 }
 
-// A machine on a silent host can't be counted on as placed, since the host may be down.
 pub fn Want.is_met(self, lab: Lab, known: Snapshot) -> Bool {
   match self {
     :run(id) => not known.places[id].is_suspended
-    :place(ids) => ids.all(id => {
-      host = lab.machines[id].desired
-      known.places[id] == Place { host } and not known.silent.has(host)
-    })
+    :place(ids) => ids.all(id => known.is_placed(lab.machines[id]))
   }
 }

@@ -1,0 +1,99 @@
+// Goes through the wants in order of importance, and grants each one that can be scheduled along
+// with all those that were granted before it.
+import ./evictions
+import ./lab { Lab, Machine }
+import ./planner
+import ./schedule { Schedule }
+import ./snapshot { Place, Snapshot }
+import ./spares
+import ./targets { Targets, misfit }
+import ./wants { Want }
+
+type Triage {
+  lab: read Lab,
+  start: read Snapshot,
+  time_left: Duration?,
+  queue: List<Machine>,
+  granted: List<Want> = [],
+  best: Schedule,  // It meets every want that was granted.
+}
+
+// The waves that get the needed machines running, make teams ready, and keep spare ones running.
+pub fn schedule(lab: Lab, start: Snapshot, time_left: Duration?) -> Schedule {
+  claim result.start == start
+
+  unplaced = lab.machines.filter(entry => not entry.is_spare and not start.is_placed(entry))
+  suspended = unplaced.filter(entry => start.places[entry.machine.id].is_suspended)
+
+  // A machine that should stay may have stepped aside in an earlier plan. No team gets its room.
+  displaced = unplaced.filter(entry => entry.should_stay())
+  wanted = suspended.map(entry => Want.run(entry.machine.id))
+    + displaced.map(entry => Want.place([entry.machine.id]))
+    + lab.teams.map(team => Want.place(team.members))
+
+  // A wave lasts as long as its longest move, so it saves time to group the machines by size.
+  queue = by_importance(lab, wanted).sorted_by(machine => -machine.size)
+  var triage = Triage { lab, start, time_left, queue, best: Schedule.new(lab, start) }
+  triage.grant_each(wanted)
+  spares.wake(lab, edit triage.best, time_left)
+  triage.best
+}
+
+// Every machine, beginning with those that are wanted.
+fn by_importance(lab: Lab, wanted: [Want]) -> List<Machine> {
+  ids = wanted.flat_map(want => want.machines()) + lab.machines.map(entry => entry.machine.id)
+  Set.of(ids).map(id => lab.machines[id].machine)
+}
+
+// To save on attempts, this asks for more at a time for as long as they're all granted.
+fn Triage.grant_each(edit self, wanted: [Want]) {
+  var at = 0, count = 1
+  while at < wanted.size {
+    batch = wanted[at..].first_items(count)
+    is_granted = @grant(batch)
+    if is_granted or batch.size == 1 { at += batch.size }
+    count = if is_granted { count * 2 } else { 1 }
+  }
+}
+
+fn Triage.grant(edit self, more: [Want]) -> Bool {
+  wanted = @granted + more
+  targets = evictions.choose(@lab, @start, wanted, @time_left) else return false
+  @best = @rush(targets, wanted) else return false
+  @granted = wanted
+  true
+}
+
+// Begins by suspending enough machines that no move has to wait for room, if it can. Those are the
+// idle ones that are leaving anyway, and then spare ones that nothing wants.
+fn Triage.rush(self, take targets: Targets, wanted: [Want]) -> Schedule? {
+  named = Set.of(wanted.flat_map(want => want.machines()))
+  var room = copy @start.free, aside = List<Machine>()
+  var candidates = List.filled(room.size, List<Machine>())
+  for id, entry in @lab.machines {
+    (machine, place) = (entry.machine, @start.places[id])
+    if targets[id] is some(host) and place != Place { host } { room[host] -= machine.size }
+    if place.is_suspended or machine.is_in_use or @start.freedom[id] is not :movable { continue }
+    if targets[id] is none {
+      aside.push(machine)
+      room[place.host] += machine.size
+    } else if targets[id] != place.host or (entry.is_spare and not named.has(id)) {
+      candidates[place.host].push(machine)
+    }
+  }
+
+  for host, edit idle in candidates {
+    while room[host] < 0 {
+      at = idle.find_min_by(other => (targets[other.id] == host, misfit(other, -room[host])))
+        else break
+      machine = idle.remove(at)
+      aside.push(machine)
+      room[host] += machine.size
+
+      // No want has to wait for a spare machine to be resumed.
+      if targets[machine.id] == host { targets[machine.id] = none }
+    }
+  }
+
+  planner.reach(@lab, @start, targets, aside, @queue, :patient, @time_left)
+}
