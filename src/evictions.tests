@@ -1,5 +1,5 @@
 import random
-import ./fixtures { first_snapshot, lab_of, random_lab, with_priorities }
+import ./fixtures { first_snapshot, lab_of, random_lab_with_teams }
 
 // The name of each machine's target, when the first machine has to be placed.
 fn chosen(lines: Str, also: [Want] = []) -> Text? {
@@ -37,13 +37,9 @@ test "no more spare machines are suspended than it takes" {
   expect chosen("host a 2G; host b 4G; machine x 2G a -> b; {spares}") == "b b - b"
 }
 
-test "the targets fit, meet the wants, and only cost spare machines" (
-  seed: u64,
-  may_overbook: Bool,
-) {
+test "the targets fit, meet the wants, and only cost spare machines" (seed: u64) {
   var rng = random.new(seed)
-  plain = random_lab(edit rng, rng.float(), may_overbook)
-  room = with_priorities(edit rng, plain)
+  room = random_lab_with_teams(edit rng)
   members = room.teams.flat_map(team => team.members)
   targets = choose(room, first_snapshot(room), [:place(members)], none) else return
   for id, entry in room.machines {

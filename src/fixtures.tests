@@ -68,8 +68,11 @@ pub fn snapshot_of(lab: Lab, changes: Str) -> Snapshot {
   Snapshot.at_rest(lab, places)
 }
 
-// Marks some of the idle machines as spare, and groups some of the others into teams.
-pub fn with_priorities(edit rng: random.Rng, take room: Lab) -> Lab {
+// A small lab that's often short of time or room. Some of its idle machines are spare, and some of
+// the others are in teams.
+pub fn random_lab_with_teams(edit rng: random.Rng) -> Lab {
+  (in_use_share, may_overbook, class_in) = (rng.float(), rng.chance(0.5), 1s * rng.between(0, 200))
+  var room = random_lab(edit rng, in_use_share, may_overbook, class_in)
   spare_share = rng.float() * 0.6
   for edit entry in room.machines {
     entry.is_spare = not entry.machine.is_in_use and rng.chance(spare_share)

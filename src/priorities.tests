@@ -1,4 +1,8 @@
-import ./fixtures { lab_of, outline, snapshot_of }
+import random
+import ./fixtures { lab_of, outline, random_lab_with_teams, snapshot_of }
+import ./lab { MachineEntry }
+import ./report
+import ./simulation { Scenario, Simulation }
 
 fn rescued(lines: Str, changes: Str, time_left: Duration? = none) -> Text {
   room = lab_of(lines)
@@ -28,4 +32,84 @@ test "a spare machine goes on to its desired host, unless another could resume t
   expect rescued(lines, "s@a!") == "s>b"
   expect rescued(lines, "s@a!", 9s) == "resume s"
   expect rescued("{lines}; machine t 2G b spare", "s@a! t@b!") == "resume s, resume t"
+}
+
+// The time that the first team is promised, if suspending spare machines gives room for all its
+// moves at once. That's a second to suspend any, and then each move in turn.
+fn promised_time(room: Lab) -> Duration? {
+  members = (try room.teams.first()).members.map(id => room.machines[id])
+  movers = members.filter(entry => entry.current != entry.desired)
+  var suspending = 0
+  for id, host in room.hosts {
+    arriving = movers.filter(entry => entry.desired == id)
+    guests = arriving + room.machines.filter(entry => entry.current == id)
+    if total_size(guests.filter(entry => not entry.is_spare)) > host.memory { return none }
+    if total_size(guests) > host.memory { suspending = 1 }
+  }
+
+  1s * (suspending + movers.sum(entry => entry.machine.size / 128 + 2))
+}
+
+fn total_size(entries: [MachineEntry]) -> Int { entries.sum(entry => Int(entry.machine.size)) }
+
+test "the first team is ready if spare machines can make room for it, and there's just time" (
+  seed: u64,
+) {
+  var rng = random.new(seed)
+  loop {
+    var room = random_lab_with_teams(edit rng)
+    time = promised_time(room) else continue
+    room.class_in = time + each(0s, 1s, 20s, 1h)
+    expect report.of(simulation.run(room, Scenario {})).lines.has("Team t0 is ready.")
+    return
+  }
+}
+
+test "while there's time and room for every machine, teams and spare marks change nothing" (
+  seed: u64,
+) {
+  var rng = random.new(seed)
+  loop {
+    room = random_lab_with_teams(edit rng)
+    machines = room.machines.map(entry => MachineEntry { ..entry, is_spare: false })
+    usual = simulation.run(Lab { ..room, machines, teams: [] }, Scenario {})
+    if not report.of(usual).is_success or not was_within_allowance(usual) { continue }
+    expect simulation.run(room, Scenario {}).log == usual.log
+    return
+  }
+}
+
+// A move can take a second less than it's allowed, but no plan can count on that.
+fn was_within_allowance(ended: Simulation) -> Bool {
+  waves = ended.log.filter_map(((_, entry)) => {
+    if entry is :controller(:wave_started(wave)) { copy wave } else { none }
+  })
+
+  schedule.waves_within(ended.lab, waves, ended.lab.class_in) == waves.size
+}
+
+test "without faults, only a spare machine is left suspended, or displaced if it should stay" (
+  seed: u64,
+) {
+  var rng = random.new(seed)
+  ended = simulation.run(random_lab_with_teams(edit rng), Scenario {})
+  expect ended.cluster.hosts.all(holder => not holder.outcomes.values().has(:aborted))
+  check_suspensions(ended)
+  for entry in ended.lab.machines {
+    if entry.is_spare or entry.current != entry.desired { continue }
+    expect ended.is_placed(entry) and not ended.missed_class.has(entry.machine)
+  }
+}
+
+// A machine is only suspended at the end if it's spare, and no host has room for it.
+fn check_suspensions(ended: Simulation) {
+  var free = ended.lab.hosts.map(host => Int(host.memory)), suspended = List<MachineEntry>()
+  for entry in ended.lab.machines {
+    (host, replica) = ended.locate(entry.machine)
+    if replica.is_suspended { suspended.push(entry) } else { free[host] -= entry.machine.size }
+  }
+
+  for entry in suspended {
+    expect entry.is_spare and free.all(room => room < entry.machine.size)
+  }
 }

@@ -1,5 +1,5 @@
 import random
-import ./fixtures { lab_of, random_lab }
+import ./fixtures { lab_of, random_lab, random_lab_with_teams }
 import ./network { Percent }
 import ./protocol { Order }
 import ./report
@@ -59,7 +59,13 @@ fn Simulation.check_report_lists(self, names: Set<Text>) {
   expect listing.lines().map(line => "{line.trim().cut(' ').0}").sorted() == names.keys().sorted()
   expect printed.text()
     .contains("Placed {@lab.machines.size - names.size} of {@lab.machines.size} ")
-  expect printed.is_success == names.is_empty()
+  expect printed.is_success
+    == @lab.machines.all(entry => entry.is_spare or not names.has(entry.name))
+  expect printed.lines.filter(line => line.starts_with("Team ")) == @lab.teams.map(team => {
+    placed = team.members.count(id => not names.has(@lab.machines[id].name))
+    if placed == team.members.size { return "Team {team.name} is ready." }
+    "Team {team.name} isn't ready: {placed} of {team.members.size} placed."
+  })
 }
 
 // Runs a simulation, audits it after every event, and checks its report.
@@ -262,6 +268,17 @@ test "the rules hold, and the run ends, however bad things get" (seed: u64, may_
   set_time_limit(120s)
   var rng = random.new(seed)
   room = random_lab(edit rng, rng.float(), may_overbook, 1s * rng.between(0, 240))
+  check_under_any_faults(edit rng, room)
+}
+
+test "the rules hold, and the run ends, with teams and spare machines too" (seed: u64) {
+  set_time_limit(120s)
+  var rng = random.new(seed)
+  room = random_lab_with_teams(edit rng)
+  check_under_any_faults(edit rng, room)
+}
+
+fn check_under_any_faults(edit rng: random.Rng, room: Lab) {
   max_delay = if rng.chance(0.3) { 30s } else { 1s }
   var scenario = random_faults(edit rng, room, worst_loss: 100, max_delay)
   for edit outage in scenario.outages {
