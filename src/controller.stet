@@ -1,7 +1,6 @@
 // The rules that the controller follows. It knows where the machines start, and after that only
 // what the hosts' reports tell it.
 import ./lab { HostId, Lab }
-import ./planner
 import ./priorities
 import ./protocol { Message, Order, Outcome, Report }
 import ./schedule { Wave, wave_time, waves_within }
@@ -291,7 +290,7 @@ fn Controller.replan(edit self, time_left: Duration) {
   match @stage {
     // A detour that's begun while confirmations are vanishing might never be finished.
     :working if @open.any((_, open) => open.is_overdue and open.canceled_at is none) =>
-      @plan = planner.direct_moves(@lab, @snapshot(), time_left).waves
+      @plan = priorities.direct_moves(@lab, @snapshot(), time_left)
     :working => {
       @plan = priorities.plan(@lab, @snapshot(), time_left)
       if @plan.is_empty() { @plan = priorities.rescue(@lab, @snapshot(), time_left) }

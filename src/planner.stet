@@ -25,9 +25,19 @@ type Attempt {
 pub fn plan(lab: Lab, start: Snapshot, time_left: Duration?) -> List<Wave> {
   claim every wave in result { wave_fits(wave, start) }
 
-  var best = direct_moves(lab, start, time_left)
+  complete(lab, Schedule.new(lab, start), time_left)
+}
+
+// The same, but around some steps that are already scheduled, and sharing their waves if it can.
+pub fn complete(lab: Lab, so_far: Schedule, time_left: Duration?) -> List<Wave> {
+  claim every wave in result { wave_fits(wave, so_far.start) }
+
+  var base = so_far.continued(so_far.start.freedom)
+  base.reopen(lab, time_left)
+  start = base.start
+  var best = direct_moves(lab, base, time_left)
   for pace in Pace.all {
-    (candidate, was_short_of_time) = complete_schedule(lab, copy start, pace, time_left)
+    (candidate, was_short_of_time) = complete_schedule(lab, base, copy start, pace, time_left)
     if score(lab, candidate.places) > score(lab, best.places) { best = candidate }
     if not was_short_of_time { return best.waves }
   }
@@ -40,7 +50,7 @@ pub fn plan(lab: Lab, start: Snapshot, time_left: Duration?) -> List<Wave> {
     count = (fitting + too_many) / 2
     var limited = copy start
     for machine in movers[count..] { limited.hold_back(machine) }
-    (candidate, was_short_of_time) = complete_schedule(lab, limited, :hurried, time_left)
+    (candidate, was_short_of_time) = complete_schedule(lab, base, limited, :hurried, time_left)
     if score(lab, candidate.places) > score(lab, best.places) { best = candidate }
     if was_short_of_time { too_many = count } else { fitting = count }
   }
@@ -98,8 +108,9 @@ pub fn reach(
 
 // One wave of the moves that need nothing to happen first. A full attempt can miss one of these,
 // if it gave up on that machine while others still competed for the room.
-pub fn direct_moves(lab: Lab, start: Snapshot, time_left: Duration?) -> Schedule {
-  var schedule = Schedule.new(lab, start)
+pub fn direct_moves(lab: Lab, base: Schedule, time_left: Duration?) -> Schedule {
+  start = base.start
+  var schedule = copy base
   for MachineEntry { machine, desired, .. } in lab.machines {
     is_possible = start.places[machine.id] != Place { host: desired }
       and start.can_reach(machine, desired)
@@ -124,11 +135,12 @@ fn score(lab: Lab, places: [Place]) -> (Int, Int) {
 // attempt ran late.
 fn complete_schedule(
   lab: Lab,
+  base: Schedule,
   take start: Snapshot,
   pace: Pace,
   time_left: Duration?,
 ) -> (Schedule, Bool) {
-  claim every wave in result.0.waves { wave_fits(wave, old start) }
+  claim every wave in result.0.waves { wave_fits(wave, base.start) }
 
   for entry in lab.machines {
     if not has_time_to_move(lab, entry.machine, time_left) { start.hold_back(entry.machine) }
@@ -136,7 +148,7 @@ fn complete_schedule(
 
   var was_short_of_time = false
   loop {
-    var attempt = Attempt.new(lab, start)
+    var attempt = Attempt.new(lab, base.continued(start.freedom))
     attempt.fill_waves(pace)
     var left_out = worst_obstacles(attempt.waiting())
     if left_out.is_empty() and time_left is some(time) {
@@ -158,12 +170,13 @@ fn latecomers(lab: Lab, schedule: Schedule, time: Duration) -> List<Machine> {
   if running.is_empty() { late } else { running }
 }
 
-fn Attempt.new(lab: Lab, start: Snapshot) -> Attempt {
+fn Attempt.new(lab: Lab, take schedule: Schedule) -> Attempt {
+  start = schedule.start
   chosen = targets.choose(lab, start)
   goals = lab.machines
     .filter_map(entry => chosen[entry.machine.id].map(host => run_on(entry.machine, host)))
     .sorted_by(goal => urgency(goal.machine, start.places[goal.machine.id]))
-  Attempt { schedule: Schedule.new(lab, start), targets: chosen, goals }
+  Attempt { schedule, targets: chosen, goals }
 }
 
 // Machines that an earlier plan left suspended come first, and then those that are hardest to fit.

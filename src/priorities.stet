@@ -19,8 +19,7 @@ pub fn plan(lab: Lab, start: Snapshot, time_left: Duration?) -> List<Wave> {
   to_beat = shortfall(lab, start.after(usual))
   if to_beat.is_nothing() { return usual }
 
-  first = triage.schedule(lab, start, time_left).waves
-  favoring = first + planner.plan(lab, start.after(first), time_after(lab, first, time_left))
+  favoring = planner.complete(lab, triage.schedule(lab, start, time_left), time_left)
   is_better = shortfall(lab, start.after(favoring)) < to_beat
   if is_better and not leads_to_placing_all(lab, start, usual, time_left) {
     favoring
@@ -60,6 +59,13 @@ fn leads_to_placing_all(lab: Lab, start: Snapshot, waves: [Wave], time_left: Dur
   if waves.is_empty() { return lab.machines.all(entry => start.is_placed(entry)) }
   (next, time) = (start.after(waves), time_after(lab, waves, time_left))
   leads_to_placing_all(lab, next, planner.plan(lab, next, time), time)
+}
+
+// At most one wave, of moves that need nothing to happen first.
+pub fn direct_moves(lab: Lab, start: Snapshot, time_left: Duration?) -> List<Wave> {
+  claim every wave in result { wave_fits(wave, start) }
+
+  planner.direct_moves(lab, Schedule.new(lab, start), time_left).waves
 }
 
 // A plan whose only aim is to get the suspended machines running, and the spare ones last.

@@ -4,6 +4,21 @@ import ./lab { MachineEntry }
 import ./report
 import ./simulation { Scenario, Simulation }
 
+fn planned(lines: Str, time_left: Duration = 1h, changes: Str = "") -> Text {
+  room = lab_of(lines)
+  outline(room, plan(room, snapshot_of(room, changes), time_left))
+}
+
+// The usual plan would place p and q, and not x.
+const contest = "host a 4G; host b 2G; machine p 1G a -> b; machine q 1G a -> b;"
+  + "machine x 2G a -> b; team red x"
+
+test "other machines share a team's waves" {
+  other = "host c 3G; host d 3G; machine z 3G c -> d"
+  expect planned("{contest}; {other}", 26s) == "x>b, z>d"
+  expect planned("{contest}; {other}", 25s) == "x>b"
+}
+
 fn rescued(lines: Str, changes: Str, time_left: Duration? = none) -> Text {
   room = lab_of(lines)
   outline(room, rescue(room, snapshot_of(room, changes), time_left))

@@ -2,7 +2,7 @@
 // memory that another one frees.
 import ./lab { HostId, Lab, Machine, Megabytes, copy_time }
 import ./protocol { Action, Order, tick_interval }
-import ./snapshot { Place, Snapshot }
+import ./snapshot { Freedom, Place, Snapshot }
 import ./transfers { wave_fits }
 
 pub type Wave = List<Order>
@@ -95,13 +95,23 @@ pub fn Schedule.new(lab: Lab, start: Snapshot) -> Schedule {
   }
 }
 
-// Keeps later steps from stretching the waves so far beyond this time.
-pub fn Schedule.reserve(edit self, lab: Lab, time_left: Duration?) {
+// A copy that has the same waves, but whose start is the lab as they leave it.
+pub fn Schedule.continued(self, freedom: [Freedom]) -> Schedule {
+  Schedule { ..self, start: Snapshot { ..@start, places: @places, free: @free, freedom } }
+}
+
+// Lets later steps join the waves so far, as long as those still end in the time that's left.
+pub fn Schedule.reopen(edit self, lab: Lab, time_left: Duration?) {
+  for wave in 0..@current {
+    for (host, size) in @releases.get(wave) else [] { @releasing[host] += size }
+  }
+
+  @current = 0
   @reserved = @waves.map(wave => wave_time(lab, wave))
   @slack = time_after(lab, @waves, time_left)
 }
 
-// Adds the step if it can be done in the time that was reserved, and returns whether it did.
+// Adds the step if it can be done in the time that `reopen` gave, and returns whether it did.
 pub fn Schedule.add_in_time(edit self, step: Step) -> Bool {
   wave = @earliest_wave(step)
   if not @has_slack(wave, step) { return false }
@@ -206,6 +216,6 @@ fn action_between(from: Place, to: Place) -> Action {
 }
 
 pub fn Schedule.close_wave(edit self) {
-  for (host, size) in @releases.swap_remove(@current) else [] { @releasing[host] -= size }
+  for (host, size) in @releases.get(@current) else [] { @releasing[host] -= size }
   @current += 1
 }

@@ -46,7 +46,7 @@ test "a longer move only joins a reserved wave if that still ends in time" {
     lab_of("host a 1G; host b 1G; host c 2G; host d 2G; machine x 1G a -> b; machine y 2G c -> d")
   var schedule = Schedule.new(room, first_snapshot(room))
   schedule.add(run_on(room.machines[0].machine, 1))
-  schedule.reserve(room, time)
+  schedule.reopen(room, time)
   schedule.add(run_on(room.machines[1].machine, 3))
   expect outline(room, schedule.waves) == expected
 }

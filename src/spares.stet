@@ -6,7 +6,7 @@ import ./schedule { Schedule, run_on }
 pub fn wake(lab: Lab, edit schedule: Schedule, time_left: Duration?) {
   claim schedule.start == old schedule.start
 
-  schedule.reserve(lab, time_left)
+  schedule.reopen(lab, time_left)
   suspended =
     lab.machines.filter(entry => entry.is_spare and schedule.places[entry.machine.id].is_suspended)
 
