@@ -19,6 +19,32 @@ test "other machines share a team's waves" {
   expect planned("{contest}; {other}", 25s) == "x>b"
 }
 
+test "a spare machine is kept running before other machines are placed" {
+  lines = "host a 2G; host b 2G; host c 1G; host d 1G; machine x 2G a -> b; machine s 2G b spare;"
+    + "machine p 1G c -> a; machine q 1G d -> a; team red x"
+  expect planned(lines) == "suspend s | x>b | s>a"
+}
+
+test "a spare machine isn't displaced if one that's leaving anyway can make the room" {
+  lines = "host a 4G; host b 4G; host c 2G; machine s 2G b spare; machine y 2G b -> c;"
+    + "machine p 1G a -> b; machine q 1G a -> b; machine x 2G a -> b; team red x"
+  expect planned(lines) == "suspend y | x>b | y>c"
+  expect planned(lines, 19s) == "suspend s | x>b"
+}
+
+test "a machine is moved to keep a spare one running, unless it should stay" {
+  lines = "host a 3G; host b 3G; machine x 1G a -> b; machine s 3G b spare; team red x"
+  expect planned("host c 1G; {lines}; machine y 2G a -> c")
+    == "suspend y, suspend x, suspend s | s>a | y>b | x>b"
+  expect planned("{lines}; machine y 2G a {each("", "spare")}") == "suspend s | x>b"
+}
+
+test "a spare machine gives up its room for nothing but a team that can be ready" {
+  lines = "host a 3G; host b 2G; host c 1M; machine s 2G b spare;"
+    + "machine p 1G a -> b; machine q 1G a -> b; machine z 1G a -> c"
+  expect planned("{lines}; {each("", "team red p q z")}") == ""
+}
+
 fn rescued(lines: Str, changes: Str, time_left: Duration? = none) -> Text {
   room = lab_of(lines)
   outline(room, rescue(room, snapshot_of(room, changes), time_left))

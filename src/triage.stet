@@ -9,6 +9,10 @@ import ./spares
 import ./targets { Targets, misfit }
 import ./wants { Want }
 
+// In a large lab that's short of time, hundreds of spare machines may be out of luck, and each one
+// takes a whole attempt to find that out. So only this many are refused before the rest are too.
+const spare_refusals = 20
+
 type Triage {
   lab: read Lab,
   start: read Snapshot,
@@ -34,7 +38,8 @@ pub fn schedule(lab: Lab, start: Snapshot, time_left: Duration?) -> Schedule {
   // A wave lasts as long as its longest move, so it saves time to group the machines by size.
   queue = by_importance(lab, wanted).sorted_by(machine => -machine.size)
   var triage = Triage { lab, start, time_left, queue, best: Schedule.new(lab, start) }
-  triage.grant_each(wanted)
+  triage.grant_each(wanted, refusals: wanted.size)
+  triage.look_after_spares()
   spares.wake(lab, edit triage.best, time_left)
   triage.best
 }
@@ -45,13 +50,41 @@ fn by_importance(lab: Lab, wanted: [Want]) -> List<Machine> {
   Set.of(ids).map(id => lab.machines[id].machine)
 }
 
+// So far, any spare machine that was in the way has been suspended. This keeps them running where
+// there's time and room, and then keeps those that should stay on their hosts.
+fn Triage.look_after_spares(edit self) {
+  entries = @lab.machines.filter(entry => entry.is_spare)
+  stayers = entries.filter(entry => entry.should_stay())
+
+  // One may give up its room in place of another, but isn't displaced just to house it.
+  places = entries.map(entry => @best.places[entry.machine.id])
+  contested = Set.of(places.filter(place => place.is_suspended).map(place => place.host))
+  bystanders = stayers.filter(entry => not contested.has(entry.desired))
+  _ = @grant_met(bystanders.map(entry => Want.place([entry.machine.id])))
+
+  running = entries.sorted_by(entry => entry.machine.size).map(entry => Want.run(entry.machine.id))
+  for wanted in [running, stayers.map(entry => Want.place([entry.machine.id]))] {
+    spares.wake(@lab, edit @best, @time_left)
+    unmet = @grant_met(wanted)
+    @grant_each(unmet, spare_refusals)
+  }
+}
+
+// Grants the wants that the best schedule happens to meet, and returns the others.
+fn Triage.grant_met(edit self, wanted: [Want]) -> List<Want> {
+  outcome = @start.after(@best.waves)
+  @granted += wanted.filter(want => want.is_met(@lab, outcome))
+  wanted.filter(want => not want.is_met(@lab, outcome))
+}
+
 // To save on attempts, this asks for more at a time for as long as they're all granted.
-fn Triage.grant_each(edit self, wanted: [Want]) {
-  var at = 0, count = 1
-  while at < wanted.size {
+fn Triage.grant_each(edit self, wanted: [Want], refusals: Int) {
+  var at = 0, count = 1, refused = 0
+  while at < wanted.size and refused < refusals {
     batch = wanted[at..].first_items(count)
     is_granted = @grant(batch)
     if is_granted or batch.size == 1 { at += batch.size }
+    if not is_granted and batch.size == 1 { refused += 1 }
     count = if is_granted { count * 2 } else { 1 }
   }
 }
