@@ -2,7 +2,7 @@
 import ./lab { HostId, Lab, Machine, MachineEntry, MachineId }
 import ./schedule { has_time_to_move }
 import ./snapshot { Place, Snapshot }
-import ./targets { Targets, misfit }
+import ./targets { Targets, misfit, running_hosts }
 import ./wants { Want }
 
 // How many evictions in a row may fail to lessen the overflow before the search gives up.
@@ -41,7 +41,7 @@ pub fn choose(lab: Lab, start: Snapshot, wanted: [Want], time_left: Duration?) -
 
 // Begins with the wants met, and every other machine where it is, whether or not they fit.
 fn Search.new(lab: Lab, start: Snapshot, wanted: [Want], time_left: Duration?) -> Search? {
-  var hosts: Targets = start.places.map(place => if place.is_suspended { none } else { place.host })
+  var hosts = running_hosts(start.places)
   var roles = lab.machines.map(entry => usual_role(entry, start.places[entry.machine.id]))
   for want in wanted {
     :run(id) = want else continue

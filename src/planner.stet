@@ -1,7 +1,7 @@
 // Orders the moves that take a lab from a snapshot toward its desired placement.
 import ./detours { Detour }
 import ./lab { HostId, Lab, Machine, MachineEntry }
-import ./schedule { Schedule, Step, Wave, has_time_to_move, run_on, time_after, waves_within }
+import ./schedule { Schedule, Step, Wave, has_time_to_move, is_in_time, run_on, waves_within }
 import ./snapshot { Place, Snapshot }
 import ./targets { Targets }
 import ./transfers { wave_fits }
@@ -102,8 +102,8 @@ pub fn reach(
   }
 
   attempt.fill_waves(pace)
-  is_late = time_after(lab, attempt.schedule.waves, time_left) is some(time) and time < 0s
-  if is_late or not attempt.waiting().is_empty() { none } else { attempt.schedule }
+  is_done = attempt.waiting().is_empty() and is_in_time(lab, attempt.schedule.waves, time_left)
+  if is_done { attempt.schedule } else { none }
 }
 
 // One wave of the moves that need nothing to happen first. A full attempt can miss one of these,

@@ -22,7 +22,7 @@ pub fn plan(lab: Lab, start: Snapshot, time_left: Duration?) -> List<Wave> {
   favoring = planner.complete(lab, triage.schedule(lab, start, time_left), time_left)
   is_better = shortfall(lab, start.after(favoring)) < to_beat
   if is_better and not leads_to_placing_all(lab, start, usual, time_left) {
-    favoring
+    triage.unhurried(lab, start, favoring, time_left)
   } else {
     usual
   }

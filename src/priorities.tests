@@ -28,14 +28,13 @@ test "a spare machine is kept running before other machines are placed" {
 test "a spare machine isn't displaced if one that's leaving anyway can make the room" {
   lines = "host a 4G; host b 4G; host c 2G; machine s 2G b spare; machine y 2G b -> c;"
     + "machine p 1G a -> b; machine q 1G a -> b; machine x 2G a -> b; team red x"
-  expect planned(lines) == "suspend y | x>b | y>c"
+  expect planned(lines) == "y>c | x>b"
   expect planned(lines, 19s) == "suspend s | x>b"
 }
 
 test "a machine is moved to keep a spare one running, unless it should stay" {
   lines = "host a 3G; host b 3G; machine x 1G a -> b; machine s 3G b spare; team red x"
-  expect planned("host c 1G; {lines}; machine y 2G a -> c")
-    == "suspend y, suspend x, suspend s | s>a | y>b | x>b"
+  expect planned("host c 1G; {lines}; machine y 2G a -> c") == "suspend s | x>b | y>b | s>a"
   expect planned("{lines}; machine y 2G a {each("", "spare")}") == "suspend s | x>b"
 }
 
@@ -43,6 +42,18 @@ test "a spare machine gives up its room for nothing but a team that can be ready
   lines = "host a 3G; host b 2G; host c 1M; machine s 2G b spare;"
     + "machine p 1G a -> b; machine q 1G a -> b; machine z 1G a -> c"
   expect planned("{lines}; {each("", "team red p q z")}") == ""
+}
+
+test "a spare machine is parked rather than suspended, unless that would cost a team" {
+  lines = "host a 1G; host b 2G; host c 2G; machine x 1G a -> b; machine s 2G b spare; team red x"
+  expect planned(lines, 28s) == "s>c | x>b"
+  expect planned(lines, each(27s, 11s)) == "suspend s | x>b"
+  expect planned(lines, 10s) == ""
+}
+
+test "the more important team goes first, whatever the sizes" {
+  lines = "host a 3G; host b 4G; machine x 2G a -> b; machine y 1G a -> b; machine s 4G b spare"
+  expect planned("{lines}; team red y; team blue x") == "suspend s | y>b | x>b"
 }
 
 fn rescued(lines: Str, changes: Str, time_left: Duration? = none) -> Text {

@@ -30,6 +30,10 @@ pub fn time_after(lab: Lab, waves: [Wave], time_left: Duration?) -> Duration? {
   time
 }
 
+pub fn is_in_time(lab: Lab, waves: [Wave], time_left: Duration?) -> Bool {
+  if time_after(lab, waves, time_left) is some(time) { time >= 0s } else { true }
+}
+
 // How many of the first waves can be finished in this time.
 pub fn waves_within(lab: Lab, waves: [Wave], time: Duration) -> Size {
   var elapsed = 0s

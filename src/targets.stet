@@ -7,6 +7,10 @@ import ./snapshot { Snapshot }
 // By machine, the host to run it on, or none to leave it as it is.
 pub type Targets = List<HostId?>
 
+pub fn running_hosts(places: [snapshot.Place]) -> Targets {
+  places.map(place => if place.is_suspended { none } else { place.host })
+}
+
 type Draft {
   targets: Targets,
   room: List<Int>,  // By host, the memory that would be left. It's negative if that's overfull.

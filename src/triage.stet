@@ -2,11 +2,13 @@
 // with all those that were granted before it.
 import ./evictions
 import ./lab { Lab, Machine }
-import ./planner
-import ./schedule { Schedule }
+import ./planner { Pace }
+import ./protocol { tick_interval }
+import ./schedule { Schedule, Wave, is_in_time }
 import ./snapshot { Place, Snapshot }
 import ./spares
-import ./targets { Targets, misfit }
+import ./targets { Targets, misfit, running_hosts }
+import ./transfers { wave_fits }
 import ./wants { Want }
 
 // In a large lab that's short of time, hundreds of spare machines may be out of luck, and each one
@@ -26,23 +28,61 @@ type Triage {
 pub fn schedule(lab: Lab, start: Snapshot, time_left: Duration?) -> Schedule {
   claim result.start == start
 
-  unplaced = lab.machines.filter(entry => not entry.is_spare and not start.is_placed(entry))
-  suspended = unplaced.filter(entry => start.places[entry.machine.id].is_suspended)
-
-  // A machine that should stay may have stepped aside in an earlier plan. No team gets its room.
-  displaced = unplaced.filter(entry => entry.should_stay())
-  wanted = suspended.map(entry => Want.run(entry.machine.id))
-    + displaced.map(entry => Want.place([entry.machine.id]))
-    + lab.teams.map(team => Want.place(team.members))
-
-  // A wave lasts as long as its longest move, so it saves time to group the machines by size.
-  queue = by_importance(lab, wanted).sorted_by(machine => -machine.size)
+  wanted = needs(lab, start)
+  queue = by_size(by_importance(lab, wanted))
   var triage = Triage { lab, start, time_left, queue, best: Schedule.new(lab, start) }
   triage.grant_each(wanted, refusals: wanted.size)
   triage.look_after_spares()
   spares.wake(lab, edit triage.best, time_left)
   triage.best
 }
+
+// Triage suspends machines freely, to find out how much can be done. This looks for a gentler way
+// to the same end, with the most important machines first in case the plan is cut short.
+pub fn unhurried(
+  lab: Lab,
+  start: Snapshot,
+  take waves: List<Wave>,
+  time_left: Duration?,
+) -> List<Wave> {
+  proved require every wave in waves { wave_fits(wave, start) }
+  claim every wave in result { wave_fits(wave, start) }
+
+  outcome = start.after(waves)
+  targets = running_hosts(outcome.places)
+  aside = given_up(lab, start, targets)
+  ranked = by_importance(lab, needs(lab, start).filter(want => want.is_met(lab, outcome)))
+  for queue in [ranked, by_size(ranked)] {
+    for pace in Pace.all {
+      found = planner.reach(lab, start, targets, aside, queue, pace, time_left) else continue
+      return found.waves
+    }
+  }
+
+  waves
+}
+
+// The running machines that are to end up suspended.
+fn given_up(lab: Lab, start: Snapshot, targets: Targets) -> List<Machine> {
+  lab.machines
+    .map(entry => entry.machine)
+    .filter(machine => targets[machine.id] is none and not start.places[machine.id].is_suspended)
+}
+
+// What the class needs, most important first.
+fn needs(lab: Lab, start: Snapshot) -> List<Want> {
+  unplaced = lab.machines.filter(entry => not entry.is_spare and not start.is_placed(entry))
+  suspended = unplaced.filter(entry => start.places[entry.machine.id].is_suspended)
+
+  // A machine that should stay may have stepped aside in an earlier plan. No team gets its room.
+  displaced = unplaced.filter(entry => entry.should_stay())
+  suspended.map(entry => Want.run(entry.machine.id))
+    + displaced.map(entry => Want.place([entry.machine.id]))
+    + lab.teams.map(team => Want.place(team.members))
+}
+
+// A wave lasts as long as its longest move, so it saves time to group the machines by size.
+fn by_size(queue: [Machine]) -> List<Machine> { queue.sorted_by(machine => -machine.size) }
 
 // Every machine, beginning with those that are wanted.
 fn by_importance(lab: Lab, wanted: [Want]) -> List<Machine> {
@@ -92,14 +132,23 @@ fn Triage.grant_each(edit self, wanted: [Want], refusals: Int) {
 fn Triage.grant(edit self, more: [Want]) -> Bool {
   wanted = @granted + more
   targets = evictions.choose(@lab, @start, wanted, @time_left) else return false
-  @best = @rush(targets, wanted) else return false
+  @best = @quickest(targets, wanted) else return false
   @granted = wanted
   true
 }
 
+fn Triage.quickest(self, targets: Targets, wanted: [Want]) -> Schedule? {
+  rushed = try @rush(targets, wanted, @time_left.map(time => time + tick_interval))
+  if is_in_time(@lab, rushed.waves, @time_left) { return rushed }
+
+  // It's only late by the time that the suspending takes, which may have gained nothing.
+  aside = given_up(@lab, @start, targets)
+  planner.reach(@lab, @start, targets, aside, @queue, :patient, @time_left)
+}
+
 // Begins by suspending enough machines that no move has to wait for room, if it can. Those are the
 // idle ones that are leaving anyway, and then spare ones that nothing wants.
-fn Triage.rush(self, take targets: Targets, wanted: [Want]) -> Schedule? {
+fn Triage.rush(self, take targets: Targets, wanted: [Want], time: Duration?) -> Schedule? {
   named = Set.of(wanted.flat_map(want => want.machines()))
   var room = copy @start.free, aside = List<Machine>()
   var candidates = List.filled(room.size, List<Machine>())
@@ -128,5 +177,5 @@ fn Triage.rush(self, take targets: Targets, wanted: [Want]) -> Schedule? {
     }
   }
 
-  planner.reach(@lab, @start, targets, aside, @queue, :patient, @time_left)
+  planner.reach(@lab, @start, targets, aside, @queue, :patient, time)
 }
