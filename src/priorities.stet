@@ -73,16 +73,43 @@ pub fn rescue(lab: Lab, start: Snapshot, time_left: Duration?) -> List<Wave> {
   claim every wave in result { wave_fits(wave, start) }
 
   if not lab.has_priorities() { return planner.rescue(lab, start, time_left) }
-  waves = planner.rescue(lab, without_suspended_spares(lab, start), time_left)
+
+  // Each round disturbs more than the last, and is only for the machines that are still suspended.
+  var waves = List<Wave>()
+  for round in Round.all {
+    known = start.after(waves)
+    if triage.rescues(lab, known).is_empty() { break }
+    (limited, time) = (round.limit(lab, known), time_after(lab, waves, time_left))
+    waves += if round.may_suspend_spares {
+      triage.rescue(lab, limited, time)
+    } else {
+      planner.rescue(copy lab, limited, time)
+    }
+  }
+
   var waking = Schedule.new(lab, start.after(waves))
   spares.wake(lab, edit waking, time_after(lab, waves, time_left))
   waves + waking.waves
 }
 
-fn without_suspended_spares(lab: Lab, take start: Snapshot) -> Snapshot {
+// At whose expense a machine is rescued.
+table Round | may_suspend_spares: Bool | may_break_teams: Bool {
+  nobody    | false                    | false
+  spares    | true                     | false
+  teams     | false                    | true
+  both      | true                     | true
+}
+
+// Freezes the machines that this round has to leave alone.
+fn Round.limit(self, lab: Lab, take known: Snapshot) -> Snapshot {
   for id, entry in lab.machines {
-    if entry.is_spare and start.places[id].is_suspended { start.freedom[id] = :frozen }
+    if entry.is_spare and known.places[id].is_suspended { known.freedom[id] = :frozen }
   }
 
-  start
+  for team in lab.teams {
+    if @may_break_teams or not Want.place(team.members).is_met(lab, known) { continue }
+    for id in team.members { known.freedom[id] = :frozen }
+  }
+
+  known
 }

@@ -67,6 +67,22 @@ test "a spare machine is got running after the others, in the room that they lea
   expect rescued("host a 2G; host b 1G; {machines} -> a", "s@a! x@a!") == "resume x"
 }
 
+test "a rescue only costs a spare machine its room if no host has any" {
+  lines = "host a 1G; host b 1G; machine y 1G a; machine s 1G b -> a spare"
+  expect rescued(lines, "y@a! s@a") == "y>b"
+
+  room = lab_of(lines)
+  var start = snapshot_of(room, "y@a! s@a")
+  start.leave_out(1)
+  expect outline(room, rescue(room, start, none)) == "suspend s | resume y"
+}
+
+test "a rescue suspends a spare machine before it breaks up a ready team" {
+  lines = "host a 2G; host b 2G; machine x 1G a -> b; machine y 2G b -> a; machine s 1G a"
+  expect rescued("{lines} spare; team red x", "x@b y@b!") == "suspend s | y>a | s>b"
+  expect rescued("{lines} {each("spare", "; team red x")}", "x@b y@b!") == "x>a | resume y"
+}
+
 test "no other machine is moved to rescue a spare one" {
   lines = "host a 2G; host b 1G; machine x 1G b -> a; machine s 2G a"
   expect rescued(lines, "s@a! x@a") == "x>b | resume s"
@@ -163,5 +179,15 @@ fn check_suspensions(ended: Simulation) {
 
   for entry in suspended {
     expect entry.is_spare and free.all(room => room < entry.machine.size)
+  }
+}
+
+test "a stop in any wave leaves only spare machines suspended" (seed: u64) {
+  set_time_limit(120s)
+  var rng = random.new(seed)
+  room = random_lab_with_teams(edit rng)
+  for (time, entry) in simulation.run(room, Scenario {}).log {
+    if entry is not :controller(:wave_started(_)) { continue }
+    check_suspensions(simulation.run(room, Scenario { stop_at: time + 1ms * rng.below(12_000) }))
   }
 }

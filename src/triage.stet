@@ -16,25 +16,32 @@ import ./wants { Want }
 const spare_refusals = 20
 
 type Triage {
-  lab: read Lab,
-  start: read Snapshot,
+  lab: Lab,
+  start: Snapshot,
   time_left: Duration?,
   queue: List<Machine>,
   granted: List<Want> = [],
   best: Schedule,  // It meets every want that was granted.
 }
+  claim @best.start == @start
+  claim every method { @start == old @start }
 
 // The waves that get the needed machines running, make teams ready, and keep spare ones running.
 pub fn schedule(lab: Lab, start: Snapshot, time_left: Duration?) -> Schedule {
   claim result.start == start
 
-  wanted = needs(lab, start)
-  queue = by_size(by_importance(lab, wanted))
-  var triage = Triage { lab, start, time_left, queue, best: Schedule.new(lab, start) }
-  triage.grant_each(wanted, refusals: wanted.size)
+  var triage = Triage.of(lab, start, needs(lab, start), time_left)
   triage.look_after_spares()
   spares.wake(lab, edit triage.best, time_left)
   triage.best
+}
+
+// A plan that only gets the needed machines running, and may leave spare ones suspended for that.
+pub fn rescue(lab: Lab, start: Snapshot, time_left: Duration?) -> List<Wave> {
+  claim every wave in result { wave_fits(wave, start) }
+
+  triage = Triage.of(lab, start, rescues(lab, start), time_left)
+  unhurried(lab, start, triage.best.waves, time_left)
 }
 
 // Triage suspends machines freely, to find out how much can be done. This looks for a gentler way
@@ -71,14 +78,19 @@ fn given_up(lab: Lab, start: Snapshot, targets: Targets) -> List<Machine> {
 
 // What the class needs, most important first.
 fn needs(lab: Lab, start: Snapshot) -> List<Want> {
-  unplaced = lab.machines.filter(entry => not entry.is_spare and not start.is_placed(entry))
-  suspended = unplaced.filter(entry => start.places[entry.machine.id].is_suspended)
-
   // A machine that should stay may have stepped aside in an earlier plan. No team gets its room.
-  displaced = unplaced.filter(entry => entry.should_stay())
-  suspended.map(entry => Want.run(entry.machine.id))
+  displaced = lab.machines.filter(
+    entry => entry.should_stay() and not entry.is_spare and not start.is_placed(entry)
+  )
+  rescues(lab, start)
     + displaced.map(entry => Want.place([entry.machine.id]))
     + lab.teams.map(team => Want.place(team.members))
+}
+
+pub fn rescues(lab: Lab, start: Snapshot) -> List<Want> {
+  lab.machines
+    .filter(entry => not entry.is_spare and start.places[entry.machine.id].is_suspended)
+    .map(entry => Want.run(entry.machine.id))
 }
 
 // A wave lasts as long as its longest move, so it saves time to group the machines by size.
@@ -88,6 +100,15 @@ fn by_size(queue: [Machine]) -> List<Machine> { queue.sorted_by(machine => -mach
 fn by_importance(lab: Lab, wanted: [Want]) -> List<Machine> {
   ids = wanted.flat_map(want => want.machines()) + lab.machines.map(entry => entry.machine.id)
   Set.of(ids).map(id => lab.machines[id].machine)
+}
+
+fn Triage.of(lab: Lab, start: Snapshot, wanted: [Want], time_left: Duration?) -> Triage {
+  claim result.start == start
+
+  queue = by_size(by_importance(lab, wanted))
+  var triage = Triage { lab, start, time_left, queue, best: Schedule.new(lab, start) }
+  triage.grant_each(wanted, refusals: wanted.size)
+  triage
 }
 
 // So far, any spare machine that was in the way has been suspended. This keeps them running where
