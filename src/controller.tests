@@ -360,3 +360,14 @@ test "while a silent host is waited for, no rescue is begun that would run into 
   controller.stop(1m)
   expect outline(room, [controller.starts(61s, quiet: 2)]) == "y>a"
 }
+
+test "while an order is overdue, a team still comes first, unless it can't be ready" {
+  (members, expected) = each(("x", "z>d, x>b"), ("z x", "z>d, x>b"), ("x p", "z>d, p>b"))
+  hosts = "host a 4G; host b 2G; host c 1G; host d 1G"
+  machines = "machine z 1G c -> d; machine p 1G a -> b; machine q 1G a -> b; machine x 2G a -> b"
+  room = lab_of("{hosts}; {machines}; team red {members}")
+  var controller = Controller.new(room)
+  machine = room.machines[0].machine
+  controller.start_wave([Order { wave: 1, action: :move, machine, source: 2, destination: 3 }], 0s)
+  expect outline(room, [controller.starts(70s)]) == expected
+}

@@ -35,7 +35,7 @@ pub fn complete(lab: Lab, so_far: Schedule, time_left: Duration?) -> List<Wave> 
   var base = so_far.continued(so_far.start.freedom)
   base.reopen(lab, time_left)
   start = base.start
-  var best = direct_moves(lab, base, time_left)
+  var best = direct_moves(lab, base, lab.machines, time_left)
   for pace in Pace.all {
     (candidate, was_short_of_time) = complete_schedule(lab, base, copy start, pace, time_left)
     if score(lab, candidate.places) > score(lab, best.places) { best = candidate }
@@ -108,10 +108,15 @@ pub fn reach(
 
 // One wave of the moves that need nothing to happen first. A full attempt can miss one of these,
 // if it gave up on that machine while others still competed for the room.
-pub fn direct_moves(lab: Lab, base: Schedule, time_left: Duration?) -> Schedule {
+pub fn direct_moves(
+  lab: Lab,
+  base: Schedule,
+  candidates: [MachineEntry],
+  time_left: Duration?,
+) -> Schedule {
   start = base.start
   var schedule = copy base
-  for MachineEntry { machine, desired, .. } in lab.machines {
+  for MachineEntry { machine, desired, .. } in candidates {
     is_possible = start.places[machine.id] != Place { host: desired }
       and start.can_reach(machine, desired)
       and has_time_to_move(lab, machine, time_left)

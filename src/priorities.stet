@@ -1,6 +1,6 @@
 // Makes the controller's plans. The planner treats all machines alike, and this puts teams first
 // and spare machines last.
-import ./lab { Lab }
+import ./lab { Lab, MachineEntry }
 import ./planner
 import ./schedule { Schedule, Wave, time_after }
 import ./snapshot { Snapshot }
@@ -65,7 +65,28 @@ fn leads_to_placing_all(lab: Lab, start: Snapshot, waves: [Wave], time_left: Dur
 pub fn direct_moves(lab: Lab, start: Snapshot, time_left: Duration?) -> List<Wave> {
   claim every wave in result { wave_fits(wave, start) }
 
-  planner.direct_moves(lab, Schedule.new(lab, start), time_left).waves
+  empty = Schedule.new(lab, start)
+  usual = planner.direct_moves(lab, empty, lab.machines, time_left).waves
+  if usual.is_empty() or not lab.has_priorities() { return usual }
+
+  // The moves mustn't get in the way of the plan that would be made if no order were open.
+  var settled = Snapshot.at_rest(lab, start.places)
+  for host in start.silent { settled.leave_out(host) }
+  outcome = settled.after(plan(lab, settled, time_left))
+  if lab.machines.all(entry => outcome.is_placed(entry)) { return usual }
+
+  var leftover = copy outcome.free, candidates = List<MachineEntry>()
+  for machine in triage.ranking(lab, settled, outcome) {
+    entry = lab.machines[machine.id]
+    if not outcome.is_placed(entry) {
+      if machine.size > leftover[entry.desired] { continue }
+      leftover[entry.desired] -= machine.size
+    }
+
+    candidates.push(entry)
+  }
+
+  planner.direct_moves(lab, empty, candidates, time_left).waves
 }
 
 // A plan whose only aim is to get the suspended machines running, and the spare ones last.

@@ -1,6 +1,5 @@
 import random
 import ./fixtures { lab_of, outline, random_lab_with_teams, snapshot_of }
-import ./lab { MachineEntry }
 import ./report
 import ./simulation { Scenario, Simulation }
 
@@ -54,6 +53,27 @@ test "a spare machine is parked rather than suspended, unless that would cost a 
 test "the more important team goes first, whatever the sizes" {
   lines = "host a 3G; host b 4G; machine x 2G a -> b; machine y 1G a -> b; machine s 4G b spare"
   expect planned("{lines}; team red y; team blue x") == "suspend s | y>b | x>b"
+}
+
+test "a team with a machine on a silent host holds up no other" {
+  room = lab_of("host c 1G; machine z 1G c; {contest} z; team blue p")
+  var start = snapshot_of(room, "")
+  expect outline(room, plan(room, start, 1h)) == "x>b"
+  start.leave_out(0)
+  expect outline(room, plan(room, start, 1h)) == "p>b | q>b"
+}
+
+test "a team takes the room of machines that have arrived, but not of one that should stay" {
+  expect planned(contest, changes: "p@b q@b") == "p>a | q>a | x>b"
+  lines = "host a 2G; host b 1G; machine z 1G b; machine x 1G a -> b; team red x"
+  expect planned(lines, changes: "z@b!") == "resume z"
+  expect planned(lines, changes: "z@a") == "z>b"
+}
+
+test "a needed machine is got running before a team is made ready" {
+  lines = "transfers 1; host a 1G; host b 1G; machine x 1G a -> b; machine y 1G b -> a;"
+    + "host c 1G; host d 1G; machine z 1G c -> d; team red z"
+  expect planned(lines, 10s, "x@b y@b!") == "y>a"
 }
 
 fn rescued(lines: Str, changes: Str, time_left: Duration? = none) -> Text {

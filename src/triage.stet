@@ -58,7 +58,7 @@ pub fn unhurried(
   outcome = start.after(waves)
   targets = running_hosts(outcome.places)
   aside = given_up(lab, start, targets)
-  ranked = by_importance(lab, needs(lab, start).filter(want => want.is_met(lab, outcome)))
+  ranked = ranking(lab, start, outcome)
   for queue in [ranked, by_size(ranked)] {
     for pace in Pace.all {
       found = planner.reach(lab, start, targets, aside, queue, pace, time_left) else continue
@@ -95,6 +95,11 @@ pub fn rescues(lab: Lab, start: Snapshot) -> List<Want> {
 
 // A wave lasts as long as its longest move, so it saves time to group the machines by size.
 fn by_size(queue: [Machine]) -> List<Machine> { queue.sorted_by(machine => -machine.size) }
+
+// Every machine, most important first. A team only counts if it's ready in the outcome.
+pub fn ranking(lab: Lab, start: Snapshot, outcome: Snapshot) -> List<Machine> {
+  by_importance(lab, needs(lab, start).filter(want => want.is_met(lab, outcome)))
+}
 
 // Every machine, beginning with those that are wanted.
 fn by_importance(lab: Lab, wanted: [Want]) -> List<Machine> {
