@@ -28,30 +28,32 @@ pub fn plan(lab: Lab, start: Snapshot, time_left: Duration?) -> List<Wave> {
   }
 }
 
-// How far a lab is from the aims that come before placing as many machines as possible.
+// How far a lab is from the aims that come before placing as many machines as possible. A machine
+// is displaced if it should stay, and isn't running on its host.
 data Shortfall {
   needed_suspended: Int,
+  needed_displaced: Int,
   teams_unready: List<Bool>,
   spares_suspended: Int,
-  spares_displaced: Int,  // Of those that should stay.
+  spares_displaced: Int,
 }
 
 Shortfall is Ordered
 
 fn shortfall(lab: Lab, known: Snapshot) -> Shortfall {
-  suspended = lab.machines.filter(entry => known.places[entry.machine.id].is_suspended)
+  spare = lab.machines.filter(entry => entry.is_spare)
   Shortfall {
-    needed_suspended: suspended.count(entry => not entry.is_spare),
+    needed_suspended: triage.rescues(lab, known).size,
+    needed_displaced: triage.returns(lab, known).size,
     teams_unready: lab.teams.map(team => not Want.place(team.members).is_met(lab, known)),
-    spares_suspended: suspended.count(entry => entry.is_spare),
-    spares_displaced: lab.machines.count(entry => {
-      entry.is_spare and entry.should_stay() and not known.is_placed(entry)
-    }),
+    spares_suspended: spare.count(entry => known.places[entry.machine.id].is_suspended),
+    spares_displaced: spare.count(entry => entry.should_stay() and not known.is_placed(entry)),
   }
 }
 
 fn Shortfall.is_nothing(self) -> Bool {
-  @needed_suspended + @spares_suspended + @spares_displaced == 0 and not @teams_unready.has(true)
+  @needed_suspended + @needed_displaced + @spares_suspended + @spares_displaced == 0
+    and not @teams_unready.has(true)
 }
 
 // The controller takes another look after each plan, which may place the machines that it left out.

@@ -76,6 +76,11 @@ test "a needed machine is got running before a team is made ready" {
   expect planned(lines, 10s, "x@b y@b!") == "y>a"
 }
 
+test "a machine that should stay is put back, even if that takes the time that a team needs" {
+  lines = "host a 2G; host b 2G; machine x 1G a -> b; machine z 1G b; team red x"
+  expect planned(lines, 10s, "z@a") == "z>b"
+}
+
 fn rescued(lines: Str, changes: Str, time_left: Duration? = none) -> Text {
   room = lab_of(lines)
   outline(room, rescue(room, snapshot_of(room, changes), time_left))

@@ -78,13 +78,16 @@ fn given_up(lab: Lab, start: Snapshot, targets: Targets) -> List<Machine> {
 
 // What the class needs, most important first.
 fn needs(lab: Lab, start: Snapshot) -> List<Want> {
-  // A machine that should stay may have stepped aside in an earlier plan. No team gets its room.
-  displaced = lab.machines.filter(
-    entry => entry.should_stay() and not entry.is_spare and not start.is_placed(entry)
-  )
-  rescues(lab, start)
-    + displaced.map(entry => Want.place([entry.machine.id]))
-    + lab.teams.map(team => Want.place(team.members))
+  rescues(lab, start) + returns(lab, start) + lab.teams.map(team => Want.place(team.members))
+}
+
+// A needed machine that should stay may have stepped aside in a plan that was cut short. It's put
+// back before any team gets its room or its time.
+pub fn returns(lab: Lab, start: Snapshot) -> List<Want> {
+  if lab.teams.is_empty() { return [] }
+  lab.machines
+    .filter(entry => entry.should_stay() and not entry.is_spare and not start.is_placed(entry))
+    .map(entry => Want.place([entry.machine.id]))
 }
 
 pub fn rescues(lab: Lab, start: Snapshot) -> List<Want> {
