@@ -4,7 +4,7 @@ import ./evictions
 import ./lab { Lab, Machine }
 import ./planner { Pace }
 import ./protocol { tick_interval }
-import ./schedule { Schedule, Wave, is_in_time }
+import ./schedule { Schedule, Wave, is_in_time, move_time }
 import ./snapshot { Place, Snapshot }
 import ./spares
 import ./targets { Targets, misfit, running_hosts }
@@ -167,12 +167,33 @@ fn Triage.grant(edit self, more: [Want]) -> Bool {
 }
 
 fn Triage.quickest(self, targets: Targets, wanted: [Want]) -> Schedule? {
+  if @exceeds_transfer_limits(targets) { return none }
   rushed = try @rush(targets, wanted, @time_left.map(time => time + tick_interval))
   if is_in_time(@lab, rushed.waves, @time_left) { return rushed }
 
   // It's only late by the time that the suspending takes, which may have gained nothing.
   aside = given_up(@lab, @start, targets)
   planner.reach(@lab, @start, targets, aside, @queue, :patient, @time_left)
+}
+
+// Whether the moves would be late even if no slot were ever idle. That's far quicker to work out
+// than a schedule with hundreds of waves.
+fn Triage.exceeds_transfer_limits(self, targets: Targets) -> Bool {
+  time = @time_left else return false
+  var total = 0s, by_host = List.filled(@lab.hosts.size, 0s)
+  for id, place in @start.places {
+    host = targets[id] else continue
+    if host == place.host { continue }
+    length = move_time(@lab, @lab.machines[id].machine)
+    total += length
+    if @start.lab_slots is some(slots) and total > time * slots { return true }
+    for end in [place.host, host] {
+      by_host[end] += length
+      if by_host[end] > time * @start.slots[end] { return true }
+    }
+  }
+
+  false
 }
 
 // Begins by suspending enough machines that no move has to wait for room, if it can. Those are the
