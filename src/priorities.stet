@@ -2,8 +2,8 @@
 // and spare machines last.
 import ./lab { Lab, MachineEntry }
 import ./planner
-import ./schedule { Schedule, Wave, time_after }
-import ./snapshot { Snapshot }
+import ./schedule { Schedule, Wave, is_in_time, run_on, time_after }
+import ./snapshot { Place, Snapshot, starting_places }
 import ./spares
 import ./transfers { wave_fits }
 import ./triage
@@ -96,9 +96,9 @@ pub fn rescue(lab: Lab, start: Snapshot, time_left: Duration?) -> List<Wave> {
   claim every wave in result { wave_fits(wave, start) }
 
   if not lab.has_priorities() { return planner.rescue(lab, start, time_left) }
+  var waves = resume_in_place(lab, start, time_left)
 
   // Each round disturbs more than the last, and is only for the machines that are still suspended.
-  var waves = List<Wave>()
   for round in Round.all {
     known = start.after(waves)
     if triage.rescues(lab, known).is_empty() { break }
@@ -113,6 +113,29 @@ pub fn rescue(lab: Lab, start: Snapshot, time_left: Duration?) -> List<Wave> {
   var waking = Schedule.new(lab, start.after(waves))
   spares.wake(lab, edit waking, time_after(lab, waves, time_left))
   waves + waking.waves
+}
+
+// The planner's rescue sends a machine on to its desired host if it can. A plan for teams may have
+// suspended hundreds, and sending those on would carry out the very plan that was stopped. So
+// they're resumed where they are, unless the lab never needed such a plan.
+fn resume_in_place(lab: Lab, start: Snapshot, time_left: Duration?) -> List<Wave> {
+  claim every wave in result { wave_fits(wave, start) }
+
+  var resuming = Schedule.new(lab, start)
+  for MachineEntry { machine, is_spare, .. } in lab.machines {
+    Place { host, is_suspended } = start.places[machine.id]
+    if is_spare or not is_suspended or not start.can_reach(machine, host) { continue }
+    if resuming.can_run_now(machine, host) { resuming.add(run_on(machine, host)) }
+  }
+
+  if resuming.is_idle() or not is_in_time(lab, resuming.waves, time_left) { return [] }
+  is_as_usual = shortfall(lab, start).spares_suspended == 0 and has_time_and_room_for_all(lab)
+  if is_as_usual { [] } else { resuming.waves }
+}
+
+fn has_time_and_room_for_all(lab: Lab) -> Bool {
+  start = Snapshot.at_rest(lab, starting_places(lab))
+  leads_to_placing_all(lab, start, planner.plan(lab, start, lab.class_in), lab.class_in)
 }
 
 // At whose expense a machine is rescued.

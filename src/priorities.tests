@@ -108,6 +108,14 @@ test "a rescue suspends a spare machine before it breaks up a ready team" {
   expect rescued("{lines} {each("spare", "; team red x")}", "x@b y@b!") == "x>a | resume y"
 }
 
+test "a rescue doesn't carry on with a plan for teams" {
+  lines = "host a 1G; host b 1G; machine x 1G a -> b; machine y 1G b -> a; team red x y"
+
+  // Everything fits, so the team changes nothing.
+  expect rescued(lines, "x@a! y@b!") == "x>b | y>a"
+  expect rescued("{lines}; host c 1G; machine z 1G c -> a", "x@a! y@b!") == "resume x, resume y"
+}
+
 test "no other machine is moved to rescue a spare one" {
   lines = "host a 2G; host b 1G; machine x 1G b -> a; machine s 2G a"
   expect rescued(lines, "s@a! x@a") == "x>b | resume s"
