@@ -97,17 +97,10 @@ pub fn rescue(lab: Lab, start: Snapshot, time_left: Duration?) -> List<Wave> {
 
   if not lab.has_priorities() { return planner.rescue(lab, start, time_left) }
   var waves = resume_in_place(lab, start, time_left)
-
-  // Each round disturbs more than the last, and is only for the machines that are still suspended.
   for round in Round.all {
     known = start.after(waves)
     if triage.rescues(lab, known).is_empty() { break }
-    (limited, time) = (round.limit(lab, known), time_after(lab, waves, time_left))
-    waves += if round.may_suspend_spares {
-      triage.rescue(lab, limited, time)
-    } else {
-      planner.rescue(copy lab, limited, time)
-    }
+    waves += round.plan(lab, known, time_after(lab, waves, time_left))
   }
 
   var waking = Schedule.new(lab, start.after(waves))
@@ -138,24 +131,27 @@ fn has_time_and_room_for_all(lab: Lab) -> Bool {
   leads_to_placing_all(lab, start, planner.plan(lab, start, lab.class_in), lab.class_in)
 }
 
-// At whose expense a machine is rescued.
-table Round | may_suspend_spares: Bool | may_break_teams: Bool {
-  nobody    | false                    | false
-  spares    | true                     | false
-  teams     | false                    | true
-  both      | true                     | true
-}
+// The ways to rescue a needed machine. Each is only for those that the earlier ones left suspended.
+type Round =
+  | saving_teams     // Spare machines alone give way, if the usual rescue would break up a team.
+  | usual            // Any machine may be moved, but none is left suspended.
+  | spending_spares  // Machines may be moved, and spare ones left suspended.
 
-// Freezes the machines that this round has to leave alone.
-fn Round.limit(self, lab: Lab, take known: Snapshot) -> Snapshot {
-  for id, entry in lab.machines {
-    if entry.is_spare and known.places[id].is_suspended { known.freedom[id] = :frozen }
+fn Round.plan(self, lab: Lab, take known: Snapshot, time_left: Duration?) -> List<Wave> {
+  claim every wave in result { wave_fits(wave, old known) }
+
+  known.freeze(lab, (entry, place) => entry.is_spare and place.is_suspended)
+  match self {
+    :saving_teams => {
+      outcome = known.after(planner.rescue(lab, known, time_left))
+      ready =
+        lab.teams.map(team => Want.place(team.members)).filter(want => want.is_met(lab, known))
+      if ready.all(want => want.is_met(lab, outcome)) { return [] }
+      known.freeze(lab, (entry, place) => not entry.is_spare and not place.is_suspended)
+      waves = triage.rescue(lab, known, time_left)
+      if triage.rescues(lab, known.after(waves)).is_empty() { waves } else { [] }
+    }
+    :usual => planner.rescue(lab, known, time_left)
+    :spending_spares => triage.rescue(lab, known, time_left)
   }
-
-  for team in lab.teams {
-    if @may_break_teams or not Want.place(team.members).is_met(lab, known) { continue }
-    for id in team.members { known.freedom[id] = :frozen }
-  }
-
-  known
 }

@@ -173,9 +173,15 @@ test "while there's time and room for every machine, teams and spare marks chang
   loop {
     room = random_lab_with_teams(edit rng)
     machines = room.machines.map(entry => MachineEntry { ..entry, is_spare: false })
-    usual = simulation.run(Lab { ..room, machines, teams: [] }, Scenario {})
+    plain = Lab { ..room, machines, teams: [] }
+    usual = simulation.run(plain, Scenario {})
     if not report.of(usual).is_success or not was_within_allowance(usual) { continue }
     expect simulation.run(room, Scenario {}).log == usual.log
+
+    // After a stop, only the spare marks can make a difference.
+    stopped = Scenario { stop_at: 1ms * rng.between(0, usual.now.ms()) }
+    expect simulation.run(Lab { ..plain, teams: room.teams }, stopped).log
+      == simulation.run(plain, stopped).log
     return
   }
 }
@@ -223,4 +229,9 @@ test "a stop in any wave leaves only spare machines suspended" (seed: u64) {
     if entry is not :controller(:wave_started(_)) { continue }
     check_suspensions(simulation.run(room, Scenario { stop_at: time + 1ms * rng.below(12_000) }))
   }
+}
+
+test "a stop doesn't redo a canceled move in order to keep a team ready" {
+  machines = "machine v 5G b -> a; machine x 4G b -> a in-use; machine y 7G a -> b"
+  expect rescued("host a 9G; host b 10G; {machines}; team red x", "x@a y@a!") == "x>b | resume y"
 }

@@ -85,6 +85,12 @@ pub fn Snapshot.hold_back(edit self, machine: Machine) {
   @freedom[machine.id] = if may_resume { :resume_only } else { :frozen }
 }
 
+pub fn Snapshot.freeze(edit self, lab: Lab, should_freeze: fn(MachineEntry, Place) -> Bool) {
+  for id, place in @places {
+    if should_freeze(lab.machines[id], place) { @freedom[id] = :frozen }
+  }
+}
+
 // Keeps a plan from using the transfer slots of a move that may still be running.
 pub fn Snapshot.take_slots(edit self, move: Order) {
   @slots[move.source] -= 1
