@@ -342,7 +342,16 @@ fn Controller.snapshot(self) -> Snapshot {
   }
 
   var known = Snapshot { ..Snapshot.at_rest(@lab, @places), next_wave: @next_wave }
-  for order, open in @open { open.set_aside(order, edit known, @silent) }
+  entries = @open.entry_list()
+  for at, entry in entries {
+    invariant every scope: Scope {
+      moves = entries[..at].count(done => done.value.is_in_doubt and takes_slot(done.key, scope))
+      sets_aside(known, @lab, scope, moves)
+    }
+
+    entry.value.set_aside(entry.key, edit known, @silent)
+  }
+
   for host in @silent { known.leave_out(host) }
   known
 }
