@@ -125,6 +125,7 @@ proof fn step_keeps_one_authority(
     prove every id: HostId {
       is_authoritative(after, id, machine) == (id == move.destination)
     } by {
+      // Recording the move gives the destination authority, and takes it from the source.
       authority_after_step(before, after, message, id, machine)
     }
   } else {
