@@ -2,7 +2,8 @@
 
 ## Open questions about the spec
 - **After a stop, when is a spare machine's room needed?** Here, only if moving other machines won't
-  get the suspended one running, or would break up a team that's ready.
+  get the suspended one running, or if it would break up a ready team and spare machines alone can
+  make the room.
 - **May a machine that has already reached its desired host be moved off it for a team?** Here it
   may, as a last resort. Only a machine that the file doesn't move counts as meant to stay.
 
@@ -55,10 +56,14 @@
   2. make each team ready, where one team outranks all later ones together
   3. have the spare machines running, on any host
   4. place as many machines as it can, which favors small ones, whether or not they're in use.
+- Whether there's time goes by what each move is allowed, though one may end a second sooner.
 - A team that can't be made ready gets no preference, and holds up no other. That includes a team
   with a machine on a silent host, for as long as it's silent.
 - For aims 1 and 2 alone, a spare machine may be left parked or suspended through class, even if it
-  was meant to stay. No other machine that's meant to stay is displaced for good for a team.
+  was meant to stay. No other machine that's meant to stay is displaced for good for a team: if
+  a fault leaves one parked, putting it back comes before the teams.
+- A spare machine that's meant to stay may give up its room in place of another on its host, but
+  isn't displaced to house one from elsewhere.
 - With no faults or stop, the first team is made ready if suspending spare machines gives room for
   all its moves at once, and there's then time to make them one by one.
 - A desired placement that overfills a host isn't refused: what doesn't fit is reported. A machine
@@ -70,6 +75,9 @@
 - After any stop, nothing is moved for a team. Suspended machines that aren't spare are got running
   first, at a spare one's expense if need be. A spare one is then got running if a host has room,
   even during class, but no other machine is moved for it.
+- In a lab with teams or spare machines, a stop resumes a needed machine where it is, if it fits.
+  But if there was time and room for every machine, and no spare one is suspended, it's sent on to
+  its desired host when that has room, as in any other lab.
 - After a stop, it doesn't finish before class while both of these are so: a machine is suspended,
   or an order to suspend one has no known outcome; and a host is silent, or an order is unconfirmed.
   When it hears more, it plans again.

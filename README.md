@@ -32,8 +32,8 @@ Add faults, or stop the plan midway. The same options and `--seed` always give t
 After a stop, the controller only works to get the suspended machines running. For that it waits for
 silent hosts and late confirmations, until class if need be.
 
-It exits with 0 if every machine was placed before class, 1 if some weren't, 2 for bad input, and 3
-if its output was lost.
+It exits with 0 if every machine that isn't spare was placed before class, 1 if some weren't, 2 for
+bad input, and 3 if its output was lost.
 
 A machine that could still have been placed gets one of three reasons:
 - `the plan was stopped`, if that came before class.
@@ -51,12 +51,27 @@ A `#` begins a comment. Sizes are whole numbers of `M` or `G`, and a host comes 
 | `speed 100M` | What each move copies in a second. Required. |
 | `transfers 2` | The most moves at once in the whole lab. No limit if it's left out. |
 | `host ganga 8G transfers 2` | A host, its memory, and the most moves in or out at once (1 if left out). |
-| `machine asha 4G ganga -> yamuna in-use` | A machine, its size, and its current and desired hosts. Without `->` it should stay. `in-use` is optional. |
+| `machine asha 4G ganga -> yamuna in-use` | A machine, its size, and its current and desired hosts. Without `->` it should stay. The line may end with `in-use`, or with `spare` if this class can do without it. |
+| `team red asha esha` | Machines given above that are only of use together. The most important team comes first. A machine is in at most one team, and a spare one in none. |
+
+## Teams and spare machines
+A team is ready if all its machines are placed before class, and the report has a line for each.
+While there's time and room for every machine, teams and spare marks don't change the plan.
+Otherwise it aims, in this order, to:
+1. Have every machine running that isn't spare.
+2. Make the first team ready, then the second, and so on. One that can't be ready is passed over.
+3. Have the spare machines running, on any host.
+4. Place as many machines as it can.
+
+For the first two, a spare machine may be left parked or suspended through class. After a stop,
+nothing is moved for a team, and a spare machine is only got running if a host has room for it.
 
 ## Where things are
 - **The nodes' rules:** src/protocol.stet (start here), host.stet and controller.stet.
 - **Planning:** planner.stet, with targets.stet (where to end up), detours.stet (temporary stops)
   and schedule.stet (waves), from a snapshot.stet.
+- **Teams and spare machines:** priorities.stet chooses each plan. triage.stet grants wants.stet in
+  order, with evictions.stet (making room) and spares.stet (using what's left).
 - **The simulation:** simulation.stet, network.stet and cluster.stet.
 - **The claims** are beside the code. transfers.stet has the terms for the limits, and
   cluster_proof.stet and simulation_proof.stet say why the rules that span nodes hold.
@@ -86,8 +101,9 @@ Of the controller alone:
 And of the report:
 - It has a line for each machine that, at the end, isn't running on its desired host, or whose
   desired host is down. It also has one for each that was in that state when class began.
+- It has a line for each team, which calls it ready exactly when it has no such machine.
 - Unless it's asked for `--help`, a run that exits with 0 or 1 has printed the whole report, and it
-  exits with 0 only if there's no such machine.
+  exits with 0 exactly when every such machine is spare.
 
 Where the proofs stop:
 - They begin with the lab as it was read. Reading the file and the options is only tested.
@@ -96,8 +112,8 @@ Where the proofs stop:
 - They go by the simulation's record of which hosts are down, and of when class begins. That those
   happen at the times that were asked for is only tested. So is the fact that a run which ends
   before class has played out every crash and restart that was due by then.
-- They cover the name on a machine's line. The rest of the report's text, and that it lists no
-  machine that was ready, are only tested.
+- They cover the name on a machine's line, and the name and verdict on a team's. The rest of the
+  report's text, its order, and that it has no other lines about machines or teams, are only tested.
 - None of them says that anything happens. A controller that gave no orders would pass them.
 
 ## What's only tested
@@ -106,9 +122,18 @@ replanning, getting suspended machines running after a stop, that the run ends, 
 which the options ask for really happen. So is the fact that machines move at all: given time and
 working hosts, idle machines reach any placement that fits.
 
+How plans treat teams and spare machines is only tested too. That includes the order of the aims,
+that only spare machines are left suspended when there are no faults, and that the first team is
+ready if suspending spare machines gives room for all its moves and there's time for them in turn.
+
 The planner doesn't search every order. It can miss a way to place machines that are in use, and
 when time is short it may place fewer than it could. In a large, full lab with time for only a few
 waves, it places almost none.
 
+It can also miss a way to make a team ready. When time is very short, a plan for teams suspends many
+idle machines at its start and moves the largest first. So if it's stopped halfway, or slowed by
+heavy loss, far fewer than half of its teams may be ready.
+
 2,000 machines on 40 hosts take under a second, and 20,000 on 200 about five. Every simulated second
-is played out, including those spent waiting for a dead host until class.
+is played out, including those spent waiting for a dead host until class. 400 teams among 2,000
+machines take one to four seconds, or up to half a minute if faults cause a new plan at every wave.
