@@ -135,7 +135,7 @@ fn Schedule.has_slack(self, wave: Size, step: Step) -> Bool {
   if @slack is some(slack) { @stretch(wave, step) <= slack } else { true }
 }
 
-fn Schedule.can_join(self, wave: Size, step: Step) -> Bool {
+inline fn Schedule.can_join(self, wave: Size, step: Step) -> Bool {
   (wave >= @reserved.size or @has_slack(wave, step))
     and @has_slots(wave, @places[step.machine.id].host, step.to.host)
 }
