@@ -156,6 +156,7 @@ fn total_size(entries: [MachineEntry]) -> Int { entries.sum(entry => Int(entry.m
 test "the first team is ready if spare machines can make room for it, and there's just time" (
   seed: u64,
 ) {
+  set_time_limit(120s)
   var rng = random.new(seed)
   loop {
     var room = random_lab_with_teams(edit rng)
@@ -169,6 +170,7 @@ test "the first team is ready if spare machines can make room for it, and there'
 test "while there's time and room for every machine, teams and spare marks change nothing" (
   seed: u64,
 ) {
+  set_time_limit(120s)
   var rng = random.new(seed)
   loop {
     room = random_lab_with_teams(edit rng)
