@@ -1,17 +1,16 @@
 # Notes
 
 ## Open questions about the spec
-- **After a stop, when is a spare machine's room needed?** Here, only if moving other machines won't
-  get the suspended one running, or if it would break up a ready team and spare machines alone can
-  make the room.
-- **May a machine that has already reached its desired host be moved off it for a team?** Here it
-  may, as a last resort. Only a machine that the file doesn't move counts as meant to stay.
+- **When else does a login fail?** Here, whenever the machine isn't running: it's suspended, even if
+  it's on its way to another host, or it's paused at a handover. A login doesn't wake it.
+- **How does the controller learn of a login?** Here at once, as it does of a stop, and not over the
+  network. So no wave that starts after a login suspends that machine.
 
 ## Rules that always hold
 1. No host is ever overfilled.
 2. Whenever the plan stops, every machine has exactly one authoritative copy, and no other copy of
    it runs.
-3. A machine that's marked as in use is never suspended.
+3. A machine that's in use, by the file's mark or since a login, is never suspended.
 4. A moving machine takes up memory on both hosts until its outcome is known.
 5. No more moves run at once than the transfer limits allow.
 6. Every machine that isn't running on its desired host at the end, or when class begins, is
@@ -22,6 +21,7 @@
 9. A team is called ready exactly when every one of its machines was placed before class.
 10. With no crash and a good network, only a spare machine is ever left suspended, even after a
     stop.
+11. Every login that's due before the run ends has exactly one line in the log.
 
 ## Other rules
 - A suspended machine takes no memory on the host that it's leaving. It travels from that host's
@@ -41,8 +41,9 @@
 - Before a stop, an order that's unconfirmed a minute after its wave should have ended is `overdue`.
   It carries on, and keeps its memory and slots. Detours wait until it's confirmed or canceled, and
   the rest of the lab makes the moves that need none.
-- The controller replans when an order is aborted or overdue, a host falls silent or comes back, or
-  the rest of the plan no longer fits before class.
+- The controller replans when an order is aborted or overdue, a host falls silent or comes back, the
+  rest of the plan no longer fits before class, or it would suspend a machine that's now in use.
+- If a login overtakes an order to suspend that machine, the login succeeds and the order is aborted.
 - Before a stop, it waits until class for a silent host, unless every machine is placed and every
   order confirmed.
 - Parking is preferred to suspending. Neither is used while anything else can move, unless the plan
@@ -62,6 +63,8 @@
 - For aims 1 and 2 alone, a spare machine may be left parked or suspended through class, even if it
   was meant to stay. No other machine that's meant to stay is displaced for good for a team: if
   a fault leaves one parked, putting it back comes before the teams.
+- A machine that has already reached its desired host may be moved off it for a team, as a last
+  resort. Only a machine that the file doesn't move counts as meant to stay.
 - A spare machine that's meant to stay may give up its room in place of another on its host, but
   isn't displaced to house one from elsewhere.
 - With no faults or stop, the first team is made ready if suspending spare machines gives room for
@@ -75,9 +78,12 @@
 - After any stop, nothing is moved for a team. Suspended machines that aren't spare are got running
   first, at a spare one's expense if need be. A spare one is then got running if a host has room,
   even during class, but no other machine is moved for it.
+- After a stop, a spare machine's room is only needed if moving other machines won't get the
+  suspended one running, or if that would break up a ready team and spare machines alone can make
+  the room.
 - In a lab with teams or spare machines, a stop resumes a needed machine where it is, if it fits.
   But if there was time and room for every machine, and no spare one is suspended, it's sent on to
-  its desired host when that has room, as in any other lab.
+  its desired host when that has room, as in any other lab. That goes by the file, and not by logins.
 - After a stop, it doesn't finish before class while both of these are so: a machine is suspended,
   or an order to suspend one has no known outcome; and a host is silent, or an order is unconfirmed.
   When it hears more, it plans again.
@@ -90,4 +96,6 @@
 - The closing list says where each machine really is, even if the controller couldn't find out.
 - The run ends when the controller has finished, and every crash and restart that's due before class
   has happened. A controller that has finished doesn't start again.
+- A login in the very instant that the controller finishes comes too late, and is ignored. But if the
+  run goes on until a crash or a restart, logins are tried up to and including that instant.
 - A move is allowed its copying time and 2 seconds. Suspending or resuming is allowed 1 second.
