@@ -4,7 +4,7 @@ import ./lab { HostId, Lab }
 import ./priorities
 import ./protocol { Message, Order, Outcome, Report }
 import ./schedule { Wave, wave_time, waves_within }
-import ./snapshot { Place, Snapshot, place_after, starting_places }
+import ./snapshot { Place, Snapshot, in_use_at_start, place_after, starting_places }
 import ./transfers { Scope, is_allowed, moves_in, sets_aside, takes_slot }
 
 // A host that hasn't been heard from for this long is left out of plans.
@@ -51,6 +51,7 @@ fn OpenOrder.is_expected(self) -> Bool { @canceled_at is none and not @is_overdu
 pub type Controller {
   pub readonly lab: Lab,
   pub readonly places: List<Place>,  // By machine, where it was last confirmed to be.
+  in_use: List<Bool>,                // By machine.
   last_heard: List<Duration>,        // By host.
   silent: Set<HostId> = Set(),
   open: Map<Order, OpenOrder> = Map(),
@@ -117,7 +118,12 @@ spec fn fits_beside_stragglers(wave: [Order], lab: Lab, open: Map<Order, OpenOrd
 }
 
 pub fn Controller.new(lab: Lab) -> Controller {
-  Controller { lab, places: starting_places(lab), last_heard: List.filled(lab.hosts.size, 0s) }
+  Controller {
+    lab,
+    places: starting_places(lab),
+    in_use: in_use_at_start(lab),
+    last_heard: List.filled(lab.hosts.size, 0s),
+  }
 }
 
 pub fn Controller.is_finished(self) -> Bool { @stage is :finished }
@@ -341,7 +347,7 @@ fn Controller.snapshot(self) -> Snapshot {
     }
   }
 
-  var known = Snapshot { ..Snapshot.at_rest(@lab, @places), next_wave: @next_wave }
+  var known = Snapshot { ..Snapshot.at_rest(@lab, @places, @in_use), next_wave: @next_wave }
   entries = @open.entry_list()
   for at, entry in entries {
     invariant every scope: Scope {

@@ -1,7 +1,7 @@
 // Gets one waiting machine onto its full target, by parking or suspending machines that are there.
 import ./lab { HostId, Machine }
 import ./schedule { Schedule, Step, run_on }
-import ./snapshot { Place }
+import ./snapshot { Place, Snapshot }
 import ./targets { Targets, misfit }
 
 pub type Detour {
@@ -11,6 +11,8 @@ pub type Detour {
 
 // The last step runs `waiting` on `target`. Returns none if no way to make room was found.
 pub fn find(schedule: Schedule, targets: Targets, waiting: Machine, target: HostId) -> Detour? {
+  start = schedule.start
+
   // Memory that other hosts are about to free isn't for parking, since it's being freed for
   // someone.
   var detour = Detour { free: List.filled_by(schedule.free.size, host => schedule.free_now(host)) }
@@ -18,20 +20,20 @@ pub fn find(schedule: Schedule, targets: Targets, waiting: Machine, target: Host
   while detour.free[target] < waiting.size {
     needed = waiting.size - detour.free[target]
     blockers = detour.movable_on(schedule, target)
-      .filter(other => targets[other.id] != target or may_displace(waiting, other))
+      .filter(other => targets[other.id] != target or may_displace(start, waiting, other))
     spare = roomiest_host(schedule, target, host => detour.free[host])
     parking_room = spare.map(host => detour.free[host]) else 0
     blocker = try blockers.min_by(other => {
       cannot_park = other.size > parking_room
       is_placed = targets[other.id] == target
-      (cannot_park and other.is_in_use, is_placed, cannot_park, misfit(other, needed))
+      (cannot_park and start.is_in_use(other), is_placed, cannot_park, misfit(other, needed))
     })
 
     if spare is some(host) and blocker.size <= parking_room {
       detour.park(blocker, target, host)
-    } else if not blocker.is_in_use {
-      detour.suspend(blocker, target)
-    } else if waiting.is_in_use {
+    } else if not start.is_in_use(blocker) {
+      detour.suspend(start, blocker, target)
+    } else if start.is_in_use(waiting) {
       detour.park(blocker, target, try detour.clear_parking_space(schedule, blocker, target))
     } else {
       return none
@@ -45,8 +47,8 @@ pub fn find(schedule: Schedule, targets: Targets, waiting: Machine, target: Host
 // A machine that's in use can't step aside by being suspended, so it may displace one that's
 // already on its target. The order is strict, so two machines never take turns displacing each
 // other.
-fn may_displace(waiting: Machine, placed: Machine) -> Bool {
-  waiting.is_in_use and (not placed.is_in_use or placed.size < waiting.size)
+fn may_displace(start: Snapshot, waiting: Machine, placed: Machine) -> Bool {
+  start.is_in_use(waiting) and (not start.is_in_use(placed) or placed.size < waiting.size)
 }
 
 // A sort key that prefers parking to suspending, and then disturbs as little memory as it can.
@@ -68,7 +70,8 @@ fn Detour.clear_parking_space(
 
   while @free[spare] < blocker.size {
     needed = blocker.size - @free[spare]
-    @suspend(try @idle_on(schedule, spare).min_by(machine => misfit(machine, needed)), spare)
+    idle = try @idle_on(schedule, spare).min_by(machine => misfit(machine, needed))
+    @suspend(schedule.start, idle, spare)
   }
 
   spare
@@ -92,7 +95,7 @@ fn Detour.movable_on(self, schedule: Schedule, host: HostId) -> List<Machine> {
 }
 
 fn Detour.idle_on(self, schedule: Schedule, host: HostId) -> List<Machine> {
-  @movable_on(schedule, host).filter(machine => not machine.is_in_use)
+  @movable_on(schedule, host).filter(machine => not schedule.start.is_in_use(machine))
 }
 
 fn Detour.park(edit self, machine: Machine, source: HostId, spare: HostId) {
@@ -101,8 +104,8 @@ fn Detour.park(edit self, machine: Machine, source: HostId, spare: HostId) {
   @free[spare] -= machine.size
 }
 
-fn Detour.suspend(edit self, machine: Machine, host: HostId) {
-  proved require not machine.is_in_use
+fn Detour.suspend(edit self, start: Snapshot, machine: Machine, host: HostId) {
+  proved require not start.is_in_use(machine)
 
   @steps.push(Step { machine, to: Place { host, is_suspended: true } })
   @free[host] += machine.size

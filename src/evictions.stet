@@ -159,7 +159,7 @@ fn Search.cost(self, entry: MachineEntry, start: Snapshot, from: HostId, to: Hos
   Cost {
     overflow: max(size - max(@room[to] + @expendable[to], 0), 0),
     displaces_spare: size > @room[to],
-    is_in_use: entry.machine.is_in_use and to != source,
+    is_in_use: start.is_in_use(entry.machine) and to != source,
     unplaces: from == entry.desired,
     shortfall: max(-@room[from] - size, 0),
     added_moves: if from == source { 1 } else if to == source { -1 } else { 0 },

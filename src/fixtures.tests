@@ -3,14 +3,16 @@ import random
 import ./lab { Lab }
 import ./lab_file
 import ./protocol { Order }
-import ./snapshot { Snapshot, starting_places }
+import ./snapshot { Snapshot, in_use_at_start, starting_places }
 
 // A lab with these lines, which are separated by semicolons. A gigabyte takes 8 seconds to copy.
 pub fn lab_of(lines: Str, class_in: Duration = 1h) -> Lab {
   lab_file.parse("class-in {class_in}\nspeed 128M\n{lines.replace(";", "\n")}")
 }
 
-pub fn first_snapshot(lab: Lab) -> Snapshot { Snapshot.at_rest(lab, starting_places(lab)) }
+pub fn first_snapshot(lab: Lab) -> Snapshot {
+  Snapshot.at_rest(lab, starting_places(lab), in_use_at_start(lab))
+}
 
 // Spells out waves, as in "suspend x | y>a, z>c".
 pub fn outline(lab: Lab, waves: [List<Order>]) -> Text {
@@ -65,7 +67,7 @@ pub fn snapshot_of(lab: Lab, changes: Str) -> Snapshot {
     places[id] = snapshot.Place { host, is_suspended: change.ends_with("!") }
   }
 
-  Snapshot.at_rest(lab, places)
+  Snapshot.at_rest(lab, places, in_use_at_start(lab))
 }
 
 // A small lab that's often short of time or room. Some of its idle machines are spare, and some of

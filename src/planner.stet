@@ -155,7 +155,7 @@ fn complete_schedule(
   loop {
     var attempt = Attempt.new(lab, base.continued(start.freedom))
     attempt.fill_waves(pace)
-    var left_out = worst_obstacles(attempt.waiting())
+    var left_out = worst_obstacles(start, attempt.waiting())
     if left_out.is_empty() and time_left is some(time) {
       left_out = latecomers(lab, attempt.schedule, time)
       if not left_out.is_empty() { was_short_of_time = true }
@@ -180,13 +180,13 @@ fn Attempt.new(lab: Lab, take schedule: Schedule) -> Attempt {
   chosen = targets.choose(lab, start)
   goals = lab.machines
     .filter_map(entry => chosen[entry.machine.id].map(host => run_on(entry.machine, host)))
-    .sorted_by(goal => urgency(goal.machine, start.places[goal.machine.id]))
+    .sorted_by(goal => urgency(start, goal.machine))
   Attempt { schedule, targets: chosen, goals }
 }
 
 // Machines that an earlier plan left suspended come first, and then those that are hardest to fit.
-fn urgency(machine: Machine, place: Place) -> (Bool, Bool, Int) {
-  (not place.is_suspended, not machine.is_in_use, -machine.size)
+fn urgency(start: Snapshot, machine: Machine) -> (Bool, Bool, Int) {
+  (not start.places[machine.id].is_suspended, not start.is_in_use(machine), -machine.size)
 }
 
 // Adds waves until every machine is on its target, or none of the rest can get there.
@@ -226,8 +226,8 @@ fn Attempt.waiting(self) -> List<Step> {
 }
 
 // The larger half of the waiting machines that are in use.
-fn worst_obstacles(waiting: [Step]) -> List<Machine> {
-  in_use = waiting.map(goal => goal.machine).filter(machine => machine.is_in_use)
+fn worst_obstacles(start: Snapshot, waiting: [Step]) -> List<Machine> {
+  in_use = waiting.map(goal => goal.machine).filter(machine => start.is_in_use(machine))
   if in_use.is_empty() and not waiting.is_empty() {
     panic("idle machines can always be suspended to make room")
   }

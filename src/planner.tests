@@ -145,3 +145,9 @@ test "no plan leaves a machine suspended, or takes one off its desired host for 
     if entry.current == entry.desired { expect places[id].host == entry.desired }
   }
 }
+
+test "a plan goes by the machines that are in use now, whatever the file marks" {
+  room = lab_of("host a 1G; host b 1G; machine x 1G a -> b; machine y 1G b -> a")
+  start = Snapshot { ..first_snapshot(room), in_use: [false, true] }
+  expect outline(room, plan(room, start, none)) == "suspend x | y>a | x>b"
+}

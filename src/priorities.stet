@@ -3,7 +3,7 @@
 import ./lab { Lab, MachineEntry }
 import ./planner
 import ./schedule { Schedule, Wave, is_in_time, run_on, time_after }
-import ./snapshot { Place, Snapshot, starting_places }
+import ./snapshot { Place, Snapshot, in_use_at_start, starting_places }
 import ./spares
 import ./transfers { wave_fits }
 import ./triage
@@ -72,7 +72,7 @@ pub fn direct_moves(lab: Lab, start: Snapshot, time_left: Duration?) -> List<Wav
   if usual.is_empty() or not lab.has_priorities() { return usual }
 
   // The moves mustn't get in the way of the plan that would be made if no order were open.
-  var settled = Snapshot.at_rest(lab, start.places)
+  var settled = Snapshot.at_rest(lab, start.places, start.in_use)
   for host in start.silent { settled.leave_out(host) }
   outcome = settled.after(plan(lab, settled, time_left))
   if lab.machines.all(entry => outcome.is_placed(entry)) { return usual }
@@ -127,7 +127,7 @@ fn resume_in_place(lab: Lab, start: Snapshot, time_left: Duration?) -> List<Wave
 }
 
 fn has_time_and_room_for_all(lab: Lab) -> Bool {
-  start = Snapshot.at_rest(lab, starting_places(lab))
+  start = Snapshot.at_rest(lab, starting_places(lab), in_use_at_start(lab))
   leads_to_placing_all(lab, start, planner.plan(lab, start, lab.class_in), lab.class_in)
 }
 

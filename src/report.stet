@@ -4,7 +4,7 @@ import ./lab { Lab, MachineEntry, MachineId, Team, size_text }
 import ./priorities
 import ./protocol { Order }
 import ./simulation { Incident, Simulation }
-import ./snapshot { Place, Snapshot }
+import ./snapshot { Place, Snapshot, in_use_at_start }
 
 pub data Report { lines: List<Text>, is_success: Bool }
 
@@ -162,7 +162,7 @@ fn placeable_given_time(ended: Simulation, stuck: [Order]) -> Set<MachineId> {
     Place { host, is_suspended: replica.is_suspended }
   })
 
-  var start = Snapshot.at_rest(ended.lab, places)
+  var start = Snapshot.at_rest(ended.lab, places, in_use_at_start(ended.lab))
   for move in stuck {
     machine = move.machine
     start.freedom[machine.id] = :frozen

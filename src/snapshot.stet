@@ -14,6 +14,7 @@ pub type Freedom = movable | resume_only | frozen
 pub data Snapshot {
   places: List<Place>,     // By machine.
   freedom: List<Freedom>,  // By machine.
+  in_use: List<Bool>,      // By machine.
   free: List<Int>,         // By host, the megabytes that are certainly free.
   slots: List<Int>,        // By host, how many moves it can join at once. That's 0 if it's silent.
   lab_slots: Int?,
@@ -22,7 +23,7 @@ pub data Snapshot {
 }
 
 // The lab when every host is answering and no order is open.
-pub fn Snapshot.at_rest(lab: Lab, places: [Place]) -> Snapshot {
+pub fn Snapshot.at_rest(lab: Lab, places: [Place], in_use: [Bool]) -> Snapshot {
   var free = lab.hosts.map(host => Int(host.memory))
   for id, place in places {
     if not place.is_suspended { free[place.host] -= lab.machines[id].machine.size }
@@ -31,6 +32,7 @@ pub fn Snapshot.at_rest(lab: Lab, places: [Place]) -> Snapshot {
   Snapshot {
     places,
     freedom: List.filled(places.size, Freedom.movable),
+    in_use,
     free,
     slots: lab.hosts.map(host => Int(host.transfers)),
     lab_slots: lab.transfers,
@@ -40,6 +42,13 @@ pub fn Snapshot.at_rest(lab: Lab, places: [Place]) -> Snapshot {
 pub fn starting_places(lab: Lab) -> List<Place> {
   lab.machines.map(entry => Place { host: entry.current })
 }
+
+// By machine, whether the file marks it as in use.
+pub fn in_use_at_start(lab: Lab) -> List<Bool> {
+  lab.machines.map(entry => entry.machine.is_in_use)
+}
+
+pub fn Snapshot.is_in_use(self, machine: Machine) -> Bool { @in_use[machine.id] }
 
 // What will be known once these waves are done.
 pub fn Snapshot.after(self, waves: [List<Order>]) -> Snapshot {

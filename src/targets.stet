@@ -77,7 +77,7 @@ fn Draft.turn_one_away(edit self, start: Snapshot, host: HostId, guests: [Machin
   chosen = arrivals.min_by(machine => {
     place = start.places[machine.id]
     overfills_own_host = machine.size > @room[place.host]
-    (place.is_suspended, overfills_own_host, machine.is_in_use, misfit(machine, excess))
+    (place.is_suspended, overfills_own_host, start.is_in_use(machine), misfit(machine, excess))
   }) else panic("the machines that are running on a host fit there")
 
   source = start.places[chosen.id].host

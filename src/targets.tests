@@ -30,10 +30,9 @@ test "a stranded machine steps aside if another host has room, and otherwise kee
 
 test "a suspended machine whose desired host is silent runs wherever there's room" {
   room = lab_of("host a 1G; host b 1G; host c 1G; machine x 1G a -> c; machine y 1G b -> a")
-  var start = Snapshot.at_rest(room, [
-    snapshot.Place { host: 0, is_suspended: true },
-    snapshot.Place { host: 0 },
-  ])
+  places = [snapshot.Place { host: 0, is_suspended: true }, snapshot.Place { host: 0 }]
+
+  var start = Snapshot.at_rest(room, places, snapshot.in_use_at_start(room))
   start.slots[2] = 0
   expect choose(room, start) == [1, 0]
 

@@ -205,7 +205,10 @@ fn Triage.rush(self, take targets: Targets, wanted: [Want], time: Duration?) -> 
   for id, entry in @lab.machines {
     (machine, place) = (entry.machine, @start.places[id])
     if targets[id] is some(host) and place != Place { host } { room[host] -= machine.size }
-    if place.is_suspended or machine.is_in_use or @start.freedom[id] is not :movable { continue }
+    if place.is_suspended or @start.is_in_use(machine) or @start.freedom[id] is not :movable {
+      continue
+    }
+
     if targets[id] is none {
       aside.push(machine)
       room[place.host] += machine.size
