@@ -107,13 +107,13 @@ pub fn Cluster.new(lab: Lab) -> Cluster {
   var cluster = Cluster { hosts }
   for entry in lab.machines {
     // allow(slow-guard): it looks the machine up once on each host.
-    cluster.install(entry.current, entry.machine)
+    cluster.install(entry.current, entry.machine, entry.starts_in_use)
   }
 
   cluster
 }
 
-fn Cluster.install(edit self, id: HostId, machine: Machine) {
+fn Cluster.install(edit self, id: HostId, machine: Machine, is_in_use: Bool) {
   require every holder in @hosts { holder.phase(machine) is none }
   claim is_authoritative(@hosts, id, machine)
   claim every at: HostId {
@@ -123,7 +123,7 @@ fn Cluster.install(edit self, id: HostId, machine: Machine) {
   }
 
   spec before = @hosts
-  if not @hosts[id].install(machine) { panic("the current placement fits in memory") }
+  if not @hosts[id].install(machine, is_in_use) { panic("the current placement fits in memory") }
   proof install_keeps_rules(before, @hosts, id, machine)
 }
 

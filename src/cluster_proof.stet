@@ -23,7 +23,7 @@ spec fn is_truthful(hosts: [Host], message: Message) -> Bool {
   if max(move.source, move.destination) >= hosts.size { return true }  // It can't be delivered.
   move.action is :move and match message.signal {
     :ready => message.to == move.source and was_reserved(hosts, move)
-    :handover => is_paused(hosts, move) or hosts[move.destination].outcomes.has(move)
+    :handover(_) => is_paused(hosts, move) or hosts[move.destination].outcomes.has(move)
     :ended(outcome) => hosts[move.peer_of(message.to)].outcomes.get(move) == outcome
     :start | :cancel => true
   }

@@ -77,7 +77,7 @@ pub fn random_lab_with_teams(edit rng: random.Rng) -> Lab {
   var room = random_lab(edit rng, in_use_share, may_overbook, class_in)
   spare_share = rng.float() * 0.6
   for edit entry in room.machines {
-    entry.is_spare = not entry.machine.is_in_use and rng.chance(spare_share)
+    entry.is_spare = not entry.starts_in_use and rng.chance(spare_share)
   }
 
   var needed = room.machines.filter(entry => not entry.is_spare).map(entry => entry.machine.id)

@@ -29,6 +29,9 @@ pub type Host {
   speed: Megabytes,
   pub readonly replicas: Map<Machine, Replica> = Map(),
 
+  // The machines that it knows to be in use. They stay so, even once they've left.
+  pub readonly in_use: Set<Machine> = Set(),
+
   // These are kept for good, so that a late message can't start an order again.
   pub readonly outcomes: Map<Order, Outcome> = Map(),
 }
@@ -36,7 +39,7 @@ pub type Host {
   claim memory_used(@replicas) <= @memory
 
   // A machine that's in use is never suspended.
-  claim every machine, replica in @replicas { not (machine.is_in_use and replica.is_suspended) }
+  claim every machine, replica in @replicas { not (@in_use.has(machine) and replica.is_suspended) }
 
   // A machine that's arriving always takes up memory.
   claim every _, replica in @replicas {
@@ -62,10 +65,12 @@ fn Host.has_room_for(self, machine: Machine) -> Bool {
 }
 
 // Gives the host a machine that it has from the start. Returns false if it can't take it.
-pub fn Host.install(edit self, machine: Machine) -> Bool {
+pub fn Host.install(edit self, machine: Machine, is_in_use: Bool) -> Bool {
   claim if result { is_installed(old self, self, machine) }
 
-  @add_replica(machine, :settled)
+  if not @add_replica(machine, :settled) { return false }
+  if is_in_use { @in_use.add(machine) }
+  true
 }
 
 pub spec fn is_installed(before: Host, after: Host, machine: Machine) -> Bool {
@@ -100,7 +105,8 @@ pub spec fn is_legal_step(before: Host, after: Host, order: Order, signal: Signa
         and signal is :start
         and order.action is :move
         and before.id == order.destination
-      (some(:receiving(open)), some(:settled), some(:done)) => open == order and signal is :handover
+      (some(:receiving(open)), some(:settled), some(:done)) =>
+        open == order and signal is :handover(_)
       (some(:receiving(open)), none, some(:aborted)) => open == order
       (some(:settled), some(:sending(open, _)), none) => open == order and signal is :ready
       (some(:sending(open, _)), some(:handed_over(next)), none) => open == order and next == order
@@ -156,7 +162,7 @@ pub fn Host.receive(edit self, order: Order, signal: Signal, now: Duration) {
     :start => if @id == order.destination and not @is_open(order) { @start(order) }
     :cancel => if phase != :handed_over(order) { @abort(order) }
     :ready => @send(order, now)
-    :handover => if phase == :receiving(order) { @accept(order) }
+    :handover(is_in_use) => if phase == :receiving(order) { @accept(order, is_in_use) }
     :ended(:done) => if phase == :handed_over(order) { @release(order) }
     :ended(:aborted) => @abort(order)
   }
@@ -171,7 +177,7 @@ fn Host.start(edit self, order: Order) {
 }
 
 fn Host.suspend(edit self, machine: Machine) -> Outcome {
-  if machine.is_in_use or @replicas.get(machine) != Replica {} { return :aborted }
+  if @in_use.has(machine) or @replicas.get(machine) != Replica {} { return :aborted }
   @replicas[machine] = Replica { is_suspended: true }
   :done
 }
@@ -197,10 +203,11 @@ fn Host.send(edit self, order: Order, now: Duration) {
   }
 }
 
-fn Host.accept(edit self, order: Order) {
+fn Host.accept(edit self, order: Order, is_in_use: Bool) {
   proved require @phase(order.machine) == :receiving(order)
 
   @replicas[order.machine].phase = :settled
+  if is_in_use { @in_use.add(order.machine) }
   @outcomes[order] = :done
 }
 
@@ -231,7 +238,7 @@ pub spec fn Host.vouches_for(self, packet: Packet) -> Bool {
       }
     :to_host(Message { to, order, signal }) => to == order.peer_of(@id) and match signal {
       :ready => @phase(order.machine) == :receiving(order)
-      :handover => @phase(order.machine) == :handed_over(order)
+      :handover(_) => @phase(order.machine) == :handed_over(order)
       :ended(outcome) =>
         order.action is :move and order.involves(@id) and @outcomes.get(order) == outcome
       :start | :cancel => false
@@ -270,7 +277,10 @@ pub fn Host.open_orders(self) -> List<Order> {
 fn Host.request(self, order: Order) -> Packet? {
   phase = @phase(order.machine)
   if phase == :receiving(order) { return @to_peer(order, :ready) }
-  if phase == :handed_over(order) { return @to_peer(order, :handover) }
+  if phase == :handed_over(order) {
+    return @to_peer(order, :handover(@in_use.has(order.machine)))
+  }
+
   none
 }
 

@@ -1,11 +1,11 @@
 const idle = Machine { id: 0, size: 4 }
-const busy = Machine { id: 1, size: 4, is_in_use: true }
+const busy = Machine { id: 1, size: 4 }
 const visitor = Machine { id: 2, size: 4 }
 
 // Host 0, which copies one of these machines in four seconds.
 fn host_with(memory: Megabytes, machines: [Machine]) -> Host {
   var host = Host.new(0, memory, speed: 1)
-  for machine in machines { expect host.install(machine) }
+  for machine in machines { expect host.install(machine, is_in_use: machine == busy) }
   host
 }
 
@@ -31,7 +31,7 @@ test "a destination reserves memory from the start of a move" {
   expect host.hear(incoming(idle), :start) is none
   expect not host.replicas[idle].is_running()
   expect host.hear(incoming(visitor), :start) == :aborted
-  expect host.hear(incoming(idle), :handover) == :done
+  expect host.hear(incoming(idle), :handover(false)) == :done
   expect host.replicas[idle].is_running()
 }
 
@@ -43,7 +43,7 @@ test "a source runs the machine while it's copied, and frees it when the outcome
 
   host.receive(order, :ready, 4s)
   expect not host.replicas[busy].is_running()
-  expect host.reminders().has(:to_host(Message { to: 1, order, signal: :handover }))
+  expect host.reminders().has(:to_host(Message { to: 1, order, signal: :handover(true) }))
   expect host.hear(order, :cancel) is none
   expect host.hear(incoming(visitor), :start) == :aborted
 
@@ -60,7 +60,7 @@ test "a source runs the machine again if its handover is refused" {
 
 test "a cancel that overtakes its order still stops it" {
   var host = host_with(4, [])
-  for signal in [Signal.cancel, :start, :handover] {
+  for signal in [Signal.cancel, :start, :handover(false)] {
     expect host.hear(incoming(idle), signal) == :aborted
   }
 
@@ -90,9 +90,16 @@ test "suspending frees memory, and resuming needs it" {
 test "a host that's asked again repeats its confirmation" {
   var host = host_with(4, [])
   order = incoming(idle)
-  for signal in [Signal.start, :handover, :cancel] { host.receive(order, signal, 0s) }
+  for signal in [Signal.start, :handover(false), :cancel] { host.receive(order, signal, 0s) }
   expect host.answer(order, :cancel) == [
     :to_controller(Report { host: 0, confirmation: (order, :done) }),
     :to_host(Message { to: 1, order, signal: :ended(:done) }),
   ]
+}
+
+test "a machine that was handed over in use can't be suspended on its new host" {
+  (is_in_use, outcome) = each((true, Outcome.aborted), (false, Outcome.done))
+  var host = host_with(4, [])
+  for signal in [Signal.start, :handover(is_in_use)] { host.receive(incoming(visitor), signal, 0s) }
+  expect host.hear(local(:suspend, visitor, wave: 2), :start) == outcome
 }

@@ -9,7 +9,7 @@ pub type MachineId = Size
 pub type Megabytes = Int where 1 <= it <= u32.max_value()
 pub type TransferLimit = Int where it >= 1
 
-pub data Machine { id: MachineId, size: Megabytes, is_in_use: Bool = false }
+pub data Machine { id: MachineId, size: Megabytes }
 
 pub data HostEntry {
   name: Text,
@@ -22,7 +22,8 @@ pub data MachineEntry {
   machine: Machine,
   current: HostId,
   desired: HostId,
-  is_spare: Bool = false,  // This class can do without it.
+  starts_in_use: Bool = false,  // Others may come into use later, by a login.
+  is_spare: Bool = false,       // This class can do without it.
 }
 
 pub fn MachineEntry.should_stay(self) -> Bool { @current == @desired }

@@ -72,7 +72,7 @@ fn Draft.add_machine(edit self, name: Str, size: Megabytes, placement: [Str]) {
     [] => fail malformed("machine")
   }
 
-  (is_in_use, is_spare) = match marks {
+  (starts_in_use, is_spare) = match marks {
     [] => (false, false)
     ["in-use"] => (true, false)
     ["spare"] => (false, true)
@@ -91,8 +91,8 @@ fn Draft.add_machine(edit self, name: Str, size: Megabytes, placement: [Str]) {
 
   @used[current] += size
   @machine_ids[name] = @machines.size
-  machine = Machine { id: @machines.size, size, is_in_use }
-  @machines.push(MachineEntry { name, machine, current, desired, is_spare })
+  machine = Machine { id: @machines.size, size }
+  @machines.push(MachineEntry { name, machine, current, desired, starts_in_use, is_spare })
 }
 
 fn Draft.add_team(edit self, name: Str, member_names: [Str]) {

@@ -11,7 +11,7 @@ const sample = """
 
 test "reads every kind of line" {
   x = Machine { id: 0, size: 4096 }
-  y = Machine { id: 1, size: 512, is_in_use: true }
+  y = Machine { id: 1, size: 512 }
   expect parse(sample) == Lab {
     hosts: [
       HostEntry { name: "a", memory: 8192, transfers: 2 },
@@ -19,7 +19,7 @@ test "reads every kind of line" {
     ],
     machines: [
       MachineEntry { name: "x", machine: x, current: 0, desired: 1 },
-      MachineEntry { name: "y", machine: y, current: 1, desired: 1 },
+      MachineEntry { name: "y", machine: y, current: 1, desired: 1, starts_in_use: true },
     ],
     class_in: 15m,
     speed: 100,
@@ -31,7 +31,7 @@ test "reads the spare mark, and tells it from a host of that name" {
   (placement, is_spare) =
     each(("a spare", true), ("a -> b spare", true), ("spare", false), ("a -> spare", false))
   entry = parse("{sample}\nhost spare 1G\nmachine z 1G {placement}").machines[2]
-  expect entry.is_spare == is_spare and not entry.machine.is_in_use
+  expect entry.is_spare == is_spare and not entry.starts_in_use
 }
 
 test "reads a file that was saved on Windows" {

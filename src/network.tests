@@ -45,7 +45,7 @@ test "any packet may be lost, and only a confirmation suffers the further loss" 
     (to_host(:start), false),
     (to_host(:cancel), false),
     (to_host(:ready), false),
-    (to_host(:handover), false),
+    (to_host(:handover(false)), false),
     (to_host(:ended(:done)), true),
     (to_host(:ended(:aborted)), true),
   )

@@ -21,7 +21,10 @@ fn replay(room: Lab, waves: [Wave]) -> List<Place> {
     for order in wave {
       was = places[order.machine.id]
       expect was.host == order.source
-      if order.action is :suspend { expect not order.machine.is_in_use and not was.is_suspended }
+      if order.action is :suspend {
+        expect not room.machines[order.machine.id].starts_in_use and not was.is_suspended
+      }
+
       if order.action is :resume { expect was.is_suspended }
       places[order.machine.id] = Place {
         host: order.destination,

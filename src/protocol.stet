@@ -10,6 +10,9 @@
 //
 // Authority passes at a single point, when the destination records the move. Until the handover
 // either host may abort, and after it only the destination may.
+//
+// A student may log in until the machine is paused, so it's the handover that tells the destination
+// whether the machine is in use.
 import ./lab { HostId, Machine }
 
 pub type Action = move | suspend | resume
@@ -20,7 +23,7 @@ pub data Order { wave: Size, action: Action, machine: Machine, source: HostId, d
 
 pub type Outcome = done | aborted
 
-pub type Signal = start | cancel | ready | handover | ended(Outcome)
+pub type Signal = start | cancel | ready | handover(is_in_use: Bool) | ended(Outcome)
 
 // A message for a host.
 pub data Message { to: HostId, order: Order, signal: Signal }

@@ -104,7 +104,7 @@ fn order_text(lab: Lab, order: Order) -> Text {
 }
 
 fn machine_text(entry: MachineEntry) -> Text {
-  mark = if entry.machine.is_in_use { ", in use" } else if entry.is_spare { ", spare" } else { "" }
+  mark = if entry.starts_in_use { ", in use" } else if entry.is_spare { ", spare" } else { "" }
   "{entry.name} ({size_text(entry.machine.size)}{mark})"
 }
 

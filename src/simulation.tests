@@ -17,7 +17,7 @@ fn Simulation.audit(self) {
 
     expect in_memory.sum(machine => machine.size) <= @lab.hosts[holder.id].memory
     expect holder.replicas.all(
-      (machine, replica) => not (machine.is_in_use and replica.is_suspended)
+      (machine, replica) => not (@lab.machines[machine.id].starts_in_use and replica.is_suspended)
     )
     for move in holder.open_orders() {
       if move.source == holder.id and hosts[move.destination].open_orders().has(move) {

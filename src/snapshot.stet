@@ -44,9 +44,7 @@ pub fn starting_places(lab: Lab) -> List<Place> {
 }
 
 // By machine, whether the file marks it as in use.
-pub fn in_use_at_start(lab: Lab) -> List<Bool> {
-  lab.machines.map(entry => entry.machine.is_in_use)
-}
+pub fn in_use_at_start(lab: Lab) -> List<Bool> { lab.machines.map(entry => entry.starts_in_use) }
 
 pub fn Snapshot.is_in_use(self, machine: Machine) -> Bool { @in_use[machine.id] }
 
