@@ -176,6 +176,11 @@ pub fn Cluster.crash(edit self, id: HostId, now: Duration) {
   }
 }
 
+// Returns whether the student got in.
+pub fn Cluster.log_in(edit self, id: HostId, machine: Machine) -> Bool {
+  @hosts[id].log_in(machine)
+}
+
 fn Cluster.record_sent(edit self, sender: HostId, packets: [Packet]) {
   proved require sender < @hosts.size
   proved require every packet in packets { @hosts[sender].vouches_for(packet) }

@@ -1,6 +1,6 @@
 // The rules that the controller follows. It knows where the machines start, and after that only
-// what the hosts' reports tell it.
-import ./lab { HostId, Lab }
+// what the hosts' reports tell it, and who has logged in.
+import ./lab { HostId, Lab, Machine }
 import ./priorities
 import ./protocol { Message, Order, Outcome, Report }
 import ./schedule { Wave, wave_time, waves_within }
@@ -178,6 +178,17 @@ fn Controller.confirm(edit self, host: HostId, order: Order, outcome: Outcome) {
   if outcome is :aborted or not open.is_expected() { @needs_plan = true }
   open.awaiting.retain(other => other != host)
   if open.awaiting.is_empty() { _ = @open.swap_remove(order) }
+}
+
+// A plan that no longer works is replaced after its current wave. An order to suspend the machine
+// may already be on its way, but the host will refuse that.
+pub fn Controller.note_login(edit self, machine: Machine) {
+  @in_use[machine.id] = true
+  if suspends(@plan, machine) { @needs_plan = true }
+}
+
+fn suspends(waves: [Wave], machine: Machine) -> Bool {
+  waves.any(wave => wave.any(order => order.action is :suspend and order.machine == machine))
 }
 
 // Gives up on the desired placement. Orders that will get a suspended machine running carry on.

@@ -40,11 +40,14 @@ pub fn of(ended: Simulation) -> Report {
     any line in result.lines { is_verdict_on(ended, team, line) }
   }
 
-  var lines = List<Text>()
+  // Each line shows the machines that were in use at its time.
+  var lines = List<Text>(), in_use = in_use_at_start(ended.lab)
   for (time, entry) in ended.log {
+    if entry is :incident(:login(id)) { in_use[id] = true }
     description = match entry {
       :incident(incident) => incident_text(ended.lab, incident)
-      :controller(event) => event_text(ended.lab, event) else continue
+      :failed_login(id) => "a student can't log in to {ended.lab.machines[id].name}"
+      :controller(event) => event_text(ended.lab, event, in_use) else continue
     }
 
     lines.push("{clock_text(time).pad_start(5)}  {description}")
@@ -54,8 +57,8 @@ pub fn of(ended: Simulation) -> Report {
   missing = unplaced(ended)
   lines.push(summary(ended, missing.size))
   lines.append(ended.lab.teams.map(team => team_line(ended, team)))
-  lines.append(unplaced_lines(ended, missing))
-  lines.append(unconfirmed_lines(ended))
+  lines.append(unplaced_lines(ended, missing, in_use))
+  lines.append(unconfirmed_lines(ended, in_use))
   Report { lines, is_success: missing.all(entry => entry.is_spare) }
 }
 
@@ -79,32 +82,36 @@ fn incident_text(lab: Lab, incident: Incident) -> Text {
     :restart(host) => "{lab.hosts[host].name} restarts"
     :stop => "the technician stops the plan"
     :class_begins => "class begins"
+    :login(id) => "a student logs in to {lab.machines[id].name}"
   }
 }
 
-fn event_text(lab: Lab, event: controller.Event) -> Text? {
+fn event_text(lab: Lab, event: controller.Event, in_use: [Bool]) -> Text? {
   match event {
-    :wave_started(wave) =>
-      "wave {wave[0].wave}" + wave.map(order => "\n         {order_text(lab, order)}").join("")
+    :wave_started(wave) => "wave {wave[0].wave}"
+      + wave.map(order => "\n         {order_text(lab, order, in_use)}").join("")
     :confirmed(_, :done) => none
-    :confirmed(order, :aborted) => "aborted: {order_text(lab, order)}"
-    :overdue(order) => "overdue: {order_text(lab, order)}"
+    :confirmed(order, :aborted) => "aborted: {order_text(lab, order, in_use)}"
+    :overdue(order) => "overdue: {order_text(lab, order, in_use)}"
     :went_silent(host) => "{lab.hosts[host].name} isn't answering"
     :came_back(host) => "{lab.hosts[host].name} is answering again"
     :replanned => "new plan"
   }
 }
 
-fn order_text(lab: Lab, order: Order) -> Text {
+fn order_text(lab: Lab, order: Order, in_use: [Bool]) -> Text {
   entry = lab.machines[order.machine.id]
   source = lab.hosts[order.source].name
-  if order.action is not :move { return "{order.action} {machine_text(entry)} on {source}" }
+  if order.action is not :move {
+    return "{order.action} {machine_text(entry, in_use)} on {source}"
+  }
+
   verb = if order.destination == entry.desired { "move" } else { "park" }
-  "{verb} {machine_text(entry)} {source} -> {lab.hosts[order.destination].name}"
+  "{verb} {machine_text(entry, in_use)} {source} -> {lab.hosts[order.destination].name}"
 }
 
-fn machine_text(entry: MachineEntry) -> Text {
-  mark = if entry.starts_in_use { ", in use" } else if entry.is_spare { ", spare" } else { "" }
+fn machine_text(entry: MachineEntry, in_use: [Bool]) -> Text {
+  mark = if in_use[entry.machine.id] { ", in use" } else if entry.is_spare { ", spare" } else { "" }
   "{entry.name} ({size_text(entry.machine.size)}{mark})"
 }
 
@@ -125,21 +132,21 @@ fn team_line(ended: Simulation, team: Team) -> Text {
   "Team {team.name} isn't ready: {placed} placed."
 }
 
-fn unplaced_lines(ended: Simulation, missing: [MachineEntry]) -> List<Text> {
+fn unplaced_lines(ended: Simulation, missing: [MachineEntry], in_use: [Bool]) -> List<Text> {
   claim every entry in missing { is_listed(entry, result) }
 
   if missing.is_empty() { return [] }
   stuck = stuck_moves(ended)
-  placeable = placeable_given_time(ended, stuck)
+  placeable = placeable_given_time(ended, stuck, in_use)
   held_up = if stuck.is_empty() {
     Set<MachineId>()
   } else {
-    placeable_given_time(ended, []).difference(placeable)
+    placeable_given_time(ended, [], in_use).difference(placeable)
   }
 
   lines = missing.map(entry => {
     why = reason(ended, entry, placeable, held_up)
-    "  {machine_text(entry)} is {whereabouts(ended, entry)}: {why}"
+    "  {machine_text(entry, in_use)} is {whereabouts(ended, entry)}: {why}"
   })
 
   ["Not placed:"] + lines
@@ -156,13 +163,13 @@ fn stuck_moves(ended: Simulation) -> List<Order> {
 
 // The machines that the planner would still place, with the hosts that are up and no deadline, if
 // these moves never ended.
-fn placeable_given_time(ended: Simulation, stuck: [Order]) -> Set<MachineId> {
+fn placeable_given_time(ended: Simulation, stuck: [Order], in_use: [Bool]) -> Set<MachineId> {
   var places = ended.lab.machines.map(entry => {
     (host, replica) = ended.locate(entry.machine)
     Place { host, is_suspended: replica.is_suspended }
   })
 
-  var start = Snapshot.at_rest(ended.lab, places, in_use_at_start(ended.lab))
+  var start = Snapshot.at_rest(ended.lab, places, in_use)
   for move in stuck {
     machine = move.machine
     start.freedom[machine.id] = :frozen
@@ -234,9 +241,9 @@ fn interruption(ended: Simulation) -> Str {
   if ended.were_answers_missing { "answers went missing" } else { "time ran short" }
 }
 
-fn unconfirmed_lines(ended: Simulation) -> List<Text> {
+fn unconfirmed_lines(ended: Simulation, in_use: [Bool]) -> List<Text> {
   orders = ended.controller.unconfirmed_orders().sorted_by(order => (order.wave, order.machine.id))
   if orders.is_empty() { return [] }
-  lines = orders.map(order => "  wave {order.wave}: {order_text(ended.lab, order)}")
+  lines = orders.map(order => "  wave {order.wave}: {order_text(ended.lab, order, in_use)}")
   ["Not confirmed by every host, so memory may still be held:"] + lines
 }

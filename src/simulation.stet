@@ -4,7 +4,7 @@ part simulation_proof
 import ./cluster { Cluster, has_ended, is_under_way }
 import ./controller { Controller }
 import ./host { Host, Replica }
-import ./lab { HostId, Lab, Machine, MachineEntry }
+import ./lab { HostId, Lab, Machine, MachineEntry, MachineId }
 import ./network { Conditions, Network }
 import ./protocol { Order, Packet, tick_interval }
 import ./transfers { Scope, is_allowed, takes_slot }
@@ -12,17 +12,21 @@ import ./transfers { Scope, is_allowed, takes_slot }
 // A host crashes, and is back after `length`, or never if that's none.
 pub data Outage { host: HostId, at: Duration, length: Duration? = none }
 
+// A student tries to log in to a machine that isn't spare.
+pub data Login { machine: MachineId, at: Duration }
+
 pub data Scenario {
   seed: Int = 1,
   conditions: Conditions = Conditions {},
   outages: List<Outage> = [],
   stop_at: Duration? = none,
+  logins: List<Login> = [],
 }
 
 // Something that happens to the lab from outside.
-pub type Incident = crash(HostId) | restart(HostId) | stop | class_begins
+pub type Incident = crash(HostId) | restart(HostId) | stop | class_begins | login(MachineId)
 
-pub type Entry = incident(Incident) | controller(controller.Event)
+pub type Entry = incident(Incident) | failed_login(MachineId) | controller(controller.Event)
 
 type Event = tick | arrival(Packet) | incident(Incident)
 
@@ -122,6 +126,8 @@ fn Simulation.new(lab: Lab, scenario: Scenario) -> Simulation {
     }
   }
 
+  // These are scheduled last, so they follow the other incidents of their instants.
+  for login in scenario.logins { simulation.after(login.at, :incident(:login(login.machine))) }
   simulation
 }
 
@@ -190,6 +196,16 @@ fn Simulation.undergo(edit self, incident: Incident) {
       @were_answers_missing =
         @controller.silent_hosts().any(id => @is_up(id)) or @controller.has_overdue_order()
       @controller.stop(@now)
+    }
+    :login(id) => {
+      machine = @lab.machines[id].machine
+      (owner, _) = @locate(machine)
+      if not @is_up(owner) or not @cluster.log_in(owner, machine) {
+        @log.push((@now, :failed_login(id)))
+        return
+      }
+
+      @controller.note_login(machine)
     }
   }
 

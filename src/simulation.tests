@@ -1,5 +1,5 @@
 import random
-import ./fixtures { lab_of, random_lab, random_lab_with_teams }
+import ./fixtures { lab_of, outline, random_lab, random_lab_with_teams }
 import ./network { Percent }
 import ./protocol { Order }
 import ./report
@@ -34,6 +34,12 @@ fn Simulation.audit(self) {
   for entry in @lab.machines {
     copies = hosts.filter_map(holder => holder.replicas.get(entry.machine)?.is_running())
     expect not copies.is_empty() and copies.count(is_running => is_running) <= 1
+  }
+
+  for (_, entry) in @log {
+    if entry is :incident(:login(id)) {
+      expect not @locate(@lab.machines[id].machine).1.is_suspended
+    }
   }
 }
 
@@ -442,4 +448,112 @@ test "a run lasts until the last crash or restart before class, and a stop in th
   scenario = Scenario { conditions: steady, outages: [outage], stop_at: 30s }
   ended = audited(lab_of(one_move, class_in: 5m), scenario)
   expect ended.now == end and ended.log.count(((_, entry)) => entry is :incident(_)) == incidents
+}
+
+// Without logins, y is suspended at 1 ms, x moves from 1 s, and y moves from 10 s.
+const idle_swap = "host a 1G; host b 1G; machine x 1G a -> b; machine y 1G b -> a"
+
+fn Simulation.waves(self) -> Text {
+  outline(@lab, @log.filter_map(((_, entry)) => {
+    if entry is :controller(:wave_started(wave)) { wave } else { none }
+  }))
+}
+
+// Each login that was tried, and whether it succeeded.
+fn Simulation.logins(self) -> List<(Login, Bool)> {
+  @log.filter_map(((at, entry)) => match entry {
+    :incident(:login(machine)) => (Login { machine, at }, true)
+    :failed_login(machine) => (Login { machine, at }, false)
+    else => none
+  })
+}
+
+test "a login fails while its machine is suspended or paused" {
+  (login, is_let_in) = each(
+    (Login { machine: 1, at: 1ms }, false),
+    (Login { machine: 0, at: 9001ms }, true),
+    (Login { machine: 0, at: 9002ms }, false),
+    (Login { machine: 0, at: 9003ms }, true),
+    (Login { machine: 1, at: 15s }, false),
+    (Login { machine: 1, at: 18002ms }, false),
+    (Login { machine: 1, at: 18003ms }, true),
+  )
+
+  ended = audited(lab_of(idle_swap), Scenario { conditions: steady, logins: [login] })
+  expect ended.logins() == [(login, is_let_in)]
+  expect ended.waves() == "suspend y | x>b | y>a" and ended.now == 19s
+}
+
+test "a login that overtakes an order to suspend its machine has that order refused" {
+  ended = audited(lab_of(idle_swap), Scenario { logins: [Login { machine: 1, at: 0s }] })
+  expect ended.waves() == "suspend y | suspend x | y>a | x>b" and ended.is_all_placed()
+  expect report.of(ended).lines.has(" 0:00  aborted: suspend y (1G, in use) on b")
+}
+
+test "a plan that would suspend the machine later is replaced before it does" {
+  room = lab_of("{idle_swap}; host c 1M; host d 1M; machine z 1M c -> d")
+  expect run(room, Scenario {}).waves() == "z>d | suspend y | x>b | y>a"
+  ended = audited(room, Scenario { logins: [Login { machine: 1, at: 1s }] })
+  expect ended.waves() == "z>d | suspend x | y>a | x>b"
+}
+
+test "the reason for a machine that wasn't placed goes by the logins" {
+  logins: List<Login> = [Login { machine: 0, at: 0s }, Login { machine: 1, at: 0s }]
+  expect report.of(audited(lab_of(idle_swap), Scenario { logins })).lines
+    .has("  x (1G, in use) is running on a: no way was found to make room on b")
+}
+
+test "a login is tried for as long as the run lasts, and doesn't lengthen it" {
+  (crash_at, at, tries, end) = each(
+    (1h, 8999ms, 1, 9s),
+    (1h, 9s, 0, 9s),
+    (1m, 30s, 1, 1m),
+    (1m, 1m, 1, 1m),
+    (1m, 60001ms, 0, 1m),
+  )
+
+  ended = audited(lab_of(one_move), Scenario {
+    conditions: steady,
+    outages: [Outage { host: 0, at: crash_at }],
+    logins: [Login { machine: 0, at }],
+  })
+
+  expect ended.logins().size == tries and ended.now == end
+}
+
+// Half of them are on a whole second, where they tie with ticks and with each other.
+fn random_logins(edit rng: random.Rng, room: Lab) -> List<Login> {
+  needed = room.machines.filter(entry => not entry.is_spare).map(entry => entry.machine.id)
+  seconds = rng.between(1, 120)
+  List.filled_by(rng.between(0, needed.size * 2), _ => Login {
+    machine: needed[rng.below(needed.size)],
+    at: 1s * rng.below(seconds) + if rng.chance(0.5) { 0s } else { 1ms * rng.below(60) },
+  })
+}
+
+test "under any faults, the rules hold and each login is tried once, in order" (seed: u64) {
+  set_time_limit(120s)
+  var rng = random.new(seed)
+  room = random_lab_with_teams(edit rng)
+  max_delay = if rng.chance(0.3) { 10s } else { 50ms }
+  var scenario = random_faults(edit rng, room, worst_loss: 70, max_delay)
+  scenario.logins = random_logins(edit rng, room)
+  if rng.chance(0.3) { scenario.stop_at = 1s * rng.below(120) }
+  ended = audited(room, scenario)
+  expect ended.logins().map(((login, _)) => login).filter(login => login.at != ended.now)
+    == scenario.logins.filter(login => login.at < ended.now).sorted_by(login => login.at)
+}
+
+test "logins to machines that the plan has no more need to suspend change nothing" (seed: u64) {
+  var rng = random.new(seed)
+  room = random_lab(edit rng, in_use_share: 0.0, may_overbook: false)
+  usual = run(room, Scenario {})
+  logins = random_logins(edit rng, room).filter(login => usual.log.all(((time, entry)) => {
+    :controller(:confirmed(order, _)) = entry else return true
+    order.action is not :suspend or order.machine.id != login.machine or time <= login.at
+  }))
+
+  ended = run(room, Scenario { logins })
+  expect ended.log.filter(((_, entry)) => entry is :controller(_)) == usual.log
+  expect ended.now == usual.now and ended.network.sent == usual.network.sent
 }
