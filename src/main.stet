@@ -10,12 +10,13 @@ import ./lab { Lab }
 import ./lab_file { Invalid }
 import ./network { Conditions, Percent }
 import ./report
-import ./simulation { Outage, Scenario }
+import ./simulation { Login, Outage, Scenario }
 
 // Rearranges a lab's virtual machines on simulated hosts, and prints the waves of moves.
 data Options {
   file: cli.FileOrDash,  // the lab's hosts and machines, or - for standard input
   crash: List<Text>,  // crash a host for good, as in a@30s, or for a while, as in a@30s+2m
+  login: List<Text>,  // have a student try to log in to a machine, as in x@30s
   stop_at: Elapsed?,  // stop the plan at this time
   lose: Percent = 0,  // lose this share of all messages
   lose_confirmations: Percent = 0,  // lose this share of the confirmations
@@ -27,6 +28,7 @@ data Options {
 Options is cli.Cli {
   file as "FILE",
   crash as "--crash HOST@TIME",
+  login as "--login MACHINE@TIME",
   stop_at as "--stop-at TIME",
   lose as "--lose PERCENT",
   lose_confirmations as "--lose-confirmations PERCENT",
@@ -46,7 +48,8 @@ fn read_scenario(options: Options, lab: Lab) -> Scenario {
   }
 
   outages = options.crash.map(text => read_outage(text, lab))
-  Scenario { seed: options.seed, conditions, outages, stop_at: options.stop_at }
+  logins = options.login.map(text => read_login(text, lab))
+  Scenario { seed: options.seed, conditions, outages, stop_at: options.stop_at, logins }
 }
 
 fn read_outage(text: Str, lab: Lab) -> Outage {
@@ -54,12 +57,31 @@ fn read_outage(text: Str, lab: Lab) -> Outage {
   (name, some(times)) = text.cut_last('@') else fail malformed
   host = lab.hosts.find_where(entry => entry.name == name)
     else fail Invalid { message: "--crash {text}: no host is called {name}" }
-  match times.split('+').map(word => Elapsed.of(try time.parse_duration(word))) {
+  match times.split('+').map(word => parse_elapsed(word)) {
     [some(at)] => Outage { host, at }
     [some(at), some(length)] => Outage { host, at, length }
     else => fail malformed
   }
 }
+
+fn read_login(text: Str, lab: Lab) -> Login {
+  malformed = Invalid {
+    message: "--login {text}: expected MACHINE@TIME, with a time of 0s or more",
+  }
+
+  (name, some(word)) = text.cut_last('@') else fail malformed
+  if name.is_empty() { fail malformed }
+  at = parse_elapsed(word) else fail malformed
+  machine = lab.machines.find_where(entry => entry.name == name)
+    else fail Invalid { message: "--login {text}: no machine is called {name}" }
+  if lab.machines[machine].is_spare {
+    fail Invalid { message: "--login {text}: {name} is spare, so can't be in use" }
+  }
+
+  Login { machine, at }
+}
+
+fn parse_elapsed(word: Str) -> Elapsed? { Elapsed.of(try time.parse_duration(word)) }
 
 fn simulate_lab(options: Options) -> report.Report {
   contents = io.reader_or_stdin(options.file.path()).read_all()

@@ -29,6 +29,7 @@ check 0 'Placed 2 of 2' swap.lab --crash b@10s+30s --lose-confirmations 50 --dup
 check 1 'the plan was stopped' swap.lab --stop-at 10s
 check 2 'no such file or folder' missing
 check 0 usage --help
+check 0 '--login MACHINE@TIME' --help
 
 printf '\377' > binary.lab
 check 2 "the file isn't UTF-8 text" binary.lab
