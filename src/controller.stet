@@ -6,6 +6,7 @@ import ./protocol { Message, Order, Outcome, Report }
 import ./schedule { Wave, wave_time, waves_within }
 import ./snapshot { Place, Snapshot, in_use_at_start, place_after, starting_places }
 import ./transfers { Scope, is_allowed, moves_in, sets_aside, takes_slot }
+import ./way_out { WayOut, orders_in }
 
 // A host that hasn't been heard from for this long is left out of plans.
 pub const silence_limit = 10s
@@ -58,6 +59,7 @@ pub type Controller {
   stage: Stage = :working,
   plan: List<Wave> = [],  // The waves that haven't started.
   needs_plan: Bool = true,
+  way_out: WayOut = [],  // The last that was known. It's only needed once a student has logged in.
   next_wave: Size = 1,
   overdue_at: Duration = 0s,  // For the latest wave.
   events: List<Event> = [],
@@ -311,16 +313,26 @@ fn Controller.replan(edit self, time_left: Duration) {
     :working => {
       @plan = priorities.plan(@lab, @snapshot(), time_left)
       if @plan.is_empty() { @plan = priorities.rescue(@lab, @snapshot(), time_left) }
+      (@plan, @way_out) = @with_way_out(@plan, time_left)
     }
     :rescuing(0) | :finished => @plan = []
     :rescuing(plans_left) => {
       if has_class_begun(time_left) { @stage = :rescuing(plans_left - 1) }
-      @plan = priorities.rescue(@lab, @snapshot(), none)
+      (@plan, @way_out) = @with_way_out(priorities.rescue(@lab, @snapshot(), none), none)
     }
   }
 
   @needs_plan = false
   if @next_wave > 1 and not @plan.is_empty() { @events.push(:replanned) }
+}
+
+fn Controller.with_way_out(
+  self,
+  take usual: List<Wave>,
+  time_left: Duration?,
+) -> (List<Wave>, WayOut) {
+  if @in_use == in_use_at_start(@lab) { return (usual, orders_in(usual)) }
+  way_out.keep_open(@lab, @snapshot(), usual, @way_out, time_left)
 }
 
 fn Controller.start_wave(edit self, wave: Wave, now: Duration) {

@@ -1,0 +1,97 @@
+// Keeps logins from leaving a needed machine suspended with nowhere to run.
+//
+// The usual rescue counts on going back toward the placement that the lab began with. A login can
+// close that way, since a machine that was suspended to get where it is can't be suspended again.
+// So the controller remembers one way that's known to work.
+import ./lab { Lab, MachineId }
+import ./planner
+import ./priorities
+import ./protocol { Order }
+import ./schedule { Schedule, Step, Wave, is_in_time }
+import ./snapshot { Snapshot, place_after }
+import ./transfers { wave_fits }
+import ./triage
+
+// Orders that, one after another, get every needed machine running.
+pub type WayOut = List<Order>
+
+// A way out that begins with these waves. What's left of an earlier one is tried first.
+pub fn find(lab: Lab, start: Snapshot, waves: [Wave], earlier: [Order]) -> WayOut? {
+  ahead = start.after(waves)
+
+  // Only the latest wave can have had an order aborted, or there would have been a new plan.
+  rest = follow(lab, ahead, earlier.filter(order => order.wave >= ahead.next_wave - 1))
+    else follow(lab, ahead, orders_in(priorities.rescue(lab, ahead, none)))
+    else follow(lab, ahead, orders_in(planner.plan(lab, ahead, none)))
+    else follow(lab, ahead, orders_in(triage.rescue(lab, ahead, none)))
+  orders_in(waves) + try rest
+}
+
+pub fn orders_in(waves: [Wave]) -> List<Order> { waves.flat_map(wave => wave) }
+
+// Returns the plan to carry out, and its way out. That's the usual plan, unless it's empty or would
+// close the way out. Then the way out is taken, or left for after a stop if there's no time for it.
+pub fn keep_open(
+  lab: Lab,
+  start: Snapshot,
+  take usual: List<Wave>,
+  earlier: [Order],
+  time_left: Duration?,
+) -> (List<Wave>, WayOut) {
+  proved require every wave in usual { wave_fits(wave, start) }
+  claim every wave in result.0 { wave_fits(wave, start) }
+
+  if not usual.is_empty() and find(lab, start, usual, earlier) is some(way) { return (usual, way) }
+  way = find(lab, start, [], earlier) else return (usual, orders_in(usual))
+  var taken = Schedule.new(lab, start)
+  for order in shorten(lab, start, way) {
+    taken.add(Step { machine: order.machine, to: place_after(order) })
+  }
+
+  (if is_in_time(lab, taken.waves, time_left) { taken.waves } else { [] }, orders_in(taken.waves))
+}
+
+// Leaves out the orders that a way out can do without, such as those that only place a machine.
+fn shorten(lab: Lab, start: Snapshot, take way: WayOut) -> WayOut {
+  var at = 0
+  while at < way.size {
+    if follow(lab, start, way[..at] + way[at + 1..]) is some(shorter) {
+      way = shorter
+    } else {
+      at += 1
+    }
+  }
+
+  way
+}
+
+// Takes each order that's possible in its turn, until no needed machine is left to rescue. Returns
+// none if that never happens.
+fn follow(lab: Lab, start: Snapshot, orders: [Order]) -> WayOut? {
+  var places = copy start.places, free = copy start.free, way = List<Order>()
+  var waiting = Set<MachineId>()
+  for id, place in places {
+    is_needed = place.is_suspended and not lab.machines[id].is_spare
+    if is_needed and start.freedom[id] is not :frozen { waiting.add(id) }
+  }
+
+  for order in orders {
+    if waiting.is_empty() { break }
+    machine = order.machine
+    (from, to) = (places[machine.id], place_after(order))
+    is_possible = from != to
+      and from.host == order.source
+      and start.can_reach(machine, to.host)
+      and if to.is_suspended { not start.is_in_use(machine) } else { machine.size <= free[to.host] }
+    if not is_possible { continue }
+
+    if not from.is_suspended { free[from.host] += machine.size }
+    if not to.is_suspended { free[to.host] -= machine.size }
+    _ = waiting.swap_remove(machine.id)
+    if to.is_suspended and not lab.machines[machine.id].is_spare { waiting.add(machine.id) }
+    places[machine.id] = to
+    way.push(order)
+  }
+
+  if waiting.is_empty() { way } else { none }
+}
