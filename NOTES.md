@@ -3,6 +3,9 @@
 ## Open questions about the spec
 - **When else does a login fail?** Here, whenever the machine isn't running: it's suspended, even if
   it's on its way to another host, or it's paused at a handover. A login doesn't wake it.
+- **May a login to a running machine fail?** Here it does in one rare case, to keep rule 10: another
+  machine that isn't spare is suspended, and every way that's known to get it running would suspend
+  this one. That's judged as if every host were up, and every order in doubt will be done.
 - **How does the controller learn of a login?** Here at once, as it does of a stop, and not over the
   network. So no wave that starts after a login suspends that machine.
 
@@ -44,6 +47,9 @@
 - The controller replans when an order is aborted or overdue, a host falls silent or comes back, the
   rest of the plan no longer fits before class, or it would suspend a machine that's now in use.
 - If a login overtakes an order to suspend that machine, the login succeeds and the order is aborted.
+- Once a login has put a machine in use, a plan that leaves a needed machine suspended gives way to
+  any that's known to get it running. After a stop, that may mean making some of the stopped plan's
+  moves, but only those that it takes.
 - Before a stop, it waits until class for a silent host, unless every machine is placed and every
   order confirmed.
 - Parking is preferred to suspending. Neither is used while anything else can move, unless the plan

@@ -176,8 +176,9 @@ pub fn Cluster.crash(edit self, id: HostId, now: Duration) {
   }
 }
 
-// Returns whether the student got in.
-pub fn Cluster.log_in(edit self, id: HostId, machine: Machine) -> Bool {
+pub fn Cluster.log_in(edit self, id: HostId, machine: Machine) {
+  require @hosts[id].replicas.get(machine)?.is_running() == true
+
   @hosts[id].log_in(machine)
 }
 

@@ -182,15 +182,47 @@ fn Controller.confirm(edit self, host: HostId, order: Order, outcome: Outcome) {
   if open.awaiting.is_empty() { _ = @open.swap_remove(order) }
 }
 
+// Takes note of a login to a running machine, unless that would close the last known way to get a
+// suspended one running. Returns whether it did.
+//
 // A plan that no longer works is replaced after its current wave. An order to suspend the machine
 // may already be on its way, but the host will refuse that.
-pub fn Controller.note_login(edit self, machine: Machine) {
-  @in_use[machine.id] = true
-  if suspends(@plan, machine) { @needs_plan = true }
+pub fn Controller.admit_login(edit self, machine: Machine) -> Bool {
+  if @in_use[machine.id] { return true }
+  var in_use = copy @in_use
+  in_use[machine.id] = true
+  if @find_way_out(in_use) is some(way) {
+    @way_out = way
+  } else if not @is_finished() and @find_way_out(@in_use) is not none {
+    return false
+  }
+
+  @in_use = in_use
+  if not @can_carry_on(@in_use) { @needs_plan = true }
+  true
 }
 
-fn suspends(waves: [Wave], machine: Machine) -> Bool {
-  waves.any(wave => wave.any(order => order.action is :suspend and order.machine == machine))
+// Whether the rest of the plan stands, with these machines in use.
+fn Controller.can_carry_on(self, in_use: [Bool]) -> Bool {
+  not @needs_plan
+    and not @open.any((order, _) => is_refused(order, in_use))
+    and @plan.all(wave => not wave.any(order => is_refused(order, in_use)))
+}
+
+fn is_refused(order: Order, in_use: [Bool]) -> Bool {
+  order.action is :suspend and in_use[order.machine.id]
+}
+
+// This supposes that every host works, and that the orders in doubt, as the latest wave, get done.
+fn Controller.find_way_out(self, in_use: [Bool]) -> WayOut? {
+  latest = @open.filter_map((order, open) => {
+    if open.is_in_doubt and not is_refused(order, in_use) { order } else { none }
+  })
+
+  var waves: List<Wave> = [latest]
+  if @can_carry_on(in_use) { waves.extend(@plan) }
+  start = Snapshot { ..Snapshot.at_rest(@lab, @places, in_use), next_wave: @next_wave - 1 }
+  way_out.find(@lab, start, waves, @way_out)
 }
 
 // Gives up on the desired placement. Orders that will get a suspended machine running carry on.
@@ -311,9 +343,9 @@ fn Controller.replan(edit self, time_left: Duration) {
     :working if @open.any((_, open) => open.is_overdue and open.canceled_at is none) =>
       @plan = priorities.direct_moves(@lab, @snapshot(), time_left)
     :working => {
-      @plan = priorities.plan(@lab, @snapshot(), time_left)
-      if @plan.is_empty() { @plan = priorities.rescue(@lab, @snapshot(), time_left) }
-      (@plan, @way_out) = @with_way_out(@plan, time_left)
+      var usual = priorities.plan(@lab, @snapshot(), time_left)
+      if usual.is_empty() { usual = priorities.rescue(@lab, @snapshot(), time_left) }
+      (@plan, @way_out) = @with_way_out(usual, time_left)
     }
     :rescuing(0) | :finished => @plan = []
     :rescuing(plans_left) => {

@@ -89,12 +89,12 @@ fn Host.add_replica(edit self, machine: Machine, phase: Phase) -> Bool {
   true
 }
 
-// Returns whether the student got in. A machine that's suspended can't come into use, and nor can
-// one that's paused, since its handover has already said whether it's in use.
-pub fn Host.log_in(edit self, machine: Machine) -> Bool {
-  if @replicas.get(machine)?.is_running() != true { return false }
+// A machine that's suspended can't come into use, and nor can one that's paused, since its handover
+// has already said whether it's in use.
+pub fn Host.log_in(edit self, machine: Machine) {
+  require @replicas.get(machine)?.is_running() == true
+
   @in_use.add(machine)
-  true
 }
 
 // Every way in which a signal may change a host. The proofs about a cluster build on this.

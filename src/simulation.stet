@@ -197,19 +197,22 @@ fn Simulation.undergo(edit self, incident: Incident) {
         @controller.silent_hosts().any(id => @is_up(id)) or @controller.has_overdue_order()
       @controller.stop(@now)
     }
-    :login(id) => {
-      machine = @lab.machines[id].machine
-      (owner, _) = @locate(machine)
-      if not @is_up(owner) or not @cluster.log_in(owner, machine) {
-        @log.push((@now, :failed_login(id)))
-        return
-      }
-
-      @controller.note_login(machine)
+    :login(id) => if not @log_in(@lab.machines[id].machine) {
+      @log.push((@now, :failed_login(id)))
+      return
     }
   }
 
   @log.push((@now, :incident(incident)))
+}
+
+// Returns whether the student got in.
+fn Simulation.log_in(edit self, machine: Machine) -> Bool {
+  (owner, replica) = @locate(machine)
+  if not @is_up(owner) or not replica.is_running() { return false }
+  if not @controller.admit_login(machine) { return false }
+  @cluster.log_in(owner, machine)
+  true
 }
 
 pub fn Simulation.is_up(self, id: HostId) -> Bool { @outages[id] == 0 }

@@ -29,8 +29,9 @@ pub fn find(lab: Lab, start: Snapshot, waves: [Wave], earlier: [Order]) -> WayOu
 
 pub fn orders_in(waves: [Wave]) -> List<Order> { waves.flat_map(wave => wave) }
 
-// Returns the plan to carry out, and its way out. That's the usual plan, unless it's empty or would
-// close the way out. Then the way out is taken, or left for after a stop if there's no time for it.
+// Returns the plan to carry out, and its way out. If the usual plan leaves a needed machine
+// suspended, a way out takes its place. If there's no time for that, it's left until after the
+// stop, and the usual plan is only followed if it leaves one open.
 pub fn keep_open(
   lab: Lab,
   start: Snapshot,
@@ -41,14 +42,22 @@ pub fn keep_open(
   proved require every wave in usual { wave_fits(wave, start) }
   claim every wave in result.0 { wave_fits(wave, start) }
 
-  if not usual.is_empty() and find(lab, start, usual, earlier) is some(way) { return (usual, way) }
-  way = find(lab, start, [], earlier) else return (usual, orders_in(usual))
+  if left_suspended(lab, start.after(usual)).is_empty() { return (usual, orders_in(usual)) }
+  way = find(lab, start, [], earlier)
+    else find(lab, start, usual, earlier)
+    else return (usual, orders_in(usual))
+
   var taken = Schedule.new(lab, start)
   for order in shorten(lab, start, way) {
     taken.add(Step { machine: order.machine, to: place_after(order) })
   }
 
-  (if is_in_time(lab, taken.waves, time_left) { taken.waves } else { [] }, orders_in(taken.waves))
+  if is_in_time(lab, taken.waves, time_left) { return (taken.waves, orders_in(taken.waves)) }
+  if not usual.is_empty() and find(lab, start, usual, earlier) is some(later) {
+    return (usual, later)
+  }
+
+  ([], orders_in(taken.waves))
 }
 
 // Leaves out the orders that a way out can do without, such as those that only place a machine.
@@ -69,12 +78,7 @@ fn shorten(lab: Lab, start: Snapshot, take way: WayOut) -> WayOut {
 // none if that never happens.
 fn follow(lab: Lab, start: Snapshot, orders: [Order]) -> WayOut? {
   var places = copy start.places, free = copy start.free, way = List<Order>()
-  var waiting = Set<MachineId>()
-  for id, place in places {
-    is_needed = place.is_suspended and not lab.machines[id].is_spare
-    if is_needed and start.freedom[id] is not :frozen { waiting.add(id) }
-  }
-
+  var waiting = left_suspended(lab, start)
   for order in orders {
     if waiting.is_empty() { break }
     machine = order.machine
@@ -94,4 +98,10 @@ fn follow(lab: Lab, start: Snapshot, orders: [Order]) -> WayOut? {
   }
 
   if waiting.is_empty() { way } else { none }
+}
+
+// The needed machines that are suspended, apart from those that no plan may touch for now.
+fn left_suspended(lab: Lab, known: Snapshot) -> Set<MachineId> {
+  ids = triage.rescues(lab, known).flat_map(want => want.machines())
+  Set.of(ids.filter(id => known.freedom[id] is not :frozen))
 }

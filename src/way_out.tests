@@ -1,11 +1,16 @@
+import random
 import ./fixtures { lab_of, outline, snapshot_of }
 import ./report
-import ./simulation { Login, Scenario }
+import ./simulation { Login, Scenario, Simulation }
 
 fn everyone(room: Lab, at: Duration) -> List<Login> {
   room.machines
     .filter(entry => not entry.is_spare)
     .map(entry => Login { machine: entry.machine.id, at })
+}
+
+fn is_all_running(ended: Simulation) -> Bool {
+  ended.lab.machines.all(entry => ended.locate(entry.machine).1.is_running())
 }
 
 test "if logins have closed the way back, a stop goes on until every machine is running" {
@@ -17,8 +22,67 @@ test "if logins have closed the way back, a stop goes on until every machine is 
   )
 
   ended = simulation.run(room, Scenario { logins: everyone(room, 174s), stop_at: 175s })
-  expect room.machines.all(entry => ended.locate(entry.machine).1.is_running())
+  expect is_all_running(ended)
   expect not report.of(ended).text().contains("can't log in to p")
+}
+
+test "a login fails if it would leave a suspended machine with nowhere to run" {
+  room = lab_of(
+    "transfers 1; host a 15G; host b 21G; machine p 7G a -> b; machine q 6G b -> a in-use;"
+      + "machine r 7G a -> b in-use; machine s 3G b -> a; machine t 6G b -> a; machine u 6G b"
+  )
+
+  // s is suspended, and each host has 2G free. One of t and u will have to step aside for it.
+  logins = everyone(room, 111500ms)
+  ended = simulation.run(room, Scenario { logins, stop_at: 109500ms })
+  expect is_all_running(ended)
+  expect report.of(ended).lines.filter(line => line.contains("can't"))
+    == [" 1:51  a student can't log in to s", " 1:51  a student can't log in to u"]
+}
+
+test "plans that leave a machine suspended don't take turns undoing each other" {
+  room = lab_of(
+    "host a 12G transfers 2; host b 15G transfers 2; host c 18G transfers 2; host d 38G;"
+      + "machine m0 3G c; machine m1 5G d -> b; machine m2 7G b -> d; machine m3 4G c -> d;"
+      + "machine m4 4G b -> d; machine m5 6G c -> b; machine m6 4G c -> b; machine m7 6G d -> c;"
+      + "machine m8 7G a; machine m9 8G d; machine m10 8G d; machine m11 3G d -> a;"
+      + "machine m12 4G b -> c; machine m13 5G a -> c; machine m14 7G d",
+    class_in: each(386s, 1h),  // The way out only fits before the later one.
+  )
+
+  ended = simulation.run(room, Scenario { logins: everyone(room, 108s) })
+  expect is_all_running(ended) and ended.now < 10m
+}
+
+// Hosts that are full before and after, with machines of sizes that don't pack well.
+fn awkward_lab(edit rng: random.Rng) -> Lab {
+  host_count = rng.between(2, 3)
+  loop {
+    var before = List.filled(host_count, 0), after = List.filled(host_count, 0), machines = ""
+    for id in 0..rng.between(5, 9) {
+      (size, current, desired) = (rng.between(3, 8), rng.below(host_count), rng.below(host_count))
+      before[current] += size
+      after[desired] += size
+      machines.add("machine m{id} {size * 128}M h{current} -> h{desired};")
+    }
+
+    if before != after or before.has(0) { continue }
+    hosts = List.filled_by(host_count, id => "host h{id} {before[id] * 128}M transfers 2;")
+    return lab_of(hosts.join("") + machines)
+  }
+}
+
+test "without faults, logins and a stop leave every machine running" (seed: u64) {
+  set_time_limit(120s)
+  var rng = random.new(seed)
+  room = awkward_lab(edit rng)
+  for (time, entry) in simulation.run(room, Scenario {}).log {
+    if entry is not :controller(:wave_started(_)) { continue }
+    var scenario = Scenario { logins: everyone(room, time + 1s * rng.below(3)) }
+    rng.shuffle(edit scenario.logins)
+    if rng.chance(0.7) { scenario.stop_at = time + 1s * rng.below(3) }
+    expect is_all_running(simulation.run(room, scenario))
+  }
 }
 
 // y is suspended on b, and has room on a once x has gone to b. z has nothing to do with it.
