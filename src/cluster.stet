@@ -36,6 +36,13 @@ pub type Cluster {
     }
   }
 
+  // A machine that's in use stays so, wherever it goes.
+  claim every method except [install] {
+    every machine: Machine {
+      if is_in_use(old @hosts, machine) { is_in_use(@hosts, machine) }
+    }
+  }
+
   // Only a message begins a move.
   claim every method except [deliver] {
     every move: Order {
@@ -63,6 +70,13 @@ spec fn has_arrived(hosts: [Host], move: Order) -> Bool {
 
 pub spec fn has_authority(hosts: [Host], machine: Machine) -> Bool {
   any id: HostId { is_authoritative(hosts, id, machine) }
+}
+
+// The host with the authoritative copy knows that the machine is in use, so it won't suspend it.
+pub spec fn is_in_use(hosts: [Host], machine: Machine) -> Bool {
+  every id: HostId {
+    if is_authoritative(hosts, id, machine) { hosts[id].in_use.has(machine) }
+  }
 }
 
 spec fn has_no_rivals(hosts: [Host], machine: Machine) -> Bool {
@@ -100,6 +114,10 @@ pub spec fn is_from_hosts(hosts: [Host], packet: Packet) -> Bool {
 pub fn Cluster.new(lab: Lab) -> Cluster {
   // Every machine starts with an authoritative copy, where the technician said that it is.
   claim every entry in lab.machines { is_authoritative(result.hosts, entry.current, entry.machine) }
+  claim every entry in lab.machines {
+    if entry.starts_in_use { is_in_use(result.hosts, entry.machine) }
+  }
+
   claim has_memory_of(result.hosts, lab)
   claim every move: Order { not is_under_way(result.hosts, move) }
 
@@ -113,9 +131,16 @@ pub fn Cluster.new(lab: Lab) -> Cluster {
   cluster
 }
 
-fn Cluster.install(edit self, id: HostId, machine: Machine, is_in_use: Bool) {
+fn Cluster.install(edit self, id: HostId, machine: Machine, starts_in_use: Bool) {
   require every holder in @hosts { holder.phase(machine) is none }
   claim is_authoritative(@hosts, id, machine)
+  claim if starts_in_use { is_in_use(@hosts, machine) }
+  claim every other: Machine {
+    if has_authority(old @hosts, other) and is_in_use(old @hosts, other) {
+      is_in_use(@hosts, other)
+    }
+  }
+
   claim every at: HostId {
     every other: Machine {
       if is_authoritative(old @hosts, at, other) { is_authoritative(@hosts, at, other) }
@@ -123,7 +148,10 @@ fn Cluster.install(edit self, id: HostId, machine: Machine, is_in_use: Bool) {
   }
 
   spec before = @hosts
-  if not @hosts[id].install(machine, is_in_use) { panic("the current placement fits in memory") }
+  if not @hosts[id].install(machine, starts_in_use) {
+    panic("the current placement fits in memory")
+  }
+
   proof install_keeps_rules(before, @hosts, id, machine)
 }
 
@@ -178,8 +206,12 @@ pub fn Cluster.crash(edit self, id: HostId, now: Duration) {
 
 pub fn Cluster.log_in(edit self, id: HostId, machine: Machine) {
   require @hosts[id].replicas.get(machine)?.is_running() == true
+  claim is_in_use(@hosts, machine)
+  claim loses_no_machine(old @hosts, @hosts)
 
+  spec before = @hosts
   @hosts[id].log_in(machine)
+  proof login_keeps_rules(before, @hosts, id, machine)
 }
 
 fn Cluster.record_sent(edit self, sender: HostId, packets: [Packet]) {

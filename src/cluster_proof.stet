@@ -23,7 +23,9 @@ spec fn is_truthful(hosts: [Host], message: Message) -> Bool {
   if max(move.source, move.destination) >= hosts.size { return true }  // It can't be delivered.
   move.action is :move and match message.signal {
     :ready => message.to == move.source and was_reserved(hosts, move)
-    :handover(_) => is_paused(hosts, move) or hosts[move.destination].outcomes.has(move)
+    :handover(was_in_use) => (is_paused(hosts, move)
+        and was_in_use == hosts[move.source].in_use.has(move.machine))
+      or hosts[move.destination].outcomes.has(move)
     :ended(outcome) => hosts[move.peer_of(message.to)].outcomes.get(move) == outcome
     :start | :cancel => true
   }
@@ -86,6 +88,9 @@ proof fn step_keeps_rules(before: [Host], after: [Host], message: Message) {
 
   claim every machine: Machine { has_no_rivals(after, machine) }
   claim loses_no_machine(before, after)
+  claim every machine: Machine {
+    if is_in_use(before, machine) { is_in_use(after, machine) }
+  }
 
   prove is_accounted_for(before, message.to, message.order.machine)
   prove every id: HostId {
@@ -97,6 +102,7 @@ proof fn step_keeps_rules(before: [Host], after: [Host], message: Message) {
   prove every machine: Machine {
     has_no_rivals(after, machine)
       and if has_authority(before, machine) { has_authority(after, machine) }
+      and if is_in_use(before, machine) { is_in_use(after, machine) }
   } by {
     step_keeps_one_authority(before, after, message, machine)
   }
@@ -119,6 +125,7 @@ proof fn step_keeps_one_authority(
   require is_step(before, after, message), has_no_rivals(before, machine)
   claim has_no_rivals(after, machine)
   claim if has_authority(before, machine) { has_authority(after, machine) }
+  claim if is_in_use(before, machine) { is_in_use(after, machine) }
 
   move = message.order
   if is_arrival(before, after, move, machine) {
@@ -185,6 +192,21 @@ proof fn install_keeps_rules(before: [Host], after: [Host], id: HostId, machine:
     every other: Machine {
       is_authoritative(after, at, other)
         == if other == machine { at == id } else { is_authoritative(before, at, other) }
+    }
+  }
+}
+
+proof fn login_keeps_rules(before: [Host], after: [Host], id: HostId, machine: Machine) {
+  require is_consistent(before)
+  require changes_only(before, after, id), host.is_login(before[id], after[id], machine)
+  claim is_consistent(after)
+  claim every message: Message {
+    if is_truthful(before, message) { is_truthful(after, message) }
+  }
+
+  claim every at: HostId {
+    every other: Machine {
+      is_authoritative(after, at, other) == is_authoritative(before, at, other)
     }
   }
 }

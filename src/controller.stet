@@ -5,7 +5,7 @@ import ./priorities
 import ./protocol { Message, Order, Outcome, Report }
 import ./schedule { Wave, wave_time, waves_within }
 import ./snapshot { Place, Snapshot, in_use_at_start, place_after, starting_places }
-import ./transfers { Scope, is_allowed, moves_in, sets_aside, takes_slot }
+import ./transfers { Scope, is_allowed, moves_in, sets_aside, takes_slot, wave_fits }
 import ./way_out { WayOut, orders_in }
 
 // A host that hasn't been heard from for this long is left out of plans.
@@ -188,6 +188,8 @@ fn Controller.confirm(edit self, host: HostId, order: Order, outcome: Outcome) {
 // A plan that no longer works is replaced after its current wave. An order to suspend the machine
 // may already be on its way, but the host will refuse that.
 pub fn Controller.admit_login(edit self, machine: Machine) -> Bool {
+  claim result or identical(self, old self)
+
   if @in_use[machine.id] { return true }
   var in_use = copy @in_use
   in_use[machine.id] = true
@@ -343,14 +345,16 @@ fn Controller.replan(edit self, time_left: Duration) {
     :working if @open.any((_, open) => open.is_overdue and open.canceled_at is none) =>
       @plan = priorities.direct_moves(@lab, @snapshot(), time_left)
     :working => {
-      var usual = priorities.plan(@lab, @snapshot(), time_left)
-      if usual.is_empty() { usual = priorities.rescue(@lab, @snapshot(), time_left) }
-      (@plan, @way_out) = @with_way_out(usual, time_left)
+      known = @snapshot()
+      var usual = priorities.plan(@lab, known, time_left)
+      if usual.is_empty() { usual = priorities.rescue(@lab, known, time_left) }
+      (@plan, @way_out) = @with_way_out(known, usual, time_left)
     }
     :rescuing(0) | :finished => @plan = []
     :rescuing(plans_left) => {
       if has_class_begun(time_left) { @stage = :rescuing(plans_left - 1) }
-      (@plan, @way_out) = @with_way_out(priorities.rescue(@lab, @snapshot(), none), none)
+      known = @snapshot()
+      (@plan, @way_out) = @with_way_out(known, priorities.rescue(@lab, known, none), none)
     }
   }
 
@@ -360,11 +364,15 @@ fn Controller.replan(edit self, time_left: Duration) {
 
 fn Controller.with_way_out(
   self,
+  known: Snapshot,
   take usual: List<Wave>,
   time_left: Duration?,
 ) -> (List<Wave>, WayOut) {
+  proved require every wave in usual { wave_fits(wave, known) }
+  claim every wave in result.0 { wave_fits(wave, known) }
+
   if @in_use == in_use_at_start(@lab) { return (usual, orders_in(usual)) }
-  way_out.keep_open(@lab, @snapshot(), usual, @way_out, time_left)
+  way_out.keep_open(@lab, known, usual, @way_out, time_left)
 }
 
 fn Controller.start_wave(edit self, wave: Wave, now: Duration) {

@@ -67,6 +67,7 @@ fn Host.has_room_for(self, machine: Machine) -> Bool {
 // Gives the host a machine that it has from the start. Returns false if it can't take it.
 pub fn Host.install(edit self, machine: Machine, is_in_use: Bool) -> Bool {
   claim if result { is_installed(old self, self, machine) }
+  claim if result and is_in_use { @in_use.has(machine) }
 
   if not @add_replica(machine, :settled) { return false }
   if is_in_use { @in_use.add(machine) }
@@ -81,6 +82,9 @@ pub spec fn is_installed(before: Host, after: Host, machine: Machine) -> Bool {
     and every other: Machine {
       other == machine or after.phase(other) == before.phase(other)
     }
+    and every other: Machine {
+      other == machine or after.in_use.has(other) == before.in_use.has(other)
+    }
 }
 
 fn Host.add_replica(edit self, machine: Machine, phase: Phase) -> Bool {
@@ -93,8 +97,20 @@ fn Host.add_replica(edit self, machine: Machine, phase: Phase) -> Bool {
 // has already said whether it's in use.
 pub fn Host.log_in(edit self, machine: Machine) {
   require @replicas.get(machine)?.is_running() == true
+  claim is_login(old self, self, machine)
 
   @in_use.add(machine)
+}
+
+pub spec fn is_login(before: Host, after: Host, machine: Machine) -> Bool {
+  before.phase(machine) is some(:settled | :sending(_, _))
+    and after.id == before.id
+    and after.memory == before.memory
+    and identical(after.replicas, before.replicas)
+    and identical(after.outcomes, before.outcomes)
+    and every other: Machine {
+      after.in_use.has(other) == (other == machine or before.in_use.has(other))
+    }
 }
 
 // Every way in which a signal may change a host. The proofs about a cluster build on this.
@@ -126,7 +142,12 @@ pub spec fn is_legal_step(before: Host, after: Host, order: Order, signal: Signa
     }
   }
 
+  arrives_in_use = signal == :handover(true) and was == :receiving(order) and now == :settled
   is_legal
+    and every other: Machine {
+      after.in_use.has(other)
+        == (before.in_use.has(other) or (other == order.machine and arrives_in_use))
+    }
     and after.id == before.id
     and after.memory == before.memory
     and every other: Machine {
@@ -246,7 +267,8 @@ pub spec fn Host.vouches_for(self, packet: Packet) -> Bool {
       }
     :to_host(Message { to, order, signal }) => to == order.peer_of(@id) and match signal {
       :ready => @phase(order.machine) == :receiving(order)
-      :handover(_) => @phase(order.machine) == :handed_over(order)
+      :handover(is_in_use) =>
+        @phase(order.machine) == :handed_over(order) and is_in_use == @in_use.has(order.machine)
       :ended(outcome) =>
         order.action is :move and order.involves(@id) and @outcomes.get(order) == outcome
       :start | :cancel => false

@@ -57,6 +57,17 @@ pub type Simulation {
   // At every moment, each machine has an authoritative copy. Cluster's claims say it has only one.
   claim every entry in @lab.machines { cluster.has_authority(@cluster.hosts, entry.machine) }
 
+  // A machine is in use if the file marks it, and from the moment that a login to it succeeds.
+  claim every entry in @lab.machines {
+    if entry.starts_in_use { cluster.is_in_use(@cluster.hosts, entry.machine) }
+  }
+
+  claim every line in @log {
+    if line.1 is :incident(:login(id)) {
+      id < @lab.machines.size and cluster.is_in_use(@cluster.hosts, @lab.machines[id].machine)
+    }
+  }
+
   // No host holds more than the memory that the technician gave for it.
   claim cluster.has_memory_of(@cluster.hosts, @lab)
   claim every id, entry in @lab.hosts {
@@ -84,6 +95,19 @@ pub proof fn moves_are_within_limits(simulation: Simulation, moves: [Order], sco
   claim is_allowed(simulation.lab, scope, moves.size)
 
   controller.doubts_are_within_limits(simulation.controller, moves, scope)
+}
+
+// At every moment, a machine that the file marks, or that a student has logged in to, isn't
+// suspended.
+pub proof fn in_use_is_never_suspended(simulation: Simulation, id: MachineId, owner: HostId) {
+  require id < simulation.lab.machines.size
+
+  spec entry = simulation.lab.machines[id]
+
+  require entry.starts_in_use or any line in simulation.log { line.1 == :incident(:login(id)) }
+  require cluster.is_authoritative(simulation.cluster.hosts, owner, entry.machine)
+
+  claim not simulation.cluster.hosts[owner].replicas[entry.machine].is_suspended
 }
 
 pub fn run(lab: Lab, scenario: Scenario) -> Simulation {
@@ -176,6 +200,12 @@ fn Simulation.undergo(edit self, incident: Incident) {
     }
   }
 
+  // A login that's tried gets exactly one line.
+  claim if incident is :login(id) {
+    @log == old @log + [(@now, :incident(incident))]
+      or @log == old @log + [(@now, :failed_login(id))]
+  }
+
   match incident {
     :crash(id) => {
       @outages[id] += 1
@@ -208,6 +238,8 @@ fn Simulation.undergo(edit self, incident: Incident) {
 
 // Returns whether the student got in.
 fn Simulation.log_in(edit self, machine: Machine) -> Bool {
+  claim if result { cluster.is_in_use(@cluster.hosts, machine) } else { identical(self, old self) }
+
   (owner, replica) = @locate(machine)
   if not @is_up(owner) or not replica.is_running() { return false }
   if not @controller.admit_login(machine) { return false }
