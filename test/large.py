@@ -40,3 +40,9 @@ assert 0 < run("1h", "--stop-at", "20m") < 2000
 
 # A stop gets every machine running, though a host is down for the first five minutes of it.
 assert 0 < run("20m", "--stop-at", "1m", "--crash", "h3@55s+5m", "--lose", "30") < 2000
+
+# A student tries every machine in the first ten minutes, which spoils one plan after another.
+names = [f"m{row}_{host}" for row in range(len(SIZES)) for host in range(HOSTS)]
+logins = [f"--login={name}@{at * 7 % 600}s" for at, name in enumerate(names)]
+assert run("1h", *logins) > 1900
+assert 0 < run("1h", "--stop-at", "5m", *logins) < 2000
