@@ -207,7 +207,7 @@ pub fn Controller.admit_login(edit self, machine: Machine) -> Bool {
 // Whether the rest of the plan stands, with these machines in use.
 fn Controller.can_carry_on(self, in_use: [Bool]) -> Bool {
   not @needs_plan
-    and not @open.any((order, _) => is_refused(order, in_use))
+    and not @open.any((order, open) => open.is_expected() and is_refused(order, in_use))
     and @plan.all(wave => not wave.any(order => is_refused(order, in_use)))
 }
 

@@ -371,3 +371,12 @@ test "while an order is overdue, a team still comes first, unless it can't be re
   controller.start_wave([Order { wave: 1, action: :move, machine, source: 2, destination: 3 }], 0s)
   expect outline(room, [controller.starts(70s)]) == expected
 }
+
+test "a login only spoils a plan that's counting on its machine's suspension" {
+  (now, is_spoiled) = each((1s, true), (2m, false))  // By two minutes the order is overdue.
+  var controller = Controller.new(lab_of(swap))
+  suspension = controller.starts(0s)[0]
+  _ = controller.starts(now)
+  expect controller.admit_login(suspension.machine)
+  expect controller.needs_plan == is_spoiled
+}
