@@ -99,14 +99,15 @@ pub proof fn moves_are_within_limits(simulation: Simulation, moves: [Order], sco
 
 // At every moment, a machine that the file marks, or that a student has logged in to, isn't
 // suspended.
-pub proof fn in_use_is_never_suspended(simulation: Simulation, id: MachineId, owner: HostId) {
-  require id < simulation.lab.machines.size
-
-  spec entry = simulation.lab.machines[id]
-
+pub proof fn in_use_is_never_suspended(
+  simulation: Simulation,
+  id: MachineId,
+  entry: MachineEntry,
+  owner: HostId,
+) {
+  require simulation.lab.machines.get(id) == entry
   require entry.starts_in_use or any line in simulation.log { line.1 == :incident(:login(id)) }
   require cluster.is_authoritative(simulation.cluster.hosts, owner, entry.machine)
-
   claim not simulation.cluster.hosts[owner].replicas[entry.machine].is_suspended
 }
 
