@@ -66,24 +66,37 @@ Otherwise it aims, in this order, to:
 For the first two, a spare machine may be left parked or suspended through class. After a stop,
 nothing is moved for a team, and a spare machine is only got running if a host has room for it.
 
+## Students who log in early
+    tmp/main examples/networks.lab --login chitra@0s --login farhan@30s
+
+`--login MACHINE@TIME` has a student try to log in to a machine that isn't spare. If that succeeds,
+the machine is in use for the rest of the run, and later lines show it so. Moves carry on, and so
+does the plan, unless it would suspend that machine. Then there's a new one after the current wave.
+
+A login comes last in its instant, and is ignored if the run has ended. It fails, and changes
+nothing, if the machine is suspended, is paused at a handover, or is on a host that's down. Rarely,
+it also fails because the only known way to get a suspended machine running would suspend this one.
+
 ## Where things are
 - **The nodes' rules:** src/protocol.stet (start here), host.stet and controller.stet.
 - **Planning:** planner.stet, with targets.stet (where to end up), detours.stet (temporary stops)
   and schedule.stet (waves), from a snapshot.stet.
 - **Teams and spare machines:** priorities.stet chooses each plan. triage.stet grants wants.stet in
   order, with evictions.stet (making room) and spares.stet (using what's left).
+- **Logins:** way_out.stet keeps them from leaving a machine suspended with nowhere to run.
 - **The simulation:** simulation.stet, network.stet and cluster.stet.
 - **The claims** are beside the code. transfers.stet has the terms for the limits, and
   cluster_proof.stet and simulation_proof.stet say why the rules that span nodes hold.
 
 ## What's proved
-These hold after every message and crash, whatever the controller orders, and however messages are
-lost, repeated or reordered:
+These hold after every message, crash and login, whatever the controller orders, and however
+messages are lost, repeated or reordered:
 - No host holds more than the memory that the lab gives it.
 - Every machine has exactly one authoritative copy, and no other copy of it runs. So it's safe to
   stop at any moment.
-- A machine that's in use is never suspended. It is paused while it's handed over, and nothing is
-  proved about how long that lasts.
+- A machine that the file marks as in use, or that a student has logged in to, is never suspended
+  from then on, wherever it's moved. It is paused while it's handed over, and nothing is proved about
+  how long that lasts.
 - While a host is sending a machine, the destination holds memory for it, unless it has already
   ended the move. Each keeps its copy, and the memory that it takes, until it knows the outcome.
   A suspended machine takes none on the host that it's leaving.
@@ -126,6 +139,10 @@ How plans treat teams and spare machines is only tested too. That includes the o
 that only spare machines are left suspended when there are no faults, and that the first team is
 ready if suspending spare machines gives room for all its moves and there's time for them in turn.
 
+For logins, these are only tested: when one succeeds, that each has exactly one line, that a plan
+which still works is unchanged, and that they leave no needed machine suspended if there are no
+faults.
+
 The planner doesn't search every order. It can miss a way to place machines that are in use, and
 when time is short it may place fewer than it could. In a large, full lab with time for only a few
 waves, it places almost none.
@@ -134,6 +151,10 @@ It can also miss a way to make a team ready. When time is very short, a plan for
 idle machines at its start and moves the largest first. So if it's stopped halfway, or slowed by
 heavy loss, far fewer than half of its teams may be ready.
 
+When time is short, a new plan can do worse than the one it replaces, whether a crash or a login
+caused it. Among 400 teams, one late login has cost as many as 68.
+
 2,000 machines on 40 hosts take under a second, and 20,000 on 200 about five. Every simulated second
 is played out, including those spent waiting for a dead host until class. 400 teams among 2,000
 machines take one to four seconds, or up to half a minute if faults cause a new plan at every wave.
+A login to each of 2,000 machines adds about a second. With 20,000, the new plans take 100 seconds.
