@@ -92,8 +92,8 @@ it also fails because the only known way to get a suspended machine running woul
 These hold after every message, crash and login, whatever the controller orders, and however
 messages are lost, repeated or reordered:
 - No host holds more than the memory that the lab gives it.
-- Every machine has exactly one authoritative copy, and no other copy of it runs. So it's safe to
-  stop at any moment.
+- Every machine has exactly one authoritative copy, and no other copy of it runs. So a stop never
+  loses or duplicates a machine. It isn't proved that a stop leaves every machine running.
 - A machine that the file marks as in use, or that a student has logged in to, is never suspended
   from then on, wherever it's moved. It is paused while it's handed over, and nothing is proved about
   how long that lasts.
@@ -112,21 +112,24 @@ Of the controller alone:
   waiting gets the machines running, are only tested.
 
 And of the report:
-- It has a line for each machine that, at the end, isn't running on its desired host, or whose
-  desired host is down. It also has one for each that was in that state when class began.
-- It has a line for each team, which calls it ready exactly when it has no such machine.
-- Unless it's asked for `--help`, a run that exits with 0 or 1 has printed the whole report, and it
-  exits with 0 exactly when every such machine is spare.
+- It has a line for each machine that wasn't placed. A machine is placed if it's running on its
+  desired host, with that host up, both when class begins and at the end of the run.
+- It has a line for each team, and only calls one ready if all its machines were placed.
+- Unless it's asked for `--help`, a run that exits with 0 or 1 has printed the whole report. It only
+  exits with 0 if every machine that isn't spare was placed.
 
 Where the proofs stop:
 - They begin with the lab as it was read. Reading the file and the options is only tested.
 - They assume that a crash keeps a host's disk. That the network doesn't invent a message from one
   host to another is checked at each delivery.
 - They go by the simulation's record of which hosts are down, and of when class begins. That those
-  happen at the times that were asked for is only tested. So is the fact that a run which ends
-  before class has played out every crash and restart that was due by then.
+  happen at the times that were asked for is only tested.
 - They cover the name on a machine's line, and the name and verdict on a team's. The rest of the
   report's text, its order, and that it has no other lines about machines or teams, are only tested.
+- They don't rule out a report that's too gloomy. It's only tested that a machine which was in place
+  for class isn't counted as late.
+- They judge a run that ends before class by its last moment, even if a host has only just
+  restarted. It's only tested that every crash and restart that's due before class is played out.
 - None of them says that anything happens. A controller that gave no orders would pass them.
 
 ## What's only tested
