@@ -85,3 +85,90 @@ README.md or NOTES.md allows each of these, but they could hurt a user.
   2,000 machines on 40 hosts, no teams and 10 minutes, 1,272 are placed. With `--crash h3@1m`, 577 are.
 - **The ticket's "a plan that still works" only covers the plan in hand.** In a run that would print
   `new plan` anyway, a login can change the later waves, though none would have suspended its machine.
+
+## 2027-01-08, second look: runs with no stop (db8342f)
+
+The last review's bugs all follow a stop, so this one tried runs without a stop or a login. It drew
+about 500,000 labs of 2 to 9 hosts, with short deadlines, overbooked hosts, teams, spare machines,
+crashes, loss and delay. It checked the aims and the report's reasons, and compared runs that differ
+in one thing: the teams, the deadline or a crash. Also tried 2,000 machines on 4 to 400 hosts, and on
+40 with heavy loss or delay (13 s at most), Indian scripts in names, and odd line endings. Nothing
+panicked or hung, and with no faults no needed machine was left suspended.
+
+In each lab a `;` stands for a new line, and the file begins with `speed 100M`.
+
+### Bugs
+
+**5. After a crash, a needed machine stays suspended through class, though a host was empty.**
+
+    class-in 30m; host a 4G; host b 1G; host c 5G; host d 4G; host e 4G
+    machine p 1G e -> a; machine q 1G c -> a; machine r 4G d -> c
+    machine s 4G c -> d; machine t 4G a -> e
+
+- Options: `--crash c@1m`.
+- Right: r ends up running, which NOTES.md puts first among a plan's aims. At the new plan, at 1:12,
+  a is empty and r fits there. Adding `team red t`, or `--stop-at 70s`, gives `park r (4G) d -> a`.
+- Seen: it moves p to a instead, though p was running on b, and does nothing more for 28 minutes.
+  It ends with `r (4G) is suspended on d: c is down`.
+- Of 56,000 drawn crashes soon after a suspension, 149 left a needed machine suspended though the
+  working hosts could hold them all. In at least 3 of those, one move would have done.
+
+**6. A lab without teams is told that time ran short, when there's time and room for every machine.**
+
+    class-in 2m; host a 4G; host b 4G; host c 4G; host d 4G
+    machine p 4G a -> b; machine q 4G b -> c; machine r 4G c -> d; machine s 4G d -> a
+
+- Options: none. This is the spec's circular wait, with no machine in use.
+- Right: all 4 are placed. With `team all p q r s` added, the program does that by 1:26. README.md
+  says that while there's time and room for every machine, teams don't change the plan.
+- Seen: 1 of 4 is placed, and the other three get `time ran short`.
+- README.md allows that it "may place fewer than it could" when time is short, but here it needn't be
+  close. The same ring with 20 hosts and 10 minutes places 12, and as one team all 20 by 1:27. In ten
+  shuffled labs of 100 machines on 20 full hosts, with 10 minutes, it placed 67 to 86. As one team,
+  each lab had all 100 placed in under 7 minutes.
+
+**7. Adding a less important team costs a more important one its place.**
+
+    class-in 4m; host a 10G; host b 10G; host c 10G; host d 10G; host e 18G
+    machine p 8G a -> c; machine q 8G b -> a in-use; machine r 8G c -> e in-use; machine s 8G e -> b
+    team red s; team blue p; team green q
+
+- Options: none.
+- Right: red and blue are ready, since "one team outranks all later ones together" (NOTES.md).
+  Without green's line, the program has both ready by 2:47. So it's a way that the planner can find.
+- Seen: red and green are ready, and `Team blue isn't ready`. It can happen to the first team too.
+- 21 of about 50,000 drawn labs with no faults lost a team to a later one.
+
+**8. A crash after the controller has finished makes the report blame time, however much is left.**
+
+    class-in 30m; host a 2G; host b 2G; host c 3G
+    machine x 1G a -> c; machine y 2G b -> a; machine z 3G c -> a
+
+- Options: `--crash c@90s`.
+- Right: y's reason doesn't blame time, since more time wouldn't place it. Without the crash it's
+  `a is overbooked by 3G`, and neither run makes a move.
+- Seen: the run ends at 1:30 with `y (2G) is running on b: time ran short before it was placed on a`.
+  It says the same with `class-in 10h`. README.md's `otherwise` covers this to the letter, but a test
+  is called "time is never blamed when there's plenty, whichever hosts die".
+
+### For the owner to decide
+
+README.md or NOTES.md allows each of these, but they could hurt a user.
+
+- **A spare machine can take the place of a needed one that's in no team.** With `class-in 30m;
+  host a 4G; host b 2G; machine s 2G a -> b spare; machine x 2G a -> b`, s is placed, x isn't, and
+  it exits with 1. With the two machines' lines swapped, x is placed and it exits with 0.
+- **In a full lab with overbooked hosts, it can give up on most machines, even idle ones with time to
+  spare.** Take `class-in 30m; host a 3G; host b 3G; host c 3G; machine p 1G a -> c;
+  machine q 1G b -> c; machine r 1G c -> b; machine s 2G a -> b; machine t 2G b -> a;
+  machine u 2G c -> b`. It places 1 of 6, or 4 if each machine is a team. With 500 idle machines sent
+  to random hosts and ten hours, one lab had 57 placed, or 397 if each was a team.
+- **A short outage can lose a team for good.** Take `class-in 30m; host a 9G; host b 3G; host c 6G;
+  machine p 3G a -> c; machine q 6G a -> b; machine r 1G b -> c; machine s 2G c -> b;
+  machine t 4G c -> a; team red s; team blue t`. Both teams are ready with no faults. With
+  `--crash a@8s+29s` it gives up on blue at 0:39, with every host up and every machine idle.
+- **With `transfers 1`, a host that dies at a handover stops every move in the lab.** With
+  `class-in 30m; transfers 1; host a 4G; host b 4G; host c 4G; host d 4G; machine x 4G a -> b;
+  machine y 2G c -> d` and `--crash b@42s`, y never moves, though x's copying is over.
+- **Moves of spare machines can go on far into class.** In a 2,000-machine lab with 400 teams and an
+  hour until class, they ended 26 minutes after it began.
