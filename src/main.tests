@@ -775,3 +775,77 @@ test "refuses a bad login, and says what's wrong with it" with scenarios {
       == CommandResult { exit_code: 2, stderr: "reshuffle: --login {value}: {message}\n" }
   })
 }
+
+test "a stop makes a move of the stopped plan, if that's the way to resume a machine"
+    with scenarios {
+  input = """
+    class-in 30m
+    speed 100M
+    host a 8G
+    host b 8G
+    host c 8G
+    machine p 4G a -> b in-use
+    machine q 4G a -> b in-use
+    machine r 6G b -> a in-use
+    machine s 2G b -> a in-use
+    machine t 3G c
+    machine u 4G c
+    machine v 1G c in-use
+    """
+
+  stdout = """
+     0:00  wave 1
+             suspend u (4G) on c
+             suspend t (3G) on c
+     0:01  wave 2
+             park r (6G, in use) b -> c
+     1:05  wave 3
+             move p (4G, in use) a -> b
+     1:47  wave 4
+             move s (2G, in use) b -> a
+     2:10  wave 5
+             move q (4G, in use) a -> b
+     2:53  wave 6
+             move r (6G, in use) c -> a
+     3:00  the technician stops the plan
+     3:01  aborted: move r (6G, in use) c -> a
+     3:02  new plan
+     3:02  wave 7
+             move r (6G, in use) c -> a
+     4:05  wave 8
+             resume u (4G) on c
+             resume t (3G) on c
+
+    Placed 7 of 7 machines before class. Ended at 4:06, with 0 of 1,517 messages lost.
+
+    """
+
+  check_success(input, "--stop-at 3m", stdout)
+}
+
+const tangle = """
+  class-in 30m
+  speed 100M
+  host a 8G
+  host b 8G
+  host c 8G
+  host d 8G
+  machine m0 6G a -> c in-use
+  machine m1 1G a -> d in-use
+  machine m2 1G a in-use
+  machine m3 5G b -> d in-use
+  machine m4 2G b -> d
+  machine m5 1G b -> c
+  machine m6 4G c -> a
+  machine m7 3G c -> a in-use
+  machine m8 1G c
+  machine m9 4G d -> b in-use
+  machine m10 4G d -> b in-use
+  """
+
+test "after a stop, plans don't take turns undoing each other" with scenarios {
+  with_tool(() => {
+    stdout = run_command("- --stop-at 135s", input: tangle).stdout
+    expect stdout.count("new plan") == 1 and not stdout.contains("is suspended")
+  })
+}
