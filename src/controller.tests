@@ -1,5 +1,5 @@
 import random
-import ./fixtures { lab_of, outline, random_lab }
+import ./fixtures { lab_of, outline, packed_lab, random_lab }
 
 const chain = "host a 1G; host b 1G; host c 1G; machine x 1G a -> b; machine y 1G b -> c"
 const swap = "host a 1G; host b 1G; machine x 1G a -> b; machine y 1G b -> a"
@@ -379,4 +379,47 @@ test "a login only spoils a plan that's counting on its machine's suspension" {
   _ = controller.starts(now)
   expect controller.admit_login(suspension.machine)
   expect controller.needs_plan == is_spoiled
+}
+
+// Starts the next wave, and has the hosts confirm that it ended this way.
+fn Controller.play_wave(edit self, now: Duration, outcome: Outcome = :done) -> Wave {
+  wave = @starts(now)
+  for order in wave { @hear(order.hosts(), order, outcome) }
+  wave
+}
+
+// Controllers that have just been stopped, one for each wave of a run without faults.
+fn stopped_in_each_wave(room: Lab) -> List<Controller> {
+  var running = Controller.new(room), stopped = List<Controller>()
+  while not running.play_wave(0s).is_empty() {
+    var controller = copy running
+    controller.stop(0s)
+    stopped.push(controller)
+  }
+
+  stopped
+}
+
+test "whenever a full lab is stopped, one plan gets every machine running" (seed: u64) {
+  set_time_limit(120s)
+  var rng = random.new(seed)
+  var stopped = stopped_in_each_wave(packed_lab(edit rng, in_use_share: 0.7))
+  for edit controller in stopped {
+    while not controller.play_wave(0s).is_empty() and not controller.plan.is_empty() {}
+    expect controller.places.all(place => not place.is_suspended)
+  }
+}
+
+test "each plan after a stop gets a machine running, even if a host is dead" (seed: u64) {
+  set_time_limit(120s)
+  var rng = random.new(seed)
+  room = packed_lab(edit rng, in_use_share: 0.7)
+  for controller in stopped_in_each_wave(room) {
+    var known = controller.snapshot()
+    known.leave_out(rng.below(room.hosts.size))
+    waves = priorities.rescue(room, known, none)
+    expect waves.is_empty()
+      or known.after(waves).places.count(place => place.is_suspended)
+        < known.places.count(place => place.is_suspended)
+  }
 }
