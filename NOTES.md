@@ -22,8 +22,8 @@
    late, for a while before class.
 8. Every run ends, however many hosts are dead and however many messages are lost.
 9. A team is called ready exactly when every one of its machines was placed before class.
-10. With no crash and a good network, only a spare machine is ever left suspended, even after a
-    stop.
+10. With no crash and a good network, only a spare machine is ever left suspended, whenever the
+    plan is stopped.
 11. Every login that's due before the run ends has exactly one line in the log.
 
 ## Other rules
@@ -47,9 +47,9 @@
 - The controller replans when an order is aborted or overdue, a host falls silent or comes back, the
   rest of the plan no longer fits before class, or it would suspend a machine that's now in use.
 - If a login overtakes an order to suspend that machine, the login succeeds and the order is aborted.
-- Once a login has put a machine in use, a plan that leaves a needed machine suspended gives way to
-  any that's known to get it running. After a stop, that may mean making some of the stopped plan's
-  moves, but only those that it takes.
+- A plan that leaves a needed machine suspended gives way to any that's known to get it running.
+  After a stop, that may mean making some of the stopped plan's moves, but only those that it takes.
+- After a stop, no plan is made that gets no machine running.
 - Before a stop, it waits until class for a silent host, unless every machine is placed and every
   order confirmed.
 - Parking is preferred to suspending. Neither is used while anything else can move, unless the plan

@@ -6,7 +6,7 @@ import ./protocol { Message, Order, Outcome, Report }
 import ./schedule { Wave, wave_time, waves_within }
 import ./snapshot { Place, Snapshot, in_use_at_start, place_after, starting_places }
 import ./transfers { Scope, is_allowed, moves_in, sets_aside, takes_slot, wave_fits }
-import ./way_out { WayOut, orders_in }
+import ./way_out { WayOut }
 
 // A host that hasn't been heard from for this long is left out of plans.
 pub const silence_limit = 10s
@@ -59,7 +59,7 @@ pub type Controller {
   stage: Stage = :working,
   plan: List<Wave> = [],  // The waves that haven't started.
   needs_plan: Bool = true,
-  way_out: WayOut = [],  // The last that was known. It's only needed once a student has logged in.
+  way_out: WayOut = [],  // The last that was known.
   next_wave: Size = 1,
   overdue_at: Duration = 0s,  // For the latest wave.
   events: List<Event> = [],
@@ -348,31 +348,19 @@ fn Controller.replan(edit self, time_left: Duration) {
       known = @snapshot()
       var usual = priorities.plan(@lab, known, time_left)
       if usual.is_empty() { usual = priorities.rescue(@lab, known, time_left) }
-      (@plan, @way_out) = @with_way_out(known, usual, time_left)
+      (@plan, @way_out) = way_out.keep_open(@lab, known, usual, @way_out, time_left)
     }
     :rescuing(0) | :finished => @plan = []
     :rescuing(plans_left) => {
       if has_class_begun(time_left) { @stage = :rescuing(plans_left - 1) }
       known = @snapshot()
-      (@plan, @way_out) = @with_way_out(known, priorities.rescue(@lab, known, none), none)
+      usual = priorities.rescue(@lab, known, none)
+      (@plan, @way_out) = way_out.keep_open(@lab, known, usual, @way_out, none)
     }
   }
 
   @needs_plan = false
   if @next_wave > 1 and not @plan.is_empty() { @events.push(:replanned) }
-}
-
-fn Controller.with_way_out(
-  self,
-  known: Snapshot,
-  take usual: List<Wave>,
-  time_left: Duration?,
-) -> (List<Wave>, WayOut) {
-  proved require every wave in usual { wave_fits(wave, known) }
-  claim every wave in result.0 { wave_fits(wave, known) }
-
-  if @in_use == in_use_at_start(@lab) { return (usual, orders_in(usual)) }
-  way_out.keep_open(@lab, known, usual, @way_out, time_left)
 }
 
 fn Controller.start_wave(edit self, wave: Wave, now: Duration) {

@@ -70,7 +70,8 @@ fn movers_by_size(lab: Lab, start: Snapshot) -> List<Machine> {
   movers.map(entry => entry.machine).sorted_by(machine => machine.size)
 }
 
-// A plan whose only aim is to get the suspended machines running.
+// A plan whose only aim is to get the suspended machines running. It has no waves unless it gets
+// one running, so one such plan never just undoes another.
 pub fn rescue(take lab: Lab, take start: Snapshot, time_left: Duration?) -> List<Wave> {
   claim every wave in result { wave_fits(wave, old start) }
 
@@ -78,7 +79,8 @@ pub fn rescue(take lab: Lab, take start: Snapshot, time_left: Duration?) -> List
     if target is some(host) { lab.machines[id].desired = host } else { start.freedom[id] = :frozen }
   }
 
-  plan(lab, start, time_left)
+  waves = plan(lab, start, time_left)
+  if start.after(waves).suspended_count() < start.suspended_count() { waves } else { [] }
 }
 
 // Suspends `aside`, and then takes every machine to its target, favoring those that are early in

@@ -1,8 +1,8 @@
-// Keeps logins from leaving a needed machine suspended with nowhere to run.
+// Keeps a needed machine from being left suspended with nowhere to run.
 //
-// The usual rescue counts on going back toward the placement that the lab began with. A login can
-// close that way, since a machine that was suspended to get where it is can't be suspended again.
-// So the controller remembers one way that's known to work.
+// The usual rescue goes back toward the placement that the lab began with. It can miss the way
+// there, and a login can close it, since a machine that was suspended to get where it is can't be
+// suspended again. So the controller remembers one way that's known to work.
 import ./lab { Lab, MachineId }
 import ./planner
 import ./priorities
