@@ -849,3 +849,50 @@ test "after a stop, plans don't take turns undoing each other" with scenarios {
     expect stdout.count("new plan") == 1 and not stdout.contains("is suspended")
   })
 }
+
+test "after a stop, the run ends as soon as every machine is running" with scenarios {
+  input = """
+    class-in 30m
+    speed 100M
+    host a 8G
+    host b 8G transfers 2
+    machine p 3G a -> b in-use
+    machine q 4G a -> b in-use
+    machine r 1G a
+    machine s 6G b -> a
+    machine t 1G b -> a
+    machine u 1G b
+    team red t u
+    """
+
+  stdout = """
+     0:00  wave 1
+             suspend s (6G) on b
+     0:01  wave 2
+             move q (4G, in use) a -> b
+     0:44  wave 3
+             move t (1G) b -> a
+     0:57  wave 4
+             move p (3G, in use) a -> b
+     1:14  the technician stops the plan
+     1:15  aborted: move p (3G, in use) a -> b
+     1:16  new plan
+     1:16  wave 5
+             park r (1G) a -> b
+     1:29  wave 6
+             park q (4G, in use) b -> a
+     2:12  wave 7
+             resume s (6G) on b
+
+    Placed 2 of 6 machines before class. Ended at 2:13, with 0 of 700 messages lost.
+    Team red is ready.
+    Not placed:
+      p (3G, in use) is running on a: the plan was stopped before it was placed on b
+      q (4G, in use) is running on a: the plan was stopped before it was placed on b
+      r (1G) is running on b: the plan was stopped before it was placed on a
+      s (6G) is running on b: the plan was stopped before it was placed on a
+
+    """
+
+  check_shortfall(input, "--stop-at 74s", stdout)
+}
