@@ -1,5 +1,5 @@
 import random
-import ./fixtures { lab_of, outline, packed_lab, random_lab }
+import ./fixtures { lab_of, outline, packed_lab, random_lab, random_lab_with_teams }
 
 const chain = "host a 1G; host b 1G; host c 1G; machine x 1G a -> b; machine y 1G b -> c"
 const swap = "host a 1G; host b 1G; machine x 1G a -> b; machine y 1G b -> a"
@@ -381,10 +381,10 @@ test "a login only spoils a plan that's counting on its machine's suspension" {
   expect controller.needs_plan == is_spoiled
 }
 
-// Starts the next wave, and has the hosts confirm that it ended this way.
-fn Controller.play_wave(edit self, now: Duration, outcome: Outcome = :done) -> Wave {
+// Starts the next wave, and has the hosts confirm it.
+fn Controller.play_wave(edit self, now: Duration) -> Wave {
   wave = @starts(now)
-  for order in wave { @hear(order.hosts(), order, outcome) }
+  for order in wave { @hear(order.hosts(), order, :done) }
   wave
 }
 
@@ -421,5 +421,19 @@ test "each plan after a stop gets a machine running, even if a host is dead" (se
     expect waves.is_empty()
       or known.after(waves).places.count(place => place.is_suspended)
         < known.places.count(place => place.is_suspended)
+  }
+}
+
+test "after a stop, no wave starts once every machine is running" (seed: u64) {
+  set_time_limit(120s)
+  var rng = random.new(seed)
+  rooms = [packed_lab(edit rng, in_use_share: 0.3), random_lab_with_teams(edit rng)]
+  var stopped = rooms.flat_map(room => stopped_in_each_wave(room))
+  for edit controller in stopped {
+    while controller.places.any(place => place.is_suspended) and not controller.is_finished() {
+      _ = controller.play_wave(0s)
+    }
+
+    expect controller.starts(0s).is_empty() and controller.is_finished()
   }
 }
