@@ -25,6 +25,7 @@
 10. With no crash and a good network, only a spare machine is ever left suspended, whenever the
     plan is stopped.
 11. Every login that's due before the run ends has exactly one line in the log.
+12. After a stop with no faults, no wave starts once every machine is running.
 
 ## Other rules
 - A suspended machine takes no memory on the host that it's leaving. It travels from that host's

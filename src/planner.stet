@@ -1,7 +1,9 @@
 // Orders the moves that take a lab from a snapshot toward its desired placement.
 import ./detours { Detour }
 import ./lab { HostId, Lab, Machine, MachineEntry }
-import ./schedule { Schedule, Step, Wave, has_time_to_move, is_in_time, run_on, waves_within }
+import ./schedule {
+  Schedule, Step, Wave, has_time_to_move, is_in_time, run_on, until_running, waves_within,
+}
 import ./snapshot { Place, Snapshot }
 import ./targets { Targets }
 import ./transfers { wave_fits }
@@ -79,8 +81,7 @@ pub fn rescue(take lab: Lab, take start: Snapshot, time_left: Duration?) -> List
     if target is some(host) { lab.machines[id].desired = host } else { start.freedom[id] = :frozen }
   }
 
-  waves = plan(lab, start, time_left)
-  if start.after(waves).suspended_count() < start.suspended_count() { waves } else { [] }
+  until_running(start, plan(lab, start, time_left))
 }
 
 // Suspends `aside`, and then takes every machine to its target, favoring those that are early in

@@ -2,7 +2,7 @@
 // memory that another one frees.
 import ./lab { HostId, Lab, Machine, Megabytes, copy_time }
 import ./protocol { Action, Order, tick_interval }
-import ./snapshot { Freedom, Place, Snapshot }
+import ./snapshot { Freedom, Place, Snapshot, place_after }
 import ./transfers { wave_fits }
 
 pub type Wave = List<Order>
@@ -43,6 +43,20 @@ pub fn waves_within(lab: Lab, waves: [Wave], time: Duration) -> Size {
   }
 
   waves.size
+}
+
+// Cuts a plan short as soon as every machine is running that would be at its end.
+pub fn until_running(start: Snapshot, waves: [Wave]) -> List<Wave> {
+  claim every wave in result { waves.has(wave) }
+
+  outcome = start.after(waves).places
+  var places = copy start.places, count = 0
+  while any id in 0..places.size { places[id].is_suspended and not outcome[id].is_suspended } {
+    for order in waves[count] { places[order.machine.id] = place_after(order) }
+    count += 1
+  }
+
+  waves[..count]
 }
 
 // Changes a machine's place, by moving, suspending or resuming it.

@@ -48,8 +48,6 @@ pub fn in_use_at_start(lab: Lab) -> List<Bool> { lab.machines.map(entry => entry
 
 pub fn Snapshot.is_in_use(self, machine: Machine) -> Bool { @in_use[machine.id] }
 
-pub fn Snapshot.suspended_count(self) -> Int { @places.count(place => place.is_suspended) }
-
 // What will be known once these waves are done.
 pub fn Snapshot.after(self, waves: [List<Order>]) -> Snapshot {
   var places = copy @places, free = copy @free

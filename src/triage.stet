@@ -4,7 +4,7 @@ import ./evictions
 import ./lab { Lab, Machine }
 import ./planner { Pace }
 import ./protocol { tick_interval }
-import ./schedule { Schedule, Wave, is_in_time, move_time }
+import ./schedule { Schedule, Wave, is_in_time, move_time, until_running }
 import ./snapshot { Place, Snapshot }
 import ./spares
 import ./targets { Targets, misfit, running_hosts }
@@ -41,7 +41,7 @@ pub fn rescue(lab: Lab, start: Snapshot, time_left: Duration?) -> List<Wave> {
   claim every wave in result { wave_fits(wave, start) }
 
   triage = Triage.of(lab, start, rescues(lab, start), time_left)
-  unhurried(lab, start, triage.best.waves, time_left)
+  until_running(start, unhurried(lab, start, triage.best.waves, time_left))
 }
 
 // Triage suspends machines freely, to find out how much can be done. This looks for a gentler way

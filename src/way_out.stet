@@ -7,7 +7,7 @@ import ./lab { Lab, MachineId }
 import ./planner
 import ./priorities
 import ./protocol { Order }
-import ./schedule { Schedule, Step, Wave, is_in_time }
+import ./schedule { Schedule, Step, Wave, is_in_time, until_running }
 import ./snapshot { Snapshot, place_after }
 import ./transfers { wave_fits }
 import ./triage
@@ -52,12 +52,13 @@ pub fn keep_open(
     taken.add(Step { machine: order.machine, to: place_after(order) })
   }
 
-  if is_in_time(lab, taken.waves, time_left) { return (taken.waves, orders_in(taken.waves)) }
+  waves = until_running(start, taken.waves)
+  if is_in_time(lab, waves, time_left) { return (waves, orders_in(waves)) }
   if not usual.is_empty() and find(lab, start, usual, earlier) is some(later) {
     return (usual, later)
   }
 
-  ([], orders_in(taken.waves))
+  ([], orders_in(waves))
 }
 
 // Leaves out the orders that a way out can do without, such as those that only place a machine.
