@@ -188,6 +188,25 @@ test "while there's time and room for every machine, teams and spare marks chang
   }
 }
 
+test "a lab that's fully placed as one team is placed by the same waves as it's written" (
+  seed: u64,
+) {
+  set_time_limit(120s)
+  var rng = random.new(seed)
+  loop {
+    room = random_lab_with_teams(edit rng)
+    machines = room.machines.map(entry => MachineEntry { ..entry, is_spare: false })
+    everyone = lab.Team { name: "all", members: machines.map(entry => entry.machine.id) }
+    as_one = simulation.run(Lab { ..room, machines, teams: [everyone] }, Scenario {})
+    if not report.of(as_one).is_success { continue }
+    for written in [room, Lab { ..room, machines, teams: [] }] {
+      expect simulation.run(written, Scenario {}).log == as_one.log
+    }
+
+    return
+  }
+}
+
 // A move can take a second less than it's allowed, but no plan can count on that.
 fn was_within_allowance(ended: Simulation) -> Bool {
   waves = ended.log.filter_map(((_, entry)) => {
