@@ -26,6 +26,8 @@
     plan is stopped.
 11. Every login that's due before the run ends has exactly one line in the log.
 12. After a stop with no faults, no wave starts once every machine is running.
+13. With no crash, stop or login, a lab that would be fully placed with all its machines as one team
+    is fully placed as it's written, by the same waves.
 
 ## Other rules
 - A suspended machine takes no memory on the host that it's leaving. It travels from that host's
@@ -58,6 +60,10 @@
 - A machine that's already on its desired host may be parked or suspended to make way for one that's
   in use, and is then put back.
 - A detour isn't begun unless the plan can finish it before class.
+- A lab without teams or spare machines is planned as if all its machines were one team. So is any
+  other lab that would be fully placed that way, which a dry run with no crash, stop or login
+  settles before the first wave. Once something unforeseen happens, such a lab's new plans are only
+  for one team if they place every machine.
 - While there's time and room for every machine, teams and spare marks don't change the waves.
   Otherwise each plan before a stop aims, in this order, to:
   1. have every machine running that isn't spare
@@ -88,9 +94,10 @@
 - After a stop, a spare machine's room is only needed if moving other machines won't get the
   suspended one running, or if that would break up a ready team and spare machines alone can make
   the room.
-- In a lab with teams or spare machines, a stop resumes a needed machine where it is, if it fits.
-  But if there was time and room for every machine, and no spare one is suspended, it's sent on to
-  its desired host when that has room, as in any other lab. That goes by the file, and not by logins.
+- In a lab with teams or spare machines, or one that has needed a plan for one team, a stop resumes
+  a needed machine where it is, if it fits. But if there was time and room for every machine without
+  a plan for teams, and no spare one is suspended, it's sent on to its desired host when that has
+  room, as in any other lab. That goes by the file, and not by logins.
 - After a stop, it doesn't finish before class while both of these are so: a machine is suspended,
   or an order to suspend one has no known outcome; and a host is silent, or an order is unconfirmed.
   When it hears more, it plans again.

@@ -1,7 +1,7 @@
 // The rules that the controller follows. It knows where the machines start, and after that only
 // what the hosts' reports tell it, and who has logged in.
 import ./lab { HostId, Lab, Machine }
-import ./priorities
+import ./priorities { Course, Plan }
 import ./protocol { Message, Order, Outcome, Report }
 import ./schedule { Wave, wave_time, waves_within }
 import ./snapshot { Place, Snapshot, in_use_at_start, place_after, starting_places }
@@ -57,6 +57,8 @@ pub type Controller {
   silent: Set<HostId> = Set(),
   open: Map<Order, OpenOrder> = Map(),
   stage: Stage = :working,
+  course: Course,  // It's only kept for as long as nothing unforeseen happens.
+  has_planned_for_teams: Bool = false,
   plan: List<Wave> = [],  // The waves that haven't started.
   needs_plan: Bool = true,
   way_out: WayOut = [],  // The last that was known.
@@ -119,16 +121,23 @@ spec fn fits_beside_stragglers(wave: [Order], lab: Lab, open: Map<Order, OpenOrd
   }
 }
 
-pub fn Controller.new(lab: Lab) -> Controller {
+pub fn Controller.new(lab: Lab, course: Course = :either) -> Controller {
   Controller {
     lab,
     places: starting_places(lab),
     in_use: in_use_at_start(lab),
     last_heard: List.filled(lab.hosts.size, 0s),
+    course,
   }
 }
 
 pub fn Controller.is_finished(self) -> Bool { @stage is :finished }
+
+// Whether the latest wave and the rest of the plan will place every machine, if they get done.
+pub fn Controller.plans_to_place_all(self) -> Bool {
+  start = Snapshot.at_rest(@lab, @places, @in_use)
+  priorities.places_all(@lab, start, [@open.keys()] + @plan)
+}
 
 pub fn Controller.unconfirmed_orders(self) -> List<Order> { @open.keys() }
 
@@ -166,7 +175,13 @@ fn Controller.reconsider(edit self, host: HostId, now: Duration) {
     if @stage is :working or open.canceled_at is none { open.canceled_at = now }
   }
 
+  @drop_plan()
+}
+
+// Something has happened that the plan didn't foresee.
+fn Controller.drop_plan(edit self) {
   @needs_plan = true
+  @course = :either
 }
 
 fn Controller.confirm(edit self, host: HostId, order: Order, outcome: Outcome) {
@@ -177,9 +192,10 @@ fn Controller.confirm(edit self, host: HostId, order: Order, outcome: Outcome) {
     if outcome is :done { @places[order.machine.id] = place_after(order) }
   }
 
-  if outcome is :aborted or not open.is_expected() { @needs_plan = true }
+  is_unforeseen = outcome is :aborted or not open.is_expected()
   open.awaiting.retain(other => other != host)
   if open.awaiting.is_empty() { _ = @open.swap_remove(order) }
+  if is_unforeseen { @drop_plan() }
 }
 
 // Takes note of a login to a running machine, unless that would close the last known way to get a
@@ -200,6 +216,7 @@ pub fn Controller.admit_login(edit self, machine: Machine) -> Bool {
   }
 
   @in_use = in_use
+  @course = :either
   if not @can_carry_on(@in_use) { @needs_plan = true }
   true
 }
@@ -310,7 +327,8 @@ fn Controller.advance(edit self, now: Duration) {
 
   time_left = @lab.class_in - now
   is_behind = @stage is :working and waves_within(@lab, @plan, time_left) < @plan.size
-  if @needs_plan or is_behind { @replan(time_left) }
+  if is_behind { @drop_plan() }
+  if @needs_plan { @replan(time_left) }
   if not @plan.is_empty() {
     @start_wave(@plan.remove(0), now)
   } else if @stage is not :working {
@@ -346,21 +364,33 @@ fn Controller.replan(edit self, time_left: Duration) {
       @plan = priorities.direct_moves(@lab, @snapshot(), time_left)
     :working => {
       known = @snapshot()
-      var usual = priorities.plan(@lab, known, time_left)
-      if usual.is_empty() { usual = priorities.rescue(@lab, known, time_left) }
-      (@plan, @way_out) = way_out.keep_open(@lab, known, usual, @way_out, time_left)
+      Plan { waves, is_usual } = priorities.plan(@lab, known, time_left, @course)
+      if not is_usual { @has_planned_for_teams = true }
+      chosen = if waves.is_empty() { @rescue(known, time_left) } else { waves }
+      (@plan, @way_out) = way_out.keep_open(@lab, known, chosen, @way_out, time_left)
     }
     :rescuing(0) | :finished => @plan = []
     :rescuing(plans_left) => {
       if has_class_begun(time_left) { @stage = :rescuing(plans_left - 1) }
       known = @snapshot()
-      usual = priorities.rescue(@lab, known, none)
-      (@plan, @way_out) = way_out.keep_open(@lab, known, usual, @way_out, none)
+      (@plan, @way_out) = way_out.keep_open(@lab, known, @rescue(known, none), @way_out, none)
     }
   }
 
   @needs_plan = false
   if @next_wave > 1 and not @plan.is_empty() { @events.push(:replanned) }
+}
+
+// A lab without priorities that has been planned as one team is rescued as one too, so that a stop
+// doesn't carry on with that plan.
+fn Controller.rescue(self, known: Snapshot, time_left: Duration?) -> List<Wave> {
+  claim every wave in result { wave_fits(wave, known) }
+
+  if @has_planned_for_teams and not @lab.has_priorities() {
+    priorities.rescue(@lab.as_one_team(), known, time_left)
+  } else {
+    priorities.rescue(@lab, known, time_left)
+  }
 }
 
 fn Controller.start_wave(edit self, wave: Wave, now: Duration) {

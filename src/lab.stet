@@ -45,6 +45,13 @@ pub fn Lab.has_priorities(self) -> Bool {
   not @teams.is_empty() or @machines.any(entry => entry.is_spare)
 }
 
+// The same lab, with all its machines as one team, and none of them spare.
+pub fn Lab.as_one_team(self) -> Lab {
+  machines = @machines.map(entry => MachineEntry { ..entry, is_spare: false })
+  team = Team { name: "all", members: machines.map(entry => entry.machine.id) }
+  Lab { ..self, machines, teams: [team] }
+}
+
 pub fn copy_time(machine: Machine, speed: Megabytes) -> Duration {
   Duration.from_seconds(machine.size.ceil_div(speed))
 }

@@ -9,17 +9,44 @@ import ./transfers { wave_fits }
 import ./triage
 import ./wants { Want }
 
-// The planner's own plan is kept unless another has a smaller shortfall. It never adds to the
-// shortfall itself, so planning again and again still comes to an end.
-pub fn plan(lab: Lab, start: Snapshot, time_left: Duration?) -> List<Wave> {
-  claim every wave in result { wave_fits(wave, start) }
+// Which teams a plan goes by.
+pub type Course =
+  | one_team    // All the machines are one team, and none is spare.
+  | as_written  // The lab's own teams and spare marks.
+  | either      // The first of those, unless it leaves a machine out and the lab has priorities.
+
+pub data Plan {
+  waves: List<Wave>,
+  is_usual: Bool,  // It's the planner's own, which no team has changed.
+}
+
+pub fn plan(lab: Lab, start: Snapshot, time_left: Duration?, course: Course = :either) -> Plan {
+  claim every wave in result.waves { wave_fits(wave, start) }
 
   usual = planner.plan(lab, start, time_left)
-  if not lab.has_priorities() { return usual }
+  var waves = if course is :as_written {
+    copy usual
+  } else {
+    improve(lab.as_one_team(), start, usual, time_left)
+  }
+
+  is_settled = course is :one_team or (course is :either and places_all(lab, start, waves))
+  if lab.has_priorities() and not is_settled { waves = improve(lab, start, usual, time_left) }
+  Plan { is_usual: waves == usual, waves }
+}
+
+// The planner's own plan is kept unless another has a smaller shortfall. It never adds to the
+// shortfall itself, so planning again and again still comes to an end.
+fn improve(lab: Lab, start: Snapshot, usual: [Wave], time_left: Duration?) -> List<Wave> {
+  proved require every wave in usual { wave_fits(wave, start) }
+  claim every wave in result { wave_fits(wave, start) }
+
   to_beat = shortfall(lab, start.after(usual))
   if to_beat.is_nothing() { return usual }
+  granted = triage.schedule(lab, start, time_left)
+  if granted.waves.is_empty() { return usual }  // Completing it would only give that plan again.
 
-  favoring = planner.complete(lab, triage.schedule(lab, start, time_left), time_left)
+  favoring = planner.complete(lab, granted, time_left)
   is_better = shortfall(lab, start.after(favoring)) < to_beat
   if is_better and not leads_to_placing_all(lab, start, usual, time_left) {
     triage.unhurried(lab, start, favoring, time_left)
@@ -56,9 +83,14 @@ fn Shortfall.is_nothing(self) -> Bool {
     and not @teams_unready.has(true)
 }
 
+pub fn places_all(lab: Lab, start: Snapshot, waves: [Wave]) -> Bool {
+  outcome = start.after(waves)
+  lab.machines.all(entry => outcome.is_placed(entry))
+}
+
 // The controller takes another look after each plan, which may place the machines that it left out.
 fn leads_to_placing_all(lab: Lab, start: Snapshot, waves: [Wave], time_left: Duration?) -> Bool {
-  if waves.is_empty() { return lab.machines.all(entry => start.is_placed(entry)) }
+  if waves.is_empty() { return places_all(lab, start, waves) }
   (next, time) = (start.after(waves), time_after(lab, waves, time_left))
   leads_to_placing_all(lab, next, planner.plan(lab, next, time), time)
 }
@@ -74,7 +106,7 @@ pub fn direct_moves(lab: Lab, start: Snapshot, time_left: Duration?) -> List<Wav
   // The moves mustn't get in the way of the plan that would be made if no order were open.
   var settled = Snapshot.at_rest(lab, start.places, start.in_use)
   for host in start.silent { settled.leave_out(host) }
-  outcome = settled.after(plan(lab, settled, time_left))
+  outcome = settled.after(plan(lab, settled, time_left).waves)
   if lab.machines.all(entry => outcome.is_placed(entry)) { return usual }
 
   var leftover = copy outcome.free, candidates = List<MachineEntry>()

@@ -1,11 +1,12 @@
 import random
 import ./fixtures { lab_of, outline, random_lab_with_teams, snapshot_of }
+import ./network
 import ./report
 import ./simulation { Scenario, Simulation }
 
 fn planned(lines: Str, time_left: Duration = 1h, changes: Str = "") -> Text {
   room = lab_of(lines)
-  outline(room, plan(room, snapshot_of(room, changes), time_left))
+  outline(room, plan(room, snapshot_of(room, changes), time_left).waves)
 }
 
 // The usual plan would place p and q, and not x.
@@ -58,9 +59,9 @@ test "the more important team goes first, whatever the sizes" {
 test "a team with a machine on a silent host holds up no other" {
   room = lab_of("host c 1G; machine z 1G c; {contest} z; team blue p")
   var start = snapshot_of(room, "")
-  expect outline(room, plan(room, start, 1h)) == "x>b"
+  expect outline(room, plan(room, start, 1h).waves) == "x>b"
   start.leave_out(0)
-  expect outline(room, plan(room, start, 1h)) == "p>b | q>b"
+  expect outline(room, plan(room, start, 1h).waves) == "p>b | q>b"
 }
 
 test "a team takes the room of machines that have arrived, but not of one that should stay" {
@@ -205,6 +206,48 @@ test "a lab that's fully placed as one team is placed by the same waves as it's 
 
     return
   }
+}
+
+test "teams are set aside if one team is only fully placed in the seconds that its moves save" {
+  room = lab_of(
+    "transfers 1; host a 4G; host b 4G; machine x 1G a -> b; machine y 1G a -> b;"
+      + "machine z 2G a -> b; team red z",
+    class_in: 36s,
+  )
+
+  conditions = network.Conditions { max_delay: 1ms }
+  ended = simulation.run(room, Scenario { conditions })
+  expect report.of(ended).is_success
+  expect ended.log == simulation.run(room.as_one_team(), Scenario { conditions }).log
+}
+
+// It takes 37 seconds if every machine is suspended at once.
+const ring = "host a 2G; host b 2G; host c 2G; host d 2G;"
+  + "machine p 2G a -> b; machine q 2G b -> c; machine r 2G c -> d; machine s 2G d -> a"
+
+test "a stop doesn't carry on with a plan for one team" {
+  room = lab_of("{ring}; {each("", "team red p")}", class_in: 1m)
+  ended = simulation.run(room, Scenario { stop_at: 500ms })
+  expect ended.now == 2s and ended.controller.places == starting_places(room)
+}
+
+test "a lab is tried as one team again when a host comes back" {
+  room = lab_of("{ring}; {each("", "team red p")}", class_in: 90s)
+  outage = simulation.Outage { host: 2, at: 0s, length: 40s }
+  expect report.of(simulation.run(room, Scenario { outages: [outage] })).is_success
+}
+
+test "a lab's own teams come first again once a crash rules out placing every machine" {
+  room = lab_of(
+    "transfers 1; host a 4G; host b 4G; host c 3G; host d 3G; machine z 3G c -> d;"
+      + "machine p 1G a -> b; machine q 1G a -> b; machine x 2G a -> b; team red x",
+    class_in: 64s,
+  )
+
+  expect report.of(simulation.run(room, Scenario {})).is_success
+  outage = simulation.Outage { host: 3, at: 25s, length: 15s }
+  expect report.of(simulation.run(room, Scenario { outages: [outage] })).lines
+    .has("Team red is ready.")
 }
 
 // A move can take a second less than it's allowed, but no plan can count on that.

@@ -186,7 +186,7 @@ fn placeable_given_time(ended: Simulation, stuck: [Order], in_use: [Bool]) -> Se
     if not ended.is_up(host) { start.leave_out(host) }
   }
 
-  for wave in priorities.plan(ended.lab, start, none) {
+  for wave in priorities.plan(ended.lab, start, none, :as_written).waves {
     for order in wave { places[order.machine.id] = snapshot.place_after(order) }
   }
 

@@ -30,11 +30,13 @@ def run(class_in, *options):
 
 
 assert run("45m") == 2000
+assert run("20m") == 2000  # That takes the plan for one team, which a stop doesn't carry on with.
+assert run("20m", "--stop-at", "2s") < 100
 assert run("2h", "--crash", "h3@5m+3m", "--lose", "10", "--lose-confirmations", "30") == 2000
 
 # Neither a dead host nor too little time should cost most of the lab.
 assert run("1h", "--crash", "h3@5m") > 1700
-assert run("20m") > 1600
+assert run("10m") > 1100
 assert run("5m") > 500
 assert 0 < run("1h", "--stop-at", "20m") < 2000
 
