@@ -437,3 +437,28 @@ test "after a stop, no wave starts once every machine is running" (seed: u64) {
     expect controller.starts(0s).is_empty() and controller.is_finished()
   }
 }
+
+// With y suspended, a is the only host that has room for it, and p wants some of that.
+const last_room = "host a 2G; host b 2G; host c 1G; host d 1G; host e 1G;"
+  + "machine y 2G b -> c; machine x 2G a -> b in-use; machine p 1G c -> a; machine z 1G d -> e"
+
+fn with_y_suspended(class_in: Duration) -> Controller {
+  var controller = Controller.new(lab_of(last_room, class_in))
+  controller.places[0].is_suspended = true
+  controller.places[1].host = 1
+  controller
+}
+
+test "while an order is overdue, a suspended machine still gets the last room first" {
+  var controller = with_y_suspended(class_in: 1h)
+  machine = controller.lab.machines[3].machine
+  controller.start_wave([Order { wave: 1, action: :move, machine, source: 3, destination: 4 }], 0s)
+  started = controller.starts(70s)
+  expect outline(controller.lab, [started]) == "z>e, y>a"
+}
+
+test "room is kept for a suspended machine that can't be moved there until class has begun" {
+  var controller = with_y_suspended(class_in: 15s)
+  waves = [controller.play_wave(0s), controller.play_wave(10s)]
+  expect outline(controller.lab, waves) == "z>e | y>a"
+}

@@ -1017,3 +1017,50 @@ test "a ring isn't begun with a second less than it's allowed" with scenarios {
 
   check_shortfall(ring.replace("2m", "86s"), "", stdout)
 }
+
+test "after a crash, a suspended machine gets an empty host before one that's running"
+    with scenarios {
+  input = """
+    speed 100M
+    class-in 30m
+    host a 4G
+    host b 1G
+    host c 5G
+    host d 4G
+    host e 4G
+    machine p 1G e -> a
+    machine q 1G c -> a
+    machine r 4G d -> c
+    machine s 4G c -> d
+    machine t 4G a -> e
+    """
+
+  stdout = """
+     0:00  wave 1
+             suspend r (4G) on d
+             park p (1G) e -> b
+     0:12  wave 2
+             move s (4G) c -> d
+             move t (4G) a -> e
+     0:55  wave 3
+             move q (1G) c -> a
+     1:00  c crashes
+     1:11  c isn't answering
+     1:11  aborted: move q (1G) c -> a
+     1:12  new plan
+     1:12  wave 4
+             park r (4G) d -> a
+    30:00  class begins
+
+    Placed 2 of 5 machines before class. Ended at 30:01, with 0 of 9,490 messages lost.
+    Not placed:
+      p (1G) is running on b: no way was found to make room on a
+      q (1G) is unavailable on c: c is down
+      r (4G) is running on a: c is down
+    Not confirmed by every host, so memory may still be held:
+      wave 3: move q (1G) c -> a
+
+    """
+
+  check_shortfall(input, "--crash c@1m", stdout)
+}
