@@ -462,3 +462,46 @@ test "room is kept for a suspended machine that can't be moved there until class
   waves = [controller.play_wave(0s), controller.play_wave(10s)]
   expect outline(controller.lab, waves) == "z>e | y>a"
 }
+
+// A controller that finds the idle machines anywhere, with some of them suspended.
+fn scattered(edit rng: random.Rng, room: Lab) -> Controller {
+  var controller = Controller.new(room)
+  for entry in room.machines {
+    if entry.starts_in_use { continue }
+    host = rng.below(room.hosts.size)
+    has_room = entry.machine.size <= controller.snapshot().free[host]
+    controller.places[entry.machine.id] = Place {
+      host,
+      is_suspended: not has_room or rng.chance(0.2),
+    }
+  }
+
+  controller
+}
+
+test "no plan leaves a needed machine suspended and without its room, but to get another running" (
+  seed: u64,
+) {
+  set_time_limit(120s)
+  var rng = random.new(seed)
+  room = random_lab_with_teams(edit rng)
+  var controller = scattered(edit rng, room)
+  if rng.chance(0.7) { controller.silent.add(rng.below(room.hosts.size)) }
+  if rng.chance(0.3) { controller.stop(0s) }
+  before = controller.snapshot()
+  controller.replan(room.class_in)
+  after = before.after(controller.plan)
+
+  needed = room.machines.filter(entry => not entry.is_spare).map(entry => entry.machine)
+  suspended = needed.filter(machine => before.places[machine.id].is_suspended)
+  if suspended.any(machine => not after.places[machine.id].is_suspended) { return }
+  for machine in suspended {
+    roomy = List
+      .filled_by(room.hosts.size, host => HostId(host))
+      .filter(host => before.can_reach(machine, host) and machine.size <= before.free[host])
+    expect roomy.is_empty() or roomy.any(host => machine.size <= after.free[host])
+
+    // With time for the move, it isn't left waiting at all.
+    expect roomy.is_empty() or schedule.move_time(room, machine) > room.class_in
+  }
+}
