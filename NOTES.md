@@ -28,6 +28,8 @@
 12. After a stop with no faults, no wave starts once every machine is running.
 13. With no crash, stop or login, a lab that would be fully placed with all its machines as one team
     is fully placed as it's written, by the same waves.
+14. No plan gives away room on a working host that a suspended, needed machine could have moved
+    straight into, and leaves it suspended, unless that gets another such machine running.
 
 ## Other rules
 - A suspended machine takes no memory on the host that it's leaving. It travels from that host's
@@ -52,6 +54,8 @@
 - If a login overtakes an order to suspend that machine, the login succeeds and the order is aborted.
 - A plan that leaves a needed machine suspended gives way to any that's known to get it running.
   After a stop, that may mean making some of the stopped plan's moves, but only those that it takes.
+- If a suspended, needed machine has room but no time to move before class, one host's room is held
+  for it, and it's moved late.
 - After a stop, no plan is made that gets no machine running.
 - Before a stop, it waits until class for a silent host, unless every machine is placed and every
   order confirmed.

@@ -359,26 +359,49 @@ fn has_class_begun(time_left: Duration) -> Bool { time_left < 0s }
 
 fn Controller.replan(edit self, time_left: Duration) {
   match @stage {
-    // A detour that's begun while confirmations are vanishing might never be finished.
-    :working if @open.any((_, open) => open.is_overdue and open.canceled_at is none) =>
-      @plan = priorities.direct_moves(@lab, @snapshot(), time_left)
-    :working => {
-      known = @snapshot()
-      Plan { waves, is_usual } = priorities.plan(@lab, known, time_left, @course)
-      if not is_usual { @has_planned_for_teams = true }
-      chosen = if waves.is_empty() { @rescue(known, time_left) } else { waves }
-      (@plan, @way_out) = way_out.keep_open(@lab, known, chosen, @way_out, time_left)
-    }
+    :working => @make_plan(time_left)
     :rescuing(0) | :finished => @plan = []
     :rescuing(plans_left) => {
       if has_class_begun(time_left) { @stage = :rescuing(plans_left - 1) }
-      known = @snapshot()
-      (@plan, @way_out) = way_out.keep_open(@lab, known, @rescue(known, none), @way_out, none)
+      @make_plan(none)
     }
   }
 
   @needs_plan = false
   if @next_wave > 1 and not @plan.is_empty() { @events.push(:replanned) }
+}
+
+// Getting the needed machines running comes before whatever else a plan would do.
+fn Controller.make_plan(edit self, time_left: Duration?) {
+  known = @snapshot()
+  var waves = @propose(known, time_left)
+  if way_out.gives_away_room(@lab, known, waves) {
+    waves = way_out.rescues_in(@lab, known, waves, time_left)
+    if waves.is_empty() {
+      waves = @propose(way_out.holding_room(@lab, known), time_left)
+    }
+  }
+
+  if @avoids_detours() {
+    @plan = waves
+  } else {
+    (@plan, @way_out) = way_out.keep_open(@lab, known, waves, @way_out, time_left)
+  }
+}
+
+// A detour that's begun while confirmations are vanishing might never be finished.
+fn Controller.avoids_detours(self) -> Bool {
+  @stage is :working and @open.any((_, open) => open.is_overdue and open.canceled_at is none)
+}
+
+fn Controller.propose(edit self, known: Snapshot, time_left: Duration?) -> List<Wave> {
+  claim every wave in result { wave_fits(wave, known) }
+
+  if @stage is not :working { return @rescue(known, time_left) }
+  if @avoids_detours() { return priorities.direct_moves(@lab, known, time_left) }
+  Plan { waves, is_usual } = priorities.plan(@lab, known, time_left, @course)
+  if not is_usual { @has_planned_for_teams = true }
+  if waves.is_empty() { @rescue(known, time_left) } else { waves }
 }
 
 // A lab without priorities that has been planned as one team is rescued as one too, so that a stop

@@ -9,6 +9,7 @@ import ./priorities
 import ./protocol { Order }
 import ./schedule { Schedule, Step, Wave, is_in_time, until_running }
 import ./snapshot { Snapshot, place_after }
+import ./spares
 import ./transfers { wave_fits }
 import ./triage
 
@@ -47,18 +48,57 @@ pub fn keep_open(
     else find(lab, start, usual, earlier)
     else return (usual, orders_in(usual))
 
-  var taken = Schedule.new(lab, start)
-  for order in shorten(lab, start, way) {
-    taken.add(Step { machine: order.machine, to: place_after(order) })
-  }
-
-  waves = until_running(start, taken.waves)
+  waves = until_running(start, packed(lab, start, shorten(lab, start, way)).waves)
   if is_in_time(lab, waves, time_left) { return (waves, orders_in(waves)) }
   if not usual.is_empty() and find(lab, start, usual, earlier) is some(later) {
     return (usual, later)
   }
 
   ([], orders_in(waves))
+}
+
+// Whether the plan leaves a needed machine suspended, and takes room that it could go straight
+// into.
+pub fn gives_away_room(lab: Lab, start: Snapshot, waves: [Wave]) -> Bool {
+  outcome = start.after(waves)
+  left_suspended(lab, outcome).any(id => {
+    machine = lab.machines[id].machine
+    any host in 0..lab.hosts.size {
+      start.can_reach(machine, host) and outcome.free[host] < machine.size <= start.free[host]
+    }
+  })
+}
+
+// Just the part of a plan that gets needed machines running, and then a move for each other one
+// that has room and time.
+pub fn rescues_in(lab: Lab, start: Snapshot, waves: [Wave], time_left: Duration?) -> List<Wave> {
+  claim every wave in result { wave_fits(wave, start) }
+
+  left = left_suspended(lab, start.after(waves))
+  var without = copy start
+  without.freeze(lab, (entry, _) => left.has(entry.machine.id))
+  var taken = packed(lab, start, shorten(lab, without, orders_in(waves)))
+  if not is_in_time(lab, taken.waves, time_left) { taken = Schedule.new(lab, start) }
+  spares.wake_each(lab, lab.needed(), edit taken, time_left)
+  until_running(start, taken.waves)
+}
+
+// Keeps a plan away from the room that the needed machines could go straight into, given time.
+pub fn holding_room(lab: Lab, start: Snapshot) -> Snapshot {
+  var waking = Schedule.new(lab, start)
+  spares.wake_each(lab, lab.needed(), edit waking, none)
+  Snapshot { ..start, free: waking.free }
+}
+
+fn packed(lab: Lab, start: Snapshot, orders: [Order]) -> Schedule {
+  claim result.start == start
+
+  var taken = Schedule.new(lab, start)
+  for order in orders {
+    taken.add(Step { machine: order.machine, to: place_after(order) })
+  }
+
+  taken
 }
 
 // Leaves out the orders that a way out can do without, such as those that only place a machine.
