@@ -1064,3 +1064,42 @@ test "after a crash, a suspended machine gets an empty host before one that's ru
 
   check_shortfall(input, "--crash c@1m", stdout)
 }
+
+test "after a login, a machine that was meant to stay is put back" with scenarios {
+  input = """
+    speed 100M
+    class-in 99s
+    host a 10G
+    host b 2G transfers 2
+    host c 8G
+    machine m0 3G a -> c in-use
+    machine m1 1G a in-use
+    machine m2 1G a in-use
+    machine m3 4G a in-use
+    machine m4 2G b in-use
+    machine m5 3G c in-use
+    machine m6 2G c
+    machine m7 2G c -> a in-use
+    """
+
+  stdout = """
+     0:00  wave 1
+             park m1 (1G, in use) a -> c
+     0:13  wave 2
+             move m7 (2G, in use) c -> a
+     0:30  a student logs in to m6
+     0:35  new plan
+     0:35  wave 3
+             park m7 (2G, in use) a -> c
+     0:58  wave 4
+             move m1 (1G, in use) c -> a
+
+    Placed 6 of 8 machines before class. Ended at 1:11, with 0 of 456 messages lost.
+    Not placed:
+      m0 (3G, in use) is running on a: no way was found to make room on c
+      m7 (2G, in use) is running on c: no way was found to make room on a
+
+    """
+
+  check_shortfall(input, "--login m6@30s", stdout)
+}
