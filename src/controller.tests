@@ -1,5 +1,6 @@
 import random
-import ./fixtures { lab_of, outline, packed_lab, random_lab, random_lab_with_teams }
+import ./lab
+import ./fixtures { first_snapshot, lab_of, outline, packed_lab, random_lab, random_lab_with_teams }
 
 const chain = "host a 1G; host b 1G; host c 1G; machine x 1G a -> b; machine y 1G b -> c"
 const swap = "host a 1G; host b 1G; machine x 1G a -> b; machine y 1G b -> a"
@@ -503,5 +504,63 @@ test "no plan leaves a needed machine suspended and without its room, but to get
 
     // With time for the move, it isn't left waiting at all.
     expect roomy.is_empty() or schedule.move_time(room, machine) > room.class_in
+  }
+}
+
+// How long it takes to undo these waves, back to the order that took a machine off its host. It's
+// none if that would leave any machine suspended, or suspend one on the way.
+fn undoing_time(room: Lab, waves: [Wave], entry: lab.MachineEntry) -> Duration? {
+  start = first_snapshot(room)
+  home = Place { host: entry.desired }
+  var time = 0s
+  for at in reverse 0..waves.size {
+    before = start.after(waves[..at]).places
+    if waves[at].any(order => before[order.machine.id].is_suspended) { return none }
+
+    is_last = before[entry.machine.id] == home
+    time += wave_time(
+      room,
+      waves[at].filter(order => not is_last or order.machine == entry.machine),
+    )
+    if is_last {
+      return if start.after(waves[..at + 1]).places.any(place => place.is_suspended) {
+        none
+      } else {
+        time
+      }
+    }
+  }
+
+  none
+}
+
+test "after logins, a machine that should stay is put back if there's just time to undo the moves" (
+  seed: u64,
+) {
+  set_time_limit(120s)
+  var rng = random.new(seed)
+  (room, extra) = (packed_lab(edit rng, in_use_share: 0.7, slack: 3), each(0s, 10m))
+  var running = Controller.new(room), waves = List<Wave>()
+  loop {
+    wave = running.play_wave(0s)
+    if wave.is_empty() { break }
+    waves.push(wave)
+    for entry in room.machines.filter(entry => entry.should_stay()) {
+      if running.snapshot().is_placed(entry) { continue }
+      time = undoing_time(room, waves, entry) else continue
+      var controller = copy running, now = room.class_in - time - extra
+      for other in room.machines {
+        if not controller.places[other.machine.id].is_suspended {
+          _ = controller.admit_login(other.machine)
+        }
+      }
+
+      while now <= room.class_in and not controller.is_finished() {
+        next = controller.play_wave(now)
+        if not next.is_empty() { now += wave_time(room, next) }
+      }
+
+      expect controller.snapshot().is_placed(entry) and now <= room.class_in
+    }
   }
 }

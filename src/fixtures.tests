@@ -90,8 +90,9 @@ pub fn random_lab_with_teams(edit rng: random.Rng) -> Lab {
   room
 }
 
-// A lab whose hosts are all full, both before and after, with machines that don't pack well.
-pub fn packed_lab(edit rng: random.Rng, in_use_share: F64) -> Lab {
+// A lab whose hosts are all full, both before and after, with machines that don't pack well. The
+// first host has `slack` times 128M besides.
+pub fn packed_lab(edit rng: random.Rng, in_use_share: F64, slack: Int = 0) -> Lab {
   (host_count, memory) = (rng.between(3, 6), rng.between(8, 12))
   var machines = List<(Int, Int)>()
   for host in 0..host_count {
@@ -104,10 +105,10 @@ pub fn packed_lab(edit rng: random.Rng, in_use_share: F64) -> Lab {
   }
 
   var free = List.filled(host_count, memory), lines = ""
-  for host in 0..host_count { lines.add("host h{host} {memory * 128}M;") }
+  for host in 0..host_count { lines.add("host h{host} {(memory + if host == 0 { slack } else { 0 }) * 128}M;") }
   for id, (size, current) in machines.sorted_by(((size, _)) => -size) {
     roomy = List.filled_by(host_count, host => host).filter(host => size <= free[host])
-    desired = rng.choice(roomy) else return packed_lab(edit rng, in_use_share)
+    desired = rng.choice(roomy) else return packed_lab(edit rng, in_use_share, slack)
     free[desired] -= size
     mark = if rng.chance(in_use_share) { "in-use" } else { "" }
     lines.add("machine m{id} {size * 128}M h{current} -> h{desired} {mark};")
