@@ -30,6 +30,9 @@
     is fully placed as it's written, by the same waves.
 14. No plan gives away room on a working host that a suspended, needed machine could have moved
     straight into, and leaves it suspended, unless that gets another such machine running.
+15. With no crash, loss or stop, a needed machine that's meant to stay is put back whenever undoing
+    the moves since it left would do that before class, without suspending a machine in use. That
+    comes before teams, and before placing others. Rule 10 comes before it.
 
 ## Other rules
 - A suspended machine takes no memory on the host that it's leaving. It travels from that host's
@@ -63,6 +66,8 @@
   would otherwise run out of time. The report calls any move to an undesired host `park`.
 - A machine that's already on its desired host may be parked or suspended to make way for one that's
   in use, and is then put back.
+- Only the moves that it takes are undone to put such a machine back, unless undoing them all is
+  quicker. None is undone from before a host last fell silent or came back.
 - A detour isn't begun unless the plan can finish it before class.
 - A lab without teams or spare machines is planned as if all its machines were one team. So is any
   other lab that would be fully placed that way, which a dry run with no crash, stop or login

@@ -6,7 +6,8 @@ import ./protocol { Message, Order, Outcome, Report }
 import ./schedule { Wave, wave_time, waves_within }
 import ./snapshot { Place, Snapshot, in_use_at_start, place_after, starting_places }
 import ./transfers { Scope, is_allowed, moves_in, sets_aside, takes_slot, wave_fits }
-import ./way_out { WayOut }
+import ./way_back { Done }
+import ./way_out { WayOut, orders_in }
 
 // A host that hasn't been heard from for this long is left out of plans.
 pub const silence_limit = 10s
@@ -61,7 +62,8 @@ pub type Controller {
   has_planned_for_teams: Bool = false,
   plan: List<Wave> = [],  // The waves that haven't started.
   needs_plan: Bool = true,
-  way_out: WayOut = [],  // The last that was known.
+  way_out: WayOut = [],      // The last that was known.
+  history: List<Done> = [],  // Since a host last fell silent or came back.
   next_wave: Size = 1,
   overdue_at: Duration = 0s,  // For the latest wave.
   events: List<Event> = [],
@@ -175,6 +177,7 @@ fn Controller.reconsider(edit self, host: HostId, now: Duration) {
     if @stage is :working or open.canceled_at is none { open.canceled_at = now }
   }
 
+  @history = []
   @drop_plan()
 }
 
@@ -189,7 +192,10 @@ fn Controller.confirm(edit self, host: HostId, order: Order, outcome: Outcome) {
   if open.is_in_doubt {
     open.is_in_doubt = false
     @events.push(:confirmed(order, outcome))
-    if outcome is :done { @places[order.machine.id] = place_after(order) }
+    if outcome is :done {
+      @history.push(Done { order, from: @places[order.machine.id] })
+      @places[order.machine.id] = place_after(order)
+    }
   }
 
   is_unforeseen = outcome is :aborted or not open.is_expected()
@@ -371,7 +377,8 @@ fn Controller.replan(edit self, time_left: Duration) {
   if @next_wave > 1 and not @plan.is_empty() { @events.push(:replanned) }
 }
 
-// Getting the needed machines running comes before whatever else a plan would do.
+// Getting the needed machines running comes before whatever else a plan would do, and then putting
+// back those that should stay.
 fn Controller.make_plan(edit self, time_left: Duration?) {
   known = @snapshot()
   var waves = @propose(known, time_left)
@@ -384,8 +391,12 @@ fn Controller.make_plan(edit self, time_left: Duration?) {
 
   if @avoids_detours() {
     @plan = waves
-  } else {
-    (@plan, @way_out) = way_out.keep_open(@lab, known, waves, @way_out, time_left)
+    return
+  }
+
+  (@plan, @way_out) = way_out.keep_open(@lab, known, waves, @way_out, time_left)
+  if @stage is :working and way_back.find(@lab, known, @plan, @history, time_left) is some(back) {
+    (@plan, @way_out) = (back, orders_in(back))
   }
 }
 

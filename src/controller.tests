@@ -508,27 +508,22 @@ test "no plan leaves a needed machine suspended and without its room, but to get
 }
 
 // How long it takes to undo these waves, back to the order that took a machine off its host. It's
-// none if that would leave any machine suspended, or suspend one on the way.
+// none if that would suspend a machine, leave one suspended, or park another that should stay.
 fn undoing_time(room: Lab, waves: [Wave], entry: lab.MachineEntry) -> Duration? {
   start = first_snapshot(room)
-  home = Place { host: entry.desired }
   var time = 0s
   for at in reverse 0..waves.size {
-    before = start.after(waves[..at]).places
-    if waves[at].any(order => before[order.machine.id].is_suspended) { return none }
-
-    is_last = before[entry.machine.id] == home
-    time += wave_time(
-      room,
-      waves[at].filter(order => not is_last or order.machine == entry.machine),
-    )
-    if is_last {
-      return if start.after(waves[..at + 1]).places.any(place => place.is_suspended) {
-        none
-      } else {
-        time
-      }
+    (before, after) = (start.after(waves[..at]), start.after(waves[..at + 1]))
+    if waves[at].any(order => before.places[order.machine.id].is_suspended) { return none }
+    if not before.is_placed(entry) {
+      time += wave_time(room, waves[at])
+      continue
     }
+
+    moved = orders_in(waves[at + 1..]).map(order => room.machines[order.machine.id])
+    does_harm = after.places.any(place => place.is_suspended)
+      or moved.any(other => other.should_stay() and other != entry and not after.is_placed(other))
+    return if does_harm { none } else { time + schedule.move_time(room, entry.machine) }
   }
 
   none
@@ -539,7 +534,9 @@ test "after logins, a machine that should stay is put back if there's just time 
 ) {
   set_time_limit(120s)
   var rng = random.new(seed)
-  (room, extra) = (packed_lab(edit rng, in_use_share: 0.7, slack: 3), each(0s, 10m))
+  var room = packed_lab(edit rng, in_use_share: 0.7, slack: 3)
+  for edit host in room.hosts { host.transfers = rng.between(1, 3) }
+  extra = each(0s, 10m)
   var running = Controller.new(room), waves = List<Wave>()
   loop {
     wave = running.play_wave(0s)

@@ -105,7 +105,10 @@ pub fn packed_lab(edit rng: random.Rng, in_use_share: F64, slack: Int = 0) -> La
   }
 
   var free = List.filled(host_count, memory), lines = ""
-  for host in 0..host_count { lines.add("host h{host} {(memory + if host == 0 { slack } else { 0 }) * 128}M;") }
+  for host in 0..host_count {
+    lines.add("host h{host} {(memory + if host == 0 { slack } else { 0 }) * 128}M;")
+  }
+
   for id, (size, current) in machines.sorted_by(((size, _)) => -size) {
     roomy = List.filled_by(host_count, host => host).filter(host => size <= free[host])
     desired = rng.choice(roomy) else return packed_lab(edit rng, in_use_share, slack)

@@ -229,7 +229,7 @@ fn Schedule.earliest_wave(self, step: Step) -> Size {
   wave
 }
 
-fn action_between(from: Place, to: Place) -> Action {
+pub fn action_between(from: Place, to: Place) -> Action {
   if from.host != to.host { :move } else if to.is_suspended { :suspend } else { :resume }
 }
 

@@ -90,7 +90,7 @@ pub fn holding_room(lab: Lab, start: Snapshot) -> Snapshot {
   Snapshot { ..start, free: waking.free }
 }
 
-fn packed(lab: Lab, start: Snapshot, orders: [Order]) -> Schedule {
+pub fn packed(lab: Lab, start: Snapshot, orders: [Order]) -> Schedule {
   claim result.start == start
 
   var taken = Schedule.new(lab, start)
@@ -102,10 +102,15 @@ fn packed(lab: Lab, start: Snapshot, orders: [Order]) -> Schedule {
 }
 
 // Leaves out the orders that a way out can do without, such as those that only place a machine.
-fn shorten(lab: Lab, start: Snapshot, take way: WayOut) -> WayOut {
+pub fn shorten(
+  lab: Lab,
+  start: Snapshot,
+  take way: WayOut,
+  homes: Set<MachineId> = Set(),
+) -> WayOut {
   var at = 0
   while at < way.size {
-    if follow(lab, start, way[..at] + way[at + 1..]) is some(shorter) {
+    if follow(lab, start, way[..at] + way[at + 1..], homes) is some(shorter) {
       way = shorter
     } else {
       at += 1
@@ -115,11 +120,17 @@ fn shorten(lab: Lab, start: Snapshot, take way: WayOut) -> WayOut {
   way
 }
 
-// Takes each order that's possible in its turn, until no needed machine is left to rescue. Returns
-// none if that never happens.
-fn follow(lab: Lab, start: Snapshot, orders: [Order]) -> WayOut? {
+// Takes each order that's possible in its turn, until no needed machine is left to rescue, and the
+// ones in `homes` are on their desired hosts. Returns none if that never happens.
+pub fn follow(
+  lab: Lab,
+  start: Snapshot,
+  orders: [Order],
+  homes: Set<MachineId> = Set(),
+) -> WayOut? {
   var places = copy start.places, free = copy start.free, way = List<Order>()
   var waiting = left_suspended(lab, start)
+  waiting.add_all(homes.filter(id => not start.is_placed(lab.machines[id])))
   for order in orders {
     if waiting.is_empty() { break }
     machine = order.machine
@@ -133,7 +144,9 @@ fn follow(lab: Lab, start: Snapshot, orders: [Order]) -> WayOut? {
     if not from.is_suspended { free[from.host] += machine.size }
     if not to.is_suspended { free[to.host] -= machine.size }
     _ = waiting.swap_remove(machine.id)
-    if to.is_suspended and not lab.machines[machine.id].is_spare { waiting.add(machine.id) }
+    entry = lab.machines[machine.id]
+    is_astray = homes.has(machine.id) and to.host != entry.desired
+    if is_astray or (to.is_suspended and not entry.is_spare) { waiting.add(machine.id) }
     places[machine.id] = to
     way.push(order)
   }
@@ -142,7 +155,7 @@ fn follow(lab: Lab, start: Snapshot, orders: [Order]) -> WayOut? {
 }
 
 // The needed machines that are suspended, apart from those that no plan may touch for now.
-fn left_suspended(lab: Lab, known: Snapshot) -> Set<MachineId> {
+pub fn left_suspended(lab: Lab, known: Snapshot) -> Set<MachineId> {
   ids = triage.rescues(lab, known).flat_map(want => want.machines())
   Set.of(ids.filter(id => known.freedom[id] is not :frozen))
 }

@@ -1,0 +1,129 @@
+// Puts back a needed machine that should stay, when it has stepped aside for a plan that can no
+// longer be finished. The planner may not find a way, but the moves since it left can be undone.
+import ./lab { Lab, MachineId }
+import ./planner
+import ./priorities
+import ./protocol { Order }
+import ./schedule { Schedule, Step, Wave, action_between, is_in_time }
+import ./snapshot { Place, Snapshot, place_after }
+import ./transfers { wave_fits }
+import ./way_out { follow, left_suspended, orders_in, packed, shorten }
+
+// An order that was carried out, and where its machine was before that.
+pub data Done { order: Order, from: Place }
+
+// A plan that puts back a machine which the usual plan would strand. It also gets every needed
+// machine running in time, and leaves in place the others that should stay.
+pub fn find(
+  lab: Lab,
+  start: Snapshot,
+  usual: [Wave],
+  history: [Done],
+  time_left: Duration?,
+) -> List<Wave>? {
+  claim if result is some(waves) {
+    every wave in waves { wave_fits(wave, start) }
+  }
+
+  stayers = Set.of(lab.needed().filter(entry => entry.should_stay()).map(entry => entry.machine.id))
+  var homes = stayers.filter(id => start.is_placed(lab.machines[id]))
+  var stranded = stayers.difference(homes)
+
+  // A plan that leaves a machine suspended is followed by a rescue, which may move any other.
+  outcome = start.after(usual)
+  if left_suspended(lab, outcome).is_empty() {
+    stranded.retain(id => not outcome.is_placed(lab.machines[id]))
+  }
+
+  // Going back to when one machine left also puts back those that left after it.
+  var found: List<Wave>? = none
+  for Done { order, from } in reverse history {
+    invariant if found is some(waves) {
+      every wave in waves { wave_fits(wave, start) }
+    }
+
+    id = order.machine.id
+    has_left = stayers.has(id) and from == Place { host: lab.machines[id].desired }
+    if not has_left or homes.has(id) { continue }
+    homes.add(id)
+    if not homes.has_any(stranded) { continue }
+    waves = retrace(lab, start, history, order.wave, homes, time_left)
+    if waves is none { _ = homes.swap_remove(id) } else { found = waves }
+  }
+
+  found
+}
+
+// Gets the machines in `homes` back on their hosts, where they all were before this wave.
+fn retrace(
+  lab: Lab,
+  start: Snapshot,
+  history: [Done],
+  wave: Size,
+  homes: Set<MachineId>,
+  time_left: Duration?,
+) -> List<Wave>? {
+  claim if result is some(waves) {
+    every planned in waves { wave_fits(planned, start) }
+  }
+
+  since = history.filter(done => {
+    done.order.wave > wave or (done.order.wave == wave and homes.has(done.order.machine.id))
+  })
+
+  // Other machines may have been suspended at that time. To get them running, it goes further back,
+  // or on from there.
+  undone = undoing(start, since)
+  var ways: List<List<Order>> = [undone, undoing(start, history)]
+  if undone.all(order => order.action is not :suspend or not start.is_in_use(order.machine)) {
+    var then = start.after([undone])
+    then.freeze(
+      lab,
+      (entry, place) => homes.has(entry.machine.id) and place == Place { host: entry.desired },
+    )
+    ways.push(undone + orders_in(priorities.rescue(lab, then, none)))
+    ways.push(undone + orders_in(planner.plan(lab, then, none)))
+  }
+
+  for orders in ways {
+    way = follow(lab, start, orders, homes) else continue
+    short = packed(lab, start, shorten(lab, start, way, homes))
+    if is_in_time(lab, short.waves, time_left) { return short.waves }
+
+    // Packing may spread the long moves over more waves than they first took.
+    whole = wave_by_wave(lab, start, way)
+    if is_in_time(lab, whole.waves, time_left) { return whole.waves }
+  }
+
+  none
+}
+
+fn wave_by_wave(lab: Lab, start: Snapshot, orders: [Order]) -> Schedule {
+  claim result.start == start
+
+  var taken = Schedule.new(lab, start)
+  for wave in orders.chunks_by(order => order.wave) {
+    for order in wave {
+      taken.add(Step { machine: order.machine, to: place_after(order) })
+    }
+
+    taken.close_wave()
+  }
+
+  taken
+}
+
+// The orders that take each machine back, latest first. One that was suspended is suspended again
+// where it is now, since that takes no memory anywhere.
+fn undoing(start: Snapshot, history: [Done]) -> List<Order> {
+  var places = copy start.places, orders = List<Order>()
+  for Done { order, from } in reverse history {
+    now = places[order.machine.id]
+    to = if from.is_suspended { Place { ..now, is_suspended: true } } else { from }
+    action = action_between(now, to)
+    orders.push(Order { ..order, action, source: now.host, destination: to.host })
+    places[order.machine.id] = to
+  }
+
+  orders
+}
