@@ -1,6 +1,7 @@
 // The rules that the controller follows. It knows where the machines start, and after that only
 // what the hosts' reports tell it, and who has logged in.
 import ./lab { HostId, Lab, Machine }
+import ./last_room
 import ./priorities { Course, Plan }
 import ./protocol { Message, Order, Outcome, Report }
 import ./schedule { Wave, wave_time, waves_within }
@@ -381,14 +382,7 @@ fn Controller.replan(edit self, time_left: Duration) {
 // back those that should stay.
 fn Controller.make_plan(edit self, time_left: Duration?) {
   known = @snapshot()
-  var waves = @propose(known, time_left)
-  if way_out.gives_away_room(@lab, known, waves) {
-    waves = way_out.rescues_in(@lab, known, waves, time_left)
-    if waves.is_empty() {
-      waves = @propose(way_out.holding_room(@lab, known), time_left)
-    }
-  }
-
+  waves = @propose_keeping_room(known, time_left)
   if @avoids_detours() {
     @plan = waves
     return
@@ -403,6 +397,17 @@ fn Controller.make_plan(edit self, time_left: Duration?) {
 // A detour that's begun while confirmations are vanishing might never be finished.
 fn Controller.avoids_detours(self) -> Bool {
   @stage is :working and @open.any((_, open) => open.is_overdue and open.canceled_at is none)
+}
+
+fn Controller.propose_keeping_room(edit self, known: Snapshot, time_left: Duration?) -> List<Wave> {
+  claim every wave in result { wave_fits(wave, known) }
+
+  waves = @propose(known, time_left)
+  claims = last_room.claims(@lab, known, waves)
+  if claims.is_empty() { return waves }
+  instead = last_room.take_up(@lab, known, claims, time_left)
+  if not instead.is_empty() { return instead }
+  @propose_keeping_room(last_room.holding(known, claims), time_left)
 }
 
 fn Controller.propose(edit self, known: Snapshot, time_left: Duration?) -> List<Wave> {

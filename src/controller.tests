@@ -1,6 +1,8 @@
 import random
 import ./lab
-import ./fixtures { first_snapshot, lab_of, outline, packed_lab, random_lab, random_lab_with_teams }
+import ./fixtures {
+  first_snapshot, lab_of, outline, packed_lab, random_lab, random_lab_with_teams, snapshot_of,
+}
 
 const chain = "host a 1G; host b 1G; host c 1G; machine x 1G a -> b; machine y 1G b -> c"
 const swap = "host a 1G; host b 1G; machine x 1G a -> b; machine y 1G b -> a"
@@ -440,13 +442,12 @@ test "after a stop, no wave starts once every machine is running" (seed: u64) {
 }
 
 // With y suspended, a is the only host that has room for it, and p wants some of that.
-const last_room = "host a 2G; host b 2G; host c 1G; host d 1G; host e 1G;"
+const one_empty_host = "host a 2G; host b 2G; host c 1G; host d 1G; host e 1G;"
   + "machine y 2G b -> c; machine x 2G a -> b in-use; machine p 1G c -> a; machine z 1G d -> e"
 
 fn with_y_suspended(class_in: Duration) -> Controller {
-  var controller = Controller.new(lab_of(last_room, class_in))
-  controller.places[0].is_suspended = true
-  controller.places[1].host = 1
+  var controller = Controller.new(lab_of(one_empty_host, class_in))
+  controller.places = snapshot_of(controller.lab, "y@b! x@b").places
   controller
 }
 
@@ -462,6 +463,15 @@ test "room is kept for a suspended machine that can't be moved there until class
   var controller = with_y_suspended(class_in: 15s)
   waves = [controller.play_wave(0s), controller.play_wave(10s)]
   expect outline(controller.lab, waves) == "z>e | y>a"
+}
+
+test "a plan that gives the last room to another suspended machine isn't held up" {
+  room = lab_of("{one_empty_host}; host f 2G; machine w 2G f")
+  var controller = Controller.new(room)
+  controller.places = snapshot_of(room, "y@b! x@b w@b!").places
+  controller.silent.add(5)
+  controller.replan(1h)
+  expect outline(room, controller.plan) == "y>a, z>e"
 }
 
 // A controller that finds the idle machines anywhere, with some of them suspended.

@@ -1,20 +1,14 @@
-// Gets suspended machines running in whatever room is left. Nothing else is moved for them, which
-// is all that's done for a spare one.
+// Gets suspended spare machines running in whatever room is left. Nothing else is moved for them.
 import ./lab { HostId, Lab, MachineEntry }
 import ./schedule { Schedule, run_on }
 
+// Adds the steps that fit in the time that's left.
 pub fn wake(lab: Lab, edit schedule: Schedule, time_left: Duration?) {
   claim schedule.start == old schedule.start
 
-  wake_each(lab, lab.machines.filter(entry => entry.is_spare), edit schedule, time_left)
-}
-
-// Adds the steps that fit in the time that's left.
-pub fn wake_each(lab: Lab, entries: [MachineEntry], edit schedule: Schedule, time_left: Duration?) {
-  claim schedule.start == old schedule.start
-
   schedule.reopen(lab, time_left)
-  suspended = entries.filter(entry => schedule.places[entry.machine.id].is_suspended)
+  suspended =
+    lab.machines.filter(entry => entry.is_spare and schedule.places[entry.machine.id].is_suspended)
 
   // Resuming is quickest, so a machine that fits where it is has that room held for it.
   var room = copy schedule.free, held = List<MachineEntry>(), others = List<MachineEntry>()

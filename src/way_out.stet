@@ -9,7 +9,6 @@ import ./priorities
 import ./protocol { Order }
 import ./schedule { Schedule, Step, Wave, is_in_time, until_running }
 import ./snapshot { Snapshot, place_after }
-import ./spares
 import ./transfers { wave_fits }
 import ./triage
 
@@ -57,39 +56,7 @@ pub fn keep_open(
   ([], orders_in(waves))
 }
 
-// Whether the plan leaves a needed machine suspended, and takes room that it could go straight
-// into.
-pub fn gives_away_room(lab: Lab, start: Snapshot, waves: [Wave]) -> Bool {
-  outcome = start.after(waves)
-  left_suspended(lab, outcome).any(id => {
-    machine = lab.machines[id].machine
-    any host in 0..lab.hosts.size {
-      start.can_reach(machine, host) and outcome.free[host] < machine.size <= start.free[host]
-    }
-  })
-}
-
-// Just the part of a plan that gets needed machines running, and then a move for each other one
-// that has room and time.
-pub fn rescues_in(lab: Lab, start: Snapshot, waves: [Wave], time_left: Duration?) -> List<Wave> {
-  claim every wave in result { wave_fits(wave, start) }
-
-  left = left_suspended(lab, start.after(waves))
-  var without = copy start
-  without.freeze(lab, (entry, _) => left.has(entry.machine.id))
-  var taken = packed(lab, start, shorten(lab, without, orders_in(waves)))
-  if not is_in_time(lab, taken.waves, time_left) { taken = Schedule.new(lab, start) }
-  spares.wake_each(lab, lab.needed(), edit taken, time_left)
-  until_running(start, taken.waves)
-}
-
-// Keeps a plan away from the room that the needed machines could go straight into, given time.
-pub fn holding_room(lab: Lab, start: Snapshot) -> Snapshot {
-  var waking = Schedule.new(lab, start)
-  spares.wake_each(lab, lab.needed(), edit waking, none)
-  Snapshot { ..start, free: waking.free }
-}
-
+// Puts each order in the earliest wave that it can have.
 pub fn packed(lab: Lab, start: Snapshot, orders: [Order]) -> Schedule {
   claim result.start == start
 
