@@ -178,14 +178,9 @@ fn Controller.reconsider(edit self, host: HostId, now: Duration) {
     if @stage is :working or open.canceled_at is none { open.canceled_at = now }
   }
 
-  @history = []
-  @drop_plan()
-}
-
-// Something has happened that the plan didn't foresee.
-fn Controller.drop_plan(edit self) {
   @needs_plan = true
   @course = :either
+  @history = []
 }
 
 fn Controller.confirm(edit self, host: HostId, order: Order, outcome: Outcome) {
@@ -199,10 +194,13 @@ fn Controller.confirm(edit self, host: HostId, order: Order, outcome: Outcome) {
     }
   }
 
-  is_unforeseen = outcome is :aborted or not open.is_expected()
+  if outcome is :aborted or not open.is_expected() {
+    @needs_plan = true
+    @course = :either
+  }
+
   open.awaiting.retain(other => other != host)
   if open.awaiting.is_empty() { _ = @open.swap_remove(order) }
-  if is_unforeseen { @drop_plan() }
 }
 
 // Takes note of a login to a running machine, unless that would close the last known way to get a
@@ -334,8 +332,8 @@ fn Controller.advance(edit self, now: Duration) {
 
   time_left = @lab.class_in - now
   is_behind = @stage is :working and waves_within(@lab, @plan, time_left) < @plan.size
-  if is_behind { @drop_plan() }
-  if @needs_plan { @replan(time_left) }
+  if is_behind { @course = :either }
+  if @needs_plan or is_behind { @replan(time_left) }
   if not @plan.is_empty() {
     @start_wave(@plan.remove(0), now)
   } else if @stage is not :working {

@@ -14,9 +14,10 @@ pub fn claims(lab: Lab, start: Snapshot, waves: [Wave]) -> List<Step> {
   // The room that gets other needed machines running is theirs, even if they only pass through it.
   var known = copy start, room = copy start.free
   known.freeze(lab, (entry, _) => left.has(entry.machine.id))
-  for order in shorten(lab, known, orders_in(waves)) {
-    known = known.after([[order]])
-    room[order.destination] = min(room[order.destination], known.free[order.destination])
+  rescues = shorten(lab, known, orders_in(waves))
+  for at, order in rescues {
+    free = start.after([copy rescues[..at + 1]]).free
+    room[order.destination] = min(room[order.destination], free[order.destination])
   }
 
   claims_within(lab, start, outcome, room)
