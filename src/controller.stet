@@ -397,6 +397,7 @@ fn Controller.avoids_detours(self) -> Bool {
   @stage is :working and @open.any((_, open) => open.is_overdue and open.canceled_at is none)
 }
 
+// A suspended machine takes the room that a plan would give away, or has it held if time is short.
 fn Controller.propose_keeping_room(edit self, known: Snapshot, time_left: Duration?) -> List<Wave> {
   claim every wave in result { wave_fits(wave, known) }
 

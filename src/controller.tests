@@ -539,10 +539,7 @@ fn undoing_time(room: Lab, waves: [Wave], entry: lab.MachineEntry) -> Duration? 
   none
 }
 
-test "after logins, a machine that should stay is put back if there's just time to undo the moves" (
-  seed: u64,
-) {
-  set_time_limit(120s)
+fn check_put_back_after_logins(seed: u64) {
   var rng = random.new(seed)
   var room = packed_lab(edit rng, in_use_share: 0.7, slack: 3)
   for edit host in room.hosts { host.transfers = rng.between(1, 3) }
@@ -570,4 +567,19 @@ test "after logins, a machine that should stay is put back if there's just time 
       expect controller.snapshot().is_placed(entry) and now <= room.class_in
     }
   }
+}
+
+test "after logins, a machine that should stay is put back if there's just time to undo the moves" (
+  seed: u64,
+) {
+  set_time_limit(120s)
+  check_put_back_after_logins(seed)
+}
+
+test "moves are undone if the usual plan would put the machine back, but leave another suspended" {
+  check_put_back_after_logins(9723201254625065061)
+}
+
+test "moves are undone in their own waves if packing them afresh would take too long" {
+  check_put_back_after_logins(14362575516644918869)
 }

@@ -45,8 +45,6 @@ pub fn Lab.has_priorities(self) -> Bool {
   not @teams.is_empty() or @machines.any(entry => entry.is_spare)
 }
 
-pub fn Lab.needed(self) -> List<MachineEntry> { @machines.filter(entry => not entry.is_spare) }
-
 // The same lab, with all its machines as one team, and none of them spare.
 pub fn Lab.as_one_team(self) -> Lab {
   machines = @machines.map(entry => MachineEntry { ..entry, is_spare: false })

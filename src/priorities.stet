@@ -20,6 +20,7 @@ pub data Plan {
   is_usual: Bool,  // It's the planner's own, which no team has changed.
 }
 
+// A lab that's planned as written, and has no priorities, gets the planner's own plan.
 pub fn plan(lab: Lab, start: Snapshot, time_left: Duration?, course: Course = :either) -> Plan {
   claim every wave in result.waves { wave_fits(wave, start) }
 

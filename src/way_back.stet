@@ -25,7 +25,8 @@ pub fn find(
     every wave in waves { wave_fits(wave, start) }
   }
 
-  stayers = Set.of(lab.needed().filter(entry => entry.should_stay()).map(entry => entry.machine.id))
+  entries = lab.machines.filter(entry => entry.should_stay() and not entry.is_spare)
+  stayers = Set.of(entries.map(entry => entry.machine.id))
   var homes = stayers.filter(id => start.is_placed(lab.machines[id]))
   var stranded = stayers.difference(homes)
 
@@ -54,7 +55,7 @@ pub fn find(
   found
 }
 
-// Gets the machines in `homes` back on their hosts, where they all were before this wave.
+// Gets the machines in `homes` back on their hosts, by undoing the moves since this wave.
 fn retrace(
   lab: Lab,
   start: Snapshot,
