@@ -1,13 +1,14 @@
 # Notes
 
 ## Open questions about the spec
-- **When else does a login fail?** Here, whenever the machine isn't running: it's suspended, even if
-  it's on its way to another host, or it's paused at a handover. A login doesn't wake it.
-- **May a login to a running machine fail?** Here it does in one rare case, to keep rule 10: another
-  machine that isn't spare is suspended, and every way that's known to get it running would suspend
-  this one. That's judged as if every host were up, and every order in doubt will be done.
-- **How does the controller learn of a login?** Here at once, as it does of a stop, and not over the
-  network. So no wave that starts after a login suspends that machine.
+- **Should rule 13 hold after a crash, a stop or a login too?** A lab with teams or spare machines
+  can't know that a host will come back, so while it can't place every machine it goes by its own
+  teams. That can cost it a full placement that one team would have had.
+- **What does a stop do to a lab without teams that needed the plan for one team?** Here it resumes
+  the suspended machines where they are, as for any teams. Sending them on, as in other labs without
+  teams, would carry out most of the plan that was stopped.
+- **Is a machine that's meant to stay put back at another's expense?** Here it isn't, if the undoing
+  would leave a needed machine suspended when class begins, or strand another that's meant to stay.
 
 ## Rules that always hold
 1. No host is ever overfilled.
@@ -26,13 +27,13 @@
     plan is stopped.
 11. Every login that's due before the run ends has exactly one line in the log.
 12. After a stop with no faults, no wave starts once every machine is running.
-13. With no crash, stop or login, a lab that would be fully placed with all its machines as one team
+13. With no fault, stop or login, a lab that would be fully placed with all its machines as one team
     is fully placed as it's written, by the same waves.
 14. No plan gives away room on a working host that a suspended, needed machine could have moved
     straight into, and leaves it suspended, unless that gets another such machine running.
 15. With no crash, loss or stop, a needed machine that's meant to stay is put back whenever undoing
     the moves since it left would do that before class, without suspending a machine in use. That
-    comes before teams, and before placing others. Rule 10 comes before it.
+    comes before teams, and before placing others, but after getting the needed machines running.
 
 ## Other rules
 - A suspended machine takes no memory on the host that it's leaving. It travels from that host's
@@ -54,6 +55,13 @@
   the rest of the lab makes the moves that need none.
 - The controller replans when an order is aborted or overdue, a host falls silent or comes back, the
   rest of the plan no longer fits before class, or it would suspend a machine that's now in use.
+- A login fails whenever the machine isn't running: it's suspended, even if it's on its way to
+  another host, or it's paused at a handover. A login doesn't wake it.
+- A login to a running machine fails in one rare case, to keep rule 10: another machine that isn't
+  spare is suspended, and every way that's known to get it running would suspend this one. That's
+  judged as if every host were up, and every order in doubt will be done.
+- The controller learns of a login at once, as it does of a stop, and not over the network. So no
+  wave that starts after a login suspends that machine.
 - If a login overtakes an order to suspend that machine, the login succeeds and the order is aborted.
 - A plan that leaves a needed machine suspended gives way to any that's known to get it running.
   After a stop, that may mean making some of the stopped plan's moves, but only those that it takes.
@@ -79,7 +87,7 @@
   2. make each team ready, where one team outranks all later ones together
   3. have the spare machines running, on any host
   4. place as many machines as it can, which favors small ones, whether or not they're in use.
-- Whether there's time goes by what each move is allowed, though one may end a second sooner.
+- Whether a plan has time goes by what each move is allowed, though one may end a second sooner.
 - A team that can't be made ready gets no preference, and holds up no other. That includes a team
   with a machine on a silent host, for as long as it's silent.
 - For aims 1 and 2 alone, a spare machine may be left parked or suspended through class, even if it

@@ -29,8 +29,9 @@ Add faults, or stop the plan midway. The same options and `--seed` always give t
     tmp/main examples/networks.lab --lose 20 --duplicate 20 --max-delay 3s --seed 7
     tmp/main examples/networks.lab --stop-at 40s
 
-After a stop, the controller only works to get the suspended machines running. For that it waits for
-silent hosts and late confirmations, until class if need be.
+After a stop, the controller only works to get the suspended machines running, and ends as soon as
+they are. That may take some of the stopped plan's moves. It waits for silent hosts and late
+confirmations, until class if need be.
 
 It exits with 0 if every machine that isn't spare was placed before class, 1 if some weren't, 2 for
 bad input, and 3 if its output was lost.
@@ -56,8 +57,8 @@ A `#` begins a comment. Sizes are whole numbers of `M` or `G`, and a host comes 
 
 ## Teams and spare machines
 A team is ready if all its machines are placed before class, and the report has a line for each.
-While there's time and room for every machine, teams and spare marks don't change the plan.
-Otherwise it aims, in this order, to:
+If the lab can be fully placed with all its machines as one team, it gets that plan, whatever its
+own teams and spare marks are. Otherwise it aims, in this order, to:
 1. Have every machine running that isn't spare.
 2. Make the first team ready, then the second, and so on. One that can't be ready is passed over.
 3. Have the spare machines running, on any host.
@@ -72,6 +73,7 @@ nothing is moved for a team, and a spare machine is only got running if a host h
 `--login MACHINE@TIME` has a student try to log in to a machine that isn't spare. If that succeeds,
 the machine is in use for the rest of the run, and later lines show it so. Moves carry on, and so
 does the plan, unless it would suspend that machine. Then there's a new one after the current wave.
+If that would strand a machine that was meant to stay, the moves since it left are undone first.
 
 A login comes last in its instant, and is ignored if the run has ended. It fails, and changes
 nothing, if the machine is suspended, is paused at a handover, or is on a host that's down. Rarely,
@@ -83,7 +85,9 @@ it also fails because the only known way to get a suspended machine running woul
   and schedule.stet (waves), from a snapshot.stet.
 - **Teams and spare machines:** priorities.stet chooses each plan. triage.stet grants wants.stet in
   order, with evictions.stet (making room) and spares.stet (using what's left).
-- **Logins:** way_out.stet keeps them from leaving a machine suspended with nowhere to run.
+- **What every plan is checked for:** last_room.stet (not giving away a suspended machine's room),
+  way_out.stet (keeping a way to get it running) and way_back.stet (putting back one that should
+  stay).
 - **The simulation:** simulation.stet, network.stet and cluster.stet.
 - **The claims** are beside the code. transfers.stet has the terms for the limits, and
   cluster_proof.stet and simulation_proof.stet say why the rules that span nodes hold.
@@ -138,13 +142,17 @@ replanning, getting suspended machines running after a stop, that the run ends, 
 which the options ask for really happen. So is the fact that machines move at all: given time and
 working hosts, idle machines reach any placement that fits.
 
+So are these, on drawn labs: a stop with no faults leaves no needed machine suspended, and no wave
+follows once all are running; no plan gives away the room that a suspended machine could go straight
+into; and a lab gets the same waves as it would as one team, if those place every machine.
+
 How plans treat teams and spare machines is only tested too. That includes the order of the aims,
 that only spare machines are left suspended when there are no faults, and that the first team is
 ready if suspending spare machines gives room for all its moves and there's time for them in turn.
 
 For logins, these are only tested: when one succeeds, that each has exactly one line, that a plan
-which still works is unchanged, and that they leave no needed machine suspended if there are no
-faults.
+which still works is unchanged, that they leave no needed machine suspended if there are no faults,
+and that a machine which was meant to stay is put back.
 
 The planner doesn't search every order. It can miss a way to place machines that are in use, and
 when time is short it may place fewer than it could. In a large, full lab with time for only a few
@@ -152,7 +160,8 @@ waves, it places almost none.
 
 It can also miss a way to make a team ready. When time is very short, a plan for teams suspends many
 idle machines at its start and moves the largest first. So if it's stopped halfway, or slowed by
-heavy loss, far fewer than half of its teams may be ready.
+heavy loss, far fewer than half of its teams may be ready. A lab without teams gets such a plan too,
+if that places every machine.
 
 When time is short, a new plan can do worse than the one it replaces, whether a crash or a login
 caused it. Among 400 teams, one late login has cost as many as 68.
@@ -160,4 +169,5 @@ caused it. Among 400 teams, one late login has cost as many as 68.
 2,000 machines on 40 hosts take under a second, and 20,000 on 200 about five. Every simulated second
 is played out, including those spent waiting for a dead host until class. 400 teams among 2,000
 machines take one to four seconds, or up to half a minute if faults cause a new plan at every wave.
-A login to each of 2,000 machines adds about a second. With 20,000, the new plans take 100 seconds.
+A login to each of 2,000 machines adds one to three seconds. With 20,000, the new plans can take 100
+seconds.

@@ -1,5 +1,8 @@
 # Reviews
 
+Bugs 1, 2, 3, 5 and 6 below have been fixed. The other findings are as they were reported, except
+that a machine which a login strands is now put back, if undoing the moves since it left does that.
+
 ## 2027-01-08, after `--login` (bc83a74)
 
 Tried about a million drawn runs of the built program, in labs of 2 to 7 hosts, with logins, stops,
