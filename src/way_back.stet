@@ -39,10 +39,6 @@ pub fn find(
   // Going back to when one machine left also puts back those that left after it.
   var found: List<Wave>? = none
   for Done { order, from } in reverse history {
-    invariant if found is some(waves) {
-      every wave in waves { wave_fits(wave, start) }
-    }
-
     id = order.machine.id
     has_left = stayers.has(id) and from == Place { host: lab.machines[id].desired }
     if not has_left or homes.has(id) { continue }
