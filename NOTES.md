@@ -1,14 +1,7 @@
 # Notes
 
 ## Open questions about the spec
-- **Should rule 13 hold after a crash, a stop or a login too?** A lab with teams or spare machines
-  can't know that a host will come back, so while it can't place every machine it goes by its own
-  teams. That can cost it a full placement that one team would have had.
-- **What does a stop do to a lab without teams that needed the plan for one team?** Here it resumes
-  the suspended machines where they are, as for any teams. Sending them on, as in other labs without
-  teams, would carry out most of the plan that was stopped.
-- **Is a machine that's meant to stay put back at another's expense?** Here it isn't, if the undoing
-  would leave a needed machine suspended when class begins, or strand another that's meant to stay.
+None.
 
 ## Rules that always hold
 1. No host is ever overfilled.
@@ -21,7 +14,8 @@
    reported.
 7. A stop never leaves a machine suspended just because a host was silent, or a confirmation was
    late, for a while before class.
-8. Every run ends, however many hosts are dead and however many messages are lost.
+8. Whatever is lost, repeated, delayed or crashed, a run with a good lab and good options ends with
+   its whole report, and exits with 0 or 1.
 9. A team is called ready exactly when every one of its machines was placed before class.
 10. With no crash and a good network, only a spare machine is ever left suspended, whenever the
     plan is stopped.
@@ -33,7 +27,8 @@
     straight into, and leaves it suspended, unless that gets another such machine running.
 15. With no crash, loss or stop, a needed machine that's meant to stay is put back whenever undoing
     the moves since it left would do that before class, without suspending a machine in use. That
-    comes before teams, and before placing others, but after getting the needed machines running.
+    comes before teams, and before placing others. But it isn't put back if the undoing would leave
+    a needed machine suspended when class begins, or strand another that's meant to stay.
 
 ## Other rules
 - A suspended machine takes no memory on the host that it's leaving. It travels from that host's
@@ -76,11 +71,16 @@
   in use, and is then put back.
 - Only the moves that it takes are undone to put such a machine back, unless undoing them all is
   quicker. None is undone from before a host last fell silent or came back.
+- Such a machine is put back when messages are lost, too. But no move is undone into memory that a
+  host may still be holding.
 - A detour isn't begun unless the plan can finish it before class.
 - A lab without teams or spare machines is planned as if all its machines were one team. So is any
   other lab that would be fully placed that way, which a dry run with no crash, stop or login
   settles before the first wave. Once something unforeseen happens, such a lab's new plans are only
   for one team if they place every machine.
+- So after a crash, a stop or a login, a lab with teams or spare machines goes by its own teams while
+  it can't place every machine. It can't know that a host will come back, and that may cost it a full
+  placement that one team would have had.
 - While there's time and room for every machine, teams and spare marks don't change the waves.
   Otherwise each plan before a stop aims, in this order, to:
   1. have every machine running that isn't spare
@@ -111,10 +111,12 @@
 - After a stop, a spare machine's room is only needed if moving other machines won't get the
   suspended one running, or if that would break up a ready team and spare machines alone can make
   the room.
-- In a lab with teams or spare machines, or one that has needed a plan for one team, a stop resumes
-  a needed machine where it is, if it fits. But if there was time and room for every machine without
-  a plan for teams, and no spare one is suspended, it's sent on to its desired host when that has
-  room, as in any other lab. That goes by the file, and not by logins.
+- In a lab with teams or spare machines, a stop resumes a needed machine where it is, if it fits. But
+  if there was time and room for every machine without a plan for teams, and no spare one is
+  suspended, it's sent on to its desired host when that has room, as in any other lab. That goes by
+  the file, and not by logins.
+- A lab without teams that has needed the plan for one team is stopped in the same way. Sending its
+  suspended machines on would carry out most of the plan that was stopped.
 - After a stop, it doesn't finish before class while both of these are so: a machine is suspended,
   or an order to suspend one has no known outcome; and a host is silent, or an order is unconfirmed.
   When it hears more, it plans again.
