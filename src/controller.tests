@@ -1,7 +1,8 @@
 import random
 import ./lab
 import ./fixtures {
-  first_snapshot, lab_of, outline, packed_lab, random_lab, random_lab_with_teams, snapshot_of,
+  first_snapshot, lab_of, lab_that_parks_a_stayer, outline, packed_lab, random_lab,
+  random_lab_with_teams, snapshot_of,
 }
 
 const chain = "host a 1G; host b 1G; host c 1G; machine x 1G a -> b; machine y 1G b -> c"
@@ -582,4 +583,46 @@ test "moves are undone if the usual plan would put the machine back, but leave a
 
 test "moves are undone in their own waves if packing them afresh would take too long" {
   check_put_back_after_logins(14362575516644918869)
+}
+
+// Checks that each order finds its machine, and has room beside all that the hosts may be holding.
+fn Controller.check_plan_is_possible(self, take known: Snapshot) {
+  for wave in @plan {
+    var free = copy known.free
+    for order in wave {
+      expect known.places[order.machine.id].host == order.source
+      expect known.can_reach(order.machine, order.destination)
+      if order.action is not :suspend { free[order.destination] -= order.machine.size }
+    }
+
+    expect free.all(room => room >= 0)
+    known = known.after([wave])
+  }
+}
+
+test "however little of a wave is confirmed, and however late, there's a plan that's possible" (
+  seed: u64,
+) {
+  set_time_limit(120s)
+  var rng = random.new(seed)
+  var running = Controller.new(lab_that_parks_a_stayer(edit rng))
+  loop {
+    wave = running.starts(0s)
+    late = rng.choice(wave) else break
+    for quiet in late.hosts() {
+      var controller = copy running
+      _ = controller.starts(silence_limit, quiet)
+      for order in wave {
+        outcome = if rng.chance(0.8) { Outcome.done } else { Outcome.aborted }
+        hosts = order.hosts().filter(host => rng.chance(if host == quiet { 0.2 } else { 0.8 }))
+        controller.hear(hosts, order, outcome)
+      }
+
+      if rng.chance(0.3) { _ = controller.admit_login(late.machine) }
+      controller.replan(1s * rng.below(120))
+      controller.check_plan_is_possible(controller.snapshot())
+    }
+
+    for order in wave { running.hear(order.hosts(), order, :done) }
+  }
 }

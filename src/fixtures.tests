@@ -2,6 +2,7 @@
 import random
 import ./lab { Lab }
 import ./lab_file
+import ./planner
 import ./protocol { Order }
 import ./snapshot { Snapshot, in_use_at_start, starting_places }
 
@@ -118,4 +119,22 @@ pub fn packed_lab(edit rng: random.Rng, in_use_share: F64, slack: Int = 0) -> La
   }
 
   lab_of(lines)
+}
+
+// A small lab whose plan moves a needed machine that should stay. It may have teams and spare
+// machines.
+pub fn lab_that_parks_a_stayer(edit rng: random.Rng) -> Lab {
+  has_priorities = rng.chance(0.5)
+  loop {
+    room = if has_priorities {
+      Lab { ..random_lab_with_teams(edit rng), class_in: 1h }
+    } else {
+      random_lab(edit rng, in_use_share: 0.7, may_overbook: false)
+    }
+
+    for order in planner.plan(room, first_snapshot(room), none).flat_map(wave => wave) {
+      entry = room.machines[order.machine.id]
+      if order.action is :move and entry.should_stay() and not entry.is_spare { return room }
+    }
+  }
 }

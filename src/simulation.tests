@@ -1,5 +1,5 @@
 import random
-import ./fixtures { lab_of, outline, random_lab, random_lab_with_teams }
+import ./fixtures { lab_of, lab_that_parks_a_stayer, outline, random_lab, random_lab_with_teams }
 import ./network { Percent }
 import ./protocol { Order }
 import ./report
@@ -556,4 +556,47 @@ test "logins to machines that the plan has no more need to suspend change nothin
   ended = run(room, Scenario { logins })
   expect ended.log.filter(((_, entry)) => entry is :controller(_)) == usual.log
   expect ended.now == usual.now and ended.network.sent == usual.network.sent
+}
+
+// The first moment when a machine that should stay is on another host, and the host that it left.
+fn first_displacement(room: Lab, scenario: Scenario) -> (Duration, HostId)? {
+  stayers = room.machines.filter(entry => entry.should_stay())
+  var simulation = Simulation.new(room, scenario)
+  while not simulation.is_over() {
+    simulation.step()
+    for entry in stayers {
+      if simulation.locate(entry.machine).0 != entry.current {
+        return (simulation.now, entry.current)
+      }
+    }
+  }
+
+  none
+}
+
+test "a run ends with its report, whatever goes wrong as a machine that should stay is parked" (
+  seed: u64,
+) {
+  set_time_limit(120s)
+  var rng = random.new(seed), room = lab_that_parks_a_stayer(edit rng)
+  room.class_in = 1s * rng.between(60, 240)
+  bad_networks = [
+    Conditions { loss: 70 },
+    Conditions { confirmation_loss: 90, duplicates: 20 },
+    Conditions { max_delay: 30s },
+  ]
+
+  for conditions in bad_networks {
+    var scenario = Scenario { seed: rng.below(1_000_000), conditions }
+    (time, home) = first_displacement(room, scenario) else continue
+    length = if rng.chance(0.5) { 1s * rng.below(60) } else { none }
+    host = if rng.chance(0.7) { home } else { rng.below(room.hosts.size) }
+    if rng.chance(0.7) {
+      scenario.outages = [Outage { host, at: time + 1ms * rng.below(2000), length }]
+    }
+
+    if rng.chance(0.3) { scenario.logins = random_logins(edit rng, room) }
+    if rng.chance(0.2) { scenario.stop_at = time + 1s * rng.below(60) }
+    _ = audited(room, scenario)
+  }
 }
