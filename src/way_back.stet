@@ -72,7 +72,7 @@ fn retrace(
   // or on from there.
   undone = undoing(start, since)
   var ways: List<List<Order>> = [undone, undoing(start, history)]
-  if undone.all(order => order.action is not :suspend or not start.is_in_use(order.machine)) {
+  if can_plan_after(start, undone) {
     var then = start.after([undone])
     then.freeze(
       lab,
@@ -93,6 +93,13 @@ fn retrace(
   }
 
   none
+}
+
+// Whether the lab could be as these orders would leave it. What fitted before needn't now, since a
+// host that hasn't confirmed an order may still hold memory for it.
+fn can_plan_after(start: Snapshot, undone: List<Order>) -> Bool {
+  undone.all(order => order.action is not :suspend or not start.is_in_use(order.machine))
+    and start.after([undone]).free.all(room => room >= 0)
 }
 
 fn wave_by_wave(lab: Lab, start: Snapshot, orders: [Order]) -> Schedule {
