@@ -142,6 +142,9 @@ replanning, getting suspended machines running after a stop, that the run ends, 
 which the options ask for really happen. So is the fact that machines move at all: given time and
 working hosts, idle machines reach any placement that fits.
 
+It's also only tested that a run ends with its report, and doesn't panic, whatever is lost, repeated,
+delayed or crashed. The proofs say nothing of a run that panics.
+
 So are these, on drawn labs: a stop with no faults leaves no needed machine suspended, and no wave
 follows once all are running; no plan gives away the room that a suspended machine could go straight
 into; and a lab gets the same waves as it would as one team, if those place every machine.
@@ -170,4 +173,4 @@ caused it. Among 400 teams, one late login has cost as many as 68.
 is played out, including those spent waiting for a dead host until class. 400 teams among 2,000
 machines take one to four seconds, or up to half a minute if faults cause a new plan at every wave.
 A login to each of 2,000 machines adds one to three seconds. With 20,000, the new plans can take 100
-seconds.
+seconds. Losing 60% of the messages can make 2,000 machines take eight seconds, and 10,000 a minute.
