@@ -78,9 +78,9 @@ None.
   other lab that would be fully placed that way, which a dry run with no crash, stop or login
   settles before the first wave. Once something unforeseen happens, such a lab's new plans are only
   for one team if they place every machine.
-- So after a crash, a stop or a login, a lab with teams or spare machines goes by its own teams while
-  it can't place every machine. It can't know that a host will come back, and that may cost it a full
-  placement that one team would have had.
+- So after a crash, a stop or a login, a lab with teams or spare machines goes by its own teams
+  while it can't place every machine. It can't know that a host will come back, and that may cost it
+  a full placement that one team would have had.
 - While there's time and room for every machine, teams and spare marks don't change the waves.
   Otherwise each plan before a stop aims, in this order, to:
   1. have every machine running that isn't spare
