@@ -45,6 +45,8 @@ A machine that could still have been placed gets one of three reasons:
 
 ## The lab file
 A `#` begins a comment. Sizes are whole numbers of `M` or `G`, and a host comes before its machines.
+The current placement has to fit in the hosts' memory. The desired one needn't, and what doesn't fit
+is reported.
 
 | Line | Meaning |
 |-|-|
