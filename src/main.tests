@@ -14,6 +14,13 @@ fn with_tool(scene: fn()) {
   scenarios.run(main, autostart: false, files: [("swap", swap)], scene)
 }
 
+// Checks all that a run prints, given the lab file on standard input.
+fn check_run(input: Str, options: Str, exit_code: u8, stdout: Str) {
+  with_tool(() => {
+    expect run_command("- {options}", input: input) == CommandResult { exit_code, stdout }
+  })
+}
+
 test "prints the waves" with scenarios {
   stdout = """
      0:00  wave 1
@@ -169,13 +176,6 @@ const slow_swap = """
   machine y 4G b -> a
   """
 
-// Checks all that's printed by a run that leaves some machine unplaced.
-fn check_shortfall(input: Str, options: Str, stdout: Str) {
-  with_tool(() => {
-    expect run_command("- {options}", input: input) == CommandResult { exit_code: 1, stdout }
-  })
-}
-
 test "a stop waits for a silent host, and resumes its machine when it's back" with scenarios {
   stdout = """
      0:00  wave 1
@@ -199,7 +199,7 @@ test "a stop waits for a silent host, and resumes its machine when it's back" wi
 
     """
 
-  check_shortfall(slow_swap, "--stop-at 5s --crash b@4s+20s", stdout)
+  check_run(slow_swap, "--stop-at 5s --crash b@4s+20s", exit_code: 1, stdout)
 }
 
 test "a stop waits until class for a dead host that has a suspended machine" with scenarios {
@@ -223,7 +223,7 @@ test "a stop waits until class for a dead host that has a suspended machine" wit
 
     """
 
-  check_shortfall(slow_swap, "--stop-at 5s --crash b@4s", stdout)
+  check_run(slow_swap, "--stop-at 5s --crash b@4s", exit_code: 1, stdout)
 }
 
 test "a stop doesn't wait for a dead host once nothing is suspended" with scenarios {
@@ -249,7 +249,7 @@ test "a stop doesn't wait for a dead host once nothing is suspended" with scenar
 
     """
 
-  check_shortfall(slow_swap, "--stop-at 5s --crash a@4s", stdout)
+  check_run(slow_swap, "--stop-at 5s --crash a@4s", exit_code: 1, stdout)
 }
 
 test "a stop waits until class to hear how a suspension ended" with scenarios {
@@ -268,7 +268,7 @@ test "a stop waits until class to hear how a suspension ended" with scenarios {
 
     """
 
-  check_shortfall(slow_swap, "--stop-at 5s --lose-confirmations 100", stdout)
+  check_run(slow_swap, "--stop-at 5s --lose-confirmations 100", exit_code: 1, stdout)
 }
 
 test "an overdue order is reported as missing answers" with scenarios {
@@ -287,7 +287,7 @@ test "an overdue order is reported as missing answers" with scenarios {
 
     """
 
-  check_shortfall(slow_swap, "--lose-confirmations 100", stdout)
+  check_run(slow_swap, "--lose-confirmations 100", exit_code: 1, stdout)
 }
 
 const two_moves = """
@@ -321,7 +321,7 @@ test "hosts that are up but aren't answering are reported as missing answers" wi
 
     """
 
-  check_shortfall(two_moves, "--lose 100", stdout)
+  check_run(two_moves, "--lose 100", exit_code: 1, stdout)
 }
 
 test "a silent host that's really down isn't reported as missing answers" with scenarios {
@@ -339,7 +339,7 @@ test "a silent host that's really down isn't reported as missing answers" with s
 
     """
 
-  check_shortfall(input, "--crash e@0s", stdout)
+  check_run(input, "--crash e@0s", exit_code: 1, stdout)
 }
 
 test "a dead host's overdue order doesn't hold up the circles on other hosts" with scenarios {
@@ -378,7 +378,7 @@ test "a dead host's overdue order doesn't hold up the circles on other hosts" wi
 
     """
 
-  check_shortfall(input, "--lose-confirmations 100 --crash b@90s", stdout)
+  check_run(input, "--lose-confirmations 100 --crash b@90s", exit_code: 1, stdout)
 }
 
 test "a spare machine is counted and listed, but doesn't decide the exit code" with scenarios {
@@ -410,12 +410,6 @@ test "refuses a spare machine in a team" with scenarios {
   })
 }
 
-fn check_success(input: Str, options: Str, stdout: Str) {
-  with_tool(() => {
-    expect run_command("- {options}", input: input) == CommandResult { stdout }
-  })
-}
-
 test "a team gets the room before a greater number of other machines" with scenarios {
   input = """
     class-in 10m
@@ -440,7 +434,7 @@ test "a team gets the room before a greater number of other machines" with scena
 
     """
 
-  check_shortfall(input, "", stdout)
+  check_run(input, "", exit_code: 1, stdout)
 }
 
 test "a team that can't be ready holds up no other, and the next outranks all the rest"
@@ -479,7 +473,7 @@ test "a team that can't be ready holds up no other, and the next outranks all th
 
     """
 
-  check_shortfall(input, "", stdout)
+  check_run(input, "", exit_code: 1, stdout)
 }
 
 test "a spare machine that made way for a team is got running during class" with scenarios {
@@ -510,7 +504,7 @@ test "a spare machine that made way for a team is got running during class" with
 
     """
 
-  check_success(input, "", stdout)
+  check_run(input, "", exit_code: 0, stdout)
 }
 
 test "a spare machine that should stay is left parked for a team" with scenarios {
@@ -539,7 +533,7 @@ test "a spare machine that should stay is left parked for a team" with scenarios
 
     """
 
-  check_success(input, "", stdout)
+  check_run(input, "", exit_code: 0, stdout)
 }
 
 const two_teams = """
@@ -572,7 +566,7 @@ test "a spare machine is left suspended if the teams leave it no room" with scen
 
     """
 
-  check_success(two_teams, "", stdout)
+  check_run(two_teams, "", exit_code: 0, stdout)
 }
 
 test "after a stop, nothing is moved for a team or for a spare machine" with scenarios {
@@ -595,7 +589,7 @@ test "after a stop, nothing is moved for a team or for a spare machine" with sce
 
     """
 
-  check_shortfall(two_teams, "--stop-at 30s", stdout)
+  check_run(two_teams, "--stop-at 30s", exit_code: 1, stdout)
 }
 
 test "after a crash, a spare machine gives up its room to one that isn't spare" with scenarios {
@@ -637,7 +631,7 @@ test "after a crash, a spare machine gives up its room to one that isn't spare" 
 
     """
 
-  check_shortfall(input, "--crash a@60s", stdout)
+  check_run(input, "--crash a@60s", exit_code: 1, stdout)
 }
 
 const parking = """
@@ -664,7 +658,7 @@ test "after a login, later lines show the machine in use" with scenarios {
 
     """
 
-  check_success(parking, "--login x@30s", stdout)
+  check_run(parking, "--login x@30s", exit_code: 0, stdout)
 }
 
 test "logins come last in their instant, in the options' order" with scenarios {
@@ -682,7 +676,7 @@ test "logins come last in their instant, in the options' order" with scenarios {
 
     """
 
-  check_success(parking, "--login y@0s --login x@0s", stdout)
+  check_run(parking, "--login y@0s --login x@0s", exit_code: 0, stdout)
 }
 
 test "an aborted order and the closing list show an earlier login" with scenarios {
@@ -702,7 +696,7 @@ test "an aborted order and the closing list show an earlier login" with scenario
 
     """
 
-  check_shortfall(parking, "--login y@25s --stop-at 30s", stdout)
+  check_run(parking, "--login y@25s --stop-at 30s", exit_code: 1, stdout)
 }
 
 test "a login fails if its host has just crashed" with scenarios {
@@ -721,7 +715,7 @@ test "a login fails if its host has just crashed" with scenarios {
 
     """
 
-  check_success(parking, "--login x@30s --crash c@30s+5s", stdout)
+  check_run(parking, "--login x@30s --crash c@30s+5s", exit_code: 0, stdout)
 }
 
 test "a machine that's in use just gets a login's line, and a late login gets none" with scenarios {
@@ -740,11 +734,8 @@ test "a machine that's in use just gets a login's line, and a late login gets no
 
     """
 
-  check_success(
-    "{parking} in-use\nteam red x y",
-    "--login x@2m --login y@40s --login y@10s",
-    stdout,
-  )
+  input = "{parking} in-use\nteam red x y"
+  check_run(input, "--login x@2m --login y@40s --login y@10s", exit_code: 0, stdout)
 }
 
 test "an order that's overdue or never confirmed shows an earlier login" with scenarios {
@@ -820,7 +811,7 @@ test "a stop makes a move of the stopped plan, if that's the way to resume a mac
 
     """
 
-  check_success(input, "--stop-at 3m", stdout)
+  check_run(input, "--stop-at 3m", exit_code: 0, stdout)
 }
 
 const tangle = """
@@ -894,7 +885,7 @@ test "after a stop, the run ends as soon as every machine is running" with scena
 
     """
 
-  check_shortfall(input, "--stop-at 74s", stdout)
+  check_run(input, "--stop-at 74s", exit_code: 1, stdout)
 }
 
 test "a lab is fully placed if detours get stuck, but suspending more would do it" with scenarios {
@@ -945,7 +936,7 @@ test "a lab is fully placed if detours get stuck, but suspending more would do i
 
     """
 
-  check_success(tangle, "", stdout)
+  check_run(tangle, "", exit_code: 0, stdout)
 }
 
 const ring = """
@@ -979,7 +970,7 @@ test "a ring of full hosts is fully placed if there's time for it as one team" w
 
     """
 
-  check_success(ring, "", stdout)
+  check_run(ring, "", exit_code: 0, stdout)
 }
 
 test "a lab's own teams and spare marks don't keep it from being fully placed" with scenarios {
@@ -1001,7 +992,7 @@ test "a lab's own teams and spare marks don't keep it from being fully placed" w
 
     """
 
-  check_success(ring.replace("d -> a", "d -> a spare\nteam red p"), "", stdout)
+  check_run(ring.replace("d -> a", "d -> a spare\nteam red p"), "", exit_code: 0, stdout)
 }
 
 test "a ring isn't begun with a second less than it's allowed" with scenarios {
@@ -1015,7 +1006,7 @@ test "a ring isn't begun with a second less than it's allowed" with scenarios {
 
     """
 
-  check_shortfall(ring.replace("2m", "86s"), "", stdout)
+  check_run(ring.replace("2m", "86s"), "", exit_code: 1, stdout)
 }
 
 test "after a crash, a suspended machine gets an empty host before one that's running"
@@ -1062,7 +1053,7 @@ test "after a crash, a suspended machine gets an empty host before one that's ru
 
     """
 
-  check_shortfall(input, "--crash c@1m", stdout)
+  check_run(input, "--crash c@1m", exit_code: 1, stdout)
 }
 
 const parks_a_stayer = """
@@ -1101,7 +1092,7 @@ test "after a login, a machine that was meant to stay is put back" with scenario
 
     """
 
-  check_shortfall(parks_a_stayer, "--login m6@30s", stdout)
+  check_run(parks_a_stayer, "--login m6@30s", exit_code: 1, stdout)
 }
 
 test "a machine that was meant to stay is put back when messages are lost" with scenarios {
@@ -1124,10 +1115,15 @@ test "a machine that was meant to stay is put back when messages are lost" with 
 
     """
 
-  check_shortfall(parks_a_stayer, "--login m6@30s --lose 30 --seed 2", stdout)
+  check_run(parks_a_stayer, "--login m6@30s --lose 30 --seed 2", exit_code: 1, stdout)
 }
 
-test "the report is printed when over half of the messages are lost" with scenarios {
+// In each of these runs, a machine that should stay is parked, and a plan is made before its old
+// host has confirmed that. Supposing the move undone would count the machine twice on that host,
+// and the planner panics if it's given an overfull lab. The seeds were chosen to reach that moment.
+
+test "a half-confirmed parking isn't undone into held memory when loss silences its old host"
+    with scenarios {
   input = """
     class-in 600s
     speed 100M
@@ -1166,10 +1162,11 @@ test "the report is printed when over half of the messages are lost" with scenar
 
     """
 
-  check_success(input, "--lose 60 --seed 22", stdout)
+  check_run(input, "--lose 60 --seed 22", exit_code: 0, stdout)
 }
 
-test "the report is printed when confirmations are lost and a host restarts" with scenarios {
+test "a half-confirmed parking isn't undone into held memory when its old host restarts"
+    with scenarios {
   input = """
     class-in 600s
     speed 100M
@@ -1203,10 +1200,11 @@ test "the report is printed when confirmations are lost and a host restarts" wit
 
     """
 
-  check_success(input, "--crash a@14s+36s --lose-confirmations 90 --seed 61", stdout)
+  check_run(input, "--crash a@14s+36s --lose-confirmations 90 --seed 61", exit_code: 0, stdout)
 }
 
-test "the report is printed when confirmations are lost and a host stays down" with scenarios {
+test "a half-confirmed parking isn't undone into held memory when its old host stays down"
+    with scenarios {
   input = """
     class-in 120s
     speed 100M
@@ -1238,10 +1236,11 @@ test "the report is printed when confirmations are lost and a host stays down" w
 
     """
 
-  check_shortfall(input, "--crash b@12s --lose-confirmations 90 --seed 22", stdout)
+  check_run(input, "--crash b@12s --lose-confirmations 90 --seed 22", exit_code: 1, stdout)
 }
 
-test "the report is printed when slow messages have a parked machine put back" with scenarios {
+test "a half-confirmed parking isn't undone into held memory when delay silences its old host"
+    with scenarios {
   input = """
     class-in 600s
     speed 100M
@@ -1283,10 +1282,11 @@ test "the report is printed when slow messages have a parked machine put back" w
 
     """
 
-  check_success(input, "--max-delay 30s --seed 87", stdout)
+  check_run(input, "--max-delay 30s --seed 87", exit_code: 0, stdout)
 }
 
-test "the report is printed when most messages are lost" with scenarios {
+test "a half-confirmed parking isn't undone into held memory when most messages are lost"
+    with scenarios {
   input = """
     class-in 600s
     speed 100M
@@ -1320,10 +1320,11 @@ test "the report is printed when most messages are lost" with scenarios {
 
     """
 
-  check_success(input, "--lose 70 --seed 92", stdout)
+  check_run(input, "--lose 70 --seed 92", exit_code: 0, stdout)
 }
 
-test "the report is printed when slow messages hold the plan up until class" with scenarios {
+test "a half-confirmed parking isn't undone into held memory when delay holds the plan up until class"
+    with scenarios {
   input = """
     class-in 180s
     speed 100M
@@ -1358,5 +1359,5 @@ test "the report is printed when slow messages hold the plan up until class" wit
 
     """
 
-  check_shortfall(input, "--max-delay 30s --seed 43", stdout)
+  check_run(input, "--max-delay 30s --seed 43", exit_code: 1, stdout)
 }
