@@ -106,6 +106,21 @@ test "refuses bad input with exit code 2" with scenarios {
   })
 }
 
+test "refuses a lab whose machines don't fit where they are" with scenarios {
+  input = """
+    class-in 5m
+    speed 100M
+    host a 4G
+    machine x 3G a
+    machine y 1536M a
+    """
+
+  stderr = "reshuffle: line 5: y overfills a by 512M\n"
+  with_tool(() => {
+    expect run_command("-", input: input) == CommandResult { exit_code: 2, stderr }
+  })
+}
+
 test "refuses an option that's out of range" with scenarios {
   option = each("--lose 101", "--max-delay 0s", "--stop-at=-1s")
   with_tool(() => { expect run_command("swap {option}").exit_code == 2 })

@@ -119,3 +119,81 @@ test "after a crash, a spare machine gives up its room to one that isn't spare" 
 
   check_run(input, "--crash a@60s", exit_code: 1, stdout)
 }
+
+test "after a crash, a needed machine is got running ahead of a team" with scenarios {
+  input = """
+    class-in 2m
+    speed 100M
+    transfers 1
+    host a 5G
+    host b 4G
+    host c 6G
+    machine p 2G a
+    machine q 2G a -> c
+    machine r 2G b -> c
+    machine s 2G b -> a
+    machine t 4G c -> b
+    machine u 2G c
+    team red s u q
+    team blue r t p
+    """
+
+  stdout = """
+     0:00  wave 1
+             suspend t (4G) on c
+     0:01  wave 2
+             move r (2G) b -> c
+     0:23  wave 3
+             move q (2G) a -> c
+     0:39  c crashes
+     0:40  c restarts
+     0:40  aborted: move q (2G) a -> c
+     0:41  new plan
+     0:41  wave 4
+             park s (2G) b -> c
+     1:04  wave 5
+             move t (4G) c -> b
+
+    Placed 4 of 6 machines before class. Ended at 1:47, with 0 of 663 messages lost.
+    Team red isn't ready: 1 of 3 placed.
+    Team blue is ready.
+    Not placed:
+      q (2G) is running on a: time ran short before it was placed on c
+      s (2G) is running on c: time ran short before it was placed on a
+
+    """
+
+  check_run(input, "--crash c@39s+1s", exit_code: 1, stdout)
+}
+
+test "a host that dies at a handover leaves the machine paused, and keeps its slot" with scenarios {
+  input = """
+    class-in 3m
+    speed 100M
+    transfers 1
+    host a 4G
+    host b 4G
+    host c 4G
+    host d 4G
+    machine x 4G a -> b in-use
+    machine y 2G c -> d
+    """
+
+  stdout = """
+     0:00  wave 1
+             move x (4G, in use) a -> b
+     0:41  b crashes
+     0:52  b isn't answering
+     3:00  class begins
+
+    Placed 0 of 2 machines before class. Ended at 4:00, with 0 of 1,666 messages lost.
+    Not placed:
+      x (4G, in use) is paused on a: b hasn't answered its handover
+      y (2G) is running on c: it's held up by a move to a host that's down
+    Not confirmed by every host, so memory may still be held:
+      wave 1: move x (4G, in use) a -> b
+
+    """
+
+  check_run(input, "--crash b@41002ms --max-delay 1ms", exit_code: 1, stdout)
+}

@@ -110,3 +110,33 @@ test "a lab is fully placed if detours get stuck, but suspending more would do i
 
   check_run(tangle, "", exit_code: 0, stdout)
 }
+
+test "teams are set aside if a dry run shows that a second plan places the rest" with scenarios {
+  input = """
+    class-in 36s
+    speed 128M
+    transfers 1
+    host a 4G
+    host b 4G
+    machine x 1G a -> b
+    machine y 1G a -> b
+    machine z 2G a -> b
+    team red z
+    """
+
+  stdout = """
+     0:00  wave 1
+             move z (2G) a -> b
+     0:17  wave 2
+             move x (1G) a -> b
+     0:26  new plan
+     0:26  wave 3
+             move y (1G) a -> b
+
+    Placed 3 of 3 machines before class. Ended at 0:35, with 0 of 186 messages lost.
+    Team red is ready.
+
+    """
+
+  check_run(input, "--max-delay 1ms", exit_code: 0, stdout)
+}

@@ -1,7 +1,7 @@
 // What follows --stop-at: waiting for the hosts, and getting the suspended machines running.
 import server/scenarios { run_command }
 import ../main { check_run, with_tool }
-import ./labs { slow_swap, tangle, two_teams }
+import ./labs { ring, slow_swap, tangle, two_teams }
 
 test "a stop waits for a silent host, and resumes its machine when it's back" with scenarios {
   stdout = """
@@ -96,6 +96,38 @@ test "a stop waits until class to hear how a suspension ended" with scenarios {
     """
 
   check_run(slow_swap, "--stop-at 5s --lose-confirmations 100", exit_code: 1, stdout)
+}
+
+test "no order becomes overdue after a stop" with scenarios {
+  input = """
+    class-in 5m
+    speed 100M
+    transfers 1
+    host a 4G
+    host b 6G
+    machine p 2G a
+    machine q 2G a -> b
+    machine r 4G b
+    machine s 1G b -> a
+    """
+
+  stdout = """
+     0:00  wave 1
+             suspend s (1G) on b
+     1:01  overdue: suspend s (1G) on b
+     1:08  new plan
+     1:08  wave 2
+             move q (2G) a -> b
+     1:55  the technician stops the plan
+     2:32  new plan
+     2:32  wave 3
+             move s (1G) b -> a
+
+    Placed 4 of 4 machines before class. Ended at 3:54, with 337 of 1,126 messages lost.
+
+    """
+
+  check_run(input, "--stop-at 115s --lose-confirmations 98 --seed 13", exit_code: 0, stdout)
 }
 
 test "a stop makes a move of the stopped plan, if that's the way to resume a machine"
@@ -220,4 +252,31 @@ test "after a stop, nothing is moved for a team or for a spare machine" with sce
     """
 
   check_run(two_teams, "--stop-at 30s", exit_code: 1, stdout)
+}
+
+test "a stop resumes a ring's machines where they are" with scenarios {
+  stdout = """
+     0:00  wave 1
+             suspend p (4G) on a
+             suspend q (4G) on b
+             suspend r (4G) on c
+             suspend s (4G) on d
+     0:00  the technician stops the plan
+     0:01  new plan
+     0:01  wave 2
+             resume p (4G) on a
+             resume q (4G) on b
+             resume r (4G) on c
+             resume s (4G) on d
+
+    Placed 0 of 4 machines before class. Ended at 0:02, with 0 of 28 messages lost.
+    Not placed:
+      p (4G) is running on a: the plan was stopped before it was placed on b
+      q (4G) is running on b: the plan was stopped before it was placed on c
+      r (4G) is running on c: the plan was stopped before it was placed on d
+      s (4G) is running on d: the plan was stopped before it was placed on a
+
+    """
+
+  check_run(ring, "--stop-at 500ms", exit_code: 1, stdout)
 }
