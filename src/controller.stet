@@ -1,14 +1,15 @@
 // The rules that the controller follows. It knows where the machines start, and after that only
-// what the hosts' reports tell it, and who has logged in.
+// what the hosts' reports tell it, and who has logged in. It decides when a plan is needed, and
+// leaves the choice of one to its Strategy.
 import ./lab { HostId, Lab, Machine }
-import ./last_room
-import ./priorities { Course, Plan }
+import ./priorities
 import ./protocol { Message, Order, Outcome, Report }
 import ./schedule { Wave, wave_time, waves_within }
 import ./snapshot { Place, Snapshot, in_use_at_start, place_after, starting_places }
+import ./strategy { Course, Situation, Strategy }
 import ./transfers { Scope, is_allowed, moves_in, sets_aside, takes_slot, wave_fits }
 import ./way_back { Done }
-import ./way_out { WayOut, orders_in }
+import ./way_out { WayOut }
 
 // A host that hasn't been heard from for this long is left out of plans.
 pub const silence_limit = 10s
@@ -59,12 +60,9 @@ pub type Controller {
   silent: Set<HostId> = Set(),
   open: Map<Order, OpenOrder> = Map(),
   stage: Stage = :working,
-  course: Course,  // It's only kept for as long as nothing unforeseen happens.
-  has_planned_for_teams: Bool = false,
+  strategy: Strategy,
   plan: List<Wave> = [],  // The waves that haven't started.
   needs_plan: Bool = true,
-  way_out: WayOut = [],      // The last that was known.
-  history: List<Done> = [],  // Since a host last fell silent or came back.
   next_wave: Size = 1,
   overdue_at: Duration = 0s,  // For the latest wave.
   events: List<Event> = [],
@@ -130,7 +128,7 @@ pub fn Controller.new(lab: Lab, course: Course = :either) -> Controller {
     places: starting_places(lab),
     in_use: in_use_at_start(lab),
     last_heard: List.filled(lab.hosts.size, 0s),
-    course,
+    strategy: Strategy.new(course),
   }
 }
 
@@ -179,8 +177,7 @@ fn Controller.reconsider(edit self, host: HostId, now: Duration) {
   }
 
   @needs_plan = true
-  @course = :either
-  @history = []
+  @strategy.note_surprise(:host_came_or_went)
 }
 
 fn Controller.confirm(edit self, host: HostId, order: Order, outcome: Outcome) {
@@ -189,14 +186,14 @@ fn Controller.confirm(edit self, host: HostId, order: Order, outcome: Outcome) {
     open.is_in_doubt = false
     @events.push(:confirmed(order, outcome))
     if outcome is :done {
-      @history.push(Done { order, from: @places[order.machine.id] })
+      @strategy.note_done(Done { order, from: @places[order.machine.id] })
       @places[order.machine.id] = place_after(order)
     }
   }
 
   if outcome is :aborted or not open.is_expected() {
     @needs_plan = true
-    @course = :either
+    @strategy.note_surprise(:order_went_astray)
   }
 
   open.awaiting.retain(other => other != host)
@@ -215,13 +212,13 @@ pub fn Controller.admit_login(edit self, machine: Machine) -> Bool {
   var in_use = copy @in_use
   in_use[machine.id] = true
   if @find_way_out(in_use) is some(way) {
-    @way_out = way
+    @strategy.way_out = way
   } else if not @is_finished() and @find_way_out(@in_use) is not none {
     return false
   }
 
   @in_use = in_use
-  @course = :either
+  @strategy.note_surprise(:login)
   if not @can_carry_on(@in_use) { @needs_plan = true }
   true
 }
@@ -246,7 +243,7 @@ fn Controller.find_way_out(self, in_use: [Bool]) -> WayOut? {
   var waves: List<Wave> = [latest]
   if @can_carry_on(in_use) { waves.extend(@plan) }
   start = Snapshot { ..Snapshot.at_rest(@lab, @places, in_use), next_wave: @next_wave - 1 }
-  way_out.find(@lab, start, waves, @way_out)
+  way_out.find(@lab, start, waves, @strategy.way_out)
 }
 
 // Gives up on the desired placement. Orders that will get a suspended machine running carry on.
@@ -332,7 +329,7 @@ fn Controller.advance(edit self, now: Duration) {
 
   time_left = @lab.class_in - now
   is_behind = @stage is :working and waves_within(@lab, @plan, time_left) < @plan.size
-  if is_behind { @course = :either }
+  if is_behind { @strategy.note_surprise(:fell_behind) }
   if @needs_plan or is_behind { @replan(time_left) }
   if not @plan.is_empty() {
     @start_wave(@plan.remove(0), now)
@@ -364,71 +361,20 @@ fn has_class_begun(time_left: Duration) -> Bool { time_left < 0s }
 
 fn Controller.replan(edit self, time_left: Duration) {
   match @stage {
-    :working => @make_plan(time_left)
+    :working => {
+      is_awaiting = @open.any((_, open) => open.is_overdue and open.canceled_at is none)
+      situation: Situation = if is_awaiting { :awaiting_overdue } else { :working }
+      @plan = @strategy.plan(@lab, @snapshot(), situation, time_left)
+    }
     :rescuing(0) | :finished => @plan = []
     :rescuing(plans_left) => {
       if has_class_begun(time_left) { @stage = :rescuing(plans_left - 1) }
-      @make_plan(none)
+      @plan = @strategy.plan(@lab, @snapshot(), :stopped, none)
     }
   }
 
   @needs_plan = false
   if @next_wave > 1 and not @plan.is_empty() { @events.push(:replanned) }
-}
-
-// Getting the needed machines running comes before whatever else a plan would do, and then putting
-// back those that should stay.
-fn Controller.make_plan(edit self, time_left: Duration?) {
-  known = @snapshot()
-  waves = @propose_keeping_room(known, time_left)
-  if @avoids_detours() {
-    @plan = waves
-    return
-  }
-
-  (@plan, @way_out) = way_out.keep_open(@lab, known, waves, @way_out, time_left)
-  if @stage is :working and way_back.find(@lab, known, @plan, @history, time_left) is some(back) {
-    (@plan, @way_out) = (back, orders_in(back))
-  }
-}
-
-// A detour that's begun while confirmations are vanishing might never be finished.
-fn Controller.avoids_detours(self) -> Bool {
-  @stage is :working and @open.any((_, open) => open.is_overdue and open.canceled_at is none)
-}
-
-// A suspended machine takes the room that a plan would give away, or has it held if time is short.
-fn Controller.propose_keeping_room(edit self, known: Snapshot, time_left: Duration?) -> List<Wave> {
-  claim every wave in result { wave_fits(wave, known) }
-
-  waves = @propose(known, time_left)
-  claims = last_room.claims(@lab, known, waves)
-  if claims.is_empty() { return waves }
-  instead = last_room.take_up(@lab, known, claims, time_left)
-  if not instead.is_empty() { return instead }
-  @propose_keeping_room(last_room.holding(known, claims), time_left)
-}
-
-fn Controller.propose(edit self, known: Snapshot, time_left: Duration?) -> List<Wave> {
-  claim every wave in result { wave_fits(wave, known) }
-
-  if @stage is not :working { return @rescue(known, time_left) }
-  if @avoids_detours() { return priorities.direct_moves(@lab, known, time_left) }
-  Plan { waves, is_usual } = priorities.plan(@lab, known, time_left, @course)
-  if not is_usual { @has_planned_for_teams = true }
-  if waves.is_empty() { @rescue(known, time_left) } else { waves }
-}
-
-// A lab without priorities that has been planned as one team is rescued as one too, so that a stop
-// doesn't carry on with that plan.
-fn Controller.rescue(self, known: Snapshot, time_left: Duration?) -> List<Wave> {
-  claim every wave in result { wave_fits(wave, known) }
-
-  if @has_planned_for_teams and not @lab.has_priorities() {
-    priorities.rescue(@lab.as_one_team(), known, time_left)
-  } else {
-    priorities.rescue(@lab, known, time_left)
-  }
 }
 
 fn Controller.start_wave(edit self, wave: Wave, now: Duration) {

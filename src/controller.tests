@@ -4,6 +4,7 @@ import ./fixtures {
   first_snapshot, lab_of, lab_that_parks_a_stayer, outline, packed_lab, random_lab,
   random_lab_with_teams, snapshot_of,
 }
+import ./way_out { orders_in }
 
 const chain = "host a 1G; host b 1G; host c 1G; machine x 1G a -> b; machine y 1G b -> c"
 const swap = "host a 1G; host b 1G; machine x 1G a -> b; machine y 1G b -> a"

@@ -1,5 +1,4 @@
-// Makes the controller's plans. The planner treats all machines alike, and this puts teams first
-// and spare machines last.
+// The planner treats all machines alike. These plans put teams first, and spare machines last.
 import ./lab { Lab, MachineEntry }
 import ./planner
 import ./schedule { Schedule, Wave, is_in_time, run_on, time_after }
@@ -9,39 +8,13 @@ import ./transfers { wave_fits }
 import ./triage
 import ./wants { Want }
 
-// Which teams a plan goes by.
-pub type Course =
-  | one_team    // All the machines are one team, and none is spare.
-  | as_written  // The lab's own teams and spare marks.
-  | either      // The first of those, unless it leaves a machine out and the lab has priorities.
-
-pub data Plan {
-  waves: List<Wave>,
-  is_usual: Bool,  // It's the planner's own, which no team has changed.
-}
-
-// A lab that's planned as written, and has no priorities, gets the planner's own plan.
-pub fn plan(lab: Lab, start: Snapshot, time_left: Duration?, course: Course = :either) -> Plan {
-  claim every wave in result.waves { wave_fits(wave, start) }
-
-  usual = planner.plan(lab, start, time_left)
-  var waves = if course is :as_written {
-    copy usual
-  } else {
-    improve(lab.as_one_team(), start, usual, time_left)
-  }
-
-  is_settled = course is :one_team or (course is :either and places_all(lab, start, waves))
-  if lab.has_priorities() and not is_settled { waves = improve(lab, start, usual, time_left) }
-  Plan { is_usual: waves == usual, waves }
-}
-
 // The planner's own plan is kept unless another has a smaller shortfall. It never adds to the
 // shortfall itself, so planning again and again still comes to an end.
-fn improve(lab: Lab, start: Snapshot, usual: [Wave], time_left: Duration?) -> List<Wave> {
+pub fn improve(lab: Lab, start: Snapshot, usual: [Wave], time_left: Duration?) -> List<Wave> {
   proved require every wave in usual { wave_fits(wave, start) }
   claim every wave in result { wave_fits(wave, start) }
 
+  if not lab.has_priorities() { return usual }
   to_beat = shortfall(lab, start.after(usual))
   if to_beat.is_nothing() { return usual }
   granted = triage.schedule(lab, start, time_left)
@@ -96,22 +69,12 @@ fn leads_to_placing_all(lab: Lab, start: Snapshot, waves: [Wave], time_left: Dur
   leads_to_placing_all(lab, next, planner.plan(lab, next, time), time)
 }
 
-// At most one wave, of moves that need nothing to happen first.
-pub fn direct_moves(lab: Lab, start: Snapshot, time_left: Duration?) -> List<Wave> {
-  claim every wave in result { wave_fits(wave, start) }
-
-  empty = Schedule.new(lab, start)
-  usual = planner.direct_moves(lab, empty, lab.machines, time_left).waves
-  if usual.is_empty() or not lab.has_priorities() { return usual }
-
-  // The moves mustn't get in the way of the plan that would be made if no order were open.
-  var settled = Snapshot.at_rest(lab, start.places, start.in_use)
-  for host in start.silent { settled.leave_out(host) }
-  outcome = settled.after(plan(lab, settled, time_left).waves)
-  if lab.machines.all(entry => outcome.is_placed(entry)) { return usual }
-
+// The machines that could go to their desired hosts without taking any room that these waves need,
+// most important first.
+pub fn compatible_movers(lab: Lab, start: Snapshot, waves: [Wave]) -> List<MachineEntry> {
+  outcome = start.after(waves)
   var leftover = copy outcome.free, candidates = List<MachineEntry>()
-  for machine in triage.ranking(lab, settled, outcome) {
+  for machine in triage.ranking(lab, start, outcome) {
     entry = lab.machines[machine.id]
     if not outcome.is_placed(entry) {
       if machine.size > leftover[entry.desired] { continue }
@@ -121,7 +84,7 @@ pub fn direct_moves(lab: Lab, start: Snapshot, time_left: Duration?) -> List<Wav
     candidates.push(entry)
   }
 
-  planner.direct_moves(lab, empty, candidates, time_left).waves
+  candidates
 }
 
 // A plan whose only aim is to get the suspended machines running, and the spare ones last.

@@ -3,10 +3,11 @@ import ./fixtures { lab_of, outline, random_lab_with_teams, snapshot_of }
 import ./network
 import ./report
 import ./simulation { Scenario, Simulation }
+import ./strategy { Course }
 
 fn planned(lines: Str, time_left: Duration = 1h, changes: Str = "") -> Text {
   room = lab_of(lines)
-  outline(room, plan(room, snapshot_of(room, changes), time_left).waves)
+  outline(room, Course.either.plan(room, snapshot_of(room, changes), time_left))
 }
 
 // The usual plan would place p and q, and not x.
@@ -59,9 +60,9 @@ test "the more important team goes first, whatever the sizes" {
 test "a team with a machine on a silent host holds up no other" {
   room = lab_of("host c 1G; machine z 1G c; {contest} z; team blue p")
   var start = snapshot_of(room, "")
-  expect outline(room, plan(room, start, 1h).waves) == "x>b"
+  expect outline(room, Course.either.plan(room, start, 1h)) == "x>b"
   start.leave_out(0)
-  expect outline(room, plan(room, start, 1h).waves) == "p>b | q>b"
+  expect outline(room, Course.either.plan(room, start, 1h)) == "p>b | q>b"
 }
 
 test "a team takes the room of machines that have arrived, but not of one that should stay" {

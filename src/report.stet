@@ -1,10 +1,10 @@
 // What the technician reads: the waves as they happened, and whatever wasn't placed before class.
 import ./controller
 import ./lab { Lab, MachineEntry, MachineId, Team, size_text }
-import ./priorities
 import ./protocol { Order }
 import ./simulation { Incident, Simulation }
 import ./snapshot { Place, Snapshot, in_use_at_start }
+import ./strategy { Course }
 
 pub data Report { lines: List<Text>, is_success: Bool }
 
@@ -186,7 +186,7 @@ fn placeable_given_time(ended: Simulation, stuck: [Order], in_use: [Bool]) -> Se
     if not ended.is_up(host) { start.leave_out(host) }
   }
 
-  for wave in priorities.plan(ended.lab, start, none, :as_written).waves {
+  for wave in Course.as_written.plan(ended.lab, start, none) {
     for order in wave { places[order.machine.id] = snapshot.place_after(order) }
   }
 

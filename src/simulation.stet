@@ -6,8 +6,8 @@ import ./controller { Controller }
 import ./host { Host, Replica }
 import ./lab { HostId, Lab, Machine, MachineEntry, MachineId }
 import ./network { Conditions, Network }
-import ./priorities { Course }
 import ./protocol { Order, Packet, tick_interval }
+import ./strategy { Course }
 import ./transfers { Scope, is_allowed, takes_slot }
 
 // A host crashes, and is back after `length`, or never if that's none.
