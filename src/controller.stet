@@ -128,7 +128,7 @@ pub fn Controller.new(lab: Lab, course: Course = :either) -> Controller {
     places: starting_places(lab),
     in_use: in_use_at_start(lab),
     last_heard: List.filled(lab.hosts.size, 0s),
-    strategy: Strategy.new(course),
+    strategy: Strategy.new(lab, course),
   }
 }
 

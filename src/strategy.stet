@@ -10,11 +10,17 @@ import ./transfers { wave_fits }
 import ./way_back { Done }
 import ./way_out { WayOut, orders_in }
 
-// Which teams a plan goes by.
+// Which teams a lab's plans go by. As one team, all its machines are in that team, and none is
+// spare.
 pub type Course =
-  | one_team    // All the machines are one team, and none is spare.
-  | as_written  // The lab's own teams and spare marks.
-  | either      // The first of those, unless it leaves a machine out and the lab has priorities.
+  // A lab without teams or spare machines is always planned as one team.
+  | teamless         // So far, that has only given the planner's own plans.
+  | teamless_as_one  // It has changed a plan, so the lab is rescued as one team too.
+
+  // Any other lab keeps to one of the first two until there's a surprise.
+  | one_team
+  | as_written  // By its own teams and spare marks.
+  | either      // As one team if that places every machine, and otherwise as it's written.
 
 // What the controller is doing when it asks for a plan.
 pub type Situation =
@@ -32,17 +38,18 @@ pub type Surprise =
 // What one plan has to know of those before it.
 pub type Strategy {
   course: Course,
-  has_planned_for_teams: Bool = false,
   pub way_out: WayOut = [],  // The last that was known.
   history: List<Done> = [],  // Since a host last fell silent or came back.
 }
 
-pub fn Strategy.new(course: Course) -> Strategy { Strategy { course } }
+pub fn Strategy.new(lab: Lab, course: Course) -> Strategy {
+  Strategy { course: if lab.has_priorities() { course } else { :teamless } }
+}
 
 pub fn Strategy.note_done(edit self, done: Done) { @history.push(done) }
 
 pub fn Strategy.note_surprise(edit self, surprise: Surprise) {
-  @course = :either
+  if @course is :one_team | :as_written { @course = :either }
   if surprise is :host_came_or_went { @history = [] }
 }
 
@@ -105,15 +112,15 @@ fn Strategy.propose(
     :working => {
       usual = planner.plan(lab, known, time_left)
       waves = @course.improve(lab, known, usual, time_left)
-      if waves != usual { @has_planned_for_teams = true }
+      if @course is :teamless and waves != usual { @course = :teamless_as_one }
       if not waves.is_empty() { return waves }
     }
     :stopped => {}
   }
 
-  // A lab without priorities that has been planned as one team is rescued as one too, so that a
-  // stop doesn't carry on with that plan.
-  if @has_planned_for_teams and not lab.has_priorities() {
+  // A plan for one team may have suspended most of the lab. Without teams, the rescue would send
+  // those machines on, and so carry out the very plan that was stopped.
+  if @course is :teamless_as_one {
     priorities.rescue(lab.as_one_team(), known, time_left)
   } else {
     priorities.rescue(lab, known, time_left)
@@ -136,14 +143,16 @@ fn Course.improve(
   proved require every wave in usual { wave_fits(wave, start) }
   claim every wave in result { wave_fits(wave, start) }
 
-  if self is not :as_written {
-    waves = priorities.improve(lab.as_one_team(), start, usual, time_left)
-    if self is :one_team or not lab.has_priorities() or priorities.places_all(lab, start, waves) {
-      return waves
+  match self {
+    :teamless | :teamless_as_one | :one_team =>
+      priorities.improve(lab.as_one_team(), start, usual, time_left)
+    :as_written => priorities.improve(lab, start, usual, time_left)
+    :either => {
+      waves = Course.one_team.improve(lab, start, usual, time_left)
+      if priorities.places_all(lab, start, waves) { return waves }
+      Course.as_written.improve(lab, start, usual, time_left)
     }
   }
-
-  priorities.improve(lab, start, usual, time_left)
 }
 
 // At most one wave, of moves that need nothing to happen first. A detour that's begun while
