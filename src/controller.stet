@@ -2,11 +2,10 @@
 // what the hosts' reports tell it, and who has logged in. It decides when a plan is needed, and
 // leaves the choice of one to its Strategy.
 import ./lab { HostId, Lab, Machine }
-import ./priorities
 import ./protocol { Message, Order, Outcome, Report }
 import ./schedule { Wave, wave_time, waves_within }
 import ./snapshot { Place, Snapshot, in_use_at_start, place_after, starting_places }
-import ./strategy { Course, Situation, Strategy }
+import ./strategy { Situation, Strategy }
 import ./transfers { Scope, is_allowed, moves_in, sets_aside, takes_slot, wave_fits }
 import ./way_back { Done }
 import ./way_out { WayOut }
@@ -122,23 +121,17 @@ spec fn fits_beside_stragglers(wave: [Order], lab: Lab, open: Map<Order, OpenOrd
   }
 }
 
-pub fn Controller.new(lab: Lab, course: Course = :either) -> Controller {
+pub fn Controller.new(lab: Lab, take strategy: Strategy) -> Controller {
   Controller {
     lab,
     places: starting_places(lab),
     in_use: in_use_at_start(lab),
     last_heard: List.filled(lab.hosts.size, 0s),
-    strategy: Strategy.new(lab, course),
+    strategy,
   }
 }
 
 pub fn Controller.is_finished(self) -> Bool { @stage is :finished }
-
-// Whether the latest wave and the rest of the plan will place every machine, if they get done.
-pub fn Controller.plans_to_place_all(self) -> Bool {
-  start = Snapshot.at_rest(@lab, @places, @in_use)
-  priorities.places_all(@lab, start, [@open.keys()] + @plan)
-}
 
 pub fn Controller.unconfirmed_orders(self) -> List<Order> { @open.keys() }
 

@@ -4,10 +4,15 @@ import ./fixtures {
   first_snapshot, lab_of, lab_that_parks_a_stayer, outline, packed_lab, random_lab,
   random_lab_with_teams, snapshot_of,
 }
+import ./priorities
+import ./simulation { Scenario, Simulation }
 import ./way_out { orders_in }
 
 const chain = "host a 1G; host b 1G; host c 1G; machine x 1G a -> b; machine y 1G b -> c"
 const swap = "host a 1G; host b 1G; machine x 1G a -> b; machine y 1G b -> a"
+
+// A controller as a user's run starts it.
+fn controller_for(room: Lab) -> Controller { Simulation.new(room, Scenario {}).controller }
 
 // Ticks after a heartbeat from each host but the quiet one, and returns the orders that it starts.
 fn Controller.starts(edit self, now: Duration, quiet: HostId? = none) -> List<Order> {
@@ -25,7 +30,7 @@ fn Controller.hear(edit self, hosts: [HostId], order: Order, outcome: Outcome) {
 }
 
 test "memory isn't reused until the host that frees it has confirmed" {
-  var controller = Controller.new(lab_of(chain))
+  var controller = controller_for(lab_of(chain))
   first = controller.starts(0s)[0]
   expect controller.starts(1m) == [first]
   expect controller.snapshot().free == [0, 0, 0]
@@ -42,7 +47,7 @@ test "memory isn't reused until the host that frees it has confirmed" {
 }
 
 test "a repeated confirmation doesn't undo a later move" {
-  var controller = Controller.new(lab_of(swap))
+  var controller = controller_for(lab_of(swap))
   var orders = List<Order>()
   for wave in 0..3 {
     order = controller.starts(1m * wave)[0]
@@ -55,7 +60,7 @@ test "a repeated confirmation doesn't undo a later move" {
 }
 
 test "when a parking host falls silent, the machine is suspended instead" {
-  var controller = Controller.new(lab_of("{swap}; host c 1G"))
+  var controller = controller_for(lab_of("{swap}; host c 1G"))
   parking = controller.starts(0s)[0]
   expect controller.starts(10s, quiet: 2).is_empty()
 
@@ -66,7 +71,7 @@ test "when a parking host falls silent, the machine is suspended instead" {
 }
 
 test "a move that's in doubt keeps its memory and its transfer slots" {
-  var controller = Controller.new(lab_of("transfers 2; {chain}"))
+  var controller = controller_for(lab_of("transfers 2; {chain}"))
   _ = controller.starts(0s)
   for now in [10s, 20s] { expect controller.starts(now, quiet: 2).is_empty() }
   known = controller.snapshot()
@@ -75,7 +80,7 @@ test "a move that's in doubt keeps its memory and its transfer slots" {
 }
 
 test "a stop cancels the moves, and resumes what was suspended" {
-  var controller = Controller.new(lab_of(swap))
+  var controller = controller_for(lab_of(swap))
   controller.hear([1], controller.starts(0s)[0], :done)
   move = controller.starts(1s)[0]
   controller.stop(2s)
@@ -88,7 +93,7 @@ test "a stop cancels the moves, and resumes what was suspended" {
 }
 
 test "a stop gives up on a confirmation after a minute, if it's of a move or class has begun" {
-  var controller = Controller.new(each(lab_of(chain), lab_of(swap, class_in: 30s)))
+  var controller = controller_for(each(lab_of(chain), lab_of(swap, class_in: 30s)))
   _ = controller.starts(0s)
   controller.stop(1s)
   expect controller.starts(60s).is_empty() and not controller.is_finished()
@@ -97,7 +102,7 @@ test "a stop gives up on a confirmation after a minute, if it's of a move or cla
 
 test "a stop waits for the late confirmation of a suspension, and acts on it" {
   (outcome, expected) = each((Outcome.done, "resume y"), (Outcome.aborted, ""))
-  var controller = Controller.new(lab_of(swap))
+  var controller = controller_for(lab_of(swap))
   suspension = controller.starts(0s)[0]
   controller.stop(1s)
   expect controller.starts(5m).is_empty() and not controller.is_finished()
@@ -109,7 +114,7 @@ test "a stop waits for the late confirmation of a suspension, and acts on it" {
 }
 
 test "a stop waits for the late confirmation that frees a suspended machine's room" {
-  var controller = Controller.new(lab_of(swap))
+  var controller = controller_for(lab_of(swap))
   controller.hear([1], controller.starts(0s)[0], :done)
   move = controller.starts(1s)[0]
   controller.stop(2s)
@@ -123,7 +128,7 @@ test "a stop waits for the late confirmation that frees a suspended machine's ro
 
 test "a stop doesn't wait for a machine that has nowhere to run, if there's nothing more to hear" {
   machines = "machine p 2G a in-use; machine q 3G b in-use; machine y 2G a"
-  var controller = Controller.new(lab_of("host a 4G; host b 3G; {machines}"))
+  var controller = controller_for(lab_of("host a 4G; host b 3G; {machines}"))
   controller.places = [Place { host: 1 }, Place { host: 0 }, Place { host: 0, is_suspended: true }]
   controller.stop(0s)
   expect controller.starts(1s).is_empty() and controller.is_finished()
@@ -131,7 +136,7 @@ test "a stop doesn't wait for a machine that has nowhere to run, if there's noth
 
 test "while a stop waits, nothing is moved merely to place it" {
   room = lab_of("{swap}; host c 1M; host d 1M; machine z 1M c -> d")
-  var controller = Controller.new(room)
+  var controller = controller_for(room)
   controller.hear([1], controller.starts(10s, quiet: 2)[0], :done)
   controller.stop(11s)
   expect controller.starts(20s, quiet: 1).is_empty()  // c is back, so z could go.
@@ -142,7 +147,7 @@ test "a canceled move keeps the last transfer slot until a host confirms it" {
   (limit, other_move) = each(("transfers 1", "c -> d"), ("", "a -> d"), ("", "c -> b"))
   hosts = "host a 3G; host b 3G; host c 1G; host d 1G"
   var controller =
-    Controller.new(lab_of("{limit}; {hosts}; machine x 2G a -> b; machine y 1G {other_move}"))
+    controller_for(lab_of("{limit}; {hosts}; machine x 2G a -> b; machine y 1G {other_move}"))
   first = controller.starts(0s)[0]
   expect controller.starts(10s, quiet: 1).is_empty()
   for now in [11s, 20s] { expect controller.starts(now).is_empty() }
@@ -152,7 +157,7 @@ test "a canceled move keeps the last transfer slot until a host confirms it" {
 }
 
 test "a machine gets no new order until each host that's answering has confirmed its last" {
-  var controller = Controller.new(lab_of("host a 2G; host b 2G; machine x 1G a -> b"))
+  var controller = controller_for(lab_of("host a 2G; host b 2G; machine x 1G a -> b"))
   first = controller.starts(0s)[0]
   _ = controller.starts(10s, quiet: 1)
   (prompt, slow) = each((0, 1), (1, 0))
@@ -168,13 +173,13 @@ test "a machine gets no new order until each host that's answering has confirmed
 test "a plan that has fallen behind is only followed if the rest still fits before class" {
   (now, expected) = each((40s, "x>b"), (41s, "resume y"))
   room = lab_of(swap, class_in: 1m)
-  var controller = Controller.new(room)
+  var controller = controller_for(room)
   controller.hear([1], controller.starts(0s)[0], :done)
   expect outline(room, [controller.starts(now)]) == expected
 }
 
 test "a stop lets the move of a suspended machine carry on" {
-  var controller = Controller.new(lab_of(swap))
+  var controller = controller_for(lab_of(swap))
   controller.hear([1], controller.starts(0s)[0], :done)
   controller.hear([0, 1], controller.starts(1s)[0], :done)
   last = controller.starts(11s)
@@ -183,7 +188,7 @@ test "a stop lets the move of a suspended machine carry on" {
 }
 
 test "a stop lets a resume carry on" {
-  var controller = Controller.new(lab_of(swap, class_in: 1m))
+  var controller = controller_for(lab_of(swap, class_in: 1m))
   controller.hear([1], controller.starts(0s)[0], :done)
   last = controller.starts(50s)
   controller.stop(51s)
@@ -191,7 +196,7 @@ test "a stop lets a resume carry on" {
 }
 
 test "after a stop, a suspended machine gets any number of tries before class, and three in it" {
-  var controller = Controller.new(lab_of(swap, class_in: 1m))
+  var controller = controller_for(lab_of(swap, class_in: 1m))
   controller.hear([1], controller.starts(0s)[0], :done)
   for second in each(1, 60, 61)..=63 {
     now = 1s * second
@@ -208,7 +213,7 @@ const two_pairs =
   "host a 1G; host b 1G; host c 1G; host d 1G;" + "machine x 1G a -> b; machine y 1G c -> d"
 
 test "a host that falls silent has its own orders canceled, and no others" {
-  var controller = Controller.new(lab_of(two_pairs))
+  var controller = controller_for(lab_of(two_pairs))
   wave = controller.starts(0s)
   expect controller.starts(9s, quiet: 1) == wave
   expect controller.starts(10s, quiet: 1) == [wave[1]]
@@ -216,7 +221,7 @@ test "a host that falls silent has its own orders canceled, and no others" {
 
 test "a canceled order holds up the next wave for 5 seconds, and again if its host comes back" {
   room = lab_of("{two_pairs}; host e 1G; machine z 1G e -> c")
-  var controller = Controller.new(room)
+  var controller = controller_for(room)
   controller.hear([2, 3], controller.starts(0s)[1], :done)
   _ = controller.starts(10s, quiet: 1)
   quiet: HostId? = each(1, none)
@@ -227,14 +232,14 @@ test "a canceled order holds up the next wave for 5 seconds, and again if its ho
 
 test "an order that was aborted is tried again before the waves that depend on it" {
   room = lab_of(chain)
-  var controller = Controller.new(room)
+  var controller = controller_for(room)
   controller.hear([1, 2], controller.starts(0s)[0], :aborted)
   expect outline(room, [controller.starts(1s)]) == "y>c"
 }
 
 test "a canceled move that turns out to be done frees its room for the next" {
   room = lab_of(chain)
-  var controller = Controller.new(room)
+  var controller = controller_for(room)
   first = controller.starts(0s)[0]
   expect controller.starts(10s, quiet: 2).is_empty()
   for now in [11s, 20s] { expect controller.starts(now).is_empty() }
@@ -243,7 +248,7 @@ test "a canceled move that turns out to be done frees its room for the next" {
 }
 
 test "a suspended machine's move takes memory at its destination alone" {
-  var controller = Controller.new(lab_of(swap))
+  var controller = controller_for(lab_of(swap))
   controller.hear([1], controller.starts(0s)[0], :done)
   controller.hear([0, 1], controller.starts(1s)[0], :done)
   expect controller.snapshot().free == [1024, 0]
@@ -252,7 +257,7 @@ test "a suspended machine's move takes memory at its destination alone" {
 }
 
 test "a silent host gets no orders, even to resume a machine" {
-  var controller = Controller.new(lab_of(swap))
+  var controller = controller_for(lab_of(swap))
   controller.hear([1], controller.starts(0s)[0], :done)
   expect controller.starts(10s, quiet: 1).is_empty()
 }
@@ -260,13 +265,13 @@ test "a silent host gets no orders, even to resume a machine" {
 test "a silent host is waited for if a machine belongs on it" {
   (resident, is_finished) = each(("", true), ("machine z 1G c", false))
   var controller =
-    Controller.new(lab_of("host a 1G; host b 1G; host c 1G; machine x 1G a -> b; {resident}"))
+    controller_for(lab_of("host a 1G; host b 1G; host c 1G; machine x 1G a -> b; {resident}"))
   controller.hear([0, 1], controller.starts(0s)[0], :done)
   expect controller.starts(10s, quiet: 2).is_empty() and controller.is_finished() == is_finished
 }
 
 test "after a stop, a rescue whose host falls silent is only given up once class has begun" {
-  var controller = Controller.new(lab_of(swap, class_in: 1m))
+  var controller = controller_for(lab_of(swap, class_in: 1m))
   controller.hear([1], controller.starts(0s)[0], :done)
   stop_at = each(1s, 50s, 51s, 1m)
   controller.stop(stop_at)
@@ -277,7 +282,7 @@ test "after a stop, a rescue whose host falls silent is only given up once class
 
 test "a rescue that will run into class waits for a silent host, though nobody stopped the plan" {
   room = lab_of(swap.replace("1G", "4G"), class_in: 70s)
-  var controller = Controller.new(room)
+  var controller = controller_for(room)
   controller.hear([1], controller.starts(0s)[0], :done)
   controller.hear([0, 1], controller.starts(1s)[0], :done)
   rescue = controller.starts(40s)[0]
@@ -290,7 +295,7 @@ test "a rescue that will run into class waits for a silent host, though nobody s
 
 test "a confirmation that vanishes doesn't hold up the moves that don't depend on it" {
   room = lab_of("{two_pairs}; host e 1G; machine z 1G e -> c")
-  var controller = Controller.new(room)
+  var controller = controller_for(room)
   wave = controller.starts(0s)
   controller.hear([2, 3], wave[1], :done)
   expect outline(room, [controller.starts(69s)]) == "x>b"
@@ -299,7 +304,7 @@ test "a confirmation that vanishes doesn't hold up the moves that don't depend o
 
 test "an overdue order isn't canceled, and no detour is begun until it's confirmed" {
   room = lab_of("{swap}; host c 1G; host d 1G; machine z 1G c -> d")
-  var controller = Controller.new(room)
+  var controller = controller_for(room)
   wave = controller.starts(0s)
   expect outline(room, [wave]) == "z>d"
   for now in [70s, 5m] { expect controller.starts(now) == wave }
@@ -311,7 +316,7 @@ test "an overdue order isn't canceled, and no detour is begun until it's confirm
 
 test "detours go on once an overdue order is canceled, though it's never confirmed" {
   room = lab_of("{swap}; host c 1G; host d 1G; machine z 1G c -> d")
-  var controller = Controller.new(room)
+  var controller = controller_for(room)
   wave = controller.starts(0s)
   expect controller.starts(70s) == wave
 
@@ -321,7 +326,7 @@ test "detours go on once an overdue order is canceled, though it's never confirm
 }
 
 test "a stop waits for the overdue move of a suspended machine" {
-  var controller = Controller.new(lab_of(swap))
+  var controller = controller_for(lab_of(swap))
   controller.hear([1], controller.starts(0s)[0], :done)
   controller.hear([0, 1], controller.starts(1s)[0], :done)
   last = controller.starts(11s)
@@ -333,7 +338,7 @@ test "a stop waits for the overdue move of a suspended machine" {
 test "whichever confirmation vanishes, no machine on other hosts waits if it has room" (seed: u64) {
   var rng = random.new(seed), lost: Order? = none
   room = random_lab(edit rng, rng.float(), may_overbook: false)
-  var controller = Controller.new(room)
+  var controller = controller_for(room)
   for step in 0..100 {
     for order in controller.starts(10s * step) {
       if lost is none and rng.chance(0.4) {
@@ -357,7 +362,7 @@ test "whichever confirmation vanishes, no machine on other hosts waits if it has
 
 test "while a silent host is waited for, no rescue is begun that would run into class" {
   room = lab_of("{swap}; host c 1M; machine z 1M c", class_in: 1m)
-  var controller = Controller.new(room)
+  var controller = controller_for(room)
   controller.hear([1], controller.starts(0s)[0], :done)
   controller.hear([0, 1], controller.starts(1s)[0], :done)
   expect controller.starts(55s, quiet: 2).is_empty()
@@ -371,7 +376,7 @@ test "while an order is overdue, a team still comes first, unless it can't be re
   hosts = "host a 4G; host b 2G; host c 1G; host d 1G"
   machines = "machine z 1G c -> d; machine p 1G a -> b; machine q 1G a -> b; machine x 2G a -> b"
   room = lab_of("{hosts}; {machines}; team red {members}")
-  var controller = Controller.new(room)
+  var controller = controller_for(room)
   machine = room.machines[0].machine
   controller.start_wave([Order { wave: 1, action: :move, machine, source: 2, destination: 3 }], 0s)
   expect outline(room, [controller.starts(70s)]) == expected
@@ -379,7 +384,7 @@ test "while an order is overdue, a team still comes first, unless it can't be re
 
 test "a login only spoils a plan that's counting on its machine's suspension" {
   (now, is_spoiled) = each((1s, true), (2m, false))  // By two minutes the order is overdue.
-  var controller = Controller.new(lab_of(swap))
+  var controller = controller_for(lab_of(swap))
   suspension = controller.starts(0s)[0]
   _ = controller.starts(now)
   expect controller.admit_login(suspension.machine)
@@ -395,7 +400,7 @@ fn Controller.play_wave(edit self, now: Duration) -> Wave {
 
 // Controllers that have just been stopped, one for each wave of a run without faults.
 fn stopped_in_each_wave(room: Lab) -> List<Controller> {
-  var running = Controller.new(room), stopped = List<Controller>()
+  var running = controller_for(room), stopped = List<Controller>()
   while not running.play_wave(0s).is_empty() {
     var controller = copy running
     controller.stop(0s)
@@ -448,7 +453,7 @@ const one_empty_host = "host a 2G; host b 2G; host c 1G; host d 1G; host e 1G;"
   + "machine y 2G b -> c; machine x 2G a -> b in-use; machine p 1G c -> a; machine z 1G d -> e"
 
 fn with_y_suspended(class_in: Duration) -> Controller {
-  var controller = Controller.new(lab_of(one_empty_host, class_in))
+  var controller = controller_for(lab_of(one_empty_host, class_in))
   controller.places = snapshot_of(controller.lab, "y@b! x@b").places
   controller
 }
@@ -469,7 +474,7 @@ test "room is kept for a suspended machine that can't be moved there until class
 
 test "a plan that gives the last room to another suspended machine isn't held up" {
   room = lab_of("{one_empty_host}; host f 2G; machine w 2G f")
-  var controller = Controller.new(room)
+  var controller = controller_for(room)
   controller.places = snapshot_of(room, "y@b! x@b w@b!").places
   controller.silent.add(5)
   controller.replan(1h)
@@ -478,7 +483,8 @@ test "a plan that gives the last room to another suspended machine isn't held up
 
 // A controller that finds the idle machines anywhere, with some of them suspended.
 fn scattered(edit rng: random.Rng, room: Lab) -> Controller {
-  var controller = Controller.new(room)
+  var controller = controller_for(room)
+  controller.strategy.note_surprise(:order_went_astray)
   for entry in room.machines {
     if entry.starts_in_use { continue }
     host = rng.below(room.hosts.size)
@@ -546,7 +552,7 @@ fn check_put_back_after_logins(seed: u64) {
   var room = packed_lab(edit rng, in_use_share: 0.7, slack: 3)
   for edit host in room.hosts { host.transfers = rng.between(1, 3) }
   extra = each(0s, 10m)
-  var running = Controller.new(room), waves = List<Wave>()
+  var running = controller_for(room), waves = List<Wave>()
   loop {
     wave = running.play_wave(0s)
     if wave.is_empty() { break }
@@ -606,7 +612,7 @@ test "however little of a wave is confirmed, and however late, there's a plan th
 ) {
   set_time_limit(120s)
   var rng = random.new(seed)
-  var running = Controller.new(lab_that_parks_a_stayer(edit rng))
+  var running = controller_for(lab_that_parks_a_stayer(edit rng))
   loop {
     wave = running.starts(0s)
     late = rng.choice(wave) else break

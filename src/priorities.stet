@@ -2,7 +2,7 @@
 import ./lab { Lab, MachineEntry }
 import ./planner
 import ./schedule { Schedule, Wave, is_in_time, run_on, time_after }
-import ./snapshot { Place, Snapshot, in_use_at_start, starting_places }
+import ./snapshot { Place, Snapshot }
 import ./spares
 import ./transfers { wave_fits }
 import ./triage
@@ -123,7 +123,7 @@ fn resume_in_place(lab: Lab, start: Snapshot, time_left: Duration?) -> List<Wave
 }
 
 fn has_time_and_room_for_all(lab: Lab) -> Bool {
-  start = Snapshot.at_rest(lab, starting_places(lab), in_use_at_start(lab))
+  start = Snapshot.at_start(lab)
   leads_to_placing_all(lab, start, planner.plan(lab, start, lab.class_in), lab.class_in)
 }
 

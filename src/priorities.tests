@@ -3,6 +3,7 @@ import ./fixtures { lab_of, outline, random_lab_with_teams, snapshot_of }
 import ./network
 import ./report
 import ./simulation { Scenario, Simulation }
+import ./snapshot { starting_places }
 import ./strategy { Course }
 
 fn planned(lines: Str, time_left: Duration = 1h, changes: Str = "") -> Text {

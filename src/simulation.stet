@@ -7,7 +7,7 @@ import ./host { Host, Replica }
 import ./lab { HostId, Lab, Machine, MachineEntry, MachineId }
 import ./network { Conditions, Network }
 import ./protocol { Order, Packet, tick_interval }
-import ./strategy { Course }
+import ./strategy { Strategy }
 import ./transfers { Scope, is_allowed, takes_slot }
 
 // A host crashes, and is back after `length`, or never if that's none.
@@ -112,34 +112,12 @@ pub proof fn in_use_is_never_suspended(
   claim not simulation.cluster.hosts[owner].replicas[entry.machine].is_suspended
 }
 
-// The lab's own teams and spare marks are set aside if it can be fully placed as one team.
 pub fn run(lab: Lab, scenario: Scenario) -> Simulation {
   claim result.lab == lab
 
-  var simulation = Simulation.new(lab, scenario, :one_team)
-  simulation.step()  // That makes the first plan.
-  if lab.has_priorities() and not simulation.would_place_all() {
-    simulation = Simulation.new(lab, scenario, :as_written)
-  }
-
+  var simulation = Simulation.new(lab, scenario)
   while not simulation.is_over() { simulation.step() }
   simulation
-}
-
-// Whether every machine would be placed if there were no crash, stop or login. What the first plan
-// leaves out may yet be placed in the seconds that its moves save, and only a dry run can tell.
-fn Simulation.would_place_all(self) -> Bool {
-  if @controller.plans_to_place_all() { return true }
-  var dry_run = copy self
-  while not dry_run.controller.is_finished() {
-    match dry_run.queue.peek()?.event {
-      some(:incident(:class_begins)) => break
-      some(:incident(_)) => _ = dry_run.queue.pop(is_earlier)
-      else => dry_run.step()
-    }
-  }
-
-  @lab.machines.all(entry => dry_run.is_placed(entry))
 }
 
 // Hosts may crash or restart after the controller has finished, and that decides who can use their
@@ -151,14 +129,33 @@ fn Simulation.is_over(self) -> Bool {
   next.time > last
 }
 
-fn Simulation.new(lab: Lab, scenario: Scenario, course: Course = :either) -> Simulation {
+pub fn Simulation.new(lab: Lab, scenario: Scenario) -> Simulation {
+  claim result.lab == lab
+
+  strategy = Strategy.new(lab, trial => places_all_in_dry_run(lab, scenario, trial))
+  Simulation.with_strategy(lab, scenario, strategy)
+}
+
+// Whether every machine would be placed on the scenario's network, with no crash, stop or login.
+fn places_all_in_dry_run(lab: Lab, scenario: Scenario, strategy: Strategy) -> Bool {
+  quiet = Scenario { seed: scenario.seed, conditions: scenario.conditions }
+  var dry_run = Simulation.with_strategy(lab, quiet, strategy)
+  while not dry_run.controller.is_finished() {
+    if dry_run.queue.peek()?.event is some(:incident(:class_begins)) { break }
+    dry_run.step()
+  }
+
+  lab.machines.all(entry => dry_run.is_placed(entry))
+}
+
+fn Simulation.with_strategy(lab: Lab, scenario: Scenario, take strategy: Strategy) -> Simulation {
   claim result.lab == lab
 
   upsets = scenario.outages.flat_map(outage => [outage.at, outage.at + (outage.length else 0s)])
   var simulation = Simulation {
     lab,
     cluster: Cluster.new(lab),
-    controller: Controller.new(lab, course),
+    controller: Controller.new(lab, strategy),
     network: Network.new(scenario.conditions, scenario.seed),
     outages: List.filled(lab.hosts.size, 0),
     last_upset: upsets.filter(time => time < lab.class_in).max(),

@@ -39,6 +39,10 @@ pub fn Snapshot.at_rest(lab: Lab, places: [Place], in_use: [Bool]) -> Snapshot {
   }
 }
 
+pub fn Snapshot.at_start(lab: Lab) -> Snapshot {
+  Snapshot.at_rest(lab, starting_places(lab), in_use_at_start(lab))
+}
+
 pub fn starting_places(lab: Lab) -> List<Place> {
   lab.machines.map(entry => Place { host: entry.current })
 }

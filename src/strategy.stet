@@ -38,12 +38,28 @@ pub type Surprise =
 // What one plan has to know of those before it.
 pub type Strategy {
   course: Course,
+  opening: Opening? = none,
   pub way_out: WayOut = [],  // The last that was known.
   history: List<Done> = [],  // Since a host last fell silent or came back.
 }
 
-pub fn Strategy.new(lab: Lab, course: Course) -> Strategy {
-  Strategy { course: if lab.has_priorities() { course } else { :teamless } }
+// A large lab's first plan takes seconds, so one that was made to choose the course isn't made
+// again.
+type Opening { start: Snapshot, time_left: Duration, waves: List<Wave> }
+  claim every wave in @waves { wave_fits(wave, @start) }
+
+// A lab's own teams and spare marks are set aside if it can be fully placed as one team. What the
+// first plan leaves out may yet be placed in the seconds that its moves save, and only a dry run
+// can tell.
+pub fn Strategy.new(lab: Lab, places_all_in_dry_run: fn(Strategy) -> Bool) -> Strategy {
+  if not lab.has_priorities() { return Strategy { course: :teamless } }
+
+  start = Snapshot.at_start(lab)
+  var trial = Strategy { course: :one_team }
+  waves = trial.plan(lab, start, :working, lab.class_in)
+  trial.opening = Opening { start, time_left: lab.class_in, waves }
+  if priorities.places_all(lab, start, waves) or places_all_in_dry_run(trial) { return trial }
+  Strategy { course: :as_written }
 }
 
 pub fn Strategy.note_done(edit self, done: Done) { @history.push(done) }
@@ -65,6 +81,10 @@ pub fn Strategy.plan(
   time_left: Duration?,
 ) -> List<Wave> {
   claim every wave in result { wave_fits(wave, known) }
+
+  if @opening.take() is some(opening) and situation is :working {
+    if opening.start == known and opening.time_left == time_left { return opening.waves }
+  }
 
   proposed = @propose_keeping_room(lab, known, situation, time_left)
   if situation is :awaiting_overdue { return proposed }  // The other two may take detours.
