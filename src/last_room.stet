@@ -15,9 +15,9 @@ pub fn claims(lab: Lab, start: Snapshot, waves: [Wave]) -> List<Step> {
   var known = copy start, room = copy start.free
   known.freeze(lab, (entry, _) => left.has(entry.machine.id))
   rescues = shorten(lab, known, orders_in(waves))
-  for at, order in rescues {
-    free = start.after([copy rescues[..at + 1]]).free
-    room[order.destination] = min(room[order.destination], free[order.destination])
+  for order in rescues {
+    known.apply(order)
+    room[order.destination] = min(room[order.destination], known.free[order.destination])
   }
 
   claims_within(lab, start, outcome, room)

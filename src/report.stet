@@ -164,7 +164,7 @@ fn stuck_moves(ended: Simulation) -> List<Order> {
 // The machines that the planner would still place, with the hosts that are up and no deadline, if
 // these moves never ended.
 fn placeable_given_time(ended: Simulation, stuck: [Order], in_use: [Bool]) -> Set<MachineId> {
-  var places = ended.lab.machines.map(entry => {
+  places = ended.lab.machines.map(entry => {
     (host, replica) = ended.locate(entry.machine)
     Place { host, is_suspended: replica.is_suspended }
   })
@@ -186,12 +186,8 @@ fn placeable_given_time(ended: Simulation, stuck: [Order], in_use: [Bool]) -> Se
     if not ended.is_up(host) { start.leave_out(host) }
   }
 
-  for wave in Course.as_written.plan(ended.lab, start, none) {
-    for order in wave { places[order.machine.id] = snapshot.place_after(order) }
-  }
-
-  placed =
-    ended.lab.machines.filter(entry => places[entry.machine.id] == Place { host: entry.desired })
+  outcome = start.after(Course.as_written.plan(ended.lab, start, none))
+  placed = ended.lab.machines.filter(entry => outcome.is_placed(entry))
   Set.of(placed.map(entry => entry.machine.id))
 }
 

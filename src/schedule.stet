@@ -2,7 +2,7 @@
 // memory that another one frees.
 import ./lab { HostId, Lab, Machine, Megabytes, copy_time }
 import ./protocol { Action, Order, tick_interval }
-import ./snapshot { Freedom, Place, Snapshot, place_after }
+import ./snapshot { Freedom, Place, Snapshot }
 import ./transfers { wave_fits }
 
 pub type Wave = List<Order>
@@ -50,9 +50,9 @@ pub fn until_running(start: Snapshot, waves: [Wave]) -> List<Wave> {
   claim every wave in result { waves.has(wave) }
 
   outcome = start.after(waves).places
-  var places = copy start.places, count = 0
-  while any id in 0..places.size { places[id].is_suspended and not outcome[id].is_suspended } {
-    for order in waves[count] { places[order.machine.id] = place_after(order) }
+  var known = copy start, count = 0
+  while any id, place in known.places { place.is_suspended and not outcome[id].is_suspended } {
+    for order in waves[count] { known.apply(order) }
     count += 1
   }
 

@@ -52,19 +52,22 @@ pub fn in_use_at_start(lab: Lab) -> List<Bool> { lab.machines.map(entry => entry
 
 pub fn Snapshot.is_in_use(self, machine: Machine) -> Bool { @in_use[machine.id] }
 
+// Takes the order as done.
+pub fn Snapshot.apply(edit self, order: Order) {
+  machine = order.machine
+  if not @places[machine.id].is_suspended { @free[order.source] += machine.size }
+  if order.action is not :suspend { @free[order.destination] -= machine.size }
+  @places[machine.id] = place_after(order)
+}
+
 // What will be known once these waves are done.
 pub fn Snapshot.after(self, waves: [List<Order>]) -> Snapshot {
-  var places = copy @places, free = copy @free
+  var known = Snapshot { ..self, next_wave: @next_wave + waves.size }
   for wave in waves {
-    for order in wave {
-      machine = order.machine
-      if not places[machine.id].is_suspended { free[order.source] += machine.size }
-      if order.action is not :suspend { free[order.destination] -= machine.size }
-      places[machine.id] = place_after(order)
-    }
+    for order in wave { known.apply(order) }
   }
 
-  Snapshot { ..self, places, free, next_wave: @next_wave + waves.size }
+  known
 }
 
 // A machine on a silent host doesn't count, since the host may be down.

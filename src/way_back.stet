@@ -120,13 +120,14 @@ fn wave_by_wave(lab: Lab, start: Snapshot, orders: [Order]) -> Schedule {
 // The orders that take each machine back, latest first. One that was suspended is suspended again
 // where it is now, since that takes no memory anywhere.
 fn undoing(start: Snapshot, history: [Done]) -> List<Order> {
-  var places = copy start.places, orders = List<Order>()
+  var known = copy start, orders = List<Order>()
   for Done { order, from } in reverse history {
-    now = places[order.machine.id]
+    now = known.places[order.machine.id]
     to = if from.is_suspended { Place { ..now, is_suspended: true } } else { from }
     action = action_between(now, to)
-    orders.push(Order { ..order, action, source: now.host, destination: to.host })
-    places[order.machine.id] = to
+    reversed = Order { ..order, action, source: now.host, destination: to.host }
+    known.apply(reversed)
+    orders.push(reversed)
   }
 
   orders

@@ -95,26 +95,29 @@ pub fn follow(
   orders: [Order],
   homes: Set<MachineId> = Set(),
 ) -> WayOut? {
-  var places = copy start.places, free = copy start.free, way = List<Order>()
+  var known = copy start, way = List<Order>()
   var waiting = left_suspended(lab, start)
   waiting.add_all(homes.filter(id => not start.is_placed(lab.machines[id])))
   for order in orders {
     if waiting.is_empty() { break }
     machine = order.machine
-    (from, to) = (places[machine.id], place_after(order))
+    (from, to) = (known.places[machine.id], place_after(order))
     is_possible = from != to
       and from.host == order.source
       and start.can_reach(machine, to.host)
-      and if to.is_suspended { not start.is_in_use(machine) } else { machine.size <= free[to.host] }
+      and if to.is_suspended {
+        not start.is_in_use(machine)
+      } else {
+        machine.size <= known.free[to.host]
+      }
+
     if not is_possible { continue }
 
-    if not from.is_suspended { free[from.host] += machine.size }
-    if not to.is_suspended { free[to.host] -= machine.size }
+    known.apply(order)
     _ = waiting.swap_remove(machine.id)
     entry = lab.machines[machine.id]
     is_astray = homes.has(machine.id) and to.host != entry.desired
     if is_astray or (to.is_suspended and not entry.is_spare) { waiting.add(machine.id) }
-    places[machine.id] = to
     way.push(order)
   }
 
