@@ -5,8 +5,8 @@ import ./fixtures {
   random_lab_with_teams, snapshot_of,
 }
 import ./priorities
+import ./schedule { orders_in }
 import ./simulation { Scenario, Simulation }
-import ./way_out { orders_in }
 
 const chain = "host a 1G; host b 1G; host c 1G; machine x 1G a -> b; machine y 1G b -> c"
 const swap = "host a 1G; host b 1G; machine x 1G a -> b; machine y 1G b -> a"

@@ -1,20 +1,20 @@
 // Keeps a plan from giving away the room that a suspended, needed machine could go straight into.
 import ./lab { HostId, Lab }
-import ./schedule { Schedule, Step, Wave, run_on }
+import ./routes { needed_running, shorten }
+import ./schedule { Schedule, Step, Wave, orders_in, run_on }
 import ./snapshot { Snapshot }
 import ./transfers { wave_fits }
-import ./way_out { left_suspended, orders_in, shorten }
 
 // A step into such room for each machine that the plan takes some from, and leaves suspended.
 pub fn claims(lab: Lab, start: Snapshot, waves: [Wave]) -> List<Step> {
   outcome = start.after(waves)
-  left = left_suspended(lab, outcome)
+  left = outcome.awaiting_rescue(lab)
   if claims_within(lab, start, outcome, start.free).is_empty() { return [] }
 
   // The room that gets other needed machines running is theirs, even if they only pass through it.
   var known = copy start, room = copy start.free
   known.freeze(lab, (entry, _) => left.has(entry.machine.id))
-  rescues = shorten(lab, known, orders_in(waves))
+  rescues = shorten(lab, known, orders_in(waves), needed_running(lab, known))
   for order in rescues {
     known.apply(order)
     room[order.destination] = min(room[order.destination], known.free[order.destination])
@@ -26,7 +26,7 @@ pub fn claims(lab: Lab, start: Snapshot, waves: [Wave]) -> List<Step> {
 fn claims_within(lab: Lab, start: Snapshot, outcome: Snapshot, take room: List<Int>) -> List<Step> {
   hosts = List.filled_by(lab.hosts.size, host => HostId(host))
   var steps = List<Step>()
-  for id in left_suspended(lab, outcome) {
+  for id in outcome.awaiting_rescue(lab) {
     entry = lab.machines[id]
     machine = entry.machine
     options = hosts.filter(host => start.can_reach(machine, host) and machine.size <= room[host])

@@ -7,6 +7,8 @@ import ./transfers { wave_fits }
 
 pub type Wave = List<Order>
 
+pub fn orders_in(waves: [Wave]) -> List<Order> { waves.flat_map(wave => wave) }
+
 // The longest a move takes on a good network.
 pub fn move_time(lab: Lab, machine: Machine) -> Duration { move_time_at(lab.speed, machine) }
 

@@ -1,5 +1,5 @@
 // What the controller knows about the lab when it makes a plan.
-import ./lab { HostId, Lab, Machine, MachineEntry }
+import ./lab { HostId, Lab, Machine, MachineEntry, MachineId }
 import ./protocol { Order }
 
 pub data Place { host: HostId, is_suspended: Bool = false }
@@ -73,6 +73,18 @@ pub fn Snapshot.after(self, waves: [List<Order>]) -> Snapshot {
 // A machine on a silent host doesn't count, since the host may be down.
 pub fn Snapshot.is_placed(self, entry: MachineEntry) -> Bool {
   @places[entry.machine.id] == Place { host: entry.desired } and not @silent.has(entry.desired)
+}
+
+// The machines that are suspended, and aren't spare.
+pub fn Snapshot.needed_suspended(self, lab: Lab) -> List<MachineId> {
+  lab.machines
+    .filter(entry => not entry.is_spare and @places[entry.machine.id].is_suspended)
+    .map(entry => entry.machine.id)
+}
+
+// The same, apart from those that no plan may touch for now.
+pub fn Snapshot.awaiting_rescue(self, lab: Lab) -> Set<MachineId> {
+  Set.of(@needed_suspended(lab).filter(id => @freedom[id] is not :frozen))
 }
 
 pub fn Snapshot.can_transfer(self, host: HostId) -> Bool {

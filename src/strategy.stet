@@ -4,11 +4,11 @@ import ./lab { Lab }
 import ./last_room
 import ./planner
 import ./priorities
-import ./schedule { Schedule, Wave }
+import ./schedule { Schedule, Wave, orders_in }
 import ./snapshot { Snapshot }
 import ./transfers { wave_fits }
 import ./way_back { Done }
-import ./way_out { WayOut, orders_in }
+import ./way_out { WayOut }
 
 // Which teams a lab's plans go by. As one team, all its machines are in that team, and none is
 // spare.

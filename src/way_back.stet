@@ -4,10 +4,10 @@ import ./lab { Lab, MachineId }
 import ./planner
 import ./priorities
 import ./protocol { Order }
-import ./schedule { Schedule, Step, Wave, action_between, is_in_time }
-import ./snapshot { Place, Snapshot, place_after }
+import ./routes { follow, needed_running, pack, shorten }
+import ./schedule { Wave, action_between, is_in_time, orders_in }
+import ./snapshot { Place, Snapshot }
 import ./transfers { wave_fits }
-import ./way_out { follow, left_suspended, orders_in, packed, shorten }
 
 // An order that was carried out, and where its machine was before that.
 pub data Done { order: Order, from: Place }
@@ -32,7 +32,7 @@ pub fn find(
 
   // A plan that leaves a machine suspended is followed by a rescue, which may move any other.
   outcome = start.after(usual)
-  if left_suspended(lab, outcome).is_empty() {
+  if outcome.awaiting_rescue(lab).is_empty() {
     stranded.retain(id => not outcome.is_placed(lab.machines[id]))
   }
 
@@ -82,14 +82,16 @@ fn retrace(
     ways.push(undone + orders_in(planner.plan(lab, then, none)))
   }
 
+  var goal = needed_running(lab, start)
+  for id in homes { goal[id] = :placed }
   for orders in ways {
-    way = follow(lab, start, orders, homes) else continue
-    short = packed(lab, start, shorten(lab, start, way, homes))
-    if is_in_time(lab, short.waves, time_left) { return short.waves }
+    way = follow(lab, start, orders, goal) else continue
+    short = pack(lab, start, shorten(lab, start, way, goal), :tight)
+    if is_in_time(lab, short, time_left) { return short }
 
     // Packing may spread the long moves over more waves than they first took.
-    whole = wave_by_wave(lab, start, way)
-    if is_in_time(lab, whole.waves, time_left) { return whole.waves }
+    whole = pack(lab, start, way, :wave_by_wave)
+    if is_in_time(lab, whole, time_left) { return whole }
   }
 
   none
@@ -100,21 +102,6 @@ fn retrace(
 fn can_plan_after(start: Snapshot, undone: List<Order>) -> Bool {
   undone.all(order => order.action is not :suspend or not start.is_in_use(order.machine))
     and start.after([undone]).free.all(room => room >= 0)
-}
-
-fn wave_by_wave(lab: Lab, start: Snapshot, orders: [Order]) -> Schedule {
-  claim result.start == start
-
-  var taken = Schedule.new(lab, start)
-  for wave in orders.chunks_by(order => order.wave) {
-    for order in wave {
-      taken.add(Step { machine: order.machine, to: place_after(order) })
-    }
-
-    taken.close_wave()
-  }
-
-  taken
 }
 
 // The orders that take each machine back, latest first. One that was suspended is suspended again
