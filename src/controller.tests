@@ -427,7 +427,7 @@ test "each plan after a stop gets a machine running, even if a host is dead" (se
   for controller in stopped_in_each_wave(room) {
     var known = controller.snapshot()
     known.leave_out(rng.below(room.hosts.size))
-    waves = priorities.rescue(room, known, none)
+    waves = priorities.rescue_needed_first(room, known, none)
     expect waves.is_empty()
       or known.after(waves).places.count(place => place.is_suspended)
         < known.places.count(place => place.is_suspended)

@@ -28,6 +28,8 @@ pub data MachineEntry {
 
 pub fn MachineEntry.should_stay(self) -> Bool { @current == @desired }
 
+pub fn MachineEntry.is_needed_stayer(self) -> Bool { @should_stay() and not @is_spare }
+
 // Machines that are of no use until all of them are placed.
 pub data Team { name: Text, members: List<MachineId> }
 

@@ -6,24 +6,29 @@ import ./snapshot { Snapshot }
 import ./transfers { wave_fits }
 
 // A step into such room for each machine that the plan takes some from, and leaves suspended.
-pub fn claims(lab: Lab, start: Snapshot, waves: [Wave]) -> List<Step> {
+pub fn reservations(lab: Lab, start: Snapshot, waves: [Wave]) -> List<Step> {
   outcome = start.after(waves)
   left = outcome.awaiting_rescue(lab)
-  if claims_within(lab, start, outcome, start.free).is_empty() { return [] }
+  if reservations_within(lab, start, outcome, start.free).is_empty() { return [] }
 
   // The room that gets other needed machines running is theirs, even if they only pass through it.
   var known = copy start, room = copy start.free
   known.freeze(lab, (entry, _) => left.has(entry.machine.id))
-  rescues = shorten(lab, known, orders_in(waves), needed_running(lab, known))
-  for order in rescues {
+  rescuing = shorten(lab, known, orders_in(waves), needed_running(lab, known))
+  for order in rescuing {
     known.apply(order)
     room[order.destination] = min(room[order.destination], known.free[order.destination])
   }
 
-  claims_within(lab, start, outcome, room)
+  reservations_within(lab, start, outcome, room)
 }
 
-fn claims_within(lab: Lab, start: Snapshot, outcome: Snapshot, take room: List<Int>) -> List<Step> {
+fn reservations_within(
+  lab: Lab,
+  start: Snapshot,
+  outcome: Snapshot,
+  take room: List<Int>,
+) -> List<Step> {
   hosts = List.filled_by(lab.hosts.size, host => HostId(host))
   var steps = List<Step>()
   for id in outcome.awaiting_rescue(lab) {

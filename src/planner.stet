@@ -72,9 +72,10 @@ fn movers_by_size(lab: Lab, start: Snapshot) -> List<Machine> {
   movers.map(entry => entry.machine).sorted_by(machine => machine.size)
 }
 
-// A plan whose only aim is to get the suspended machines running. It has no waves unless it gets
-// one running, so one such plan never just undoes another.
-pub fn rescue(take lab: Lab, take start: Snapshot, time_left: Duration?) -> List<Wave> {
+// A plan whose only aim is to get the suspended machines running, spare or not. It may move any
+// other, but leaves none suspended. It has no waves unless it gets one running, so one such plan
+// never just undoes another.
+pub fn rescue_all_alike(take lab: Lab, take start: Snapshot, time_left: Duration?) -> List<Wave> {
   claim every wave in result { wave_fits(wave, old start) }
 
   for id, target in targets.choose_for_rescue(lab, start) {

@@ -44,8 +44,8 @@ Shortfall is Ordered
 fn shortfall(lab: Lab, known: Snapshot) -> Shortfall {
   spare = lab.machines.filter(entry => entry.is_spare)
   Shortfall {
-    needed_suspended: triage.rescues(lab, known).size,
-    needed_displaced: triage.returns(lab, known).size,
+    needed_suspended: known.needed_suspended(lab).size,
+    needed_displaced: triage.put_backs_before_teams(lab, known).size,
     teams_unready: lab.teams.map(team => not Want.place(team.members).is_met(lab, known)),
     spares_suspended: spare.count(entry => known.places[entry.machine.id].is_suspended),
     spares_displaced: spare.count(entry => entry.should_stay() and not known.is_placed(entry)),
@@ -87,15 +87,16 @@ pub fn compatible_movers(lab: Lab, start: Snapshot, waves: [Wave]) -> List<Machi
   candidates
 }
 
-// A plan whose only aim is to get the suspended machines running, and the spare ones last.
-pub fn rescue(lab: Lab, start: Snapshot, time_left: Duration?) -> List<Wave> {
+// A plan whose only aim is to get the suspended machines running. It tries the planner's rescue and
+// triage's for the needed ones, and then gives the spare ones the room that's left.
+pub fn rescue_needed_first(lab: Lab, start: Snapshot, time_left: Duration?) -> List<Wave> {
   claim every wave in result { wave_fits(wave, start) }
 
-  if not lab.has_priorities() { return planner.rescue(lab, start, time_left) }
+  if not lab.has_priorities() { return planner.rescue_all_alike(lab, start, time_left) }
   var waves = resume_in_place(lab, start, time_left)
   for round in Round.all {
     known = start.after(waves)
-    if triage.rescues(lab, known).is_empty() { break }
+    if known.needed_suspended(lab).is_empty() { break }
     waves += round.plan(lab, known, time_after(lab, waves, time_left))
   }
 
@@ -139,15 +140,15 @@ fn Round.plan(self, lab: Lab, take known: Snapshot, time_left: Duration?) -> Lis
   known.freeze(lab, (entry, place) => entry.is_spare and place.is_suspended)
   match self {
     :saving_teams => {
-      outcome = known.after(planner.rescue(lab, known, time_left))
+      outcome = known.after(planner.rescue_all_alike(lab, known, time_left))
       ready =
         lab.teams.map(team => Want.place(team.members)).filter(want => want.is_met(lab, known))
       if ready.all(want => want.is_met(lab, outcome)) { return [] }
       known.freeze(lab, (entry, place) => not entry.is_spare and not place.is_suspended)
-      waves = triage.rescue(lab, known, time_left)
-      if triage.rescues(lab, known.after(waves)).is_empty() { waves } else { [] }
+      waves = triage.rescue_spending_spares(lab, known, time_left)
+      if known.after(waves).needed_suspended(lab).is_empty() { waves } else { [] }
     }
-    :usual => planner.rescue(lab, known, time_left)
-    :spending_spares => triage.rescue(lab, known, time_left)
+    :usual => planner.rescue_all_alike(lab, known, time_left)
+    :spending_spares => triage.rescue_spending_spares(lab, known, time_left)
   }
 }

@@ -84,9 +84,16 @@ test "a machine that should stay is put back, even if that takes the time that a
   expect planned(lines, 10s, "z@a") == "z>b"
 }
 
+test "without teams, putting a machine back doesn't cost a spare one its room" {
+  lines =
+    "host a 2G; host b 2G; host c 1G; machine z 1G b; machine s 2G a -> b spare;" + "machine w 1G c"
+  expect planned(lines, 11s, "z@a s@b") == ""
+  expect planned("{lines}; team red w", 11s, "z@a s@b") == "suspend s | z>b"
+}
+
 fn rescued(lines: Str, changes: Str, time_left: Duration? = none) -> Text {
   room = lab_of(lines)
-  outline(room, rescue(room, snapshot_of(room, changes), time_left))
+  outline(room, rescue_needed_first(room, snapshot_of(room, changes), time_left))
 }
 
 test "a spare machine is got running after the others, in the room that they leave" {
@@ -102,7 +109,7 @@ test "a rescue only costs a spare machine its room if no host has any" {
   room = lab_of(lines)
   var start = snapshot_of(room, "y@a! s@a")
   start.leave_out(1)
-  expect outline(room, rescue(room, start, none)) == "suspend s | resume y"
+  expect outline(room, rescue_needed_first(room, start, none)) == "suspend s | resume y"
 }
 
 test "a rescue suspends a spare machine before it breaks up a ready team" {

@@ -110,11 +110,11 @@ fn Strategy.propose_keeping_room(
   claim every wave in result { wave_fits(wave, known) }
 
   waves = @propose(lab, known, situation, time_left)
-  claims = last_room.claims(lab, known, waves)
-  if claims.is_empty() { return waves }
-  instead = last_room.take_up(lab, known, claims, time_left)
+  reservations = last_room.reservations(lab, known, waves)
+  if reservations.is_empty() { return waves }
+  instead = last_room.take_up(lab, known, reservations, time_left)
   if not instead.is_empty() { return instead }
-  @propose_keeping_room(lab, last_room.holding(known, claims), situation, time_left)
+  @propose_keeping_room(lab, last_room.holding(known, reservations), situation, time_left)
 }
 
 // A plan that places machines, or failing that, one that gets the suspended ones running.
@@ -141,9 +141,9 @@ fn Strategy.propose(
   // A plan for one team may have suspended most of the lab. Without teams, the rescue would send
   // those machines on, and so carry out the very plan that was stopped.
   if @course is :teamless_as_one {
-    priorities.rescue(lab.as_one_team(), known, time_left)
+    priorities.rescue_needed_first(lab.as_one_team(), known, time_left)
   } else {
-    priorities.rescue(lab, known, time_left)
+    priorities.rescue_needed_first(lab, known, time_left)
   }
 }
 

@@ -37,10 +37,10 @@ pub fn schedule(lab: Lab, start: Snapshot, time_left: Duration?) -> Schedule {
 }
 
 // A plan that only gets the needed machines running, and may leave spare ones suspended for that.
-pub fn rescue(lab: Lab, start: Snapshot, time_left: Duration?) -> List<Wave> {
+pub fn rescue_spending_spares(lab: Lab, start: Snapshot, time_left: Duration?) -> List<Wave> {
   claim every wave in result { wave_fits(wave, start) }
 
-  triage = Triage.of(lab, start, rescues(lab, start), time_left)
+  triage = Triage.of(lab, start, needed_to_run(lab, start), time_left)
   until_running(start, unhurried(lab, start, triage.best.waves, time_left))
 }
 
@@ -78,22 +78,24 @@ fn given_up(lab: Lab, start: Snapshot, targets: Targets) -> List<Machine> {
 
 // What the class needs, most important first.
 fn needs(lab: Lab, start: Snapshot) -> List<Want> {
-  rescues(lab, start) + returns(lab, start) + lab.teams.map(team => Want.place(team.members))
+  needed_to_run(lab, start)
+    + put_backs_before_teams(lab, start)
+    + lab.teams.map(team => Want.place(team.members))
+}
+
+fn needed_to_run(lab: Lab, start: Snapshot) -> List<Want> {
+  start.needed_suspended(lab).map(id => Want.run(id))
 }
 
 // A needed machine that should stay may have stepped aside in a plan that was cut short. It's put
 // back before any team gets its room or its time.
-pub fn returns(lab: Lab, start: Snapshot) -> List<Want> {
+pub fn put_backs_before_teams(lab: Lab, start: Snapshot) -> List<Want> {
+  // With no team to outrank, it's left to the planner and to way_back. As a want, it would also
+  // outrank keeping the spare machines running, and could cost one its room.
   if lab.teams.is_empty() { return [] }
   lab.machines
-    .filter(entry => entry.should_stay() and not entry.is_spare and not start.is_placed(entry))
+    .filter(entry => entry.is_needed_stayer() and not start.is_placed(entry))
     .map(entry => Want.place([entry.machine.id]))
-}
-
-pub fn rescues(lab: Lab, start: Snapshot) -> List<Want> {
-  lab.machines
-    .filter(entry => not entry.is_spare and start.places[entry.machine.id].is_suspended)
-    .map(entry => Want.run(entry.machine.id))
 }
 
 // A wave lasts as long as its longest move, so it saves time to group the machines by size.

@@ -25,7 +25,7 @@ pub fn find(
     every wave in waves { wave_fits(wave, start) }
   }
 
-  entries = lab.machines.filter(entry => entry.should_stay() and not entry.is_spare)
+  entries = lab.machines.filter(entry => entry.is_needed_stayer())
   stayers = Set.of(entries.map(entry => entry.machine.id))
   var homes = stayers.filter(id => start.is_placed(lab.machines[id]))
   var stranded = stayers.difference(homes)
@@ -78,7 +78,7 @@ fn retrace(
       lab,
       (entry, place) => homes.has(entry.machine.id) and place == Place { host: entry.desired },
     )
-    ways.push(undone + orders_in(priorities.rescue(lab, then, none)))
+    ways.push(undone + orders_in(priorities.rescue_needed_first(lab, then, none)))
     ways.push(undone + orders_in(planner.plan(lab, then, none)))
   }
 

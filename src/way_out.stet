@@ -24,9 +24,9 @@ pub fn find(lab: Lab, start: Snapshot, waves: [Wave], earlier: [Order]) -> WayOu
   remainder = earlier.filter(order => order.wave >= ahead.next_wave - 1)
   goal = needed_running(lab, ahead)
   rest = follow(lab, ahead, remainder, goal)
-    else follow(lab, ahead, orders_in(priorities.rescue(lab, ahead, none)), goal)
+    else follow(lab, ahead, orders_in(priorities.rescue_needed_first(lab, ahead, none)), goal)
     else follow(lab, ahead, orders_in(planner.plan(lab, ahead, none)), goal)
-    else follow(lab, ahead, orders_in(triage.rescue(lab, ahead, none)), goal)
+    else follow(lab, ahead, orders_in(triage.rescue_spending_spares(lab, ahead, none)), goal)
   orders_in(waves) + try rest
 }
 
