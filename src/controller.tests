@@ -1,15 +1,12 @@
 import random
 import ./lab
 import ./fixtures {
-  first_snapshot, lab_of, lab_that_parks_a_stayer, outline, packed_lab, random_lab,
+  chain, idle_swap, lab_of, lab_that_parks_a_stayer, outline, packed_lab, random_lab,
   random_lab_with_teams, snapshot_of,
 }
 import ./priorities
 import ./schedule { orders_in }
 import ./simulation { Scenario, Simulation }
-
-const chain = "host a 1G; host b 1G; host c 1G; machine x 1G a -> b; machine y 1G b -> c"
-const swap = "host a 1G; host b 1G; machine x 1G a -> b; machine y 1G b -> a"
 
 // A controller as a user's run starts it.
 fn controller_for(room: Lab) -> Controller { Simulation.new(room, Scenario {}).controller }
@@ -47,7 +44,7 @@ test "memory isn't reused until the host that frees it has confirmed" {
 }
 
 test "a repeated confirmation doesn't undo a later move" {
-  var controller = controller_for(lab_of(swap))
+  var controller = controller_for(lab_of(idle_swap))
   var orders = List<Order>()
   for wave in 0..3 {
     order = controller.starts(1m * wave)[0]
@@ -60,7 +57,7 @@ test "a repeated confirmation doesn't undo a later move" {
 }
 
 test "when a parking host falls silent, the machine is suspended instead" {
-  var controller = controller_for(lab_of("{swap}; host c 1G"))
+  var controller = controller_for(lab_of("{idle_swap}; host c 1G"))
   parking = controller.starts(0s)[0]
   expect controller.starts(10s, quiet: 2).is_empty()
 
@@ -80,7 +77,7 @@ test "a move that's in doubt keeps its memory and its transfer slots" {
 }
 
 test "a stop cancels the moves, and resumes what was suspended" {
-  var controller = controller_for(lab_of(swap))
+  var controller = controller_for(lab_of(idle_swap))
   controller.hear([1], controller.starts(0s)[0], :done)
   move = controller.starts(1s)[0]
   controller.stop(2s)
@@ -93,7 +90,7 @@ test "a stop cancels the moves, and resumes what was suspended" {
 }
 
 test "a stop gives up on a confirmation after a minute, if it's of a move or class has begun" {
-  var controller = controller_for(each(lab_of(chain), lab_of(swap, class_in: 30s)))
+  var controller = controller_for(each(lab_of(chain), lab_of(idle_swap, class_in: 30s)))
   _ = controller.starts(0s)
   controller.stop(1s)
   expect controller.starts(60s).is_empty() and not controller.is_finished()
@@ -102,7 +99,7 @@ test "a stop gives up on a confirmation after a minute, if it's of a move or cla
 
 test "a stop waits for the late confirmation of a suspension, and acts on it" {
   (outcome, expected) = each((Outcome.done, "resume y"), (Outcome.aborted, ""))
-  var controller = controller_for(lab_of(swap))
+  var controller = controller_for(lab_of(idle_swap))
   suspension = controller.starts(0s)[0]
   controller.stop(1s)
   expect controller.starts(5m).is_empty() and not controller.is_finished()
@@ -114,7 +111,7 @@ test "a stop waits for the late confirmation of a suspension, and acts on it" {
 }
 
 test "a stop waits for the late confirmation that frees a suspended machine's room" {
-  var controller = controller_for(lab_of(swap))
+  var controller = controller_for(lab_of(idle_swap))
   controller.hear([1], controller.starts(0s)[0], :done)
   move = controller.starts(1s)[0]
   controller.stop(2s)
@@ -135,7 +132,7 @@ test "a stop doesn't wait for a machine that has nowhere to run, if there's noth
 }
 
 test "while a stop waits, nothing is moved merely to place it" {
-  room = lab_of("{swap}; host c 1M; host d 1M; machine z 1M c -> d")
+  room = lab_of("{idle_swap}; host c 1M; host d 1M; machine z 1M c -> d")
   var controller = controller_for(room)
   controller.hear([1], controller.starts(10s, quiet: 2)[0], :done)
   controller.stop(11s)
@@ -172,14 +169,14 @@ test "a machine gets no new order until each host that's answering has confirmed
 
 test "a plan that has fallen behind is only followed if the rest still fits before class" {
   (now, expected) = each((40s, "x>b"), (41s, "resume y"))
-  room = lab_of(swap, class_in: 1m)
+  room = lab_of(idle_swap, class_in: 1m)
   var controller = controller_for(room)
   controller.hear([1], controller.starts(0s)[0], :done)
   expect outline(room, [controller.starts(now)]) == expected
 }
 
 test "a stop lets the move of a suspended machine carry on" {
-  var controller = controller_for(lab_of(swap))
+  var controller = controller_for(lab_of(idle_swap))
   controller.hear([1], controller.starts(0s)[0], :done)
   controller.hear([0, 1], controller.starts(1s)[0], :done)
   last = controller.starts(11s)
@@ -188,7 +185,7 @@ test "a stop lets the move of a suspended machine carry on" {
 }
 
 test "a stop lets a resume carry on" {
-  var controller = controller_for(lab_of(swap, class_in: 1m))
+  var controller = controller_for(lab_of(idle_swap, class_in: 1m))
   controller.hear([1], controller.starts(0s)[0], :done)
   last = controller.starts(50s)
   controller.stop(51s)
@@ -196,7 +193,7 @@ test "a stop lets a resume carry on" {
 }
 
 test "after a stop, a suspended machine gets any number of tries before class, and three in it" {
-  var controller = controller_for(lab_of(swap, class_in: 1m))
+  var controller = controller_for(lab_of(idle_swap, class_in: 1m))
   controller.hear([1], controller.starts(0s)[0], :done)
   for second in each(1, 60, 61)..=63 {
     now = 1s * second
@@ -248,7 +245,7 @@ test "a canceled move that turns out to be done frees its room for the next" {
 }
 
 test "a suspended machine's move takes memory at its destination alone" {
-  var controller = controller_for(lab_of(swap))
+  var controller = controller_for(lab_of(idle_swap))
   controller.hear([1], controller.starts(0s)[0], :done)
   controller.hear([0, 1], controller.starts(1s)[0], :done)
   expect controller.snapshot().free == [1024, 0]
@@ -257,7 +254,7 @@ test "a suspended machine's move takes memory at its destination alone" {
 }
 
 test "a silent host gets no orders, even to resume a machine" {
-  var controller = controller_for(lab_of(swap))
+  var controller = controller_for(lab_of(idle_swap))
   controller.hear([1], controller.starts(0s)[0], :done)
   expect controller.starts(10s, quiet: 1).is_empty()
 }
@@ -271,7 +268,7 @@ test "a silent host is waited for if a machine belongs on it" {
 }
 
 test "after a stop, a rescue whose host falls silent is only given up once class has begun" {
-  var controller = controller_for(lab_of(swap, class_in: 1m))
+  var controller = controller_for(lab_of(idle_swap, class_in: 1m))
   controller.hear([1], controller.starts(0s)[0], :done)
   stop_at = each(1s, 50s, 51s, 1m)
   controller.stop(stop_at)
@@ -281,7 +278,7 @@ test "after a stop, a rescue whose host falls silent is only given up once class
 }
 
 test "a rescue that will run into class waits for a silent host, though nobody stopped the plan" {
-  room = lab_of(swap.replace("1G", "4G"), class_in: 70s)
+  room = lab_of(idle_swap.replace("1G", "4G"), class_in: 70s)
   var controller = controller_for(room)
   controller.hear([1], controller.starts(0s)[0], :done)
   controller.hear([0, 1], controller.starts(1s)[0], :done)
@@ -303,7 +300,7 @@ test "a confirmation that vanishes doesn't hold up the moves that don't depend o
 }
 
 test "an overdue order isn't canceled, and no detour is begun until it's confirmed" {
-  room = lab_of("{swap}; host c 1G; host d 1G; machine z 1G c -> d")
+  room = lab_of("{idle_swap}; host c 1G; host d 1G; machine z 1G c -> d")
   var controller = controller_for(room)
   wave = controller.starts(0s)
   expect outline(room, [wave]) == "z>d"
@@ -315,7 +312,7 @@ test "an overdue order isn't canceled, and no detour is begun until it's confirm
 }
 
 test "detours go on once an overdue order is canceled, though it's never confirmed" {
-  room = lab_of("{swap}; host c 1G; host d 1G; machine z 1G c -> d")
+  room = lab_of("{idle_swap}; host c 1G; host d 1G; machine z 1G c -> d")
   var controller = controller_for(room)
   wave = controller.starts(0s)
   expect controller.starts(70s) == wave
@@ -326,7 +323,7 @@ test "detours go on once an overdue order is canceled, though it's never confirm
 }
 
 test "a stop waits for the overdue move of a suspended machine" {
-  var controller = controller_for(lab_of(swap))
+  var controller = controller_for(lab_of(idle_swap))
   controller.hear([1], controller.starts(0s)[0], :done)
   controller.hear([0, 1], controller.starts(1s)[0], :done)
   last = controller.starts(11s)
@@ -361,7 +358,7 @@ test "whichever confirmation vanishes, no machine on other hosts waits if it has
 }
 
 test "while a silent host is waited for, no rescue is begun that would run into class" {
-  room = lab_of("{swap}; host c 1M; machine z 1M c", class_in: 1m)
+  room = lab_of("{idle_swap}; host c 1M; machine z 1M c", class_in: 1m)
   var controller = controller_for(room)
   controller.hear([1], controller.starts(0s)[0], :done)
   controller.hear([0, 1], controller.starts(1s)[0], :done)
@@ -384,7 +381,7 @@ test "while an order is overdue, a team still comes first, unless it can't be re
 
 test "a login only spoils a plan that's counting on its machine's suspension" {
   (now, is_spoiled) = each((1s, true), (2m, false))  // By two minutes the order is overdue.
-  var controller = controller_for(lab_of(swap))
+  var controller = controller_for(lab_of(idle_swap))
   suspension = controller.starts(0s)[0]
   _ = controller.starts(now)
   expect controller.admit_login(suspension.machine)
@@ -528,7 +525,7 @@ test "no plan leaves a needed machine suspended and without its room, but to get
 // How long it takes to undo these waves, back to the order that took a machine off its host. It's
 // none if that would suspend a machine, leave one suspended, or park another that should stay.
 fn undoing_time(room: Lab, waves: [Wave], entry: lab.MachineEntry) -> Duration? {
-  start = first_snapshot(room)
+  start = Snapshot.at_start(room)
   var time = 0s
   for at in reverse 0..waves.size {
     (before, after) = (start.after(waves[..at]), start.after(waves[..at + 1]))

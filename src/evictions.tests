@@ -1,10 +1,10 @@
 import random
-import ./fixtures { first_snapshot, lab_of, random_lab_with_teams }
+import ./fixtures { lab_of, random_lab_with_teams }
 
 // The name of each machine's target, when the first machine has to be placed.
 fn chosen(lines: Str, also: [Want] = []) -> Text? {
   room = lab_of(lines)
-  targets = try choose(room, first_snapshot(room), [Want.place([0])] + also, none)
+  targets = try choose(room, Snapshot.at_start(room), [Want.place([0])] + also, none)
   targets.map(target => target.map(host => room.hosts[host].name) else "-").join(" ")
 }
 
@@ -41,7 +41,7 @@ test "the targets fit, meet the wants, and only cost spare machines" (seed: u64)
   var rng = random.new(seed)
   room = random_lab_with_teams(edit rng)
   members = room.teams.flat_map(team => team.members)
-  targets = choose(room, first_snapshot(room), [:place(members)], none) else return
+  targets = choose(room, Snapshot.at_start(room), [:place(members)], none) else return
   for id, entry in room.machines {
     expect entry.is_spare or targets[id] is not none
     if members.has(id) or (entry.current == entry.desired and not entry.is_spare) {

@@ -4,6 +4,9 @@ import ./lab { Lab }
 import ./lab_file
 import ./planner
 import ./protocol { Order }
+import ./report { Report }
+import ./schedule { Wave, orders_in }
+import ./simulation { Simulation }
 import ./snapshot { Snapshot, in_use_at_start, starting_places }
 
 // A lab with these lines, which are separated by semicolons. A gigabyte takes 8 seconds to copy.
@@ -11,12 +14,15 @@ pub fn lab_of(lines: Str, class_in: Duration = 1h) -> Lab {
   lab_file.parse("class-in {class_in}\nspeed 128M\n{lines.replace(";", "\n")}")
 }
 
-pub fn first_snapshot(lab: Lab) -> Snapshot {
-  Snapshot.at_rest(lab, starting_places(lab), in_use_at_start(lab))
-}
+pub const one_move = "host a 1G; host b 1G; machine x 1G a -> b"
+pub const chain = "host a 1G; host b 1G; host c 1G; machine x 1G a -> b; machine y 1G b -> c"
+
+// In both of these, y is suspended, then x moves, and then y does.
+pub const idle_swap = "host a 1G; host b 1G; machine x 1G a -> b; machine y 1G b -> a"
+pub const in_use_swap = "host a 1G; host b 1G; machine x 1G a -> b in-use; machine y 1G b -> a"
 
 // Spells out waves, as in "suspend x | y>a, z>c".
-pub fn outline(lab: Lab, waves: [List<Order>]) -> Text {
+pub fn outline(lab: Lab, waves: [Wave]) -> Text {
   waves.map(wave => wave.map(order => order_outline(lab, order)).join(", ")).join(" | ")
 }
 
@@ -27,6 +33,22 @@ fn order_outline(lab: Lab, order: Order) -> Text {
   } else {
     "{order.action} {name}"
   }
+}
+
+// Each wave that a run has started, and when.
+pub fn timed_waves(run: Simulation) -> List<(Duration, Wave)> {
+  run.log.filter_map(((time, entry)) => {
+    if entry is :controller(:wave_started(wave)) { (time, copy wave) } else { none }
+  })
+}
+
+pub fn waves_of(run: Simulation) -> List<Wave> { timed_waves(run).map(((_, wave)) => wave) }
+
+// The report's lines for the machines that weren't placed.
+pub fn not_placed_lines(printed: Report) -> List<Text> {
+  text = printed.text()
+  (_, rest) = text.cut_text("Not placed:\n")
+  (rest else "").cut_text("Not confirmed").0.lines().map(line => "{line.trim()}")
 }
 
 // A small lab whose hosts have little or no spare memory. Both placements fit, unless
@@ -132,7 +154,7 @@ pub fn lab_that_parks_a_stayer(edit rng: random.Rng) -> Lab {
       random_lab(edit rng, in_use_share: 0.7, may_overbook: false)
     }
 
-    for order in planner.plan(room, first_snapshot(room), none).flat_map(wave => wave) {
+    for order in orders_in(planner.plan(room, Snapshot.at_start(room), none)) {
       entry = room.machines[order.machine.id]
       if order.action is :move and entry.should_stay() and not entry.is_spare { return room }
     }

@@ -1,11 +1,19 @@
 // These tests run the real main on a simulated machine. Those of the command itself are here, and
 // each feature has a file in features/.
 import server/scenarios { CommandResult, run_command }
-import ./features/labs { swap }
 
-// The lab `swap` is on the disk, under that name.
+const swap_file = """
+  class-in 2m
+  speed 128M
+  host a 1G
+  host b 1G
+  machine x 1G a -> b in-use
+  machine y 1G b -> a
+  """
+
+// The disk has that lab, in a file called swap.
 pub fn with_tool(scene: fn()) {
-  scenarios.run(main, autostart: false, files: [("swap", swap)], scene)
+  scenarios.run(main, autostart: false, files: [("swap", swap_file)], scene)
 }
 
 // Checks all that a run prints, given the lab file on standard input.
@@ -36,23 +44,31 @@ test "prints the waves" with scenarios {
 test "says where each unplaced machine is, and why" with scenarios {
   (input, options, line) = each(
     (
-      "{swap}",
+      "{swap_file}",
       "--stop-at 5s",
       "y (1G) is running on b: the plan was stopped before it was placed on a",
     ),
     (
-      swap.replace("2m", "9s"),
+      swap_file.replace("2m", "9s"),
       "",
       "y (1G) is running on b: time ran short before it was placed on a",
     ),
-    ("{swap} in-use", "", "y (1G, in use) is running on b: no way was found to make room on a"),
-    (swap.replace("b -> a", "b"), "", "x (1G, in use) is running on a: b is overbooked by 1G"),
-    ("{swap}", "--crash b@5s", "x (1G, in use) is running on a: b is down"),
-    ("{swap}", "--crash b@5s", "y (1G) is unavailable on b: b is down"),
-    ("{swap}", "--crash b@9002ms", "x (1G, in use) is paused on a: b hasn't answered its handover"),
-    ("{swap}", "--crash a@15s", "y (1G) is suspended on b: a is down"),
     (
-      swap.replace("2m", "25s"),
+      "{swap_file} in-use",
+      "",
+      "y (1G, in use) is running on b: no way was found to make room on a",
+    ),
+    (swap_file.replace("b -> a", "b"), "", "x (1G, in use) is running on a: b is overbooked by 1G"),
+    ("{swap_file}", "--crash b@5s", "x (1G, in use) is running on a: b is down"),
+    ("{swap_file}", "--crash b@5s", "y (1G) is unavailable on b: b is down"),
+    (
+      "{swap_file}",
+      "--crash b@9002ms",
+      "x (1G, in use) is paused on a: b hasn't answered its handover",
+    ),
+    ("{swap_file}", "--crash a@15s", "y (1G) is suspended on b: a is down"),
+    (
+      swap_file.replace("2m", "25s"),
       "--crash a@17s+1s",
       "y (1G) is running on a: it wasn't ready until after class began",
     ),
@@ -69,7 +85,7 @@ test "each fault option reaches the simulation" with scenarios {
   outages: List<Outage> = [Outage { host: 1, at: 5s, length: 3s }, Outage { host: 0, at: 20s }]
   seed = each(1, 7, -7)
   scenario = Scenario { seed, conditions, outages, stop_at: 25s }
-  expected = report.of(simulation.run(lab_file.parse(swap), scenario)).text()
+  expected = report.of(simulation.run(lab_file.parse(swap_file), scenario)).text()
   faults = "--lose 10 --lose-confirmations 20 --duplicate 30 --max-delay 2s --seed={seed}"
   with_tool(() => {
     expect run_command("swap {faults} --crash b@5s+3s --crash a@20s --stop-at 25s").stdout

@@ -1,5 +1,5 @@
 import random
-import ./fixtures { first_snapshot, lab_of, outline, random_lab }
+import ./fixtures { chain, idle_swap, lab_of, outline, random_lab }
 
 // Carries out a plan, checks each wave against the spec, and returns where the machines end up.
 fn replay(room: Lab, waves: [Wave]) -> List<Place> {
@@ -38,21 +38,18 @@ fn replay(room: Lab, waves: [Wave]) -> List<Place> {
 
 fn planned(lines: Str, class_in: Duration = 1h) -> Text {
   room = lab_of(lines, class_in)
-  waves = plan(room, first_snapshot(room), room.class_in)
+  waves = plan(room, Snapshot.at_start(room), room.class_in)
   _ = replay(room, waves)
   outline(room, waves)
 }
 
-const swap = "host a 2G; host b 2G; machine x 2G a -> b in-use; machine y 2G b -> a"
+const large_swap = "host a 2G; host b 2G; machine x 2G a -> b in-use; machine y 2G b -> a"
 
-test "a chain needs no temporary stop" {
-  expect planned("host a 1G; host b 1G; host c 1G; machine x 1G a -> b; machine y 1G b -> c")
-    == "y>c | x>b"
-}
+test "a chain needs no temporary stop" { expect planned(chain) == "y>c | x>b" }
 
 test "a circular wait is broken by parking if there's room, and otherwise by suspending" {
-  expect planned("host c 2G; {swap}") == "y>c | x>b | y>a"
-  expect planned("host c 1G; {swap}") == "suspend y | x>b | y>a"
+  expect planned("host c 2G; {large_swap}") == "y>c | x>b | y>a"
+  expect planned("host c 1G; {large_swap}") == "suspend y | x>b | y>a"
 }
 
 test "one suspension serves a whole exchange" {
@@ -62,7 +59,7 @@ test "one suspension serves a whole exchange" {
 
 test "separate circles are broken in the same wave" {
   other = "host c 1G; host d 1G; machine v 1G c -> d; machine w 1G d -> c"
-  expect planned("{swap}; {other}") == "suspend y, suspend w | x>b, v>d | y>a, w>c"
+  expect planned("{large_swap}; {other}") == "suspend y, suspend w | x>b, v>d | y>a, w>c"
 }
 
 test "several small machines make way for a large one" {
@@ -72,23 +69,23 @@ test "several small machines make way for a large one" {
 }
 
 test "an idle bystander makes way when the whole circle is in use" {
-  expect planned("host c 2G; machine z 2G c; {swap} in-use")
+  expect planned("host c 2G; machine z 2G c; {large_swap} in-use")
     == "suspend z | y>c | x>b | y>a | resume z"
 }
 
 test "a circle that can't be broken is left alone, and doesn't hold up the rest" {
-  expect planned("{swap} in-use") == ""
-  expect planned("{swap} in-use; host c 1G; host d 1G; machine z 1G c -> d") == "z>d"
+  expect planned("{large_swap} in-use") == ""
+  expect planned("{large_swap} in-use; host c 1G; host d 1G; machine z 1G c -> d") == "z>d"
 }
 
 test "a swap isn't begun unless it can be finished before class" {
-  expect planned(swap, class_in: 37s) == "suspend y | x>b | y>a"
-  expect planned(swap, class_in: each(36s, 0s)) == ""
+  expect planned(large_swap, class_in: 37s) == "suspend y | x>b | y>a"
+  expect planned(large_swap, class_in: each(36s, 0s)) == ""
 }
 
 test "one swap is done when there's only time for one" {
   other = "host c 2G; host d 2G; machine v 2G c -> d; machine w 2G d -> c"
-  expect planned("transfers 1; {swap}; {other}", class_in: 37s) == "suspend y | x>b | y>a"
+  expect planned("transfers 1; {large_swap}; {other}", class_in: 37s) == "suspend y | x>b | y>a"
 }
 
 test "at least as many swaps are done as would fit one after another" (seed: u64) {
@@ -110,7 +107,7 @@ test "at least as many swaps are done as would fit one after another" (seed: u64
   }
 
   room = lab_of("transfers {rng.between(1, 3)}; {hosts}{machines.join(";")}", class_in)
-  places = replay(room, plan(room, first_snapshot(room), class_in))
+  places = replay(room, plan(room, Snapshot.at_start(room), class_in))
   expect room.machines.count(entry => places[entry.machine.id] == Place { host: entry.desired })
     >= fitting * 2
 }
@@ -124,7 +121,7 @@ test "more machines are suspended when that's the only way to finish in time" {
   machines = List.filled_by(3, id => "machine x{id} 1G a -> b; machine y{id} 1G b -> a").join(";")
   (class_in, suspensions) = each((61s, 1), (55s, 2), (21s, 3))
   room = lab_of("{hosts}; {machines}", class_in)
-  waves = plan(room, first_snapshot(room), class_in)
+  waves = plan(room, Snapshot.at_start(room), class_in)
   expect replay(room, waves) == room.machines.map(entry => Place { host: entry.desired })
   expect outline(room, waves).count("suspend") == suspensions
 }
@@ -132,7 +129,7 @@ test "more machines are suspended when that's the only way to finish in time" {
 test "idle machines always reach a placement that fits" (seed: u64) {
   var rng = random.new(seed)
   room = random_lab(edit rng, in_use_share: 0.0, may_overbook: false)
-  places = replay(room, plan(room, first_snapshot(room), room.class_in))
+  places = replay(room, plan(room, Snapshot.at_start(room), room.class_in))
   expect places == room.machines.map(entry => Place { host: entry.desired })
 }
 
@@ -142,7 +139,7 @@ test "no plan leaves a machine suspended, or takes one off its desired host for 
 ) {
   var rng = random.new(seed)
   room = random_lab(edit rng, rng.float(), may_overbook, each(1h, 2m, 40s))
-  places = replay(room, plan(room, first_snapshot(room), room.class_in))
+  places = replay(room, plan(room, Snapshot.at_start(room), room.class_in))
   for id, entry in room.machines {
     expect not places[id].is_suspended
     if entry.current == entry.desired { expect places[id].host == entry.desired }
@@ -150,7 +147,7 @@ test "no plan leaves a machine suspended, or takes one off its desired host for 
 }
 
 test "a plan goes by the machines that are in use now, whatever the file marks" {
-  room = lab_of("host a 1G; host b 1G; machine x 1G a -> b; machine y 1G b -> a")
-  start = Snapshot { ..first_snapshot(room), in_use: [false, true] }
+  room = lab_of(idle_swap)
+  start = Snapshot { ..Snapshot.at_start(room), in_use: [false, true] }
   expect outline(room, plan(room, start, none)) == "suspend x | y>a | x>b"
 }

@@ -1,5 +1,7 @@
 import random
-import ./fixtures { lab_of, outline, random_lab_with_teams, snapshot_of }
+import ./fixtures {
+  idle_swap, lab_of, outline, random_lab_with_teams, snapshot_of, timed_waves, waves_of,
+}
 import ./network
 import ./report
 import ./simulation { Scenario, Simulation }
@@ -119,7 +121,7 @@ test "a rescue suspends a spare machine before it breaks up a ready team" {
 }
 
 test "a rescue doesn't carry on with a plan for teams" {
-  lines = "host a 1G; host b 1G; machine x 1G a -> b; machine y 1G b -> a; team red x y"
+  lines = "{idle_swap}; team red x y"
 
   // Everything fits, so the team changes nothing.
   expect rescued(lines, "x@a! y@b!") == "x>b | y>a"
@@ -261,10 +263,7 @@ test "a lab's own teams come first again once a crash rules out placing every ma
 
 // A move can take a second less than it's allowed, but no plan can count on that.
 fn was_within_allowance(ended: Simulation) -> Bool {
-  waves = ended.log.filter_map(((_, entry)) => {
-    if entry is :controller(:wave_started(wave)) { copy wave } else { none }
-  })
-
+  waves = waves_of(ended)
   schedule.waves_within(ended.lab, waves, ended.lab.class_in) == waves.size
 }
 
@@ -298,8 +297,7 @@ test "a stop in any wave leaves only spare machines suspended" (seed: u64) {
   set_time_limit(120s)
   var rng = random.new(seed)
   room = random_lab_with_teams(edit rng)
-  for (time, entry) in simulation.run(room, Scenario {}).log {
-    if entry is not :controller(:wave_started(_)) { continue }
+  for (time, _) in timed_waves(simulation.run(room, Scenario {})) {
     check_suspensions(simulation.run(room, Scenario { stop_at: time + 1ms * rng.below(12_000) }))
   }
 }

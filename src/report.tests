@@ -1,13 +1,13 @@
 import random
-import ./fixtures { lab_of, random_lab }
+import ./fixtures { idle_swap, lab_of, not_placed_lines, one_move, random_lab }
 import ./network { Conditions }
 import ./simulation { Outage, Scenario }
 
-// The lines that list the machines that weren't placed.
+// A run's lines for the machines that weren't placed. Its count and verdict have to agree with
+// them.
 fn not_placed(room: Lab, scenario: Scenario) -> List<Text> {
   printed = of(simulation.run(room, scenario))
-  (_, rest) = printed.text().cut_text("Not placed:\n")
-  lines = (rest else "").cut_text("Not confirmed").0.lines().map(line => "{line.trim()}")
+  lines = not_placed_lines(printed)
   total = room.machines.size
   expect printed.text().contains("Placed {total - lines.size} of {total} machine")
   expect printed.is_success == lines.is_empty()
@@ -40,7 +40,7 @@ test "a machine that should have stayed is reported if a stop leaves it elsewher
 }
 
 test "a move to a host that isn't the desired one is called parking" {
-  room = lab_of("host a 1G; host b 1G; host c 1G; machine x 1G a -> b; machine y 1G b -> a")
+  room = lab_of("{idle_swap}; host c 1G")
   lines = of(simulation.run(room, Scenario {})).text().lines().map(line => "{line.trim()}")
   expect lines.filter(line => line.contains("->"))
     == ["park y (1G) b -> c", "move x (1G) a -> b", "move y (1G) c -> a"]
@@ -54,26 +54,24 @@ test "a stop isn't blamed if class had already begun" {
 }
 
 test "a restarted host counts as missing answers if it hasn't been heard from by class" {
-  room = lab_of("host a 1G; host b 1G; machine x 1G a -> b", class_in: 1m)
+  room = lab_of(one_move, class_in: 1m)
   (length, why) = each((58_500ms, "time ran short"), (59_500ms, "answers went missing"))
   scenario = Scenario { outages: [Outage { host: 1, at: 0s, length }] }
   expect not_placed(room, scenario) == ["x (1G) is running on a: {why} before it was placed on b"]
 }
 
-const quick_move = "host a 1G; host b 1G; machine x 1G a -> b"  // It's over in 10 seconds.
-
 test "a machine is reported if its host dies between the last wave and class" {
-  expect not_placed(lab_of(quick_move), Scenario { outages: [Outage { host: 1, at: 5m }] })
+  expect not_placed(lab_of(one_move), Scenario { outages: [Outage { host: 1, at: 5m }] })
     == ["x (1G) is unavailable on b: b is down"]
 }
 
 test "a machine isn't reported if its host is back between the last wave and class" {
-  room = lab_of("{quick_move}; host c 1G; machine z 1G c")
+  room = lab_of("{one_move}; host c 1G; machine z 1G c")
   expect not_placed(room, Scenario { outages: [Outage { host: 2, at: 5s, length: 15s }] }) == []
 }
 
 test "time isn't blamed when a dead host's move holds the last transfer slot" {
-  room = lab_of("transfers 1; {quick_move}; host c 1G; host d 1G; machine v 1G c -> d")
+  room = lab_of("transfers 1; {one_move}; host c 1G; host d 1G; machine v 1G c -> d")
   outages: List<Outage> =
     each([Outage { host: 1, at: 8002ms }], [Outage { host: 0, at: 5s }, Outage { host: 1, at: 5s }])
 
@@ -131,8 +129,7 @@ test "unconfirmed orders are listed by wave, and then in the order of the file" 
 }
 
 test "each team gets a line after the count, in the order of the file" {
-  room =
-    lab_of("{quick_move}; host c 2G; machine y 1G c; machine z 1G c; team red y x; team blue z")
+  room = lab_of("{one_move}; host c 2G; machine y 1G c; machine z 1G c; team red y x; team blue z")
   lines = of(simulation.run(room, Scenario { outages: [Outage { host: 1, at: 5m }] })).lines
   at = lines.find_where(line => line.starts_with("Placed 2 of 3")) else panic("it has a count")
   expect lines[at + 1..at + 4]
@@ -140,7 +137,7 @@ test "each team gets a line after the count, in the order of the file" {
 }
 
 test "a team isn't ready if its machine only arrives during class" {
-  room = lab_of("{quick_move} in-use; machine y 1G b -> a; team red x y", class_in: 25s)
+  room = lab_of("{one_move} in-use; machine y 1G b -> a; team red x y", class_in: 25s)
   lines =
     of(simulation.run(room, Scenario { outages: [Outage { host: 0, at: 17s, length: 1s }] })).lines
   expect lines.last_items(3) == [

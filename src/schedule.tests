@@ -1,9 +1,9 @@
-import ./fixtures { first_snapshot, lab_of, outline }
+import ./fixtures { lab_of, outline }
 
 // Adds each machine's move, in the order of the file.
 fn packed(lines: Str) -> Text {
   room = lab_of(lines)
-  var schedule = Schedule.new(room, first_snapshot(room))
+  var schedule = Schedule.new(room, Snapshot.at_start(room))
   for entry in room.machines { schedule.add(run_on(entry.machine, entry.desired)) }
   outline(room, schedule.waves)
 }
@@ -28,7 +28,7 @@ test "the lab's limit counts every move" {
 test "a suspended machine frees its memory once, and not again when it leaves" {
   room = lab_of("host a 1G; host b 1G; machine x 1G a; machine y 1G b")
   (x, y) = (room.machines[0].machine, room.machines[1].machine)
-  var schedule = Schedule.new(room, first_snapshot(room))
+  var schedule = Schedule.new(room, Snapshot.at_start(room))
   schedule.add(Step { machine: x, to: Place { host: 0, is_suspended: true } })
   expect not schedule.can_run_now(y, 0)
   schedule.close_wave()
@@ -44,7 +44,7 @@ test "a longer move only joins a reserved wave if that still ends in time" {
   (time, expected) = each((18s, "x>b, y>d"), (17s, "x>b | y>d"))
   room =
     lab_of("host a 1G; host b 1G; host c 2G; host d 2G; machine x 1G a -> b; machine y 2G c -> d")
-  var schedule = Schedule.new(room, first_snapshot(room))
+  var schedule = Schedule.new(room, Snapshot.at_start(room))
   schedule.add(run_on(room.machines[0].machine, 1))
   schedule.reopen(room, time)
   schedule.add(run_on(room.machines[1].machine, 3))

@@ -1,5 +1,8 @@
 import random
-import ./fixtures { lab_of, lab_that_parks_a_stayer, outline, random_lab, random_lab_with_teams }
+import ./fixtures {
+  idle_swap, in_use_swap, lab_of, lab_that_parks_a_stayer, not_placed_lines, one_move, outline,
+  random_lab, random_lab_with_teams, timed_waves, waves_of,
+}
 import ./network { Percent }
 import ./protocol { Order }
 import ./report
@@ -61,8 +64,8 @@ fn Simulation.unready_names(self, scenario: Scenario, time: Duration) -> Set<Tex
 
 fn Simulation.check_report_lists(self, names: Set<Text>) {
   printed = report.of(self)
-  listing = (printed.text().cut_text("Not placed:\n").1 else "").cut_text("Not confirmed").0
-  expect listing.lines().map(line => "{line.trim().cut(' ').0}").sorted() == names.keys().sorted()
+  expect not_placed_lines(printed).map(line => "{line.cut(' ').0}").sorted()
+    == names.keys().sorted()
   expect printed.text()
     .contains("Placed {@lab.machines.size - names.size} of {@lab.machines.size} ")
   expect printed.is_success
@@ -91,6 +94,8 @@ fn audited(room: Lab, scenario: Scenario) -> Simulation {
   simulation
 }
 
+fn Simulation.outline(self) -> Text { outline(@lab, waves_of(self)) }
+
 fn Simulation.is_all_placed(self) -> Bool { @lab.machines.all(entry => @is_placed(entry)) }
 
 // Each machine is running, and has no other copy.
@@ -99,14 +104,12 @@ fn Simulation.is_tidy(self) -> Bool {
   copies == List.filled(@lab.machines.size, Replica {})
 }
 
-const swap = "host a 1G; host b 1G; machine x 1G a -> b in-use; machine y 1G b -> a"
-
 // Every packet takes 1 ms, so a move is handed over just as its 8 seconds of copying end. The
 // planner allows one more tick, for uneven delays.
 const steady = Conditions { max_delay: 1ms }
 
 test "a swap finishes within the least time that the planner accepts" {
-  ended = audited(lab_of(swap, class_in: 21s), Scenario { conditions: steady })
+  ended = audited(lab_of(in_use_swap, class_in: 21s), Scenario { conditions: steady })
   expect ended.now == 19s and ended.is_all_placed() and ended.missed_class.is_empty()
 }
 
@@ -168,17 +171,17 @@ test "every machine gets running, however many waves that takes after class has 
 
 test "a stop waits for a slow confirmation, and then resumes the machine that made way" {
   scenario = Scenario { seed: each(1..=10), conditions: Conditions { max_delay: 5s }, stop_at: 8s }
-  expect audited(lab_of(swap), scenario).is_tidy()
+  expect audited(lab_of(in_use_swap), scenario).is_tidy()
 }
 
 test "a swap is finished after a crash at any point in a handover" {
   outage = Outage { host: each(0, 1), at: 9s + 1ms * each(-1..6), length: each(1ms, 3s, 1m) }
-  ended = audited(lab_of(swap), Scenario { conditions: steady, outages: [outage] })
+  ended = audited(lab_of(in_use_swap), Scenario { conditions: steady, outages: [outage] })
   expect ended.is_all_placed() and ended.is_tidy()
 }
 
 test "a source that crashes after the last handover is waited for, and drops its copy" {
-  room = lab_of("host a 1G; host b 1G; machine x 1G a -> b")
+  room = lab_of(one_move)
   outage = Outage { host: 0, at: 8003ms, length: 1m }
   ended = audited(room, Scenario { conditions: steady, outages: [outage] })
   expect ended.is_tidy() and ended.cluster.hosts[0].outcomes.values() == [:done]
@@ -194,7 +197,7 @@ test "a machine keeps running if its destination dies while it's being copied" {
 }
 
 test "a suspended machine is resumed if the host it made way for dies" {
-  room = lab_of(swap, class_in: 1m)
+  room = lab_of(in_use_swap, class_in: 1m)
   ended = audited(room, Scenario { outages: [Outage { host: 0, at: 5s }] })
   expect ended.locate(room.machines[1].machine) == (1, Replica {})
 }
@@ -206,7 +209,7 @@ test "a host whose crashes overlap is down until the last of them ends" {
     Outage { host: 1, at: 10s, length },
   ]
   if each(false, true) { outages.reverse() }
-  ended = audited(lab_of(swap), Scenario { outages })
+  ended = audited(lab_of(in_use_swap), Scenario { outages })
   expect ended.log.filter(((_, entry)) => entry is :incident(_))
     == [(5s, :incident(:crash(1))), (back_at, :incident(:restart(1)))]
 }
@@ -214,10 +217,8 @@ test "a host whose crashes overlap is down until the last of them ends" {
 test "the end of one crash doesn't bring back a host that has crashed for good" {
   for_good = Outage { host: 1, at: each(2s, 10s) }
   scenario = Scenario { outages: [Outage { host: 1, at: 5s, length: 10s }, for_good] }
-  expect not audited(lab_of(swap, class_in: 1m), scenario).is_up(1)
+  expect not audited(lab_of(in_use_swap, class_in: 1m), scenario).is_up(1)
 }
-
-const one_move = "host a 1G; host b 1G; machine x 1G a -> b"
 
 test "even the shortest crash loses the copying that's under way" {
   outage = Outage { host: each(0, 1), at: 5500ms, length: 0s }
@@ -308,8 +309,7 @@ fn check_under_any_faults(edit rng: random.Rng, room: Lab) {
 fn lab_with_suspension(edit rng: random.Rng, class_in: Duration) -> (Lab, Duration) {
   loop {
     room = random_lab(edit rng, in_use_share: 0.3, may_overbook: false, class_in)
-    times = run(room, Scenario {}).log.filter_map(((time, entry)) => {
-      :controller(:wave_started(wave)) = entry else return none
+    times = timed_waves(run(room, Scenario {})).filter_map(((time, wave)) => {
       if wave.any(order => order.action is :suspend) { time } else { none }
     })
 
@@ -434,7 +434,7 @@ test "hosts that keep falling silent and coming back don't keep the run going" {
 
 test "the same seed gives the same run" {
   conditions = Conditions { loss: 30, duplicates: 30, max_delay: 3s }
-  logs = [1, 1, 2].map(seed => run(lab_of(swap), Scenario { seed, conditions }).log)
+  logs = [1, 1, 2].map(seed => run(lab_of(in_use_swap), Scenario { seed, conditions }).log)
   expect logs[0] == logs[1] and logs[0] != logs[2]
 }
 
@@ -450,15 +450,6 @@ test "a run lasts until the last crash or restart before class, and a stop in th
   expect ended.now == end and ended.log.count(((_, entry)) => entry is :incident(_)) == incidents
 }
 
-// Without logins, y is suspended at 1 ms, x moves from 1 s, and y moves from 10 s.
-const idle_swap = "host a 1G; host b 1G; machine x 1G a -> b; machine y 1G b -> a"
-
-fn Simulation.waves(self) -> Text {
-  outline(@lab, @log.filter_map(((_, entry)) => {
-    if entry is :controller(:wave_started(wave)) { wave } else { none }
-  }))
-}
-
 // Each login that was tried, and whether it succeeded.
 fn Simulation.logins(self) -> List<(Login, Bool)> {
   @log.filter_map(((at, entry)) => match entry {
@@ -468,6 +459,7 @@ fn Simulation.logins(self) -> List<(Login, Bool)> {
   })
 }
 
+// Without logins, y is suspended at 1 ms, x moves from 1 s, and y moves from 10 s.
 test "a login fails while its machine is suspended or paused" {
   (login, is_let_in) = each(
     (Login { machine: 1, at: 1ms }, false),
@@ -481,20 +473,20 @@ test "a login fails while its machine is suspended or paused" {
 
   ended = audited(lab_of(idle_swap), Scenario { conditions: steady, logins: [login] })
   expect ended.logins() == [(login, is_let_in)]
-  expect ended.waves() == "suspend y | x>b | y>a" and ended.now == 19s
+  expect ended.outline() == "suspend y | x>b | y>a" and ended.now == 19s
 }
 
 test "a login that overtakes an order to suspend its machine has that order refused" {
   ended = audited(lab_of(idle_swap), Scenario { logins: [Login { machine: 1, at: 0s }] })
-  expect ended.waves() == "suspend y | suspend x | y>a | x>b" and ended.is_all_placed()
+  expect ended.outline() == "suspend y | suspend x | y>a | x>b" and ended.is_all_placed()
   expect report.of(ended).lines.has(" 0:00  aborted: suspend y (1G, in use) on b")
 }
 
 test "a plan that would suspend the machine later is replaced before it does" {
   room = lab_of("{idle_swap}; host c 1M; host d 1M; machine z 1M c -> d")
-  expect run(room, Scenario {}).waves() == "z>d | suspend y | x>b | y>a"
+  expect run(room, Scenario {}).outline() == "z>d | suspend y | x>b | y>a"
   ended = audited(room, Scenario { logins: [Login { machine: 1, at: 1s }] })
-  expect ended.waves() == "z>d | suspend x | y>a | x>b"
+  expect ended.outline() == "z>d | suspend x | y>a | x>b"
 }
 
 test "the reason for a machine that wasn't placed goes by the logins" {

@@ -1,16 +1,14 @@
-import ./fixtures { first_snapshot, lab_of }
+import ./fixtures { idle_swap, lab_of }
 
 // The name of each machine's target.
 fn chosen(lines: Str, silent: HostId? = none) -> Text {
   room = lab_of(lines)
-  var start = first_snapshot(room)
+  var start = Snapshot.at_start(room)
   if silent is some(host) { start.slots[host] = 0 }
   choose(room, start).map(target => target.map(host => room.hosts[host].name) else "-").join(" ")
 }
 
-test "a placement that fits is kept" {
-  expect chosen("host a 1G; host b 1G; machine x 1G a -> b; machine y 1G b -> a") == "b a"
-}
+test "a placement that fits is kept" { expect chosen(idle_swap) == "b a" }
 
 test "an overbooked host turns away as little as it can" {
   expect chosen(

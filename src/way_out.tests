@@ -1,5 +1,5 @@
 import random
-import ./fixtures { lab_of, outline, snapshot_of }
+import ./fixtures { lab_of, outline, snapshot_of, timed_waves }
 import ./report
 import ./routes { midway, move_home }
 import ./simulation { Login, Scenario, Simulation }
@@ -77,8 +77,7 @@ test "without faults, logins and a stop leave every machine running" (seed: u64)
   set_time_limit(120s)
   var rng = random.new(seed)
   room = awkward_lab(edit rng)
-  for (time, entry) in simulation.run(room, Scenario {}).log {
-    if entry is not :controller(:wave_started(_)) { continue }
+  for (time, _) in timed_waves(simulation.run(room, Scenario {})) {
     var scenario = Scenario { logins: everyone(room, time + 1s * rng.below(3)) }
     rng.shuffle(edit scenario.logins)
     if rng.chance(0.7) { scenario.stop_at = time + 1s * rng.below(3) }

@@ -1,12 +1,4 @@
 // The lab files that the tests of several features share.
-pub const swap = """
-  class-in 2m
-  speed 128M
-  host a 1G
-  host b 1G
-  machine x 1G a -> b in-use
-  machine y 1G b -> a
-  """
 
 pub const slow_swap = """
   class-in 10m
