@@ -18,10 +18,10 @@ fn messages_in(packets: [Packet]) -> List<Message> {
 }
 
 test "authority passes when the destination takes the handover" {
-  room = lab_file.parse(three_hosts)
-  machine = room.machines[1].machine
+  lab = lab_file.parse(three_hosts)
+  machine = lab.machines[1].machine
   order = Order { wave: 1, action: :move, machine, source: 1, destination: 2 }
-  var cluster = Cluster.new(room)
+  var cluster = Cluster.new(lab)
 
   ready = messages_in(cluster.deliver(Message { to: 2, order, signal: :start }, 0s))[0]
   expect cluster.deliver(ready, 0s).is_empty()
@@ -39,21 +39,21 @@ test "authority passes when the destination takes the handover" {
   expect cluster.hosts[expected].replicas[machine].is_running()
 }
 
-fn random_order(room: Lab, wave: Size, edit rng: random.Rng) -> Order {
+fn random_order(lab: Lab, wave: Size, edit rng: random.Rng) -> Order {
   source = rng.below(3)
   destination = rng.below(3)
   local: Action = if rng.chance(0.5) { :suspend } else { :resume }
   action: Action = if source == destination { local } else { :move }
-  Order { wave, action, machine: room.machines[rng.below(3)].machine, source, destination }
+  Order { wave, action, machine: lab.machines[rng.below(3)].machine, source, destination }
 }
 
 test "after conflicting orders, crashes and stale messages, one copy is left" (seed: u64) {
-  room = lab_file.parse(three_hosts)
-  var rng = random.new(seed), cluster = Cluster.new(room), messages = List<Message>()
+  lab = lab_file.parse(three_hosts)
+  var rng = random.new(seed), cluster = Cluster.new(lab), messages = List<Message>()
   for step in 0..400 {
     now = Duration.from_seconds(step)
     if step % 10 == 0 {
-      order = random_order(room, step, edit rng)
+      order = random_order(lab, step, edit rng)
       messages.push(Message { to: order.destination, order, signal: :start })
     }
 
@@ -72,17 +72,17 @@ test "after conflicting orders, crashes and stale messages, one copy is left" (s
   }
 
   expect cluster.hosts.all(holder => holder.open_orders().is_empty())
-  for entry in room.machines {
+  for entry in lab.machines {
     expect cluster.hosts.count(holder => holder.replicas.has(entry.machine)) == 1
   }
 }
 
 test "each host has just the memory that the lab gives it" {
   (memory, has_room) = each(("2048M", true), ("2047M", false))
-  room = lab_file.parse(three_hosts.replace("host c 2G", "host c {memory}"))
-  machine = room.machines[1].machine
+  lab = lab_file.parse(three_hosts.replace("host c 2G", "host c {memory}"))
+  machine = lab.machines[1].machine
   order = Order { wave: 1, action: :move, machine, source: 1, destination: 2 }
-  var cluster = Cluster.new(room)
+  var cluster = Cluster.new(lab)
   _ = cluster.deliver(Message { to: 2, order, signal: :start }, 0s)
   expect cluster.hosts[2].replicas.has(machine) == has_room
 }

@@ -1,5 +1,5 @@
 import random
-import ./lab
+import ./lab { MachineEntry }
 import ./fixtures {
   chain, idle_swap, lab_of, lab_that_parks_a_stayer, outline, packed_lab, random_lab,
   random_lab_with_teams, snapshot_of,
@@ -9,7 +9,7 @@ import ./schedule { orders_in }
 import ./simulation { Scenario, Simulation }
 
 // A controller as a user's run starts it.
-fn controller_for(room: Lab) -> Controller { Simulation.new(room, Scenario {}).controller }
+fn controller_for(lab: Lab) -> Controller { Simulation.new(lab, Scenario {}).controller }
 
 // Ticks after a heartbeat from each host but the quiet one, and returns the orders that it starts.
 fn Controller.starts(edit self, now: Duration, quiet: HostId? = none) -> List<Order> {
@@ -132,12 +132,12 @@ test "a stop doesn't wait for a machine that has nowhere to run, if there's noth
 }
 
 test "while a stop waits, nothing is moved merely to place it" {
-  room = lab_of("{idle_swap}; host c 1M; host d 1M; machine z 1M c -> d")
-  var controller = controller_for(room)
+  lab = lab_of("{idle_swap}; host c 1M; host d 1M; machine z 1M c -> d")
+  var controller = controller_for(lab)
   controller.hear([1], controller.starts(10s, quiet: 2)[0], :done)
   controller.stop(11s)
   expect controller.starts(20s, quiet: 1).is_empty()  // c is back, so z could go.
-  expect outline(room, [controller.starts(21s)]) == "resume y"
+  expect outline(lab, [controller.starts(21s)]) == "resume y"
 }
 
 test "a canceled move keeps the last transfer slot until a host confirms it" {
@@ -169,10 +169,10 @@ test "a machine gets no new order until each host that's answering has confirmed
 
 test "a plan that has fallen behind is only followed if the rest still fits before class" {
   (now, expected) = each((40s, "x>b"), (41s, "resume y"))
-  room = lab_of(idle_swap, class_in: 1m)
-  var controller = controller_for(room)
+  lab = lab_of(idle_swap, class_in: 1m)
+  var controller = controller_for(lab)
   controller.hear([1], controller.starts(0s)[0], :done)
-  expect outline(room, [controller.starts(now)]) == expected
+  expect outline(lab, [controller.starts(now)]) == expected
 }
 
 test "a stop lets the move of a suspended machine carry on" {
@@ -217,31 +217,31 @@ test "a host that falls silent has its own orders canceled, and no others" {
 }
 
 test "a canceled order holds up the next wave for 5 seconds, and again if its host comes back" {
-  room = lab_of("{two_pairs}; host e 1G; machine z 1G e -> c")
-  var controller = controller_for(room)
+  lab = lab_of("{two_pairs}; host e 1G; machine z 1G e -> c")
+  var controller = controller_for(lab)
   controller.hear([2, 3], controller.starts(0s)[1], :done)
   _ = controller.starts(10s, quiet: 1)
   quiet: HostId? = each(1, none)
   due = if quiet is none { 17s } else { 15s }
   for now in [12s, due - 1s] { expect controller.starts(now, quiet).is_empty() }
-  expect outline(room, [controller.starts(due, quiet)]) == "z>c"
+  expect outline(lab, [controller.starts(due, quiet)]) == "z>c"
 }
 
 test "an order that was aborted is tried again before the waves that depend on it" {
-  room = lab_of(chain)
-  var controller = controller_for(room)
+  lab = lab_of(chain)
+  var controller = controller_for(lab)
   controller.hear([1, 2], controller.starts(0s)[0], :aborted)
-  expect outline(room, [controller.starts(1s)]) == "y>c"
+  expect outline(lab, [controller.starts(1s)]) == "y>c"
 }
 
 test "a canceled move that turns out to be done frees its room for the next" {
-  room = lab_of(chain)
-  var controller = controller_for(room)
+  lab = lab_of(chain)
+  var controller = controller_for(lab)
   first = controller.starts(0s)[0]
   expect controller.starts(10s, quiet: 2).is_empty()
   for now in [11s, 20s] { expect controller.starts(now).is_empty() }
   controller.hear([1, 2], first, :done)
-  expect outline(room, [controller.starts(21s)]) == "x>b"
+  expect outline(lab, [controller.starts(21s)]) == "x>b"
 }
 
 test "a suspended machine's move takes memory at its destination alone" {
@@ -278,8 +278,8 @@ test "after a stop, a rescue whose host falls silent is only given up once class
 }
 
 test "a rescue that will run into class waits for a silent host, though nobody stopped the plan" {
-  room = lab_of(idle_swap.replace("1G", "4G"), class_in: 70s)
-  var controller = controller_for(room)
+  lab = lab_of(idle_swap.replace("1G", "4G"), class_in: 70s)
+  var controller = controller_for(lab)
   controller.hear([1], controller.starts(0s)[0], :done)
   controller.hear([0, 1], controller.starts(1s)[0], :done)
   rescue = controller.starts(40s)[0]
@@ -287,39 +287,39 @@ test "a rescue that will run into class waits for a silent host, though nobody s
   expect controller.starts(50s, quiet: 0).is_empty() and not controller.is_finished()
 
   controller.hear([0], rescue, :aborted)
-  expect outline(room, [[rescue], controller.starts(55s)]) == "y>a | y>a"
+  expect outline(lab, [[rescue], controller.starts(55s)]) == "y>a | y>a"
 }
 
 test "a confirmation that vanishes doesn't hold up the moves that don't depend on it" {
-  room = lab_of("{two_pairs}; host e 1G; machine z 1G e -> c")
-  var controller = controller_for(room)
+  lab = lab_of("{two_pairs}; host e 1G; machine z 1G e -> c")
+  var controller = controller_for(lab)
   wave = controller.starts(0s)
   controller.hear([2, 3], wave[1], :done)
-  expect outline(room, [controller.starts(69s)]) == "x>b"
-  expect outline(room, [controller.starts(70s)]) == "x>b, z>c"
+  expect outline(lab, [controller.starts(69s)]) == "x>b"
+  expect outline(lab, [controller.starts(70s)]) == "x>b, z>c"
 }
 
 test "an overdue order isn't canceled, and no detour is begun until it's confirmed" {
-  room = lab_of("{idle_swap}; host c 1G; host d 1G; machine z 1G c -> d")
-  var controller = controller_for(room)
+  lab = lab_of("{idle_swap}; host c 1G; host d 1G; machine z 1G c -> d")
+  var controller = controller_for(lab)
   wave = controller.starts(0s)
-  expect outline(room, [wave]) == "z>d"
+  expect outline(lab, [wave]) == "z>d"
   for now in [70s, 5m] { expect controller.starts(now) == wave }
   expect controller.take_events() == [:wave_started(wave), :overdue(wave[0])]
 
   controller.hear([2, 3], wave[0], :done)
-  expect outline(room, [controller.starts(6m)]) == "y>c"
+  expect outline(lab, [controller.starts(6m)]) == "y>c"
 }
 
 test "detours go on once an overdue order is canceled, though it's never confirmed" {
-  room = lab_of("{idle_swap}; host c 1G; host d 1G; machine z 1G c -> d")
-  var controller = controller_for(room)
+  lab = lab_of("{idle_swap}; host c 1G; host d 1G; machine z 1G c -> d")
+  var controller = controller_for(lab)
   wave = controller.starts(0s)
   expect controller.starts(70s) == wave
 
   quiet = each(2, 3)
   expect controller.starts(80s, quiet).is_empty()
-  expect outline(room, [controller.starts(85s, quiet)]) == "suspend y"
+  expect outline(lab, [controller.starts(85s, quiet)]) == "suspend y"
 }
 
 test "a stop waits for the overdue move of a suspended machine" {
@@ -334,8 +334,8 @@ test "a stop waits for the overdue move of a suspended machine" {
 
 test "whichever confirmation vanishes, no machine on other hosts waits if it has room" (seed: u64) {
   var rng = random.new(seed), lost: Order? = none
-  room = random_lab(edit rng, rng.float(), may_overbook: false)
-  var controller = controller_for(room)
+  lab = random_lab(edit rng, rng.float(), may_overbook: false)
+  var controller = controller_for(lab)
   for step in 0..100 {
     for order in controller.starts(10s * step) {
       if lost is none and rng.chance(0.4) {
@@ -348,9 +348,9 @@ test "whichever confirmation vanishes, no machine on other hosts waits if it has
   }
 
   vanished = lost else return
-  if room.transfers == 1 and controller.is_in_doubt(vanished) { return }  // It has the only slot.
+  if lab.transfers == 1 and controller.is_in_doubt(vanished) { return }  // It has the only slot.
   free = controller.snapshot().free
-  for entry in room.machines {
+  for entry in lab.machines {
     place = controller.places[entry.machine.id]
     if vanished.involves(place.host) or vanished.involves(entry.desired) { continue }
     expect place == Place { host: entry.desired } or free[entry.desired] < entry.machine.size
@@ -358,25 +358,25 @@ test "whichever confirmation vanishes, no machine on other hosts waits if it has
 }
 
 test "while a silent host is waited for, no rescue is begun that would run into class" {
-  room = lab_of("{idle_swap}; host c 1M; machine z 1M c", class_in: 1m)
-  var controller = controller_for(room)
+  lab = lab_of("{idle_swap}; host c 1M; machine z 1M c", class_in: 1m)
+  var controller = controller_for(lab)
   controller.hear([1], controller.starts(0s)[0], :done)
   controller.hear([0, 1], controller.starts(1s)[0], :done)
   expect controller.starts(55s, quiet: 2).is_empty()
 
   controller.stop(1m)
-  expect outline(room, [controller.starts(61s, quiet: 2)]) == "y>a"
+  expect outline(lab, [controller.starts(61s, quiet: 2)]) == "y>a"
 }
 
 test "while an order is overdue, a team still comes first, unless it can't be ready" {
   (members, expected) = each(("x", "z>d, x>b"), ("z x", "z>d, x>b"), ("x p", "z>d, p>b"))
   hosts = "host a 4G; host b 2G; host c 1G; host d 1G"
   machines = "machine z 1G c -> d; machine p 1G a -> b; machine q 1G a -> b; machine x 2G a -> b"
-  room = lab_of("{hosts}; {machines}; team red {members}")
-  var controller = controller_for(room)
-  machine = room.machines[0].machine
+  lab = lab_of("{hosts}; {machines}; team red {members}")
+  var controller = controller_for(lab)
+  machine = lab.machines[0].machine
   controller.start_wave([Order { wave: 1, action: :move, machine, source: 2, destination: 3 }], 0s)
-  expect outline(room, [controller.starts(70s)]) == expected
+  expect outline(lab, [controller.starts(70s)]) == expected
 }
 
 test "a login only spoils a plan that's counting on its machine's suspension" {
@@ -396,8 +396,8 @@ fn Controller.play_wave(edit self, now: Duration) -> Wave {
 }
 
 // Controllers that have just been stopped, one for each wave of a run without faults.
-fn stopped_in_each_wave(room: Lab) -> List<Controller> {
-  var running = controller_for(room), stopped = List<Controller>()
+fn stopped_in_each_wave(lab: Lab) -> List<Controller> {
+  var running = controller_for(lab), stopped = List<Controller>()
   while not running.play_wave(0s).is_empty() {
     var controller = copy running
     controller.stop(0s)
@@ -420,11 +420,11 @@ test "whenever a full lab is stopped, one plan gets every machine running" (seed
 test "each plan after a stop gets a machine running, even if a host is dead" (seed: u64) {
   set_time_limit(120s)
   var rng = random.new(seed)
-  room = packed_lab(edit rng, in_use_share: 0.7)
-  for controller in stopped_in_each_wave(room) {
+  lab = packed_lab(edit rng, in_use_share: 0.7)
+  for controller in stopped_in_each_wave(lab) {
     var known = controller.snapshot()
-    known.leave_out(rng.below(room.hosts.size))
-    waves = priorities.rescue_needed_first(room, known, none)
+    known.leave_out(rng.below(lab.hosts.size))
+    waves = priorities.rescue_needed_first(lab, known, none)
     expect waves.is_empty()
       or known.after(waves).places.count(place => place.is_suspended)
         < known.places.count(place => place.is_suspended)
@@ -434,8 +434,8 @@ test "each plan after a stop gets a machine running, even if a host is dead" (se
 test "after a stop, no wave starts once every machine is running" (seed: u64) {
   set_time_limit(120s)
   var rng = random.new(seed)
-  rooms = [packed_lab(edit rng, in_use_share: 0.3), random_lab_with_teams(edit rng)]
-  var stopped = rooms.flat_map(room => stopped_in_each_wave(room))
+  labs = [packed_lab(edit rng, in_use_share: 0.3), random_lab_with_teams(edit rng)]
+  var stopped = labs.flat_map(lab => stopped_in_each_wave(lab))
   for edit controller in stopped {
     while controller.places.any(place => place.is_suspended) and not controller.is_finished() {
       _ = controller.play_wave(0s)
@@ -470,21 +470,21 @@ test "room is kept for a suspended machine that can't be moved there until class
 }
 
 test "a plan that gives the last room to another suspended machine isn't held up" {
-  room = lab_of("{one_empty_host}; host f 2G; machine w 2G f")
-  var controller = controller_for(room)
-  controller.places = snapshot_of(room, "y@b! x@b w@b!").places
+  lab = lab_of("{one_empty_host}; host f 2G; machine w 2G f")
+  var controller = controller_for(lab)
+  controller.places = snapshot_of(lab, "y@b! x@b w@b!").places
   controller.silent.add(5)
   controller.replan(1h)
-  expect outline(room, controller.plan) == "y>a, z>e"
+  expect outline(lab, controller.plan) == "y>a, z>e"
 }
 
 // A controller that finds the idle machines anywhere, with some of them suspended.
-fn scattered(edit rng: random.Rng, room: Lab) -> Controller {
-  var controller = controller_for(room)
+fn scattered(edit rng: random.Rng, lab: Lab) -> Controller {
+  var controller = controller_for(lab)
   controller.strategy.note_surprise(:order_went_astray)
-  for entry in room.machines {
+  for entry in lab.machines {
     if entry.starts_in_use { continue }
-    host = rng.below(room.hosts.size)
+    host = rng.below(lab.hosts.size)
     has_room = entry.machine.size <= controller.snapshot().free[host]
     controller.places[entry.machine.id] = Place {
       host,
@@ -500,45 +500,45 @@ test "no plan leaves a needed machine suspended and without its room, but to get
 ) {
   set_time_limit(120s)
   var rng = random.new(seed)
-  room = random_lab_with_teams(edit rng)
-  var controller = scattered(edit rng, room)
-  if rng.chance(0.7) { controller.silent.add(rng.below(room.hosts.size)) }
+  lab = random_lab_with_teams(edit rng)
+  var controller = scattered(edit rng, lab)
+  if rng.chance(0.7) { controller.silent.add(rng.below(lab.hosts.size)) }
   if rng.chance(0.3) { controller.stop(0s) }
   before = controller.snapshot()
-  controller.replan(room.class_in)
+  controller.replan(lab.class_in)
   after = before.after(controller.plan)
 
-  needed = room.machines.filter(entry => not entry.is_spare).map(entry => entry.machine)
+  needed = lab.machines.filter(entry => not entry.is_spare).map(entry => entry.machine)
   suspended = needed.filter(machine => before.places[machine.id].is_suspended)
   if suspended.any(machine => not after.places[machine.id].is_suspended) { return }
   for machine in suspended {
     roomy = List
-      .filled_by(room.hosts.size, host => HostId(host))
+      .filled_by(lab.hosts.size, host => HostId(host))
       .filter(host => before.can_reach(machine, host) and machine.size <= before.free[host])
     expect roomy.is_empty() or roomy.any(host => machine.size <= after.free[host])
 
     // With time for the move, it isn't left waiting at all.
-    expect roomy.is_empty() or schedule.move_time(room, machine) > room.class_in
+    expect roomy.is_empty() or schedule.move_time(lab, machine) > lab.class_in
   }
 }
 
 // How long it takes to undo these waves, back to the order that took a machine off its host. It's
 // none if that would suspend a machine, leave one suspended, or park another that should stay.
-fn undoing_time(room: Lab, waves: [Wave], entry: lab.MachineEntry) -> Duration? {
-  start = Snapshot.at_start(room)
+fn undoing_time(lab: Lab, waves: [Wave], entry: MachineEntry) -> Duration? {
+  start = Snapshot.at_start(lab)
   var time = 0s
   for at in reverse 0..waves.size {
     (before, after) = (start.after(waves[..at]), start.after(waves[..at + 1]))
     if waves[at].any(order => before.places[order.machine.id].is_suspended) { return none }
     if not before.is_placed(entry) {
-      time += wave_time(room, waves[at])
+      time += wave_time(lab, waves[at])
       continue
     }
 
-    moved = orders_in(waves[at + 1..]).map(order => room.machines[order.machine.id])
+    moved = orders_in(waves[at + 1..]).map(order => lab.machines[order.machine.id])
     does_harm = after.places.any(place => place.is_suspended)
       or moved.any(other => other.should_stay() and other != entry and not after.is_placed(other))
-    return if does_harm { none } else { time + schedule.move_time(room, entry.machine) }
+    return if does_harm { none } else { time + schedule.move_time(lab, entry.machine) }
   }
 
   none
@@ -546,30 +546,30 @@ fn undoing_time(room: Lab, waves: [Wave], entry: lab.MachineEntry) -> Duration? 
 
 fn check_put_back_after_logins(seed: u64) {
   var rng = random.new(seed)
-  var room = packed_lab(edit rng, in_use_share: 0.7, slack: 3)
-  for edit host in room.hosts { host.transfers = rng.between(1, 3) }
+  var lab = packed_lab(edit rng, in_use_share: 0.7, slack: 3)
+  for edit host in lab.hosts { host.transfers = rng.between(1, 3) }
   extra = each(0s, 10m)
-  var running = controller_for(room), waves = List<Wave>()
+  var running = controller_for(lab), waves = List<Wave>()
   loop {
     wave = running.play_wave(0s)
     if wave.is_empty() { break }
     waves.push(wave)
-    for entry in room.machines.filter(entry => entry.should_stay()) {
+    for entry in lab.machines.filter(entry => entry.should_stay()) {
       if running.snapshot().is_placed(entry) { continue }
-      time = undoing_time(room, waves, entry) else continue
-      var controller = copy running, now = room.class_in - time - extra
-      for other in room.machines {
+      time = undoing_time(lab, waves, entry) else continue
+      var controller = copy running, now = lab.class_in - time - extra
+      for other in lab.machines {
         if not controller.places[other.machine.id].is_suspended {
           _ = controller.admit_login(other.machine)
         }
       }
 
-      while now <= room.class_in and not controller.is_finished() {
+      while now <= lab.class_in and not controller.is_finished() {
         next = controller.play_wave(now)
-        if not next.is_empty() { now += wave_time(room, next) }
+        if not next.is_empty() { now += wave_time(lab, next) }
       }
 
-      expect controller.snapshot().is_placed(entry) and now <= room.class_in
+      expect controller.snapshot().is_placed(entry) and now <= lab.class_in
     }
   }
 }

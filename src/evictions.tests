@@ -3,9 +3,9 @@ import ./fixtures { lab_of, random_lab_with_teams }
 
 // The name of each machine's target, when the first machine has to be placed.
 fn chosen(lines: Str, also: [Want] = []) -> Text? {
-  room = lab_of(lines)
-  targets = try choose(room, Snapshot.at_start(room), [Want.place([0])] + also, none)
-  targets.map(target => target.map(host => room.hosts[host].name) else "-").join(" ")
+  lab = lab_of(lines)
+  targets = try choose(lab, Snapshot.at_start(lab), [Want.place([0])] + also, none)
+  targets.map(target => target.map(host => lab.hosts[host].name) else "-").join(" ")
 }
 
 const blocked = "host a 2G; host b 2G; machine x 2G a -> b"
@@ -39,18 +39,18 @@ test "no more spare machines are suspended than it takes" {
 
 test "the targets fit, meet the wants, and only cost spare machines" (seed: u64) {
   var rng = random.new(seed)
-  room = random_lab_with_teams(edit rng)
-  members = room.teams.flat_map(team => team.members)
-  targets = choose(room, Snapshot.at_start(room), [:place(members)], none) else return
-  for id, entry in room.machines {
+  lab = random_lab_with_teams(edit rng)
+  members = lab.teams.flat_map(team => team.members)
+  targets = choose(lab, Snapshot.at_start(lab), [:place(members)], none) else return
+  for id, entry in lab.machines {
     expect entry.is_spare or targets[id] is not none
     if members.has(id) or (entry.current == entry.desired and not entry.is_spare) {
       expect targets[id] == entry.desired
     }
   }
 
-  for id, host in room.hosts {
-    guests = room.machines.filter(entry => targets[entry.machine.id] == id)
+  for id, host in lab.hosts {
+    guests = lab.machines.filter(entry => targets[entry.machine.id] == id)
     expect guests.sum(entry => entry.machine.size) <= host.memory
   }
 }

@@ -1,6 +1,6 @@
 // Helpers that the tests of several modules share.
 import random
-import ./lab { Lab }
+import ./lab { Lab, Team }
 import ./lab_file
 import ./planner
 import ./protocol { Order }
@@ -97,20 +97,20 @@ pub fn snapshot_of(lab: Lab, changes: Str) -> Snapshot {
 // the others are in teams.
 pub fn random_lab_with_teams(edit rng: random.Rng) -> Lab {
   (in_use_share, may_overbook, class_in) = (rng.float(), rng.chance(0.5), 1s * rng.between(0, 200))
-  var room = random_lab(edit rng, in_use_share, may_overbook, class_in)
+  var lab = random_lab(edit rng, in_use_share, may_overbook, class_in)
   spare_share = rng.float() * 0.6
-  for edit entry in room.machines {
+  for edit entry in lab.machines {
     entry.is_spare = not entry.starts_in_use and rng.chance(spare_share)
   }
 
-  var needed = room.machines.filter(entry => not entry.is_spare).map(entry => entry.machine.id)
+  var needed = lab.machines.filter(entry => not entry.is_spare).map(entry => entry.machine.id)
   rng.shuffle(edit needed)
-  while not needed.is_empty() and (room.teams.is_empty() or rng.chance(0.7)) {
+  while not needed.is_empty() and (lab.teams.is_empty() or rng.chance(0.7)) {
     members = needed.split_off(max(needed.size - rng.between(1, 3), 0))
-    room.teams.push(lab.Team { name: "t{room.teams.size}", members })
+    lab.teams.push(Team { name: "t{lab.teams.size}", members })
   }
 
-  room
+  lab
 }
 
 // A lab whose hosts are all full, both before and after, with machines that don't pack well. The
@@ -148,15 +148,15 @@ pub fn packed_lab(edit rng: random.Rng, in_use_share: F64, slack: Int = 0) -> La
 pub fn lab_that_parks_a_stayer(edit rng: random.Rng) -> Lab {
   has_priorities = rng.chance(0.5)
   loop {
-    room = if has_priorities {
+    lab = if has_priorities {
       Lab { ..random_lab_with_teams(edit rng), class_in: 1h }
     } else {
       random_lab(edit rng, in_use_share: 0.7, may_overbook: false)
     }
 
-    for order in orders_in(planner.plan(room, Snapshot.at_start(room), none)) {
-      entry = room.machines[order.machine.id]
-      if order.action is :move and entry.should_stay() and not entry.is_spare { return room }
+    for order in orders_in(planner.plan(lab, Snapshot.at_start(lab), none)) {
+      entry = lab.machines[order.machine.id]
+      if order.action is :move and entry.should_stay() and not entry.is_spare { return lab }
     }
   }
 }

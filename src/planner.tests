@@ -2,17 +2,17 @@ import random
 import ./fixtures { chain, idle_swap, lab_of, outline, random_lab }
 
 // Carries out a plan, checks each wave against the spec, and returns where the machines end up.
-fn replay(room: Lab, waves: [Wave]) -> List<Place> {
-  var places = room.machines.map(entry => Place { host: entry.current }), seconds = 0
+fn replay(lab: Lab, waves: [Wave]) -> List<Place> {
+  var places = lab.machines.map(entry => Place { host: entry.current }), seconds = 0
   for wave in waves {
     expect not wave.is_empty() and Set.of(wave.map(order => order.machine)).size == wave.size
     moves = wave.filter(order => order.action is :move)
     seconds += moves.map(order => order.machine.size / 128 + 2).max() else 1
-    expect seconds <= room.class_in.seconds()
-    if room.transfers is some(limit) { expect moves.size <= limit }
-    for id, host in room.hosts {
+    expect seconds <= lab.class_in.seconds()
+    if lab.transfers is some(limit) { expect moves.size <= limit }
+    for id, host in lab.hosts {
       expect moves.count(order => order.source == id or order.destination == id) <= host.transfers
-      resident = room.machines.filter(entry => places[entry.machine.id] == Place { host: id })
+      resident = lab.machines.filter(entry => places[entry.machine.id] == Place { host: id })
       arriving = wave.filter(order => order.destination == id and order.action is not :suspend)
       expect resident.sum(entry => entry.machine.size) + arriving.sum(order => order.machine.size)
         <= host.memory
@@ -22,7 +22,7 @@ fn replay(room: Lab, waves: [Wave]) -> List<Place> {
       was = places[order.machine.id]
       expect was.host == order.source
       if order.action is :suspend {
-        expect not room.machines[order.machine.id].starts_in_use and not was.is_suspended
+        expect not lab.machines[order.machine.id].starts_in_use and not was.is_suspended
       }
 
       if order.action is :resume { expect was.is_suspended }
@@ -37,10 +37,10 @@ fn replay(room: Lab, waves: [Wave]) -> List<Place> {
 }
 
 fn planned(lines: Str, class_in: Duration = 1h) -> Text {
-  room = lab_of(lines, class_in)
-  waves = plan(room, Snapshot.at_start(room), room.class_in)
-  _ = replay(room, waves)
-  outline(room, waves)
+  lab = lab_of(lines, class_in)
+  waves = plan(lab, Snapshot.at_start(lab), lab.class_in)
+  _ = replay(lab, waves)
+  outline(lab, waves)
 }
 
 const large_swap = "host a 2G; host b 2G; machine x 2G a -> b in-use; machine y 2G b -> a"
@@ -106,9 +106,9 @@ test "at least as many swaps are done as would fit one after another" (seed: u64
     if elapsed <= class_in { fitting += 1 }
   }
 
-  room = lab_of("transfers {rng.between(1, 3)}; {hosts}{machines.join(";")}", class_in)
-  places = replay(room, plan(room, Snapshot.at_start(room), class_in))
-  expect room.machines.count(entry => places[entry.machine.id] == Place { host: entry.desired })
+  lab = lab_of("transfers {rng.between(1, 3)}; {hosts}{machines.join(";")}", class_in)
+  places = replay(lab, plan(lab, Snapshot.at_start(lab), class_in))
+  expect lab.machines.count(entry => places[entry.machine.id] == Place { host: entry.desired })
     >= fitting * 2
 }
 
@@ -120,17 +120,17 @@ test "more machines are suspended when that's the only way to finish in time" {
   hosts = "host a 3G transfers 4; host b 3G transfers 4"
   machines = List.filled_by(3, id => "machine x{id} 1G a -> b; machine y{id} 1G b -> a").join(";")
   (class_in, suspensions) = each((61s, 1), (55s, 2), (21s, 3))
-  room = lab_of("{hosts}; {machines}", class_in)
-  waves = plan(room, Snapshot.at_start(room), class_in)
-  expect replay(room, waves) == room.machines.map(entry => Place { host: entry.desired })
-  expect outline(room, waves).count("suspend") == suspensions
+  lab = lab_of("{hosts}; {machines}", class_in)
+  waves = plan(lab, Snapshot.at_start(lab), class_in)
+  expect replay(lab, waves) == lab.machines.map(entry => Place { host: entry.desired })
+  expect outline(lab, waves).count("suspend") == suspensions
 }
 
 test "idle machines always reach a placement that fits" (seed: u64) {
   var rng = random.new(seed)
-  room = random_lab(edit rng, in_use_share: 0.0, may_overbook: false)
-  places = replay(room, plan(room, Snapshot.at_start(room), room.class_in))
-  expect places == room.machines.map(entry => Place { host: entry.desired })
+  lab = random_lab(edit rng, in_use_share: 0.0, may_overbook: false)
+  places = replay(lab, plan(lab, Snapshot.at_start(lab), lab.class_in))
+  expect places == lab.machines.map(entry => Place { host: entry.desired })
 }
 
 test "no plan leaves a machine suspended, or takes one off its desired host for good" (
@@ -138,16 +138,16 @@ test "no plan leaves a machine suspended, or takes one off its desired host for 
   may_overbook: Bool,
 ) {
   var rng = random.new(seed)
-  room = random_lab(edit rng, rng.float(), may_overbook, each(1h, 2m, 40s))
-  places = replay(room, plan(room, Snapshot.at_start(room), room.class_in))
-  for id, entry in room.machines {
+  lab = random_lab(edit rng, rng.float(), may_overbook, each(1h, 2m, 40s))
+  places = replay(lab, plan(lab, Snapshot.at_start(lab), lab.class_in))
+  for id, entry in lab.machines {
     expect not places[id].is_suspended
     if entry.current == entry.desired { expect places[id].host == entry.desired }
   }
 }
 
 test "a plan goes by the machines that are in use now, whatever the file marks" {
-  room = lab_of(idle_swap)
-  start = Snapshot { ..Snapshot.at_start(room), in_use: [false, true] }
-  expect outline(room, plan(room, start, none)) == "suspend x | y>a | x>b"
+  lab = lab_of(idle_swap)
+  start = Snapshot { ..Snapshot.at_start(lab), in_use: [false, true] }
+  expect outline(lab, plan(lab, start, none)) == "suspend x | y>a | x>b"
 }

@@ -2,6 +2,7 @@ import random
 import ./fixtures {
   idle_swap, lab_of, outline, random_lab_with_teams, snapshot_of, timed_waves, waves_of,
 }
+import ./lab { Team }
 import ./network
 import ./report
 import ./simulation { Scenario, Simulation }
@@ -9,8 +10,8 @@ import ./snapshot { starting_places }
 import ./strategy { Course }
 
 fn planned(lines: Str, time_left: Duration = 1h, changes: Str = "") -> Text {
-  room = lab_of(lines)
-  outline(room, Course.either.plan(room, snapshot_of(room, changes), time_left))
+  lab = lab_of(lines)
+  outline(lab, Course.either.plan(lab, snapshot_of(lab, changes), time_left))
 }
 
 // The usual plan would place p and q, and not x.
@@ -61,11 +62,11 @@ test "the more important team goes first, whatever the sizes" {
 }
 
 test "a team with a machine on a silent host holds up no other" {
-  room = lab_of("host c 1G; machine z 1G c; {contest} z; team blue p")
-  var start = snapshot_of(room, "")
-  expect outline(room, Course.either.plan(room, start, 1h)) == "x>b"
+  lab = lab_of("host c 1G; machine z 1G c; {contest} z; team blue p")
+  var start = snapshot_of(lab, "")
+  expect outline(lab, Course.either.plan(lab, start, 1h)) == "x>b"
   start.leave_out(0)
-  expect outline(room, Course.either.plan(room, start, 1h)) == "p>b | q>b"
+  expect outline(lab, Course.either.plan(lab, start, 1h)) == "p>b | q>b"
 }
 
 test "a team takes the room of machines that have arrived, but not of one that should stay" {
@@ -94,8 +95,8 @@ test "without teams, putting a machine back doesn't cost a spare one its room" {
 }
 
 fn rescued(lines: Str, changes: Str, time_left: Duration? = none) -> Text {
-  room = lab_of(lines)
-  outline(room, rescue_needed_first(room, snapshot_of(room, changes), time_left))
+  lab = lab_of(lines)
+  outline(lab, rescue_needed_first(lab, snapshot_of(lab, changes), time_left))
 }
 
 test "a spare machine is got running after the others, in the room that they leave" {
@@ -108,10 +109,10 @@ test "a rescue only costs a spare machine its room if no host has any" {
   lines = "host a 1G; host b 1G; machine y 1G a; machine s 1G b -> a spare"
   expect rescued(lines, "y@a! s@a") == "y>b"
 
-  room = lab_of(lines)
-  var start = snapshot_of(room, "y@a! s@a")
+  lab = lab_of(lines)
+  var start = snapshot_of(lab, "y@a! s@a")
   start.leave_out(1)
-  expect outline(room, rescue_needed_first(room, start, none)) == "suspend s | resume y"
+  expect outline(lab, rescue_needed_first(lab, start, none)) == "suspend s | resume y"
 }
 
 test "a rescue suspends a spare machine before it breaks up a ready team" {
@@ -149,13 +150,13 @@ test "a spare machine goes on to its desired host, unless another could resume t
 
 // The time that the first team is promised, if suspending spare machines gives room for all its
 // moves at once. That's a second to suspend any, and then each move in turn.
-fn promised_time(room: Lab) -> Duration? {
-  members = (try room.teams.first()).members.map(id => room.machines[id])
+fn promised_time(lab: Lab) -> Duration? {
+  members = (try lab.teams.first()).members.map(id => lab.machines[id])
   movers = members.filter(entry => entry.current != entry.desired)
   var suspending = 0
-  for id, host in room.hosts {
+  for id, host in lab.hosts {
     arriving = movers.filter(entry => entry.desired == id)
-    guests = arriving + room.machines.filter(entry => entry.current == id)
+    guests = arriving + lab.machines.filter(entry => entry.current == id)
     if total_size(guests.filter(entry => not entry.is_spare)) > host.memory { return none }
     if total_size(guests) > host.memory { suspending = 1 }
   }
@@ -171,10 +172,10 @@ test "the first team is ready if spare machines can make room for it, and there'
   set_time_limit(120s)
   var rng = random.new(seed)
   loop {
-    var room = random_lab_with_teams(edit rng)
-    time = promised_time(room) else continue
-    room.class_in = time + each(0s, 1s, 20s, 1h)
-    expect report.of(simulation.run(room, Scenario {})).lines.has("Team t0 is ready.")
+    var lab = random_lab_with_teams(edit rng)
+    time = promised_time(lab) else continue
+    lab.class_in = time + each(0s, 1s, 20s, 1h)
+    expect report.of(simulation.run(lab, Scenario {})).lines.has("Team t0 is ready.")
     return
   }
 }
@@ -185,16 +186,16 @@ test "while there's time and room for every machine, teams and spare marks chang
   set_time_limit(120s)
   var rng = random.new(seed)
   loop {
-    room = random_lab_with_teams(edit rng)
-    machines = room.machines.map(entry => MachineEntry { ..entry, is_spare: false })
-    plain = Lab { ..room, machines, teams: [] }
+    lab = random_lab_with_teams(edit rng)
+    machines = lab.machines.map(entry => MachineEntry { ..entry, is_spare: false })
+    plain = Lab { ..lab, machines, teams: [] }
     usual = simulation.run(plain, Scenario {})
     if not report.of(usual).is_success or not was_within_allowance(usual) { continue }
-    expect simulation.run(room, Scenario {}).log == usual.log
+    expect simulation.run(lab, Scenario {}).log == usual.log
 
     // After a stop, only the spare marks can make a difference.
     stopped = Scenario { stop_at: 1ms * rng.between(0, usual.now.ms()) }
-    expect simulation.run(Lab { ..plain, teams: room.teams }, stopped).log
+    expect simulation.run(Lab { ..plain, teams: lab.teams }, stopped).log
       == simulation.run(plain, stopped).log
     return
   }
@@ -206,12 +207,12 @@ test "a lab that's fully placed as one team is placed by the same waves as it's 
   set_time_limit(120s)
   var rng = random.new(seed)
   loop {
-    room = random_lab_with_teams(edit rng)
-    machines = room.machines.map(entry => MachineEntry { ..entry, is_spare: false })
-    everyone = lab.Team { name: "all", members: machines.map(entry => entry.machine.id) }
-    as_one = simulation.run(Lab { ..room, machines, teams: [everyone] }, Scenario {})
+    lab = random_lab_with_teams(edit rng)
+    machines = lab.machines.map(entry => MachineEntry { ..entry, is_spare: false })
+    everyone = Team { name: "all", members: machines.map(entry => entry.machine.id) }
+    as_one = simulation.run(Lab { ..lab, machines, teams: [everyone] }, Scenario {})
     if not report.of(as_one).is_success { continue }
-    for written in [room, Lab { ..room, machines, teams: [] }] {
+    for written in [lab, Lab { ..lab, machines, teams: [] }] {
       expect simulation.run(written, Scenario {}).log == as_one.log
     }
 
@@ -220,16 +221,16 @@ test "a lab that's fully placed as one team is placed by the same waves as it's 
 }
 
 test "teams are set aside if one team is only fully placed in the seconds that its moves save" {
-  room = lab_of(
+  lab = lab_of(
     "transfers 1; host a 4G; host b 4G; machine x 1G a -> b; machine y 1G a -> b;"
       + "machine z 2G a -> b; team red z",
     class_in: 36s,
   )
 
   conditions = network.Conditions { max_delay: 1ms }
-  ended = simulation.run(room, Scenario { conditions })
+  ended = simulation.run(lab, Scenario { conditions })
   expect report.of(ended).is_success
-  expect ended.log == simulation.run(room.as_one_team(), Scenario { conditions }).log
+  expect ended.log == simulation.run(lab.as_one_team(), Scenario { conditions }).log
 }
 
 // It takes 37 seconds if every machine is suspended at once.
@@ -237,27 +238,27 @@ const ring = "host a 2G; host b 2G; host c 2G; host d 2G;"
   + "machine p 2G a -> b; machine q 2G b -> c; machine r 2G c -> d; machine s 2G d -> a"
 
 test "a stop doesn't carry on with a plan for one team" {
-  room = lab_of("{ring}; {each("", "team red p")}", class_in: 1m)
-  ended = simulation.run(room, Scenario { stop_at: 500ms })
-  expect ended.now == 2s and ended.controller.places == starting_places(room)
+  lab = lab_of("{ring}; {each("", "team red p")}", class_in: 1m)
+  ended = simulation.run(lab, Scenario { stop_at: 500ms })
+  expect ended.now == 2s and ended.controller.places == starting_places(lab)
 }
 
 test "a lab is tried as one team again when a host comes back" {
-  room = lab_of("{ring}; {each("", "team red p")}", class_in: 90s)
+  lab = lab_of("{ring}; {each("", "team red p")}", class_in: 90s)
   outage = simulation.Outage { host: 2, at: 0s, length: 40s }
-  expect report.of(simulation.run(room, Scenario { outages: [outage] })).is_success
+  expect report.of(simulation.run(lab, Scenario { outages: [outage] })).is_success
 }
 
 test "a lab's own teams come first again once a crash rules out placing every machine" {
-  room = lab_of(
+  lab = lab_of(
     "transfers 1; host a 4G; host b 4G; host c 3G; host d 3G; machine z 3G c -> d;"
       + "machine p 1G a -> b; machine q 1G a -> b; machine x 2G a -> b; team red x",
     class_in: 64s,
   )
 
-  expect report.of(simulation.run(room, Scenario {})).is_success
+  expect report.of(simulation.run(lab, Scenario {})).is_success
   outage = simulation.Outage { host: 3, at: 25s, length: 15s }
-  expect report.of(simulation.run(room, Scenario { outages: [outage] })).lines
+  expect report.of(simulation.run(lab, Scenario { outages: [outage] })).lines
     .has("Team red is ready.")
 }
 
@@ -296,9 +297,9 @@ fn check_suspensions(ended: Simulation) {
 test "a stop in any wave leaves only spare machines suspended" (seed: u64) {
   set_time_limit(120s)
   var rng = random.new(seed)
-  room = random_lab_with_teams(edit rng)
-  for (time, _) in timed_waves(simulation.run(room, Scenario {})) {
-    check_suspensions(simulation.run(room, Scenario { stop_at: time + 1ms * rng.below(12_000) }))
+  lab = random_lab_with_teams(edit rng)
+  for (time, _) in timed_waves(simulation.run(lab, Scenario {})) {
+    check_suspensions(simulation.run(lab, Scenario { stop_at: time + 1ms * rng.below(12_000) }))
   }
 }
 

@@ -5,10 +5,10 @@ import ./simulation { Outage, Scenario }
 
 // A run's lines for the machines that weren't placed. Its count and verdict have to agree with
 // them.
-fn not_placed(room: Lab, scenario: Scenario) -> List<Text> {
-  printed = of(simulation.run(room, scenario))
+fn not_placed(lab: Lab, scenario: Scenario) -> List<Text> {
+  printed = of(simulation.run(lab, scenario))
   lines = not_placed_lines(printed)
-  total = room.machines.size
+  total = lab.machines.size
   expect printed.text().contains("Placed {total - lines.size} of {total} machine")
   expect printed.is_success == lines.is_empty()
   lines
@@ -25,39 +25,39 @@ test "a machine that's left suspended on its desired host is reported" {
 }
 
 test "a machine that never had to move is reported if its host is down" {
-  room = lab_of("host a 1G; host b 1G; host c 1G; machine x 1G a -> b; machine z 1G c")
-  expect not_placed(room, Scenario { outages: [Outage { host: 2, at: 5s }] })
+  lab = lab_of("host a 1G; host b 1G; host c 1G; machine x 1G a -> b; machine z 1G c")
+  expect not_placed(lab, Scenario { outages: [Outage { host: 2, at: 5s }] })
     == ["z (1G) is unavailable on c: c is down"]
-  expect not_placed(room, Scenario { outages: [Outage { host: 2, at: 5s, length: 1s }] }) == []
+  expect not_placed(lab, Scenario { outages: [Outage { host: 2, at: 5s, length: 1s }] }) == []
 }
 
 test "a machine that should have stayed is reported if a stop leaves it elsewhere" {
   hosts = "host a 4G; host b 5G"
-  room = lab_of("{hosts}; machine z 1G b; machine x 2G a -> b in-use; machine y 3G b -> a in-use")
-  expect not_placed(room, Scenario {}) == []
-  expect not_placed(room, Scenario { stop_at: 12s })[0]
+  lab = lab_of("{hosts}; machine z 1G b; machine x 2G a -> b in-use; machine y 3G b -> a in-use")
+  expect not_placed(lab, Scenario {}) == []
+  expect not_placed(lab, Scenario { stop_at: 12s })[0]
     == "z (1G) is running on a: the plan was stopped before it was placed on b"
 }
 
 test "a move to a host that isn't the desired one is called parking" {
-  room = lab_of("{idle_swap}; host c 1G")
-  lines = of(simulation.run(room, Scenario {})).text().lines().map(line => "{line.trim()}")
+  lab = lab_of("{idle_swap}; host c 1G")
+  lines = of(simulation.run(lab, Scenario {})).text().lines().map(line => "{line.trim()}")
   expect lines.filter(line => line.contains("->"))
     == ["park y (1G) b -> c", "move x (1G) a -> b", "move y (1G) c -> a"]
 }
 
 test "a stop isn't blamed if class had already begun" {
-  room = lab_of(bystander, class_in: 1m)
+  lab = lab_of(bystander, class_in: 1m)
   scenario = Scenario { conditions: Conditions { confirmation_loss: 100 }, stop_at: 70s }
-  expect not_placed(room, scenario)[0]
+  expect not_placed(lab, scenario)[0]
     == "z (1G) is suspended on c: time ran short before it was placed on c"
 }
 
 test "a restarted host counts as missing answers if it hasn't been heard from by class" {
-  room = lab_of(one_move, class_in: 1m)
+  lab = lab_of(one_move, class_in: 1m)
   (length, why) = each((58_500ms, "time ran short"), (59_500ms, "answers went missing"))
   scenario = Scenario { outages: [Outage { host: 1, at: 0s, length }] }
-  expect not_placed(room, scenario) == ["x (1G) is running on a: {why} before it was placed on b"]
+  expect not_placed(lab, scenario) == ["x (1G) is running on a: {why} before it was placed on b"]
 }
 
 test "a machine is reported if its host dies between the last wave and class" {
@@ -66,34 +66,35 @@ test "a machine is reported if its host dies between the last wave and class" {
 }
 
 test "a machine isn't reported if its host is back between the last wave and class" {
-  room = lab_of("{one_move}; host c 1G; machine z 1G c")
-  expect not_placed(room, Scenario { outages: [Outage { host: 2, at: 5s, length: 15s }] }) == []
+  lab = lab_of("{one_move}; host c 1G; machine z 1G c")
+  expect not_placed(lab, Scenario { outages: [Outage { host: 2, at: 5s, length: 15s }] }) == []
 }
 
 test "time isn't blamed when a dead host's move holds the last transfer slot" {
-  room = lab_of("transfers 1; {one_move}; host c 1G; host d 1G; machine v 1G c -> d")
+  lab = lab_of("transfers 1; {one_move}; host c 1G; host d 1G; machine v 1G c -> d")
   outages: List<Outage> =
     each([Outage { host: 1, at: 8002ms }], [Outage { host: 0, at: 5s }, Outage { host: 1, at: 5s }])
 
-  expect not_placed(room, Scenario { conditions: Conditions { max_delay: 1ms }, outages })[1]
+  expect not_placed(lab, Scenario { conditions: Conditions { max_delay: 1ms }, outages })[1]
     == "v (1G) is running on c: it's held up by a move to a host that's down"
 }
 
 test "nor is it when a source can't find out that it may free its memory" {
-  room =
-    lab_of("host a 1G transfers 2; host b 1G; host c 1G; machine x 1G a -> b; machine v 1G c -> a")
+  lab = lab_of(
+    "host a 1G transfers 2; host b 1G; host c 1G; machine x 1G a -> b; machine v 1G c -> a"
+  )
 
   conditions = Conditions { confirmation_loss: 100 }
-  expect not_placed(room, Scenario { conditions, outages: [Outage { host: 1, at: 20s }] })[1]
+  expect not_placed(lab, Scenario { conditions, outages: [Outage { host: 1, at: 20s }] })[1]
     == "v (1G) is running on c: it's held up by a move to a host that's down"
 }
 
 test "time is never blamed when there's plenty, whichever hosts die" (seed: u64) {
   set_time_limit(120s)
   var rng = random.new(seed)
-  room = random_lab(edit rng, rng.float(), may_overbook: false)
+  lab = random_lab(edit rng, rng.float(), may_overbook: false)
   conditions = Conditions { max_delay: 1ms }
-  endings = simulation.run(room, Scenario { conditions }).log.filter_map(((time, entry)) => {
+  endings = simulation.run(lab, Scenario { conditions }).log.filter_map(((time, entry)) => {
     if entry is :controller(:confirmed(order, _)) { (time, order) } else { none }
   })
 
@@ -101,16 +102,16 @@ test "time is never blamed when there's plenty, whichever hosts die" (seed: u64)
   (time, order) = rng.choice(endings) else return
   at = max(time - 1ms * rng.between(1, 3), 0s)
   outages = order.hosts().filter(_ => rng.chance(0.7)).map(host => Outage { host, at })
-  lines = not_placed(room, Scenario { conditions, outages })
+  lines = not_placed(lab, Scenario { conditions, outages })
   expect lines.filter(line => line.contains("time ran short")) == []
 }
 
 test "time is never blamed when there's plenty, and no answer gets through" (seed: u64) {
   set_time_limit(120s)
   var rng = random.new(seed)
-  room = random_lab(edit rng, rng.float(), may_overbook: false, class_in: 20m)
+  lab = random_lab(edit rng, rng.float(), may_overbook: false, class_in: 20m)
   conditions = each(Conditions { loss: 100 }, Conditions { confirmation_loss: 100 })
-  lines = not_placed(room, Scenario { conditions })
+  lines = not_placed(lab, Scenario { conditions })
   expect lines.filter(line => line.contains("time ran short")) == []
 }
 
@@ -129,17 +130,17 @@ test "unconfirmed orders are listed by wave, and then in the order of the file" 
 }
 
 test "each team gets a line after the count, in the order of the file" {
-  room = lab_of("{one_move}; host c 2G; machine y 1G c; machine z 1G c; team red y x; team blue z")
-  lines = of(simulation.run(room, Scenario { outages: [Outage { host: 1, at: 5m }] })).lines
+  lab = lab_of("{one_move}; host c 2G; machine y 1G c; machine z 1G c; team red y x; team blue z")
+  lines = of(simulation.run(lab, Scenario { outages: [Outage { host: 1, at: 5m }] })).lines
   at = lines.find_where(line => line.starts_with("Placed 2 of 3")) else panic("it has a count")
   expect lines[at + 1..at + 4]
     == ["Team red isn't ready: 1 of 2 placed.", "Team blue is ready.", "Not placed:"]
 }
 
 test "a team isn't ready if its machine only arrives during class" {
-  room = lab_of("{one_move} in-use; machine y 1G b -> a; team red x y", class_in: 25s)
+  lab = lab_of("{one_move} in-use; machine y 1G b -> a; team red x y", class_in: 25s)
   lines =
-    of(simulation.run(room, Scenario { outages: [Outage { host: 0, at: 17s, length: 1s }] })).lines
+    of(simulation.run(lab, Scenario { outages: [Outage { host: 0, at: 17s, length: 1s }] })).lines
   expect lines.last_items(3) == [
     "Team red isn't ready: 1 of 2 placed.",
     "Not placed:",

@@ -2,10 +2,10 @@ import ./fixtures { lab_of, outline }
 
 // Adds each machine's move, in the order of the file.
 fn packed(lines: Str) -> Text {
-  room = lab_of(lines)
-  var schedule = Schedule.new(room, Snapshot.at_start(room))
-  for entry in room.machines { schedule.add(run_on(entry.machine, entry.desired)) }
-  outline(room, schedule.waves)
+  lab = lab_of(lines)
+  var schedule = Schedule.new(lab, Snapshot.at_start(lab))
+  for entry in lab.machines { schedule.add(run_on(entry.machine, entry.desired)) }
+  outline(lab, schedule.waves)
 }
 
 test "a move waits for the wave after the one that makes room for it" {
@@ -26,9 +26,9 @@ test "the lab's limit counts every move" {
 }
 
 test "a suspended machine frees its memory once, and not again when it leaves" {
-  room = lab_of("host a 1G; host b 1G; machine x 1G a; machine y 1G b")
-  (x, y) = (room.machines[0].machine, room.machines[1].machine)
-  var schedule = Schedule.new(room, Snapshot.at_start(room))
+  lab = lab_of("host a 1G; host b 1G; machine x 1G a; machine y 1G b")
+  (x, y) = (lab.machines[0].machine, lab.machines[1].machine)
+  var schedule = Schedule.new(lab, Snapshot.at_start(lab))
   schedule.add(Step { machine: x, to: Place { host: 0, is_suspended: true } })
   expect not schedule.can_run_now(y, 0)
   schedule.close_wave()
@@ -36,17 +36,18 @@ test "a suspended machine frees its memory once, and not again when it leaves" {
 
   schedule.add(run_on(y, 0))
   schedule.add(run_on(x, 1))
-  expect outline(room, schedule.waves) == "suspend x | y>a | x>b"
+  expect outline(lab, schedule.waves) == "suspend x | y>a | x>b"
   expect schedule.free == [0, 0]
 }
 
 test "a longer move only joins a reserved wave if that still ends in time" {
   (time, expected) = each((18s, "x>b, y>d"), (17s, "x>b | y>d"))
-  room =
-    lab_of("host a 1G; host b 1G; host c 2G; host d 2G; machine x 1G a -> b; machine y 2G c -> d")
-  var schedule = Schedule.new(room, Snapshot.at_start(room))
-  schedule.add(run_on(room.machines[0].machine, 1))
-  schedule.reopen(room, time)
-  schedule.add(run_on(room.machines[1].machine, 3))
-  expect outline(room, schedule.waves) == expected
+  lab = lab_of(
+    "host a 1G; host b 1G; host c 2G; host d 2G; machine x 1G a -> b; machine y 2G c -> d"
+  )
+  var schedule = Schedule.new(lab, Snapshot.at_start(lab))
+  schedule.add(run_on(lab.machines[0].machine, 1))
+  schedule.reopen(lab, time)
+  schedule.add(run_on(lab.machines[1].machine, 3))
+  expect outline(lab, schedule.waves) == expected
 }

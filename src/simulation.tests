@@ -78,18 +78,18 @@ fn Simulation.check_report_lists(self, names: Set<Text>) {
 }
 
 // Runs a simulation, audits it after every event, and checks its report.
-fn audited(room: Lab, scenario: Scenario) -> Simulation {
-  var simulation = Simulation.new(room, scenario), late: Set<Text>? = none
+fn audited(lab: Lab, scenario: Scenario) -> Simulation {
+  var simulation = Simulation.new(lab, scenario), late: Set<Text>? = none
   while not simulation.is_over() {
     next = simulation.queue.peek() else panic("each tick schedules the next")
-    is_in_class = (next.time, next.event is :incident(_)) > (room.class_in, false)
-    if is_in_class and late is none { late = simulation.unready_names(scenario, room.class_in) }
+    is_in_class = (next.time, next.event is :incident(_)) > (lab.class_in, false)
+    if is_in_class and late is none { late = simulation.unready_names(scenario, lab.class_in) }
     simulation.step()
     simulation.audit()
   }
 
   // A run that ends early still has to be right about the hosts when class begins.
-  unready = simulation.unready_names(scenario, max(simulation.now, room.class_in))
+  unready = simulation.unready_names(scenario, max(simulation.now, lab.class_in))
   simulation.check_report_lists(unready.union(late else Set<Text>()))
   simulation
 }
@@ -118,19 +118,19 @@ test "without faults, no host refuses an order and the plan ends before class" (
   may_overbook: Bool,
 ) {
   var rng = random.new(seed)
-  room = random_lab(edit rng, rng.float(), may_overbook, 1s * rng.between(0, 300))
-  ended = audited(room, Scenario {})
-  expect ended.now <= room.class_in and ended.is_tidy()
+  lab = random_lab(edit rng, rng.float(), may_overbook, 1s * rng.between(0, 300))
+  ended = audited(lab, Scenario {})
+  expect ended.now <= lab.class_in and ended.is_tidy()
   expect ended.cluster.hosts.all(holder => not holder.outcomes.values().has(:aborted))
 }
 
 fn check_no_easy_move_is_left(seed: u64, may_overbook: Bool) {
   var rng = random.new(seed)
-  room = random_lab(edit rng, rng.float(), may_overbook)
-  ended = run(room, Scenario {})
-  for entry in room.machines {
+  lab = random_lab(edit rng, rng.float(), may_overbook)
+  ended = run(lab, Scenario {})
+  for entry in lab.machines {
     used = ended.cluster.hosts[entry.desired].replicas.keys().sum(machine => machine.size)
-    expect ended.is_placed(entry) or used + entry.machine.size > room.hosts[entry.desired].memory
+    expect ended.is_placed(entry) or used + entry.machine.size > lab.hosts[entry.desired].memory
   }
 }
 
@@ -144,9 +144,9 @@ test "a machine that an attempt gave up on is moved if there's room after all" {
 
 fn stopped_at_random(seed: u64, conditions: Conditions = Conditions {}) -> Simulation {
   var rng = random.new(seed)
-  room = random_lab(edit rng, in_use_share: 0.3, may_overbook: false)
+  lab = random_lab(edit rng, in_use_share: 0.3, may_overbook: false)
   stop_at = 1s * rng.between(0, 120) + 1ms * rng.between(0, 60)
-  audited(room, Scenario { conditions, stop_at })
+  audited(lab, Scenario { conditions, stop_at })
 }
 
 test "a stop at any moment leaves every machine running, with one copy" (seed: u64) {
@@ -164,8 +164,8 @@ test "a stop on a slow network leaves every machine running, with one copy" (see
 
 test "every machine gets running, however many waves that takes after class has begun" {
   machines = List.filled_by(6, id => "machine y{id} 1G b -> a").join(";")
-  room = lab_of("host a 6G; host b 6G; machine x 6G a -> b in-use; {machines}", class_in: 2m)
-  ended = audited(room, Scenario { outages: [Outage { host: 0, at: 55s, length: 1m }] })
+  lab = lab_of("host a 6G; host b 6G; machine x 6G a -> b in-use; {machines}", class_in: 2m)
+  ended = audited(lab, Scenario { outages: [Outage { host: 0, at: 55s, length: 1m }] })
   expect ended.missed_class.size == 6 and ended.is_tidy()
 }
 
@@ -181,25 +181,25 @@ test "a swap is finished after a crash at any point in a handover" {
 }
 
 test "a source that crashes after the last handover is waited for, and drops its copy" {
-  room = lab_of(one_move)
+  lab = lab_of(one_move)
   outage = Outage { host: 0, at: 8003ms, length: 1m }
-  ended = audited(room, Scenario { conditions: steady, outages: [outage] })
+  ended = audited(lab, Scenario { conditions: steady, outages: [outage] })
   expect ended.is_tidy() and ended.cluster.hosts[0].outcomes.values() == [:done]
 }
 
 test "a machine keeps running if its destination dies while it's being copied" {
-  room = lab_of("host a 1G; host b 1G; machine x 1G a -> b in-use", class_in: 1m)
-  var simulation = Simulation.new(room, Scenario { outages: [Outage { host: 1, at: 5s }] })
+  lab = lab_of("host a 1G; host b 1G; machine x 1G a -> b in-use", class_in: 1m)
+  var simulation = Simulation.new(lab, Scenario { outages: [Outage { host: 1, at: 5s }] })
   while not simulation.is_over() {
     simulation.step()
-    expect simulation.locate(room.machines[0].machine).1.is_running()
+    expect simulation.locate(lab.machines[0].machine).1.is_running()
   }
 }
 
 test "a suspended machine is resumed if the host it made way for dies" {
-  room = lab_of(in_use_swap, class_in: 1m)
-  ended = audited(room, Scenario { outages: [Outage { host: 0, at: 5s }] })
-  expect ended.locate(room.machines[1].machine) == (1, Replica {})
+  lab = lab_of(in_use_swap, class_in: 1m)
+  ended = audited(lab, Scenario { outages: [Outage { host: 0, at: 5s }] })
+  expect ended.locate(lab.machines[1].machine) == (1, Replica {})
 }
 
 test "a host whose crashes overlap is down until the last of them ends" {
@@ -240,12 +240,7 @@ test "both copies of a repeated packet are on their way" {
   expect simulation.queue.unordered().count(pending => pending.event is :arrival(_)) == 6
 }
 
-fn random_faults(
-  edit rng: random.Rng,
-  room: Lab,
-  worst_loss: Int,
-  max_delay: Duration,
-) -> Scenario {
+fn random_faults(edit rng: random.Rng, lab: Lab, worst_loss: Int, max_delay: Duration) -> Scenario {
   conditions = Conditions {
     loss: rng.between(0, worst_loss),
     confirmation_loss: rng.between(0, worst_loss),
@@ -254,7 +249,7 @@ fn random_faults(
   }
 
   outages = List.filled_by(rng.below(4), _ => Outage {
-    host: rng.below(room.hosts.size),
+    host: rng.below(lab.hosts.size),
     at: 1ms * rng.below(90_000),
     length: 1ms * rng.below(60_000),
   })
@@ -265,39 +260,39 @@ fn random_faults(
 test "idle machines all arrive if the hosts come back and some messages get through" (seed: u64) {
   set_time_limit(120s)
   var rng = random.new(seed)
-  room = random_lab(edit rng, in_use_share: 0.0, may_overbook: false)
-  ended = audited(room, random_faults(edit rng, room, worst_loss: 40, max_delay: 2s))
+  lab = random_lab(edit rng, in_use_share: 0.0, may_overbook: false)
+  ended = audited(lab, random_faults(edit rng, lab, worst_loss: 40, max_delay: 2s))
   expect ended.is_tidy()
-  expect room.machines.all(entry => ended.locate(entry.machine).0 == entry.desired)
+  expect lab.machines.all(entry => ended.locate(entry.machine).0 == entry.desired)
 }
 
 test "the rules hold, and the run ends, however bad things get" (seed: u64, may_overbook: Bool) {
   set_time_limit(120s)
   var rng = random.new(seed)
-  room = random_lab(edit rng, rng.float(), may_overbook, 1s * rng.between(0, 240))
-  check_under_any_faults(edit rng, room)
+  lab = random_lab(edit rng, rng.float(), may_overbook, 1s * rng.between(0, 240))
+  check_under_any_faults(edit rng, lab)
 }
 
 test "the rules hold, and the run ends, with teams and spare machines too" (seed: u64) {
   set_time_limit(120s)
   var rng = random.new(seed)
-  room = random_lab_with_teams(edit rng)
-  check_under_any_faults(edit rng, room)
+  lab = random_lab_with_teams(edit rng)
+  check_under_any_faults(edit rng, lab)
 }
 
-fn check_under_any_faults(edit rng: random.Rng, room: Lab) {
+fn check_under_any_faults(edit rng: random.Rng, lab: Lab) {
   max_delay = if rng.chance(0.3) { 30s } else { 1s }
-  var scenario = random_faults(edit rng, room, worst_loss: 100, max_delay)
+  var scenario = random_faults(edit rng, lab, worst_loss: 100, max_delay)
   for edit outage in scenario.outages {
     if rng.chance(0.3) { outage.length = none }
   }
 
   if rng.chance(0.3) { scenario.stop_at = 1ms * rng.below(120_000) }
-  ended = audited(room, scenario)
+  ended = audited(lab, scenario)
 
   // The controller is right about every machine whose orders were all confirmed.
   doubtful = ended.controller.unconfirmed_orders().map(order => order.machine)
-  for id, entry in room.machines {
+  for id, entry in lab.machines {
     if doubtful.has(entry.machine) { continue }
     believed = ended.controller.places[id]
     expect ended.locate(entry.machine)
@@ -308,19 +303,19 @@ fn check_under_any_faults(edit rng: random.Rng, room: Lab) {
 // Draws labs until one's plan suspends a machine, and returns it with the time of such an order.
 fn lab_with_suspension(edit rng: random.Rng, class_in: Duration) -> (Lab, Duration) {
   loop {
-    room = random_lab(edit rng, in_use_share: 0.3, may_overbook: false, class_in)
-    times = timed_waves(run(room, Scenario {})).filter_map(((time, wave)) => {
+    lab = random_lab(edit rng, in_use_share: 0.3, may_overbook: false, class_in)
+    times = timed_waves(run(lab, Scenario {})).filter_map(((time, wave)) => {
       if wave.any(order => order.action is :suspend) { time } else { none }
     })
 
-    if rng.choice(times) is some(time) { return (room, time) }
+    if rng.choice(times) is some(time) { return (lab, time) }
   }
 }
 
 // A stop soon after this time, and some crashes around it. Each host is back within minutes.
-fn stop_among_crashes(edit rng: random.Rng, room: Lab, time: Duration) -> Scenario {
+fn stop_among_crashes(edit rng: random.Rng, lab: Lab, time: Duration) -> Scenario {
   outages = List.filled_by(rng.below(4), _ => Outage {
-    host: rng.below(room.hosts.size),
+    host: rng.below(lab.hosts.size),
     at: time + 1ms * rng.below(40_000),
     length: 1ms * rng.below(180_000),
   })
@@ -334,8 +329,8 @@ test "a stop leaves nothing suspended if the hosts come back and some messages g
 ) {
   set_time_limit(120s)
   var rng = random.new(seed)
-  (room, time) = lab_with_suspension(edit rng, class_in: 30m)
-  var scenario = stop_among_crashes(edit rng, room, time)
+  (lab, time) = lab_with_suspension(edit rng, class_in: 30m)
+  var scenario = stop_among_crashes(edit rng, lab, time)
   if is_lossy {
     scenario.conditions = Conditions {
       loss: rng.between(0, 60),
@@ -343,15 +338,15 @@ test "a stop leaves nothing suspended if the hosts come back and some messages g
     }
   }
 
-  ended = audited(room, scenario)
-  expect room.machines.filter(entry => ended.locate(entry.machine).1.is_suspended) == []
+  ended = audited(lab, scenario)
+  expect lab.machines.filter(entry => ended.locate(entry.machine).1.is_suspended) == []
 }
 
 test "a stop only plans for suspended machines, and ends, however long its wait" (seed: u64) {
   set_time_limit(120s)
   var rng = random.new(seed)
-  (room, time) = lab_with_suspension(edit rng, class_in: 4m)
-  var scenario = stop_among_crashes(edit rng, room, time)
+  (lab, time) = lab_with_suspension(edit rng, class_in: 4m)
+  var scenario = stop_among_crashes(edit rng, lab, time)
   losses = List.filled_by(2, _ => Percent(if rng.chance(0.5) { rng.between(0, 100) } else { 0 }))
   scenario.conditions = Conditions { loss: losses[0], confirmation_loss: losses[1] }
   for edit outage in scenario.outages {
@@ -359,7 +354,7 @@ test "a stop only plans for suspended machines, and ends, however long its wait"
   }
 
   var suspended = Set<Machine>(), is_stopped = false, plans_in_class = 0
-  for (now, entry) in audited(room, scenario).log {
+  for (now, entry) in audited(lab, scenario).log {
     match entry {
       :incident(:stop) => is_stopped = true
       :controller(:confirmed(order, :done)) => {
@@ -368,7 +363,7 @@ test "a stop only plans for suspended machines, and ends, however long its wait"
       }
       :controller(:replanned) if is_stopped => {
         expect not suspended.is_empty()
-        if now > room.class_in { plans_in_class += 1 }
+        if now > lab.class_in { plans_in_class += 1 }
       }
       else => {}
     }
@@ -405,16 +400,16 @@ fn Simulation.expected_reason(self) -> Str {
 test "missing answers are blamed just if they're missing when class begins" (seed: u64) {
   set_time_limit(120s)
   var rng = random.new(seed)
-  room = random_lab(edit rng, rng.float(), may_overbook: false, 1s * rng.between(20, 180))
-  var scenario = random_faults(edit rng, room, worst_loss: 0, max_delay: 1s)
+  lab = random_lab(edit rng, rng.float(), may_overbook: false, 1s * rng.between(20, 180))
+  var scenario = random_faults(edit rng, lab, worst_loss: 0, max_delay: 1s)
   scenario.conditions.loss = if rng.chance(0.5) { rng.between(70, 100) } else { 0 }
   scenario.conditions.confirmation_loss = if rng.chance(0.5) { rng.between(95, 100) } else { 0 }
   if rng.chance(0.2) { scenario.stop_at = 1ms * rng.below(180_000) }
 
-  var simulation = Simulation.new(room, scenario)
+  var simulation = Simulation.new(lab, scenario)
   while not simulation.is_over() and not simulation.has_just_begun_class() { simulation.step() }
   expected = simulation.expected_reason()
-  for line in report.of(run(room, scenario)).lines {
+  for line in report.of(run(lab, scenario)).lines {
     if line.contains(" before it was placed on ") { expect line.contains(": {expected} before") }
   }
 }
@@ -483,9 +478,9 @@ test "a login that overtakes an order to suspend its machine has that order refu
 }
 
 test "a plan that would suspend the machine later is replaced before it does" {
-  room = lab_of("{idle_swap}; host c 1M; host d 1M; machine z 1M c -> d")
-  expect run(room, Scenario {}).outline() == "z>d | suspend y | x>b | y>a"
-  ended = audited(room, Scenario { logins: [Login { machine: 1, at: 1s }] })
+  lab = lab_of("{idle_swap}; host c 1M; host d 1M; machine z 1M c -> d")
+  expect run(lab, Scenario {}).outline() == "z>d | suspend y | x>b | y>a"
+  ended = audited(lab, Scenario { logins: [Login { machine: 1, at: 1s }] })
   expect ended.outline() == "z>d | suspend x | y>a | x>b"
 }
 
@@ -514,8 +509,8 @@ test "a login is tried for as long as the run lasts, and doesn't lengthen it" {
 }
 
 // Half of them are on a whole second, where they tie with ticks and with each other.
-fn random_logins(edit rng: random.Rng, room: Lab) -> List<Login> {
-  needed = room.machines.filter(entry => not entry.is_spare).map(entry => entry.machine.id)
+fn random_logins(edit rng: random.Rng, lab: Lab) -> List<Login> {
+  needed = lab.machines.filter(entry => not entry.is_spare).map(entry => entry.machine.id)
   seconds = rng.between(1, 120)
   List.filled_by(rng.between(0, needed.size * 2), _ => Login {
     machine: needed[rng.below(needed.size)],
@@ -526,34 +521,34 @@ fn random_logins(edit rng: random.Rng, room: Lab) -> List<Login> {
 test "under any faults, the rules hold and each login is tried once, in order" (seed: u64) {
   set_time_limit(120s)
   var rng = random.new(seed)
-  room = random_lab_with_teams(edit rng)
+  lab = random_lab_with_teams(edit rng)
   max_delay = if rng.chance(0.3) { 10s } else { 50ms }
-  var scenario = random_faults(edit rng, room, worst_loss: 70, max_delay)
-  scenario.logins = random_logins(edit rng, room)
+  var scenario = random_faults(edit rng, lab, worst_loss: 70, max_delay)
+  scenario.logins = random_logins(edit rng, lab)
   if rng.chance(0.3) { scenario.stop_at = 1s * rng.below(120) }
-  ended = audited(room, scenario)
+  ended = audited(lab, scenario)
   expect ended.logins().map(((login, _)) => login).filter(login => login.at != ended.now)
     == scenario.logins.filter(login => login.at < ended.now).sorted_by(login => login.at)
 }
 
 test "logins to machines that the plan has no more need to suspend change nothing" (seed: u64) {
   var rng = random.new(seed)
-  room = random_lab(edit rng, in_use_share: 0.0, may_overbook: false)
-  usual = run(room, Scenario {})
-  logins = random_logins(edit rng, room).filter(login => usual.log.all(((time, entry)) => {
+  lab = random_lab(edit rng, in_use_share: 0.0, may_overbook: false)
+  usual = run(lab, Scenario {})
+  logins = random_logins(edit rng, lab).filter(login => usual.log.all(((time, entry)) => {
     :controller(:confirmed(order, _)) = entry else return true
     order.action is not :suspend or order.machine.id != login.machine or time <= login.at
   }))
 
-  ended = run(room, Scenario { logins })
+  ended = run(lab, Scenario { logins })
   expect ended.log.filter(((_, entry)) => entry is :controller(_)) == usual.log
   expect ended.now == usual.now and ended.network.sent == usual.network.sent
 }
 
 // The first moment when a machine that should stay is on another host, and the host that it left.
-fn first_displacement(room: Lab, scenario: Scenario) -> (Duration, HostId)? {
-  stayers = room.machines.filter(entry => entry.should_stay())
-  var simulation = Simulation.new(room, scenario)
+fn first_displacement(lab: Lab, scenario: Scenario) -> (Duration, HostId)? {
+  stayers = lab.machines.filter(entry => entry.should_stay())
+  var simulation = Simulation.new(lab, scenario)
   while not simulation.is_over() {
     simulation.step()
     for entry in stayers {
@@ -570,8 +565,8 @@ test "a run ends with its report, whatever goes wrong as a machine that should s
   seed: u64,
 ) {
   set_time_limit(120s)
-  var rng = random.new(seed), room = lab_that_parks_a_stayer(edit rng)
-  room.class_in = 1s * rng.between(60, 240)
+  var rng = random.new(seed), lab = lab_that_parks_a_stayer(edit rng)
+  lab.class_in = 1s * rng.between(60, 240)
   bad_networks = [
     Conditions { loss: 70 },
     Conditions { confirmation_loss: 90, duplicates: 20 },
@@ -580,15 +575,15 @@ test "a run ends with its report, whatever goes wrong as a machine that should s
 
   for conditions in bad_networks {
     var scenario = Scenario { seed: rng.below(1_000_000), conditions }
-    (time, home) = first_displacement(room, scenario) else continue
+    (time, home) = first_displacement(lab, scenario) else continue
     length = if rng.chance(0.5) { 1s * rng.below(60) } else { none }
-    host = if rng.chance(0.7) { home } else { rng.below(room.hosts.size) }
+    host = if rng.chance(0.7) { home } else { rng.below(lab.hosts.size) }
     if rng.chance(0.7) {
       scenario.outages = [Outage { host, at: time + 1ms * rng.below(2000), length }]
     }
 
-    if rng.chance(0.3) { scenario.logins = random_logins(edit rng, room) }
+    if rng.chance(0.3) { scenario.logins = random_logins(edit rng, lab) }
     if rng.chance(0.2) { scenario.stop_at = time + 1s * rng.below(60) }
-    _ = audited(room, scenario)
+    _ = audited(lab, scenario)
   }
 }

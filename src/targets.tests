@@ -2,10 +2,10 @@ import ./fixtures { idle_swap, lab_of }
 
 // The name of each machine's target.
 fn chosen(lines: Str, silent: HostId? = none) -> Text {
-  room = lab_of(lines)
-  var start = Snapshot.at_start(room)
+  lab = lab_of(lines)
+  var start = Snapshot.at_start(lab)
   if silent is some(host) { start.slots[host] = 0 }
-  choose(room, start).map(target => target.map(host => room.hosts[host].name) else "-").join(" ")
+  choose(lab, start).map(target => target.map(host => lab.hosts[host].name) else "-").join(" ")
 }
 
 test "a placement that fits is kept" { expect chosen(idle_swap) == "b a" }
@@ -27,13 +27,13 @@ test "a stranded machine steps aside if another host has room, and otherwise kee
 }
 
 test "a suspended machine whose desired host is silent runs wherever there's room" {
-  room = lab_of("host a 1G; host b 1G; host c 1G; machine x 1G a -> c; machine y 1G b -> a")
+  lab = lab_of("host a 1G; host b 1G; host c 1G; machine x 1G a -> c; machine y 1G b -> a")
   places = [snapshot.Place { host: 0, is_suspended: true }, snapshot.Place { host: 0 }]
 
-  var start = Snapshot.at_rest(room, places, snapshot.in_use_at_start(room))
+  var start = Snapshot.at_rest(lab, places, snapshot.in_use_at_start(lab))
   start.slots[2] = 0
-  expect choose(room, start) == [1, 0]
+  expect choose(lab, start) == [1, 0]
 
   start.slots[1] = 0
-  expect choose(room, start) == [none, 0]
+  expect choose(lab, start) == [none, 0]
 }

@@ -4,8 +4,8 @@ import ./report
 import ./routes { midway, move_home }
 import ./simulation { Login, Scenario, Simulation }
 
-fn everyone(room: Lab, at: Duration) -> List<Login> {
-  room.machines
+fn everyone(lab: Lab, at: Duration) -> List<Login> {
+  lab.machines
     .filter(entry => not entry.is_spare)
     .map(entry => Login { machine: entry.machine.id, at })
 }
@@ -15,34 +15,34 @@ fn is_all_running(ended: Simulation) -> Bool {
 }
 
 test "if logins have closed the way back, a stop goes on until every machine is running" {
-  room = lab_of(
+  lab = lab_of(
     "host a 11G transfers 3; host b 13G; host c 13G transfers 2; machine p 5G c -> b;"
       + "machine q 7G a -> c; machine r 2G b -> c; machine s 4G a -> c; machine t 6G b -> a;"
       + "machine u 5G b -> a; machine v 8G c -> b",
     class_in: 258s,
   )
 
-  ended = simulation.run(room, Scenario { logins: everyone(room, 174s), stop_at: 175s })
+  ended = simulation.run(lab, Scenario { logins: everyone(lab, 174s), stop_at: 175s })
   expect is_all_running(ended)
   expect not report.of(ended).text().contains("can't log in to p")
 }
 
 test "a login fails if it would leave a suspended machine with nowhere to run" {
-  room = lab_of(
+  lab = lab_of(
     "transfers 1; host a 15G; host b 21G; machine p 7G a -> b; machine q 6G b -> a in-use;"
       + "machine r 7G a -> b in-use; machine s 3G b -> a; machine t 6G b -> a; machine u 6G b"
   )
 
   // s is suspended, and each host has 2G free. One of t and u will have to step aside for it.
-  logins = everyone(room, 111500ms)
-  ended = simulation.run(room, Scenario { logins, stop_at: 109500ms })
+  logins = everyone(lab, 111500ms)
+  ended = simulation.run(lab, Scenario { logins, stop_at: 109500ms })
   expect is_all_running(ended)
   expect report.of(ended).lines.filter(line => line.contains("can't"))
     == [" 1:51  a student can't log in to s", " 1:51  a student can't log in to u"]
 }
 
 test "plans that leave a machine suspended don't take turns undoing each other" {
-  room = lab_of(
+  lab = lab_of(
     "host a 12G transfers 2; host b 15G transfers 2; host c 18G transfers 2; host d 38G;"
       + "machine m0 3G c; machine m1 5G d -> b; machine m2 7G b -> d; machine m3 4G c -> d;"
       + "machine m4 4G b -> d; machine m5 6G c -> b; machine m6 4G c -> b; machine m7 6G d -> c;"
@@ -51,7 +51,7 @@ test "plans that leave a machine suspended don't take turns undoing each other" 
     class_in: each(386s, 1h),  // The way out only fits before the later one.
   )
 
-  ended = simulation.run(room, Scenario { logins: everyone(room, 108s) })
+  ended = simulation.run(lab, Scenario { logins: everyone(lab, 108s) })
   expect is_all_running(ended) and ended.now < 10m
 }
 
@@ -76,24 +76,24 @@ fn awkward_lab(edit rng: random.Rng) -> Lab {
 test "without faults, logins and a stop leave every machine running" (seed: u64) {
   set_time_limit(120s)
   var rng = random.new(seed)
-  room = awkward_lab(edit rng)
-  for (time, _) in timed_waves(simulation.run(room, Scenario {})) {
-    var scenario = Scenario { logins: everyone(room, time + 1s * rng.below(3)) }
+  lab = awkward_lab(edit rng)
+  for (time, _) in timed_waves(simulation.run(lab, Scenario {})) {
+    var scenario = Scenario { logins: everyone(lab, time + 1s * rng.below(3)) }
     rng.shuffle(edit scenario.logins)
     if rng.chance(0.7) { scenario.stop_at = time + 1s * rng.below(3) }
-    expect is_all_running(simulation.run(room, scenario))
+    expect is_all_running(simulation.run(lab, scenario))
   }
 }
 
 test "a way out is taken without its needless moves, and only if there's time" {
   (time_left, expected) = each((20s, "x>b | y>a"), (19s, ""))
-  room = lab_of(midway)
-  earlier = [move_home(room, 2), move_home(room, 0), move_home(room, 1)]
-  (waves, way) = keep_open(room, snapshot_of(room, "y@b!"), [], earlier, time_left)
-  expect outline(room, waves) == expected and outline(room, [way]) == "x>b, y>a"
+  lab = lab_of(midway)
+  earlier = [move_home(lab, 2), move_home(lab, 0), move_home(lab, 1)]
+  (waves, way) = keep_open(lab, snapshot_of(lab, "y@b!"), [], earlier, time_left)
+  expect outline(lab, waves) == expected and outline(lab, [way]) == "x>b, y>a"
 }
 
 test "a spare machine needs no way out" {
-  room = lab_of(midway.replace("b -> a", "b -> a spare"))
-  expect find(room, snapshot_of(room, "y@b!"), [], [])?.size == 0
+  lab = lab_of(midway.replace("b -> a", "b -> a spare"))
+  expect find(lab, snapshot_of(lab, "y@b!"), [], [])?.size == 0
 }
