@@ -5,6 +5,8 @@ import random
 import re
 import subprocess
 
+from labs import full_lab, machine_names
+
 HOSTS = 40
 SIZES = [1, 2, 2, 4, 3] * 10
 
@@ -12,14 +14,11 @@ SIZES = [1, 2, 2, 4, 3] * 10
 def run(class_in, *options):
     """Returns how many machines were placed, after checking that the rest are reported."""
     rng = random.Random(1)
-    lines = [f"class-in {class_in}", "speed 100M"]
-    lines += [f"host h{host} {sum(SIZES)}G transfers 4" for host in range(HOSTS)]
-    for row, size in enumerate(SIZES):
-        targets = sorted(range(HOSTS), key=lambda _: rng.random())
-        for host, target in enumerate(targets):
-            mark = "in-use" if rng.random() < 0.2 else ""
-            lines.append(f"machine m{row}_{host} {size}G h{host} -> h{target} {mark}")
 
+    def mark_for(_name):
+        return "in-use" if rng.random() < 0.2 else ""
+
+    lines = full_lab(rng, HOSTS, SIZES, 4, class_in, mark_for)
     command = [os.environ["PROGRAM"], "-", *options]
     ran = subprocess.run(command, input="\n".join(lines), capture_output=True, text=True)
     placed = int(re.search(r"Placed ([\d,]+) of 2,000", ran.stdout)[1].replace(",", ""))
@@ -44,7 +43,7 @@ assert 0 < run("1h", "--stop-at", "20m") < 2000
 assert 0 < run("20m", "--stop-at", "1m", "--crash", "h3@55s+5m", "--lose", "30") < 2000
 
 # A student tries every machine in the first ten minutes, which spoils one plan after another.
-names = [f"m{row}_{host}" for row in range(len(SIZES)) for host in range(HOSTS)]
+names = machine_names(HOSTS, SIZES)
 logins = [f"--login={name}@{at * 7 % 600}s" for at, name in enumerate(names)]
 assert run("1h", *logins) > 1900
 assert 0 < run("1h", "--stop-at", "5m", *logins) < 2000

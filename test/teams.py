@@ -5,21 +5,19 @@ import random
 import re
 import subprocess
 
+from labs import full_lab, machine_names
+
 
 def lab(seed, hosts, sizes, transfers, teams, class_in, spare_share):
-    """Each host starts and should end with one machine of each size. Each team has four."""
+    """A full lab with teams of four. Some of the machines that are in no team are spare."""
     rng = random.Random(seed)
-    names = [f"m{row}_{host}" for row in range(len(sizes)) for host in range(hosts)]
-    members = sorted(names, key=lambda _: rng.random())[:teams * 4]
-    lines = [f"class-in {class_in}", "speed 100M"]
-    lines += [f"host h{host} {sum(sizes)}G transfers {transfers}" for host in range(hosts)]
-    for row, size in enumerate(sizes):
-        for host, target in enumerate(sorted(range(hosts), key=lambda _: rng.random())):
-            name = f"m{row}_{host}"
-            is_spare = name not in members and rng.random() < spare_share
-            mark = "in-use" if rng.random() < 0.2 else "spare" if is_spare else ""
-            lines.append(f"machine {name} {size}G h{host} -> h{target} {mark}")
+    members = sorted(machine_names(hosts, sizes), key=lambda _: rng.random())[:teams * 4]
 
+    def mark_for(name):
+        is_spare = name not in members and rng.random() < spare_share
+        return "in-use" if rng.random() < 0.2 else "spare" if is_spare else ""
+
+    lines = full_lab(rng, hosts, sizes, transfers, class_in, mark_for)
     lines += [f"team t{at} {' '.join(members[at * 4:at * 4 + 4])}" for at in range(teams)]
     return "\n".join(lines)
 
