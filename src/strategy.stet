@@ -17,7 +17,7 @@ pub type Course =
   | teamless         // So far, that has only given the planner's own plans.
   | teamless_as_one  // It has changed a plan, so the lab is rescued as one team too.
 
-  // Any other lab keeps to one of the first two until there's a surprise.
+  // Any other lab begins with one of the next two, and has the last after any surprise.
   | one_team
   | as_written  // By its own teams and spare marks.
   | either      // As one team if that places every machine, and otherwise as it's written.
@@ -43,8 +43,7 @@ pub type Strategy {
   history: List<Done> = [],  // Since a host last fell silent or came back.
 }
 
-// A large lab's first plan takes seconds, so one that was made to choose the course isn't made
-// again.
+// A large lab's first plan takes seconds, so the one that chose the course is kept for the run.
 type Opening { start: Snapshot, time_left: Duration, waves: List<Wave> }
   claim every wave in @waves { wave_fits(wave, @start) }
 
@@ -189,10 +188,6 @@ fn without_detours(lab: Lab, known: Snapshot, time_left: Duration?) -> List<Wave
   for host in known.silent { settled.leave_out(host) }
   intended = Course.either.plan(lab, settled, time_left)
   if priorities.places_all(lab, settled, intended) { return usual }
-  planner.direct_moves(
-    lab,
-    empty,
-    priorities.compatible_movers(lab, settled, intended),
-    time_left,
-  ).waves
+  movers = priorities.compatible_movers(lab, settled, intended)
+  planner.direct_moves(lab, empty, movers, time_left).waves
 }
