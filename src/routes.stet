@@ -8,36 +8,32 @@ import ./transfers { wave_fits }
 
 pub type Route = List<Order>
 
-// How a route has to leave a machine.
-pub type Aim = anyhow | running | placed
-
-// By machine.
-pub type Goal = List<Aim>
+// How a route has to leave the machines. A goal is only for the start that it was made from.
+pub type Goal {
+  to_place: Set<MachineId> = Set(),
+  unmet: Set<MachineId>,  // The machines that aren't yet as it asks, at the start.
+}
 
 // Every needed machine is running, apart from those that no plan may touch for now.
 pub fn needed_running(lab: Lab, start: Snapshot) -> Goal {
-  lab.machines.map(entry => {
-    is_frozen = start.freedom[entry.machine.id] is :frozen
-    if entry.is_spare or is_frozen { Aim.anyhow } else { Aim.running }
-  })
+  Goal { unmet: start.awaiting_rescue(lab) }
 }
 
-fn Aim.is_met(self, known: Snapshot, entry: MachineEntry) -> Bool {
-  match self {
-    :anyhow => true
-    :running => not known.places[entry.machine.id].is_suspended
-    :placed => known.is_placed(entry)
-  }
+// Asks for this machine to be on its desired host as well.
+pub fn Goal.place(edit self, start: Snapshot, entry: MachineEntry) {
+  @to_place.add(entry.machine.id)
+  if not start.is_placed(entry) { @unmet.add(entry.machine.id) }
+}
+
+fn Goal.is_met_for(self, known: Snapshot, entry: MachineEntry) -> Bool {
+  if @to_place.has(entry.machine.id) { return known.is_placed(entry) }
+  entry.is_spare or not known.places[entry.machine.id].is_suspended
 }
 
 // Takes each order that's possible in its turn, until the goal is reached. Returns none if that
 // never happens.
 pub fn follow(lab: Lab, start: Snapshot, orders: [Order], goal: Goal) -> Route? {
-  var known = copy start, route = List<Order>(), waiting = Set<MachineId>()
-  for id, aim in goal {
-    if not aim.is_met(start, lab.machines[id]) { waiting.add(id) }
-  }
-
+  var known = copy start, route = List<Order>(), waiting = copy goal.unmet
   for order in orders {
     if waiting.is_empty() { break }
     machine = order.machine
@@ -52,7 +48,7 @@ pub fn follow(lab: Lab, start: Snapshot, orders: [Order], goal: Goal) -> Route? 
     known.apply(order)
     route.push(order)
     _ = waiting.swap_remove(machine.id)
-    if not goal[machine.id].is_met(known, lab.machines[machine.id]) { waiting.add(machine.id) }
+    if not goal.is_met_for(known, lab.machines[machine.id]) { waiting.add(machine.id) }
   }
 
   if waiting.is_empty() { route } else { none }

@@ -19,11 +19,13 @@ test "a route can't overfill a host, or use a silent one" {
 }
 
 test "a route only keeps a move that places a machine if the goal asks for that" {
-  (aim, expected) = each((Aim.running, "x>b, y>a"), (Aim.placed, "z>d, x>b, y>a"))
   lab = lab_of(midway)
+  start = snapshot_of(lab, "y@b!")
   orders = [2, 0, 1].map(id => move_home(lab, id))
-  route = shorten(lab, snapshot_of(lab, "y@b!"), orders, [:running, :running, aim])
-  expect outline(lab, [route]) == expected
+  var goal = needed_running(lab, start)
+  expect outline(lab, [shorten(lab, start, orders, goal)]) == "x>b, y>a"
+  goal.place(start, lab.machines[2])
+  expect outline(lab, [shorten(lab, start, orders, goal)]) == "z>d, x>b, y>a"
 }
 
 test "an order only joins an earlier wave if the route is packed tightly" {

@@ -83,7 +83,7 @@ fn retrace(
   }
 
   var goal = needed_running(lab, start)
-  for id in homes { goal[id] = :placed }
+  for id in homes { goal.place(start, lab.machines[id]) }
   for orders in ways {
     way = follow(lab, start, orders, goal) else continue
     short = pack(lab, start, shorten(lab, start, way, goal), :tight)
